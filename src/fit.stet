@@ -1,0 +1,37 @@
+// An evaluation: how well some layers explain a survey's arrivals. This is the chain's slow part.
+import ./planet
+import ./survey { Survey }
+
+// How many arrivals are traced between looks for a cancel. That takes around ten microseconds.
+const batch_size = 128
+
+// Only this module can make a Fit, so a misfit can't be parted from the depths that it belongs to.
+pub type Fit {
+  pub readonly depths: List<F64>,
+
+  // Half the sum of the squared residuals, in sigmas, or none if no planet has such layers.
+  pub readonly misfit: F64?,
+}
+
+pub fn evaluate(observed: Survey, depths: [F64]) -> Fit {
+  evaluate_while(observed, depths, () => true) else panic("nothing cancels this evaluation")
+}
+
+// Returns none as soon as `is_wanted` is false.
+pub fn evaluate_while(observed: Survey, take depths: List<F64>, is_wanted: fn() -> Bool) -> Fit? {
+  if not observed.planet.has_room_for(depths) { return Fit { depths, misfit: none } }
+
+  shells = observed.planet.shells(depths)
+  var distances = [0.0; batch_size], predicted = [0.0; batch_size], squares = 0.0
+  for batch in observed.arrivals.chunks(batch_size) {
+    if not is_wanted() { return none }
+    for i, arrival in batch { distances[i] = arrival.radians }
+    planet.first_arrivals(shells, distances[..batch.size], edit predicted[..batch.size])
+    for i, arrival in batch {
+      residual = (arrival.seconds - predicted[i]) / arrival.sigma
+      squares += residual * residual
+    }
+  }
+
+  Fit { depths, misfit: squares / 2.0 }
+}
