@@ -56,7 +56,7 @@ pub fn Step.after(self, is_accepted: Bool) -> Step {
 
   Step {
     index: @index + 1,
-    depths: if is_accepted { @proposal() } else { @depths },
+    depths: if is_accepted { @proposal() } else { copy @depths },
     draw: draw_for(@plan.seed, @index + 1, @depths.size),
     strides,
     plan: @plan,

@@ -1,0 +1,36 @@
+// What the samples add up to. It's kept as they arrive, so that a run needn't store them.
+import ./chain { Sample }
+import ./planet
+
+// One layer's thickness, by Welford's method, which stays accurate when the spread is tiny.
+pub type Thickness { pub readonly mean: F64 = 0.0, squares: F64 = 0.0 }
+
+pub type Estimate {
+  pub readonly samples: Size = 0,
+  pub readonly accepted: Size = 0,
+  pub readonly layers: List<Thickness>,
+}
+
+pub fn Estimate.new(layers: Size) -> Estimate {
+  Estimate { layers: List.filled(layers, Thickness {}) }
+}
+
+pub fn Estimate.add(edit self, sample: Sample) {
+  require sample.depths.size == @layers.size
+
+  @samples += 1
+  if sample.is_accepted { @accepted += 1 }
+  for i, km in planet.thicknesses(sample.depths) {
+    edit layer = @layers[i]
+    surprise = km - layer.mean
+    layer.mean += surprise / F64(@samples)
+    layer.squares += surprise * (km - layer.mean)
+  }
+}
+
+// The standard deviation of a layer's thickness.
+pub fn Estimate.spread(self, layer: Size) -> F64 {
+  require @samples > 0
+
+  (@layers[layer].squares / F64(@samples)).sqrt()
+}
