@@ -30,6 +30,7 @@ pub fn Chain.advance(edit self, proposed: Fit) -> Sample {
 pub fn Chain.walk(edit self, observed: Survey, steps: Size) -> List<Sample> {
   var samples = List<Sample>()
   for _ in 0..steps {
+    // allow(slow-guard): comparing a few depths costs nothing beside the evaluation.
     samples.push(@advance(fit.evaluate(observed, @next.proposal())))
   }
 
