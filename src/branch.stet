@@ -1,0 +1,114 @@
+// The tree of decisions that the chain may make next.
+import ./fit { Fit }
+import ./forecast { Chance, certain }
+import ./step { Step }
+
+// How many steps ahead the tree reaches, so that a route fits in one Int.
+pub const horizon = 62
+pub type Depth = Int where 0 <= it <= horizon
+
+// The decisions that lead to a branch, from the lowest bit up. A 1 is an acceptance.
+pub type Route = Int where it >= 0
+
+// Names one evaluation. Routes change as the chain moves, but a ticket doesn't, and isn't reused.
+pub type Ticket = Int
+
+pub type Branch =
+  | open       // nobody has begun its first step
+  | ruled_out  // the decision went the other way
+  | taken(Node)
+
+pub data Node {
+  step: Step,
+  ticket: Ticket,
+  acceptance: Chance,   // an estimate, until the step is decided
+  result: Fit? = none,  // none while a worker is evaluating it
+  if_accepted: Branch = :open,
+  if_rejected: Branch = :open,
+}
+
+// An open branch, and the estimated chance that the chain will reach it.
+pub data Opening { route: Route, chance: Chance }
+
+// Finds the likeliest open branch within `depth` steps, given the chance of reaching this one.
+// A tie goes to the rejection.
+pub fn Branch.likeliest(self, chance: Chance, depth: Depth) -> Opening? {
+  if depth == 0 { return none }
+  match self {
+    :open => Opening { route: 0, chance }
+    :ruled_out => none
+    :taken(node) => {
+      share = chance * node.acceptance / certain
+      accepted = node.if_accepted.likeliest(share, depth - 1)
+      rejected = node.if_rejected.likeliest(chance - share, depth - 1)
+      if accepted is some(best) and (rejected is not some(rival) or best.chance > rival.chance) {
+        return Opening { route: 2 * best.route + 1, chance: best.chance }
+      }
+
+      rejected.map(best => Opening { route: 2 * best.route, chance: best.chance })
+    }
+  }
+}
+
+// The step that waits at an open route, or none if that's this branch itself.
+pub fn Branch.step_at(self, route: Route) -> Step? {
+  :taken(node) = self else return none
+  if route % 2 == 1 {
+    node.if_accepted.step_at(route / 2) else node.step.after(true)
+  } else {
+    node.if_rejected.step_at(route / 2) else node.step.after(false)
+  }
+}
+
+// Puts a node at an open route.
+pub fn Branch.graft(edit self, route: Route, take leaf: Node) {
+  if edit self is :taken(node) {
+    if route % 2 == 1 {
+      node.if_accepted.graft(route / 2, leaf)
+    } else {
+      node.if_rejected.graft(route / 2, leaf)
+    }
+  } else {
+    self = :taken(leaf)
+  }
+}
+
+pub fn Branch.has(self, ticket: Ticket) -> Bool {
+  :taken(node) = self else return false
+  node.ticket == ticket or node.if_rejected.has(ticket) or node.if_accepted.has(ticket)
+}
+
+pub fn Branch.node_count(self) -> Int {
+  :taken(node) = self else return 0
+  1 + node.if_accepted.node_count() + node.if_rejected.node_count()
+}
+
+// Gives a result to the node that has its ticket, unless that's been discarded.
+pub fn Branch.record(edit self, ticket: Ticket, evaluated: Fit) {
+  :taken(node) = edit self else return
+  if node.ticket == ticket {
+    node.result = evaluated
+  } else {
+    node.if_accepted.record(ticket, evaluated)
+    node.if_rejected.record(ticket, evaluated)
+  }
+}
+
+// Decides each step whose two misfits are known, even if earlier steps are still in doubt, and
+// discards what that rules out. `current` is the misfit of the layers that this branch starts from.
+pub fn Branch.prune(edit self, current: F64?) {
+  :taken(node) = edit self else return
+  proposed = node.result?.misfit
+  if current is some(misfit) and node.result is not none {
+    if node.step.accepts(misfit, proposed) {
+      node.acceptance = certain
+      node.if_rejected = :ruled_out
+    } else {
+      node.acceptance = 0
+      node.if_accepted = :ruled_out
+    }
+  }
+
+  node.if_accepted.prune(proposed)
+  node.if_rejected.prune(current)
+}
