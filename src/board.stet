@@ -1,0 +1,69 @@
+// The state that workers share: the chain, and the tree of guesses ahead of it. It knows nothing of
+// threads, so a test can make its calls in any order.
+import ./branch { Branch, Node, Ticket, horizon }
+import ./chain { Chain, Sample }
+import ./fit { Fit }
+import ./forecast { Forecast, certain }
+
+pub data Job { ticket: Ticket, depths: List<F64> }
+
+// Counts of evaluations. Those that started and never finish are the ones that a cancel cut short.
+pub data Work { started: Int = 0, finished: Int = 0 }
+
+pub type Board {
+  pub readonly chain: Chain,
+  pub readonly work: Work = Work {},
+  ahead: Branch = :open,  // begins with the chain's next step
+  forecast: Forecast,
+  steps_left: Size = 0,
+  samples: List<Sample> = [],  // settled, and not yet collected
+
+  // If the worker on the chain's next step stalls, this stops the others from guessing forever.
+  max_nodes: Size,
+}
+
+pub fn Board.new(take start: Chain, max_nodes: Size) -> Board {
+  require max_nodes >= 1
+
+  Board { chain: start, forecast: Forecast(), max_nodes }
+}
+
+// Lets the chain go this much farther. No guess reaches past that.
+pub fn Board.allow(edit self, steps: Size) { @steps_left += steps }
+
+pub fn Board.is_finished(self) -> Bool { @steps_left == 0 }
+
+pub fn Board.collect(edit self) -> List<Sample> { replace(edit @samples, []) }
+
+// Gives a free worker the likeliest open branch, or none if there's nothing to do for now.
+pub fn Board.assign(edit self) -> Job? {
+  if @ahead.node_count() >= @max_nodes { return none }
+  best = try @ahead.likeliest(certain, min(@steps_left, horizon))
+  step = @ahead.step_at(best.route) else @chain.next
+  job = Job { ticket: @work.started, depths: step.proposal() }
+  acceptance = @forecast.chance_of_accepting(step.draw)
+  @ahead.graft(best.route, Node { step, ticket: job.ticket, acceptance })
+  @work.started += 1
+  job
+}
+
+// False once a job's branch has been ruled out, when its worker should give it up.
+pub fn Board.is_wanted(self, ticket: Ticket) -> Bool { @ahead.has(ticket) }
+
+// Takes a job's result, and moves the chain through every step that's now ready.
+pub fn Board.finish(edit self, ticket: Ticket, evaluated: Fit) {
+  @work.finished += 1
+  if not @is_wanted(ticket) { return }
+
+  @ahead.record(ticket, evaluated)
+  while edit @ahead is :taken(root) and root.result is some(proposed) {
+    sample = @chain.advance(proposed)
+    @forecast.learn(root.step.draw, sample.is_accepted)
+    edit survivor = if sample.is_accepted { root.if_accepted } else { root.if_rejected }
+    @ahead = replace(edit survivor, :ruled_out)
+    @samples.push(sample)
+    @steps_left -= 1
+  }
+
+  @ahead.prune(@chain.misfit)
+}

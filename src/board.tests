@@ -1,0 +1,142 @@
+import random
+import ./example
+import ./reference
+import ./step { Plan, Step }
+import ./survey { Survey }
+
+// The model has no tree. It lists every job, with all the decisions that it supposes.
+data Guess { decisions: List<Bool>, job: Job, acceptance: F64, is_done: Bool = false }
+data Model { observed: Survey, first: Step, guesses: List<Guess> = [], settled: List<Bool> = [] }
+
+fn Model.step_after(self, decisions: [Bool]) -> Step {
+  var reached = @first
+  for decision in decisions { reached = reached.after(decision) }
+  reached
+}
+
+fn Model.guess_at(self, decisions: [Bool]) -> read Guess? {
+  @guesses.first_where(guess => guess.decisions == decisions)
+}
+
+fn Model.is_done(self, decisions: [Bool]) -> Bool { @guess_at(decisions)?.is_done == true }
+
+// A step's outcome is known once it's been evaluated, and so has the last accepted step before it.
+fn Model.acceptance(self, decisions: [Bool]) -> F64 {
+  guess = @guess_at(decisions) else panic("a job's ancestors were handed out before it")
+  base = decisions.find_last_where(is_accepted => is_accepted)
+  if not guess.is_done or (base is some(at) and not @is_done(decisions[..at])) {
+    return guess.acceptance
+  }
+
+  tried = @step_after(decisions)
+  gain =
+    reference.misfit_of(@observed, tried.depths) - reference.misfit_of(@observed, guess.job.depths)
+  if tried.draw.luck < gain.exp() { 1.0 } else { 0.0 }
+}
+
+fn Model.chance(self, decisions: [Bool]) -> F64 {
+  var chance = 1.0
+  for i, is_accepted in decisions {
+    acceptance = if i < @settled.size { F64(Int(@settled[i])) } else { @acceptance(decisions[..i]) }
+    chance *= if is_accepted { acceptance } else { 1.0 - acceptance }
+    if chance == 0.0 { break }
+  }
+
+  chance
+}
+
+fn Model.available(self, steps: Size) -> List<List<Bool>> {
+  children = [List<Bool>()]
+    + @guesses.flat_map(guess => [guess.decisions + [true], guess.decisions + [false]])
+  children.filter(child => child.size < steps and @chance(child) > 0.0 and @guess_at(child) is none)
+}
+
+type Workers = Int where 1 <= it <= 9
+
+test "in any order of events, the board agrees with a list of guesses and with the plain chain" (
+  seed: u64,
+  workers: Workers,
+  is_blind: Bool,
+) {
+  steps = 14
+  observed = survey.parse(if is_blind { reference.blind } else { example.text(2, seed) })
+  start = Chain(observed, Plan { seed, burn_in: 7 })
+  expected = reference.samples(observed, seed, 7, steps)
+  var model = Model { observed, first: start.next }, learned = Forecast()
+  var board = Board(start, 1 << 20), running = List<Int>(), rng = random.new(seed)
+  board.allow(steps)
+  while not board.is_finished() or not running.is_empty() {
+    if running.is_empty() or (running.size < workers and rng.chance(0.7)) {
+      available = model.available(steps)
+      job = board.assign() else {
+        expect available.is_empty() and not running.is_empty()
+        continue
+      }
+
+      decisions = available.first_where(each => model.step_after(each).proposal() == job.depths)
+        else panic("the job isn't an available branch")
+      chance = model.chance(decisions)
+      expect available.all(other => model.chance(other) <= chance + 1e-7)
+      acceptance = F64(learned.chance_of_accepting(model.step_after(decisions).draw)) / F64(certain)
+      running.push(model.guesses.size)
+      model.guesses.push(Guess { decisions, job, acceptance })
+    } else {
+      // A canceled job reports too, as it does when the cancel comes too late.
+      edit guess = model.guesses[running.remove(rng.below(running.size))]
+      guess.is_done = true
+      board.finish(guess.job.ticket, fit.evaluate(observed, guess.job.depths))
+    }
+
+    before = model.settled.size
+    while model.is_done(model.settled) {
+      is_accepted = expected[model.settled.size].is_accepted
+      learned.learn(model.step_after(model.settled).draw, is_accepted)
+      model.settled.push(is_accepted)
+    }
+
+    expect board.collect() == expected[before..model.settled.size]
+    for index in running {
+      guess = model.guesses[index]
+      expect board.is_wanted(guess.job.ticket) == (model.chance(guess.decisions) > 0.0)
+    }
+  }
+
+  expect model.settled.size == steps
+  expect board.work == Work { started: model.guesses.size, finished: model.guesses.size }
+}
+
+fn board_for(observed: Survey, max_nodes: Size, steps: Size) -> Board {
+  var board = Board(Chain(observed, Plan { seed: 1, burn_in: 0 }), max_nodes)
+  board.allow(steps)
+  board
+}
+
+fn Board.run_until_idle(edit self, observed: Survey) {
+  while @assign() is some(job) { @finish(job.ticket, fit.evaluate(observed, job.depths)) }
+}
+
+test "a stalled worker doesn't let the tree outgrow its limit, and the chain goes on afterward" {
+  observed = survey.parse(example.text(2, 1))
+  var board = board_for(observed, 20, 100)
+  stalled = board.assign() else panic("the first step is open")
+  board.run_until_idle(observed)
+  expect board.work.started == 20 and board.collect().is_empty()
+
+  board.finish(stalled.ticket, fit.evaluate(observed, stalled.depths))
+  board.run_until_idle(observed)
+  expect board.collect() == reference.samples(observed, 1, 0, 100)
+}
+
+test "guesses reach the horizon, and the chain is still exact" {
+  // So thin a layer is nearly always accepted, and the guesses soon run straight ahead.
+  observed = survey.parse("radius 900\nlayer 5 1\ncore 5\narrival 90 250 1")
+  var board = board_for(observed, 200, 3000)
+  board.run_until_idle(observed)
+  board.allow(100)
+  jobs = List.filled_by(200, _ => board.assign() else panic("there's room"))
+  expect board.ahead.step_at((1 << horizon) - 1)?.index == 3000 + horizon
+
+  for job in reverse jobs { board.finish(job.ticket, fit.evaluate(observed, job.depths)) }
+  board.run_until_idle(observed)
+  expect board.collect() == reference.samples(observed, 1, 0, 3100)
+}
