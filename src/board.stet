@@ -11,8 +11,8 @@ pub data Job { ticket: Ticket, depths: List<F64> }
 pub data Work { started: Int = 0, finished: Int = 0 }
 
 pub type Board {
-  pub readonly chain: Chain,
-  pub readonly work: Work = Work {},
+  chain: Chain,
+  work: Work = Work {},
   ahead: Branch = :open,  // begins with the chain's next step
   forecast: Forecast,
   steps_left: Size = 0,
@@ -32,6 +32,8 @@ pub fn Board.new(take start: Chain, max_nodes: Size) -> Board {
 pub fn Board.allow(edit self, steps: Size) { @steps_left += steps }
 
 pub fn Board.is_finished(self) -> Bool { @steps_left == 0 }
+
+pub fn Board.work_done(self) -> Work { @work }
 
 pub fn Board.collect(edit self) -> List<Sample> { replace(edit @samples, []) }
 
@@ -57,6 +59,7 @@ pub fn Board.finish(edit self, ticket: Ticket, evaluated: Fit) {
 
   @ahead.record(ticket, evaluated)
   while edit @ahead is :taken(root) and root.result is some(proposed) {
+    // allow(slow-guard): comparing a few depths costs nothing beside the evaluation.
     sample = @chain.advance(proposed)
     @forecast.learn(root.step.draw, sample.is_accepted)
     edit survivor = if sample.is_accepted { root.if_accepted } else { root.if_rejected }

@@ -87,7 +87,7 @@ pub fn Branch.node_count(self) -> Int {
 pub fn Branch.record(edit self, ticket: Ticket, evaluated: Fit) {
   :taken(node) = edit self else return
   if node.ticket == ticket {
-    node.result = evaluated
+    node.result = copy evaluated
   } else {
     node.if_accepted.record(ticket, evaluated)
     node.if_rejected.record(ticket, evaluated)

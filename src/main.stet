@@ -1,5 +1,6 @@
 // The `ahead` command. README.md describes its input and output.
 import cli
+import cores
 import io
 import ./chain { Chain }
 import ./estimate { Estimate }
@@ -7,9 +8,7 @@ import ./example
 import ./report
 import ./step { Plan }
 import ./survey { Survey }
-
-// The chain runs this many steps at a time, and prints them, so its memory doesn't grow.
-const leg_steps = 2048
+import ./workers { ThreadCount }
 
 // Estimates a planet's layer thicknesses from the arrival times of quakes.
 type Command =
@@ -21,6 +20,7 @@ data Sampling {
   samples: Count = 10_000,  // how many steps to keep
   burn_in: Size = 2000,     // how many steps to take before those
   seed: u64 = 1,            // picks the chain
+  threads: ThreadCount?,    // how many threads to use, if not one for each core
   quiet: Bool,              // print only the summary
 } where samples + burn_in <= 1 << 56, "there are too many steps to count"
 
@@ -34,27 +34,28 @@ type Count = Int where 1 <= it <= 1 << 56
 Command is cli.Cli
 
 Sampling is cli.Cli {
-  file as "FILE", samples as "-n --samples", quiet as "-q --quiet"
+  file as "FILE", samples as "-n --samples", threads as "-j --threads", quiet as "-q --quiet"
 }
 
 fn sample(observed: Survey, options: Sampling) {
   layers = observed.first_depths.size
   steps = options.burn_in + options.samples
-  var chain = Chain(observed, Plan { seed: options.seed, burn_in: options.burn_in })
+  threads = options.threads else cores.count()
+  start = Chain(observed, Plan { seed: options.seed, burn_in: options.burn_in })
   var found = Estimate(layers)
   if not options.quiet { io.write_stdout(report.heading(layers)) }
-  while chain.next.index < steps {
+  work = workers.run(observed, start, steps, threads, samples => {
     var lines = ""
-    for each in chain.walk(observed, min(leg_steps, steps - chain.next.index)) {
+    for each in samples {
       if each.index < options.burn_in { continue }
       found.add(each)
       if not options.quiet { report.add_sample(edit lines, each) }
     }
 
     io.write_stdout(lines)
-  }
+  })
 
-  io.write_stdout(report.layers(found))
+  io.write_stdout(report.layers(found) + report.efficiency(steps, work))
 }
 
 fn main() -> u8 {

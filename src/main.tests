@@ -27,10 +27,16 @@ test "it prints the plain chain's samples after the burn-in, and their summary" 
 
   accepted = kept.count(row => row.is_accepted)
   summary.add("# accepted: {accepted} of 20 ({accepted * 5}.0%)\n")
+  alone = "# evaluations: 2060 (2060 used, 0 discarded, 0 canceled)\n"
+    + "# useful steps per evaluation: 1.000\n"
   command = "sample --seed 7 --burn-in 2040 -n 20"
   with_tool(() => {
-    expect run_command("{command} blind") == CommandResult { stdout: lines + summary }
-    expect run_command("{command} -q", input: reference.blind) == CommandResult { stdout: summary }
+    expect run_command("{command} -j 1 blind") == CommandResult { stdout: lines + summary + alone }
+    expect run_command("{command} -j 1 -q", input: reference.blind)
+      == CommandResult { stdout: summary + alone }
+    threaded = run_command("{command} -j 3 blind")
+    expect threaded.exit_code == 0
+      and threaded.stdout.starts_with("{lines}{summary}# evaluations: ")
   })
 }
 
@@ -50,7 +56,7 @@ test "bad input is refused before anything is printed" with scenarios {
       == CommandResult { exit_code: 1, stderr: "ahead: the survey has no radius\n" }
     expect run_command("sample x")
       == CommandResult { exit_code: 2, stderr: "ahead: \"x\": no such file or folder\n" }
-    for options in ["-n 0", "--burn-in -1", "--seed x", "-n 72057594037927936"] {
+    for options in ["-n 0", "-j 0", "-j 257", "--burn-in -1", "--seed x", "-n 72057594037927936"] {
       refused = run_command("sample blind {options}")
       expect refused.exit_code == 2 and refused.stdout == ""
     }

@@ -11,3 +11,22 @@ grep '^# layer' out | awk '
   BEGIN { split("50 600 850", truth) }
   ($4 - truth[NR]) ^ 2 > (4 * $6) ^ 2 || $6 > 0.03 * truth[NR] { print "wrong: " $0; wrong = 1 }
   END { exit wrong || NR != 3 }'
+
+# Real threads give one thread's chain, even when there are far more of them than cores.
+same_chain() {
+  "$PROGRAM" sample "$@" -j 1 > one
+  grep -v evaluation one > expected
+  for threads in 2 4 7 256; do
+    "$PROGRAM" sample "$@" -j $threads > many
+    grep -v evaluation many | cmp - expected
+  done
+}
+
+"$PROGRAM" example --arrivals 3 > tiny
+same_chain tiny --seed 5 -n 3000
+same_chain survey --seed 6 -n 300 --burn-in 300
+
+# With slow evaluations, some are canceled partway.
+"$PROGRAM" example --arrivals 1000000 > large
+"$PROGRAM" sample large -q -n 30 --burn-in 0 -j 4 > out
+grep -Eq ' [1-9][0-9]* canceled' out
