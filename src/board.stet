@@ -1,6 +1,6 @@
 // The state that workers share: the chain, and the tree of guesses ahead of it. It knows nothing of
 // threads, so a test can make its calls in any order.
-import ./branch { Branch, Node, Ticket, horizon }
+import ./branch { Branch, Node, Route, Ticket, horizon }
 import ./chain { Chain, Sample }
 import ./fit { Fit }
 import ./forecast { Forecast, certain }
@@ -39,6 +39,26 @@ pub fn Board.collect(edit self) -> List<Sample> { replace(edit @samples, []) }
 
 // Gives a free worker the likeliest open branch, or none if there's nothing to do for now.
 pub fn Board.assign(edit self) -> Job? {
+  spec depth = min(old @steps_left, horizon)
+  claim if result is some(job) {
+    any route: Route {
+      branch.is_likeliest(old @ahead, route, depth)
+        and branch.ticket_at(@ahead, route) == job.ticket
+    }
+  }
+
+  // A worker is only left idle if the tree is full, or has no open branch.
+  claim if result is none and (old @ahead).node_count() < @max_nodes {
+    every route: Route { branch.chance_at(old @ahead, route, certain, depth) is none }
+  }
+
+  // Guessing cancels nothing, and leaves the chain alone.
+  claim every ticket: Ticket {
+    if (old self).is_wanted(ticket) { @is_wanted(ticket) }
+  }
+
+  claim identical(@chain, old @chain) and identical(@samples, old @samples)
+
   if @ahead.node_count() >= @max_nodes { return none }
   best = try @ahead.likeliest(certain, min(@steps_left, horizon))
   step = @ahead.step_at(best.route) else @chain.next
@@ -54,6 +74,9 @@ pub fn Board.is_wanted(self, ticket: Ticket) -> Bool { @ahead.has(ticket) }
 
 // Takes a job's result, and moves the chain through every step that's now ready.
 pub fn Board.finish(edit self, ticket: Ticket, evaluated: Fit) {
+  // A result from a discarded branch changes nothing but the count of evaluations.
+  claim if not (old self).is_wanted(ticket) { identical(self, Board { ..old self, work: @work }) }
+
   @work.finished += 1
   if not @is_wanted(ticket) { return }
 

@@ -30,9 +30,44 @@ pub data Node {
 // An open branch, and the estimated chance that the chain will reach it.
 pub data Opening { route: Route, chance: Chance }
 
+// The chance of reaching the branch at `route`, or none unless it's open and within `depth` steps.
+pub spec fn chance_at(from: Branch, route: Int, chance: Int, depth: Int) -> Int? {
+  if depth <= 0 { return none }
+  match from {
+    :open => if route == 0 { chance } else { none }
+    :ruled_out => none
+    :taken(node) => if route % 2 == 1 {
+      chance_at(node.if_accepted, route / 2, chance * node.acceptance / certain, depth - 1)
+    } else {
+      chance_at(node.if_rejected, route / 2, chance - chance * node.acceptance / certain, depth - 1)
+    }
+  }
+}
+
+// Whether the branch at `route` is open, and no other open branch has a better chance.
+pub spec fn is_likeliest(from: Branch, route: Int, depth: Int) -> Bool {
+  chance_at(from, route, certain, depth) is some(best) and every other: Route {
+    if chance_at(from, other, certain, depth) is some(chance) { chance <= best }
+  }
+}
+
+// The ticket of the last node along a route.
+pub spec fn ticket_at(from: Branch, route: Int) -> Ticket? {
+  :taken(node) = from else return none
+  ticket_at(if route % 2 == 1 { node.if_accepted } else { node.if_rejected }, route / 2)
+    else node.ticket
+}
+
 // Finds the likeliest open branch within `depth` steps, given the chance of reaching this one.
 // A tie goes to the rejection.
 pub fn Branch.likeliest(self, chance: Chance, depth: Depth) -> Opening? {
+  claim if result is some(best) { chance_at(self, best.route, chance, depth) == best.chance }
+  claim every route: Route {
+    if chance_at(self, route, chance, depth) is some(other) {
+      result is some(best) and other <= best.chance
+    }
+  }
+
   if depth == 0 { return none }
   match self {
     :open => Opening { route: 0, chance }
@@ -62,6 +97,15 @@ pub fn Branch.step_at(self, route: Route) -> Step? {
 
 // Puts a node at an open route.
 pub fn Branch.graft(edit self, route: Route, take leaf: Node) {
+  require leaf.if_accepted is :open, leaf.if_rejected is :open
+
+  claim ticket_at(self, route) == (old leaf).ticket and @has((old leaf).ticket)
+
+  // No evaluation is lost to make room for it.
+  claim every ticket: Ticket {
+    if (old self).has(ticket) { @has(ticket) }
+  }
+
   if edit self is :taken(node) {
     if route % 2 == 1 {
       node.if_accepted.graft(route / 2, leaf)
@@ -109,6 +153,7 @@ pub fn Branch.prune(edit self, current: F64?) {
     }
   }
 
+  // allow(deep-input): the tree is never deeper than the horizon.
   node.if_accepted.prune(proposed)
   node.if_rejected.prune(current)
 }

@@ -19,6 +19,19 @@ pub fn Chain.advance(edit self, proposed: Fit) -> Sample {
   // This stops the program before a result for any other proposal could enter the chain.
   require proposed.depths == @next.proposal()
 
+  claim result.index == old @next.index and @next.index == result.index + 1
+
+  // A rejected proposal leaves no trace, and an impossible one is always rejected.
+  claim if result.is_accepted {
+    result.depths == proposed.depths
+      and proposed.misfit is some(misfit)
+      and identical(result.misfit, misfit)
+  } else {
+    identical(result.depths, old @next.depths) and identical(result.misfit, old @misfit)
+  }
+
+  claim identical(@next.depths, result.depths) and identical(@misfit, result.misfit)
+
   index = @next.index
   is_accepted = @next.accepts(@misfit, proposed.misfit)
   if is_accepted and proposed.misfit is some(misfit) { @misfit = misfit }

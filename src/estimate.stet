@@ -18,6 +18,8 @@ pub fn Estimate.new(layers: Size) -> Estimate {
 pub fn Estimate.add(edit self, sample: Sample) {
   require sample.depths.size == @layers.size
 
+  claim @samples == old @samples + 1 and @accepted == old @accepted + Int(sample.is_accepted)
+
   @samples += 1
   if sample.is_accepted { @accepted += 1 }
   for i, km in planet.thicknesses(sample.depths) {
