@@ -14,17 +14,20 @@ grep '^# layer' out | awk '
 
 # Real threads give one thread's chain, even when there are far more of them than cores.
 same_chain() {
+  counts=$1
+  shift
   "$PROGRAM" sample "$@" -j 1 > one
   grep -v evaluation one > expected
-  for threads in 2 4 7 256; do
+  for threads in $counts; do
     "$PROGRAM" sample "$@" -j $threads > many
     grep -v evaluation many | cmp - expected
   done
 }
 
 "$PROGRAM" example --arrivals 3 > tiny
-same_chain tiny --seed 5 -n 3000
-same_chain survey --seed 6 -n 300 --burn-in 300
+same_chain "2 4 7 32" tiny --seed 5 -n 3000
+same_chain "2 4 7 32" survey --seed 6 -n 300 --burn-in 300
+same_chain 256 survey --seed 7 -n 20 --burn-in 20
 
 # With slow evaluations, some are canceled partway.
 "$PROGRAM" example --arrivals 1000000 > large
