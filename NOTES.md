@@ -18,3 +18,19 @@
 5. Every sample is a planet that could exist: each layer has some thickness, and there's room for a
    core.
 6. The estimates are those of a true Metropolis chain, against the quickest path through the layers.
+
+## Other rules
+- A step moves the base of one layer by a uniform amount, so the layer below gives or takes the
+  difference. All possible planets are equally likely beforehand, and timing errors are normal.
+- The burn-in tunes how far each base moves, toward accepting one proposal in three, and then that's
+  fixed. So changing `--burn-in` changes the chain, while raising `--samples` only extends it.
+- The layers and the acceptance count leave out the burn-in. Nothing checks that it was long enough.
+- Proposing an impossible planet counts as a step and an evaluation, and is rejected. Evaluating the
+  first guess counts as neither.
+- A branch is available once its parent has been handed out, if it's within 62 steps of the chain
+  and the tree has fewer than 16 nodes for each thread. Of two equally likely branches, the one that
+  rejects where they part goes first.
+- Samples are printed 2,048 steps at a time, and no guess reaches past the end of such a leg.
+- A worker notices a cancel within 128 arrivals.
+- A radius, speed, thickness or sigma is from 1e-9 to 1e9, and a time is within 1e9 s of 0, so that
+  every misfit is finite. A survey needs a radius, a core, and at least one layer and one arrival.
