@@ -54,7 +54,8 @@ With only a handful of arrivals, one thread is quicker. More threads than cores 
 **Proved**
 - A free worker's job goes on the open branch with the highest estimated chance, within the tree's
   reach. It's refused a job only if there's no such branch, or the tree is full.
-- A result that arrives after its branch was discarded changes nothing but the count of evaluations.
+- A result whose job is no longer in the tree changes nothing but the count of evaluations. That
+  jobs are told apart, and that the right ones leave the tree, is only tested.
 - A rejected step repeats the last sample's layers and misfit, and an accepted one takes those that
   were evaluated. Counting a sample adds to the acceptances only if it was accepted.
 
