@@ -1,0 +1,20 @@
+#!/bin/sh
+# The output is, byte for byte, what the program printed when it traced every ray of every step.
+set -eu
+
+python3 "$(dirname "$0")/../bench/surveys.py"
+while read -r survey samples expected; do
+  for threads in 1 4; do
+    "$PROGRAM" sample $survey -n $samples -j $threads > out < /dev/null
+    found=$(grep -v evaluation out | cksum)
+    test "$found" = "$expected" || { echo "$survey on $threads threads gives $found"; exit 1; }
+  done
+done <<END
+earth 3000 1176319540 309389
+mars 30000 914665969 1433995
+tiny 30000 2987818628 1424766
+vague 10000 990549228 478337
+overconfident 10000 3200345422 552183
+uniform 10000 633241633 477175
+deep 1000 2272652841 437231
+END
