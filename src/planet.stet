@@ -6,17 +6,17 @@
 
 // A ray counts as reaching a station if it lands within this many radians of it. The time is then
 // corrected for the miss, which leaves an error of about 1e-12 of radius / speed.
-const tolerance = 2e-6
+pub const tolerance = 2e-6
 
 // All that's known of a planet. The speeds are in km/s, from the top layer to the core.
 pub data Planet { radius: F64, speeds: List<F64> }
 
 // A layer or the core. Its top and bottom are each a radius divided by its speed, which is the ray
 // parameter of the ray that turns there.
-pub type Shell { top: F64, bottom: F64 }
+pub data Shell { top: F64, bottom: F64 }
 
 // A ray from the surface back to the surface.
-type Ray {
+pub data Ray {
   dip: F64,        // tan(angle / 2), for its angle below the horizontal as it enters its last shell
   parameter: F64,  // in seconds per radian
   distance: F64,   // in radians
@@ -66,7 +66,7 @@ pub fn first_arrivals(shells: [Shell], distances: [F64], edit seconds: [F64]) {
 // Finds the ray that turns in `last` and lands at `distance`, by Newton's method. Since speeds
 // never fall with depth, a steeper ray always lands farther away, so the answer can be kept in a
 // bracket.
-fn aim(above: [Shell], last: Shell, start: Ray, max_dip: F64, distance: F64) -> Ray {
+pub fn aim(above: [Shell], last: Shell, start: Ray, max_dip: F64, distance: F64) -> Ray {
   var ray = start, low = 0.0, high = max_dip, earlier_miss = F64.infinity()
   loop {
     miss = distance - ray.distance
@@ -83,7 +83,7 @@ fn aim(above: [Shell], last: Shell, start: Ray, max_dip: F64, distance: F64) -> 
 
 // Traces the ray that crosses the shells `above` and turns in `last`. The angles that it sweeps are
 // added up by multiplying complex numbers, which takes one arctangent in all.
-fn trace_ray(above: [Shell], last: Shell, dip: F64) -> Ray {
+pub fn trace_ray(above: [Shell], last: Shell, dip: F64) -> Ray {
   scale = 1.0 / (1.0 + dip * dip)
   var x = (1.0 - dip * dip) * scale, y = 2.0 * dip * scale
   parameter = last.top * x
