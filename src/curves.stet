@@ -23,7 +23,7 @@ const max_drift = 0.04
 const max_dip = 1.5
 
 // The rays for one curve, which has to cover the distances from `from` to `to`, in radians.
-pub type Fan { shell: Size, from: F64, to: F64, rays: [Ray; rays] }
+pub type Fan { shell: Size, pub readonly from: F64, pub readonly to: F64, rays: [Ray; rays] }
 
 // Spreads rays over a stretch, with some room for them to drift as the layers change.
 pub fn Fan.new(shells: [Shell], shell: Size, from: F64, to: F64) -> Fan {
@@ -265,15 +265,17 @@ inline fn Fans.estimate_errors(
     fourth = half * half * half * half
     tail = fitted.powers[terms - 1][k].abs() + fitted.powers[terms - 2][k].abs() / 4.0
     truncation = tail * fourth * fourth * fourth / 512.0
-    rounding = top * F64.epsilon() * (8.0 + 4.0 * F64(@deepest))
     covers = (drift[k] <= max_drift)
       & ((place[0][k] <= @place(k, @from[k])) | (@from[k] < 0.0))
       & (@place(k, @to[k]) <= place[rays - 1][k])
-    fitted.error[k] = if covers { truncation + rounding } else { F64.infinity() }
+    fitted.error[k] = if covers { truncation + rounding(top, @deepest) } else { F64.infinity() }
     fitted.bend[k] = curvature[k] * @scale[k] * @scale[k] / 2.0
     fitted.squeeze[k] = change[k] * @scale[k]  // This is twice what Newton's method would give.
   }
 }
+
+// The most that rounding adds to a curve's error, given the top of the first shell.
+pub inline fn rounding(top: F64, shell: Size) -> F64 { top * F64.epsilon() * (8.0 + 4.0 * F64(shell)) }
 
 // The times that one lane's curve gives for eight distances.
 pub inline fn Curves.times(self, fans: Fans, lane: Int, distances: Row) -> Row {

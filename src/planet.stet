@@ -24,6 +24,9 @@ pub data Ray {
   seconds: F64,
 }
 
+// The time to a station near where the ray lands.
+pub fn Ray.time_at(self, distance: F64) -> F64 { @seconds + @parameter * (distance - @distance) }
+
 // Whether boundaries at these depths leave every layer, and the core, some thickness.
 pub fn Planet.has_room_for(self, depths: [F64]) -> Bool {
   thicknesses(depths).all(thickness => thickness > 0.0) and depths.all(depth => depth < @radius)
@@ -57,7 +60,7 @@ pub fn first_arrivals(shells: [Shell], distances: [F64], edit seconds: [F64]) {
     for i, distance in distances {
       if flattest.distance - tolerance / 2.0 <= distance <= steepest.distance + tolerance / 2.0 {
         ray = aim(above, last, ray, steepest.dip, distance)
-        seconds[i] = min(seconds[i], ray.seconds + ray.parameter * (distance - ray.distance))
+        seconds[i] = min(seconds[i], ray.time_at(distance))
       }
     }
   }
