@@ -9,9 +9,7 @@
 import arrays
 import math { pi }
 import ./planet { Ray, Shell }
-
-pub const lanes = 8
-pub type Row = [F64; lanes]
+import ./rows { Row, greater, lanes, lesser, row, zeros }
 
 const rays = 6
 pub const terms = 2 * rays
@@ -23,7 +21,16 @@ const max_drift = 0.04
 const max_dip = 1.5
 
 // The rays for one curve, which has to cover the distances from `from` to `to`, in radians.
-pub type Fan { shell: Size, pub readonly from: F64, pub readonly to: F64, rays: [Ray; rays] }
+pub type Fan {
+  pub readonly shell: Size,
+  pub readonly from: F64,
+  pub readonly to: F64,
+  rays: [Ray; rays],
+
+  // Its half-width in angle, over its distance from the complex angle at which a ray would graze
+  // the shell above. The curve has a singularity there, so its terms shrink by about this factor.
+  pub readonly decay: F64,
+}
 
 // Spreads rays over a stretch, with some room for them to drift as the layers change.
 pub fn Fan.new(shells: [Shell], shell: Size, from: F64, to: F64) -> Fan {
@@ -39,16 +46,9 @@ pub fn Fan.new(shells: [Shell], shell: Size, from: F64, to: F64) -> Fan {
     spread[i] = ray
   }
 
-  Fan { shell, from, to, rays: spread }
-}
-
-// The fan's half-width in angle, over its distance from the complex angle at which a ray would
-// graze the shell above. The curve has a singularity there, so the polynomial's terms shrink by
-// about this factor each.
-pub fn Fan.decay(self, shells: [Shell]) -> F64 {
-  (low, high) = (@rays[0].dip.atan(), @rays[rays - 1].dip.atan())
-  grazing = if @shell == 0 { pi } else { (shells[@shell - 1].bottom / shells[@shell].top).acosh() }
-  (high - low) / (high + low).hypot(grazing)
+  (low, high) = (spread[0].dip.atan(), ray.dip.atan())
+  grazing = if above.last() is some(upper) { (upper.bottom / last.top).acosh() } else { pi }
+  Fan { shell, from, to, rays: spread, decay: (high - low) / (high + low).hypot(grazing) }
 }
 
 // Up to eight fans, side by side. Spare lanes repeat the last one.
@@ -59,6 +59,7 @@ pub type Fans {
   to: Row,
   center: Row,
   scale: Row,  // a distance's place on a curve is (distance - center) * scale, from -1 to 1
+  decay: Row,
   rays: [Rays; rays],
 }
 
@@ -69,12 +70,6 @@ type Rays {
   distance: Row,  // where it first landed
   x: Row,         // (x, y) is (cos, sin), turned back by half that distance
   y: Row,
-}
-
-pub inline fn row(lane: fn(Int) -> F64) -> Row {
-  var made = [0.0; lanes]
-  for k in 0..lanes { made[k] = lane(k) }
-  made
 }
 
 pub fn Fans.new(fans: [Fan]) -> Fans {
@@ -91,6 +86,7 @@ pub fn Fans.new(fans: [Fan]) -> Fans {
     to: row(k => all[k].to),
     center: row(k => (all[k].rays[rays - 1].distance + all[k].rays[0].distance) / 2.0),
     scale: row(k => 2.0 / (all[k].rays[rays - 1].distance - all[k].rays[0].distance)),
+    decay: row(k => all[k].decay),
     rays: arrays.map(places, i => Rays(arrays.map(all, fan => fan.rays[i]))),
   }
 }
@@ -109,8 +105,6 @@ fn Rays.new(traced: [Ray; lanes]) -> Rays {
 pub inline fn Fans.place(self, lane: Int, distance: F64) -> F64 {
   (distance - @center[lane]) * @scale[lane]
 }
-
-const zeros = [0.0; lanes]
 
 // The curves of eight fans, for some layers.
 pub data Curves {
@@ -177,17 +171,19 @@ pub inline fn Fans.fit(self, shells: [Shell], edit fitted: Curves) {
   }
 
   var place = [zeros; rays], slope = [zeros; rays], drift = zeros
+  reach = row(k => 1.0 / @scale[k])
   for i in 0..rays {
     for k in 0..lanes {
       moved = 2.0 * small_arcsine(y[i][k])
-      drift[k] = if moved.abs() <= drift[k] { drift[k] } else { moved.abs() }
+      drift[k] = greater(drift[k], moved.abs())
       place[i][k] = (@rays[i].distance[k] - @center[k] + moved) * @scale[k]
-      slope[i][k] = parameter[i][k] / @scale[k]
+      slope[i][k] = parameter[i][k] * reach[k]
       seconds[i][k] *= 2.0
     }
   }
 
-  fitted.powers = interpolate(place, seconds, slope)
+  powers = interpolate(place, seconds, slope)
+  for i in 0..terms { fitted.powers[i] = powers[i] }
   (fitted.start, fitted.start_slope) = (place[0], slope[0])
   @estimate_errors(place, drift, shells[0].top, edit fitted)
 }
@@ -253,18 +249,23 @@ inline fn Fans.estimate_errors(
     for k in 0..lanes {
       earlier = (@rays[i - 1].dip[k] - @rays[i - 2].dip[k]) * (place[i][k] - place[i - 1][k])
       later = (@rays[i].dip[k] - @rays[i - 1].dip[k]) * (place[i - 1][k] - place[i - 2][k])
-      rate = 2.0 * (later - earlier).abs() / (min(earlier, later) * (place[i][k] - place[i - 2][k]))
-      change[k] = max(change[k], rate)
+      rate =
+        2.0 * (later - earlier).abs() / (lesser(earlier, later) * (place[i][k] - place[i - 2][k]))
+      change[k] = greater(change[k], rate)
     }
   }
 
   for k in 0..lanes {
     // The truncation error is the first term that's left out, times at most 1.5 / 1024 for rays
-    // from -1 to 1. That term is taken to be as large as the last two, and is usually a tenth.
+    // from -1 to 1. Each of the last four terms gives an estimate of that term, and their sum is
+    // then taken ten times over. On 470,000 random curves, the true error was at most a sixth of
+    // it.
+    decay = greater(@decay[k], 1.5 * change[k])
+    var next_term = 0.0
+    for i in terms - 4..terms { next_term = (next_term + fitted.powers[i][k].abs()) * decay }
     half = (place[rays - 1][k] - place[0][k]) / 2.0
     fourth = half * half * half * half
-    tail = fitted.powers[terms - 1][k].abs() + fitted.powers[terms - 2][k].abs() / 4.0
-    truncation = tail * fourth * fourth * fourth / 512.0
+    truncation = next_term * fourth * fourth * fourth / 64.0
     covers = (drift[k] <= max_drift)
       & ((place[0][k] <= @place(k, @from[k])) | (@from[k] < 0.0))
       & (@place(k, @to[k]) <= place[rays - 1][k])
@@ -275,13 +276,15 @@ inline fn Fans.estimate_errors(
 }
 
 // The most that rounding adds to a curve's error, given the top of the first shell.
-pub inline fn rounding(top: F64, shell: Size) -> F64 { top * F64.epsilon() * (8.0 + 4.0 * F64(shell)) }
+pub inline fn rounding(top: F64, shell: Size) -> F64 {
+  top * F64.epsilon() * (8.0 + 4.0 * F64(shell))
+}
 
 // The times that one lane's curve gives for eight distances.
 pub inline fn Curves.times(self, fans: Fans, lane: Int, distances: Row) -> Row {
   row(k => {
     wanted = fans.place(lane, distances[k])
-    at = if wanted < @start[lane] { @start[lane] } else { wanted }
+    at = greater(wanted, @start[lane])
     var even = @powers[terms - 2][lane], odd = @powers[terms - 1][lane]
     for i in reverse 0..rays - 1 {
       even = even.mul_add(at * at, @powers[2 * i][lane])

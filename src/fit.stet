@@ -3,7 +3,11 @@ import ./planet
 import ./survey { Survey }
 
 // How many arrivals are traced between looks for a cancel. That takes around ten microseconds.
-const batch_size = 128
+pub const batch_size = 128
+
+// Half the sum of the squared residuals, in sigmas. Tracing every ray gives a number that's within
+// `error` of this value.
+pub data Misfit { value: F64, error: F64 = 0.0 }
 
 // Only this module can make a Fit, so a misfit can't be parted from the depths that it belongs to.
 pub type Fit {

@@ -31,11 +31,16 @@ pub data Layout { zones: List<Zone>, fans: List<List<Fan>> }
 pub fn Layout.of(shells: [Shell], arrivals: [Arrival]) -> Layout? {
   if not has_contrast(shells) { return none }
 
+  // Among many thin layers, wide zones can join into one that's too wide for a curve.
+  lay_out(shells, arrivals, max_reach) else lay_out(shells, arrivals, max_reach / 4.0)
+}
+
+fn lay_out(shells: [Shell], arrivals: [Arrival], reach: F64) -> Layout? {
   (nearest, farthest) = (arrivals[0].radians, arrivals[arrivals.size - 1].radians)
   precision = arrivals.sum(arrival => 1.0 / arrival.sigma)
   count = F64(arrivals.size)
-  zones =
-    zones_of(shells, nearest, farthest, leeway * (count * F64(shells.size)).sqrt() / precision)
+  seconds = leeway * (count * F64(shells.size)).sqrt() / precision
+  zones = zones_of(shells, nearest, farthest, seconds, reach)
 
   // An error in the misfit makes some samples need every ray traced, which costs more the more
   // arrivals there are. This about balances that cost against the cost of more curves.
@@ -59,7 +64,7 @@ pub fn Layout.of(shells: [Shell], arrivals: [Arrival]) -> Layout? {
   Layout { zones, fans }
 }
 
-pub fn has_contrast(shells: [Shell]) -> Bool {
+fn has_contrast(shells: [Shell]) -> Bool {
   for i in 1..shells.size {
     if not (shells[i - 1].bottom >= min_contrast * shells[i].top > 0.0) { return false }
   }
@@ -70,7 +75,7 @@ pub fn has_contrast(shells: [Shell]) -> Bool {
 // Where a shell becomes first, and how many seconds per radian it then gains on the one before.
 data Takeover { shell: Size, distance: F64, gain: F64 }
 
-fn zones_of(shells: [Shell], nearest: F64, farthest: F64, seconds: F64) -> List<Zone> {
+fn zones_of(shells: [Shell], nearest: F64, farthest: F64, seconds: F64, widest: F64) -> List<Zone> {
   var winners: List<Takeover> = [Takeover { shell: 0, distance: -1.0, gain: 0.0 }]
   for shell in 1..shells.size {
     // A shell that's overtaken before its own takeover is never first.
@@ -87,7 +92,7 @@ fn zones_of(shells: [Shell], nearest: F64, farthest: F64, seconds: F64) -> List<
 
   var zones = List<Zone>()
   for i in 1..winners.size {
-    reach = min(seconds / winners[i].gain.abs(), max_reach)
+    reach = min(seconds / winners[i].gain.abs(), widest)
     var zone = Zone {
       from: (winners[i].distance - reach).clamp(nearest, farthest),
       to: (winners[i].distance + reach).clamp(nearest, farthest),
@@ -138,14 +143,13 @@ fn Stretch.cover(self, shells: [Shell], wanted_error: F64) -> List<Fan>? {
     end = @end_near(from, from + width)
     fan = Fan(shells, @shell, from, end)
     excess = Fans([fan]).curves(shells).error[0] / wanted_error
-    decay = fan.decay(shells)
     if not excess.is_finite() { return none }
 
     // The error grows with about the eleventh power of the width.
-    width = (end - from) * min(0.95 * excess.pow(-1.0 / 11.0), 0.95 * max_decay / decay)
+    width = (end - from) * min(0.95 * excess.pow(-1.0 / 11.0), 0.95 * max_decay / fan.decay)
     can_narrow = @end_near(from, from + width) < end
-    if (excess > 1.0 or decay > max_decay) and can_narrow { continue }
-    if decay > max_decay { return none }
+    if (excess > 1.0 or fan.decay > max_decay) and can_narrow { continue }
+    if fan.decay > max_decay { return none }
 
     fans.push(fan)
     if end == @to { return fans }

@@ -1,0 +1,327 @@
+// A quick way to the misfit of any layers near some given ones, with a bound on its error.
+//
+// Outside the layout's zones, each arrival belongs to one curve. The sum of those arrivals' squared
+// residuals is a quadratic in the curve's coefficients, so they're added up just once, when the
+// sketch is made. An evaluation then only fits the curves and visits the arrivals in the zones.
+import math { pi }
+import cpu/simd512
+import ./curves { Curves, Fan, Fans, terms }
+import ./fit { Misfit, batch_size }
+import ./layout { Layout, Zone }
+import ./planet { Shell, tolerance }
+import ./rows { Row, greater, lanes, largest, lesser, row, total, zeros }
+import ./survey { Arrival }
+
+// Over a wider gap between arrivals, in radians, one step of Newton's method is seldom enough.
+const max_small_gap = 3e-3
+
+pub type Sketch {
+  groups: List<Group>,
+  contests: List<Contest>,
+  arrivals: Size,
+  fitted: List<Curves>,  // each group's curves, for the layers that were last evaluated
+}
+
+// Eight curves, and sums over their arrivals. A weight is 1 / sigma^2, and a residual is from the
+// curve as it first was.
+type Group {
+  fans: Fans,
+  first_powers: [Row; terms],
+  squares: Row = zeros,                            // weight * residual^2
+  pulls: [Row; terms] = [zeros; terms],            // weight * residual * place^i
+  moments: [Row; 2 * terms] = [zeros; 2 * terms],  // weight * place^i
+
+  // These say how far errors in the times can move the misfit, and include the zones' arrivals.
+  by_residual: Exposure = Exposure {},  // weight * |residual|
+  by_weight: Exposure = Exposure {},    // weight
+}
+
+// `planet.first_arrivals` accepts a ray that misses by up to the tolerance, but a step of Newton's
+// method across a small gap between arrivals leaves far less.
+data Exposure {
+  all: Row = zeros,
+  loose: Row = zeros,  // the arrivals that may be missed by the whole tolerance
+  tight: Row = zeros,  // the rest, each times the fourth power of its gap
+}
+
+// A zone, with a curve for each of its shells. The first two entries are the zone's own ends, and
+// have no weight.
+type Contest {
+  zone: Zone,
+  curves: List<Size>,
+  entries: List<Entries>,
+
+  // Whether there are arrivals before and after the zone.
+  is_after_some: Bool,
+  is_before_some: Bool,
+}
+
+data Entries { distance: Row, seconds: Row = zeros, inverse_sigma: Row = zeros }
+
+// Returns none if polynomials don't suit these shells.
+pub fn Sketch.of(shells: [Shell], arrivals: [Arrival]) -> Sketch? {
+  laid_out = try Layout.of(shells, arrivals)
+  fans = laid_out.fans.flatten()
+  var sketch = Sketch { groups: [], contests: [], arrivals: arrivals.size, fitted: [] }
+  for some_fans in fans.chunks(lanes) {
+    grouped = Fans(some_fans)
+    fitted = grouped.curves(shells)
+    sketch.groups.push(Group { fans: grouped, first_powers: fitted.powers })
+    sketch.fitted.push(fitted)
+  }
+
+  var done: Size = 0
+  for zone in laid_out.zones {
+    begin = arrivals.partition_point(arrival => arrival.radians < zone.from)
+    for curve, fan in fans {
+      if fan.shell != zone.first_shell { continue }
+      end = min(begin, arrivals.partition_point(arrival => arrival.radians <= fan.to))
+      done = sketch.add_up(curve, arrivals, done, end)
+    }
+
+    done = arrivals.partition_point(arrival => arrival.radians <= zone.to)
+    sketch.add_contest(zone, fans, arrivals, begin, done)
+  }
+
+  for curve, fan in fans {
+    if fan.shell != shells.size - 1 { continue }
+    done = sketch.add_up(
+      curve,
+      arrivals,
+      done,
+      arrivals.partition_point(arrival => arrival.radians <= fan.to),
+    )
+  }
+
+  sketch
+}
+
+// Gives the arrivals from `begin` up to `end`, if any, to one curve. Returns where they end.
+simd fn Sketch.add_up(edit self, curve: Size, arrivals: [Arrival], begin: Size, end: Size) -> Size {
+  simd512.enable()
+  lane = curve % lanes
+  var squares = zeros, pulls = [zeros; terms], moments = [zeros; 2 * terms]
+  for at in begin..end by lanes {
+    some_arrivals = arrivals[at..min(at + lanes, end)]
+    entries = Entries.of(some_arrivals)
+    times = @times(curve, entries.distance)
+    residual = row(k => entries.seconds[k] - times[k])
+    @groups[curve / lanes].expose(lane, arrivals, at, residual[..some_arrivals.size])
+
+    place = row(k => @groups[curve / lanes].fans.place(lane, entries.distance[k]))
+    var term = row(k => entries.inverse_sigma[k] * entries.inverse_sigma[k])
+    for k in 0..lanes { squares[k] += term[k] * residual[k] * residual[k] }
+    for i in 0..2 * terms {
+      for k in 0..lanes { moments[i][k] += term[k] }
+      if i < terms {
+        for k in 0..lanes { pulls[i][k] += term[k] * residual[k] }
+      }
+
+      for k in 0..lanes { term[k] *= place[k] }
+    }
+  }
+
+  edit group = @groups[curve / lanes]
+  group.squares[lane] = total(squares)
+  for i in 0..terms { group.pulls[i][lane] = total(pulls[i]) }
+  for i in 0..2 * terms { group.moments[i][lane] = total(moments[i]) }
+  max(begin, end)
+}
+
+// Spare lanes have no weight.
+inline fn Entries.of(arrivals: [Arrival]) -> Entries {
+  var entries = Entries { distance: [arrivals[0].radians; lanes] }
+  for k, arrival in arrivals {
+    entries.distance[k] = arrival.radians
+    entries.seconds[k] = arrival.seconds
+    entries.inverse_sigma[k] = 1.0 / arrival.sigma
+  }
+
+  entries
+}
+
+fn Sketch.add_contest(
+  edit self,
+  zone: Zone,
+  fans: [Fan],
+  arrivals: [Arrival],
+  begin: Size,
+  end: Size,
+) {
+  var rivals = List<Size>()
+  for shell in zone.first_shell..=zone.last_shell {
+    rivals.push(
+      fans.find_where(fan => fan.shell == shell and fan.from <= zone.from and zone.to <= fan.to)
+        else panic("a layout never divides a zone")
+    )
+  }
+
+  for at in begin..end by lanes {
+    some_arrivals = arrivals[at..min(at + lanes, end)]
+    entries = Entries.of(some_arrivals)
+    first = @first_times(rivals, entries.distance)
+    residual = row(k => entries.seconds[k] - first[k])
+    for curve in rivals {
+      @groups[curve / lanes].expose(curve % lanes, arrivals, at, residual[..some_arrivals.size])
+    }
+  }
+
+  ends =
+    [zone.from, zone.to].map(radians => Arrival { radians, seconds: 0.0, sigma: F64.infinity() })
+  @contests.push(Contest {
+    zone,
+    curves: rivals,
+    entries: (ends + arrivals[begin..end]).chunks(lanes).map(Entries.of),
+    is_after_some: begin > 0,
+    is_before_some: end < arrivals.size,
+  })
+}
+
+// Counts the arrivals from `begin` on, one for each residual, in a curve's exposure.
+fn Group.expose(edit self, lane: Size, arrivals: [Arrival], begin: Size, residuals: [F64]) {
+  for i, residual in residuals {
+    arrival = arrivals[begin + i]
+    gap = if (begin + i) % batch_size == 0 {
+      pi
+    } else {
+      arrival.radians - arrivals[begin + i - 1].radians
+    }
+
+    // The last ray may already be near enough, and at the antipode a step can leave its bracket.
+    is_tight = 2.5 * tolerance < gap < max_small_gap and arrival.radians < pi - max_small_gap
+    tight = if is_tight { (gap + tolerance).powi(4) } else { 0.0 }
+    weight = 1.0 / (arrival.sigma * arrival.sigma)
+    @by_residual.add(lane, weight * residual.abs(), tight)
+    @by_weight.add(lane, weight, tight)
+  }
+}
+
+fn Exposure.add(edit self, lane: Size, amount: F64, tight: F64) {
+  @all[lane] += amount
+  if tight == 0.0 { @loose[lane] += amount } else { @tight[lane] += amount * tight }
+}
+
+// The sum of this exposure's amounts, each times the most that its arrival's time could be out by.
+inline fn Exposure.to(self, fitted: Curves) -> Row {
+  row(k => {
+    any_miss = @all[k] * (tolerance * tolerance)
+    misses = @loose[k] * (tolerance * tolerance) + @tight[k] * fitted.squeeze[k] * fitted.squeeze[k]
+    @all[k] * fitted.error[k] + fitted.bend[k] * lesser(misses, any_miss)
+  })
+}
+
+inline fn Sketch.times(self, curve: Size, distances: Row) -> Row {
+  @fitted[curve / lanes].times(@groups[curve / lanes].fans, curve % lanes, distances)
+}
+
+inline fn Sketch.first_times(self, rivals: [Size], distances: Row) -> Row {
+  var first = [F64.infinity(); lanes]
+  for curve in rivals {
+    times = @times(curve, distances)
+    for k in 0..lanes { first[k] = lesser(first[k], times[k]) }
+  }
+
+  first
+}
+
+// Estimates the misfit that tracing every ray gives. Returns none if the shells have moved too far.
+pub simd fn Sketch.misfit(edit self, shells: [Shell]) -> Misfit? {
+  simd512.enable()
+  var totals = Totals {}
+  for i, group in @groups {
+    group.fans.fit(shells, edit @fitted[i])
+    totals.add(group, @fitted[i])
+  }
+
+  // If a zone's first shell leads at its near end, no later shell is first before the zone, and
+  // likewise at the far end. So the arrivals outside the zones are still on the right curves.
+  var lead = F64.infinity()
+  for contest in @contests {
+    ends = contest.entries[0]
+    var first = @times(contest.curves[0], ends.distance)
+    var near_lead = F64.infinity(), far_lead = 0.0
+    near_time = first[0]
+    for curve in contest.curves[1..] {
+      times = @times(curve, ends.distance)
+      near_lead = lesser(near_lead, times[0] - near_time)
+      far_lead = first[1] - times[1]
+      for k in 0..lanes { first[k] = lesser(first[k], times[k]) }
+    }
+
+    if contest.is_after_some { lead = lesser(lead, near_lead) }
+    if contest.is_before_some { lead = lesser(lead, far_lead) }
+    totals.add_residuals(ends, first)
+    for entries in contest.entries[1..] {
+      totals.add_residuals(entries, @first_times(contest.curves, entries.distance))
+    }
+  }
+
+  worst_time = largest(totals.worst_time)
+  shift = largest(totals.shift) + worst_time
+  squares = total(totals.squares)
+
+  // Both ways of adding up the squares may round once for each arrival.
+  rounding = F64(@arrivals + 100) * F64.epsilon()
+  error = total(row(k => {
+    size = totals.first_squares[k] + shift * (2.0 * totals.residuals[k] + shift * totals.weights[k])
+    totals.by_residual[k] + shift * totals.by_weight[k] + rounding * size
+  })) + rounding * squares
+
+  if lead > 4.0 * worst_time and error < F64.infinity() {
+    Misfit { value: squares / 2.0, error }
+  } else {
+    none
+  }
+}
+
+// What an evaluation adds up, in lanes that are combined at the end.
+data Totals {
+  squares: Row = zeros,
+  shift: Row = zeros,       // the most that a curve has moved since the sketch was made, in seconds
+  worst_time: Row = zeros,  // the most that any time could be out by
+  by_residual: Row = zeros,
+  by_weight: Row = zeros,
+  first_squares: Row = zeros,
+  residuals: Row = zeros,
+  weights: Row = zeros,
+}
+
+inline fn Totals.add(edit self, group: Group, fitted: Curves) {
+  var change = [zeros; terms], shift = zeros, squares = group.squares
+  for i in 0..terms {
+    change[i] = row(k => fitted.powers[i][k] - group.first_powers[i][k])
+    for k in 0..lanes { shift[k] += change[i][k].abs() }
+  }
+
+  for i in 0..terms {
+    var factor = row(k => (0.5 * change[i][k]).mul_add(group.moments[2 * i][k], -group.pulls[i][k]))
+    for j in 0..terms {
+      if j < i {
+        factor = row(k => change[j][k].mul_add(group.moments[i + j][k], factor[k]))
+      }
+    }
+
+    squares = row(k => (2.0 * change[i][k]).mul_add(factor[k], squares[k]))
+  }
+
+  by_residual = group.by_residual.to(fitted)
+  by_weight = group.by_weight.to(fitted)
+  for k in 0..lanes {
+    @squares[k] += squares[k]
+    @shift[k] = greater(@shift[k], shift[k])
+    @worst_time[k] =
+      greater(@worst_time[k], fitted.error[k] + fitted.bend[k] * (tolerance * tolerance))
+    @by_residual[k] += by_residual[k]
+    @by_weight[k] += by_weight[k]
+    @first_squares[k] += group.squares[k]
+    @residuals[k] += group.by_residual.all[k]
+    @weights[k] += group.by_weight.all[k]
+  }
+}
+
+inline fn Totals.add_residuals(edit self, entries: Entries, times: Row) {
+  for k in 0..lanes {
+    sigmas = (entries.seconds[k] - times[k]) * entries.inverse_sigma[k]
+    @squares[k] += sigmas * sigmas
+  }
+}
