@@ -1,6 +1,6 @@
 // An evaluation: how well some layers explain a survey's arrivals. This is the chain's slow part.
-import ./planet
-import ./survey { Survey }
+import ./planet { Shell }
+import ./survey { Arrival, Survey }
 
 // How many arrivals are traced between looks for a cancel. That takes around ten microseconds.
 pub const batch_size = 128
@@ -26,16 +26,36 @@ pub fn evaluate_while(observed: Survey, take depths: List<F64>, is_wanted: fn() 
   if not observed.planet.has_room_for(depths) { return Fit { depths, misfit: none } }
 
   shells = observed.planet.shells(depths)
+  Fit {
+    depths,
+    misfit: try trace_all(observed.arrivals, shells, (_, _) => (0, depths.size), is_wanted),
+  }
+}
+
+// Finds the misfit by tracing a ray to each station. `rivals` gives the shallowest and the deepest
+// shell that may be first between two distances. Returns none as soon as `is_wanted` is false.
+pub fn trace_all(
+  arrivals: [Arrival],
+  shells: [Shell],
+  rivals: fn(F64, F64) -> (Size, Size),
+  is_wanted: fn() -> Bool,
+) -> F64? {
   var distances = [0.0; batch_size], predicted = [0.0; batch_size], squares = 0.0
-  for batch in observed.arrivals.chunks(batch_size) {
+  for batch in arrivals.chunks(batch_size) {
     if not is_wanted() { return none }
     for i, arrival in batch { distances[i] = arrival.radians }
-    planet.first_arrivals(shells, distances[..batch.size], edit predicted[..batch.size])
+    (shallowest, deepest) = rivals(distances[0], distances[batch.size - 1])
+    planet.first_arrivals(
+      shells[..=deepest],
+      distances[..batch.size],
+      edit predicted[..batch.size],
+      shallowest,
+    )
     for i, arrival in batch {
       residual = (arrival.seconds - predicted[i]) / arrival.sigma
       squares += residual * residual
     }
   }
 
-  Fit { depths, misfit: squares / 2.0 }
+  squares / 2.0
 }

@@ -29,30 +29,50 @@ pub fn Ray.time_at(self, distance: F64) -> F64 { @seconds + @parameter * (distan
 
 // Whether boundaries at these depths leave every layer, and the core, some thickness.
 pub fn Planet.has_room_for(self, depths: [F64]) -> Bool {
-  thicknesses(depths).all(thickness => thickness > 0.0) and depths.all(depth => depth < @radius)
+  var above = 0.0
+  for depth in depths {
+    if not (above < depth) { return false }
+    above = depth
+  }
+
+  above < @radius
 }
 
 pub fn thicknesses(depths: [F64]) -> List<F64> {
-  List.filled_by(depths.size, i => if i == 0 { depths[0] } else { depths[i] - depths[i - 1] })
+  List.filled_by(depths.size, i => thickness(depths, i))
+}
+
+pub fn thickness(depths: [F64], layer: Size) -> F64 {
+  if layer == 0 { depths[0] } else { depths[layer] - depths[layer - 1] }
 }
 
 pub fn Planet.shells(self, depths: [F64]) -> List<Shell> {
   require @speeds.size == depths.size + 1
 
-  List.filled_by(@speeds.size, i => {
-    top = if i == 0 { @radius } else { @radius - depths[i - 1] }
-    bottom = if i == depths.size { 0.0 } else { @radius - depths[i] }
-    Shell { top: top / @speeds[i], bottom: bottom / @speeds[i] }
-  })
+  var shells = List.filled(@speeds.size, Shell { top: @radius / @speeds[0], bottom: 0.0 })
+  for boundary, depth in depths { @move_boundary(edit shells, boundary, depth) }
+  shells
+}
+
+pub inline fn Planet.move_boundary(self, edit shells: [Shell], boundary: Size, depth: F64) {
+  shells[boundary].bottom = (@radius - depth) / @speeds[boundary]
+  shells[boundary + 1].top = (@radius - depth) / @speeds[boundary + 1]
 }
 
 // Works out when the first wave reaches each distance, in radians from 0 to pi. Each search starts
-// from the last ray found, so with sorted distances it usually traces only one more.
-pub fn first_arrivals(shells: [Shell], distances: [F64], edit seconds: [F64]) {
+// from the last ray found, so with sorted distances it usually traces only one more. Rays that turn
+// above the shell `shallowest` are left out.
+pub fn first_arrivals(
+  shells: [Shell],
+  distances: [F64],
+  edit seconds: [F64],
+  shallowest: Size = 0,
+) {
   require seconds.size == distances.size
 
   seconds.fill(F64.infinity())
   for index, last in shells {
+    if index < shallowest { continue }
     above = shells[..index]
     steepest = trace_ray(above, last, ((last.top - last.bottom) / (last.top + last.bottom)).sqrt())
     flattest = trace_ray(above, last, 0.0)

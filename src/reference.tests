@@ -1,7 +1,8 @@
-// A plain Metropolis loop for other tests to compare with. It shares only the misfit with the code.
+// A plain Metropolis loop for other tests to compare with. It shares only the tracing of rays with
+// the code.
 import random
 import ./chain { Sample }
-import ./fit
+import ./planet { Shell }
 import ./survey { Survey }
 
 pub fn samples(observed: Survey, seed: u64, burn_in: Size, steps: Size) -> List<Sample> {
@@ -29,8 +30,31 @@ pub fn samples(observed: Survey, seed: u64, burn_in: Size, steps: Size) -> List<
   found
 }
 
+// Traces rays in every shell to every station, starting afresh after each 128 stations.
 pub fn misfit_of(observed: Survey, depths: [F64]) -> F64 {
-  fit.evaluate(observed, depths).misfit else F64.infinity()
+  radius = observed.planet.radius
+  if planet.thicknesses(depths).any(km => km <= 0.0) or depths.any(depth => depth >= radius) {
+    return F64.infinity()
+  }
+
+  radii = [radius] + depths.map(depth => radius - depth) + [0.0]
+  speeds = observed.planet.speeds
+  shells = List.filled_by(speeds.size, i => Shell {
+    top: radii[i] / speeds[i],
+    bottom: radii[i + 1] / speeds[i],
+  })
+
+  var squares = 0.0
+  for batch in observed.arrivals.chunks(128) {
+    var predicted = List.filled(batch.size, 0.0)
+    planet.first_arrivals(shells, batch.map(arrival => arrival.radians), edit predicted)
+    for i, arrival in batch {
+      residual = (arrival.seconds - predicted[i]) / arrival.sigma
+      squares += residual * residual
+    }
+  }
+
+  squares / 2.0
 }
 
 // A survey whose one arrival says nothing, so that many proposals are impossible planets.

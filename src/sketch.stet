@@ -274,6 +274,14 @@ pub simd fn Sketch.misfit(edit self, shells: [Shell]) -> Misfit? {
   }
 }
 
+// The shallowest and the deepest shell that may be first between two distances, for any shells that
+// `misfit` accepts.
+pub fn Sketch.rivals(self, near: F64, far: F64) -> (Size, Size) {
+  shallowest = @contests.first_where(contest => near <= contest.zone.to)?.zone.first_shell
+  deepest = @contests.last_where(contest => contest.zone.from <= far)?.zone.last_shell
+  (shallowest else @contests[@contests.size - 1].zone.last_shell, deepest else 0)
+}
+
 // What an evaluation adds up, in lanes that are combined at the end.
 data Totals {
   squares: Row = zeros,
