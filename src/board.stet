@@ -1,11 +1,12 @@
 // The state that workers share: the chain, and the tree of guesses ahead of it. It knows nothing of
 // threads, so a test can make its calls in any order.
 import ./branch { Branch, Node, Route, Ticket, horizon }
-import ./chain { Chain, Sample }
-import ./fit { Fit }
+import ./chain { Chain, Leg }
+import ./evaluator { Evaluation }
 import ./forecast { Forecast, certain }
+import ./step { Step }
 
-pub data Job { ticket: Ticket, depths: List<F64> }
+pub data Job { ticket: Ticket, step: Step, is_in_doubt: Bool }
 
 // Counts of evaluations. Those that started and never finish are the ones that a cancel cut short.
 pub data Work { started: Int = 0, finished: Int = 0 }
@@ -16,7 +17,7 @@ pub type Board {
   ahead: Branch = :open,  // begins with the chain's next step
   forecast: Forecast,
   steps_left: Size = 0,
-  samples: List<Sample> = [],  // settled, and not yet collected
+  is_in_doubt: Bool = false,  // whether the chain's next step needs exact misfits
 
   // If the worker on the chain's next step stalls, this stops the others from guessing forever.
   max_nodes: Size,
@@ -35,7 +36,7 @@ pub fn Board.is_finished(self) -> Bool { @steps_left == 0 }
 
 pub fn Board.work_done(self) -> Work { @work }
 
-pub fn Board.collect(edit self) -> List<Sample> { replace(edit @samples, []) }
+pub fn Board.collect(edit self) -> Leg { @chain.collect() }
 
 // Gives a free worker the likeliest open branch, or none if there's nothing to do for now.
 pub fn Board.assign(edit self) -> Job? {
@@ -57,12 +58,12 @@ pub fn Board.assign(edit self) -> Job? {
     if (old self).is_wanted(ticket) { @is_wanted(ticket) }
   }
 
-  claim identical(@chain, old @chain) and identical(@samples, old @samples)
+  claim identical(@chain, old @chain)
 
   if @ahead.node_count() >= @max_nodes { return none }
   best = try @ahead.likeliest(certain, min(@steps_left, horizon))
   step = @ahead.step_at(best.route) else @chain.next
-  job = Job { ticket: @work.started, depths: step.proposal() }
+  job = Job { ticket: @work.started, step, is_in_doubt: @is_in_doubt and @ahead is :open }
   acceptance = @forecast.chance_of_accepting(step.draw)
   @ahead.graft(best.route, Node { step, ticket: job.ticket, acceptance })
   @work.started += 1
@@ -73,7 +74,7 @@ pub fn Board.assign(edit self) -> Job? {
 pub fn Board.is_wanted(self, ticket: Ticket) -> Bool { @ahead.has(ticket) }
 
 // Takes a job's result, and moves the chain through every step that's now ready.
-pub fn Board.finish(edit self, ticket: Ticket, evaluated: Fit) {
+pub fn Board.finish(edit self, ticket: Ticket, evaluated: Evaluation) {
   // A result from a discarded branch changes nothing but the count of evaluations.
   claim if not (old self).is_wanted(ticket) { identical(self, Board { ..old self, work: @work }) }
 
@@ -83,11 +84,16 @@ pub fn Board.finish(edit self, ticket: Ticket, evaluated: Fit) {
   @ahead.record(ticket, evaluated)
   while edit @ahead is :taken(root) and root.result is some(proposed) {
     // allow(slow-guard): comparing a few depths costs nothing beside the evaluation.
-    sample = @chain.advance(proposed)
-    @forecast.learn(root.step.draw, sample.is_accepted)
-    edit survivor = if sample.is_accepted { root.if_accepted } else { root.if_rejected }
+    verdict = @chain.follow(proposed)
+    @is_in_doubt = verdict is none
+    is_accepted = verdict else {
+      @ahead = :open
+      return
+    }
+
+    @forecast.learn(root.step.draw, is_accepted)
+    edit survivor = if is_accepted { root.if_accepted } else { root.if_rejected }
     @ahead = replace(edit survivor, :ruled_out)
-    @samples.push(sample)
     @steps_left -= 1
   }
 

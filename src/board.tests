@@ -1,7 +1,8 @@
 import random
+import ./evaluator { Evaluator }
 import ./example
 import ./reference
-import ./step { Plan, Step }
+import ./step { Plan }
 import ./survey { Survey }
 
 // The model has no tree. It lists every job, with all the decisions that it supposes.
@@ -29,8 +30,8 @@ fn Model.acceptance(self, decisions: [Bool]) -> F64 {
   }
 
   tried = @step_after(decisions)
-  gain =
-    reference.misfit_of(@observed, tried.depths) - reference.misfit_of(@observed, guess.job.depths)
+  gain = reference.misfit_of(@observed, tried.depths)
+    - reference.misfit_of(@observed, guess.job.step.proposal())
   if tried.draw.luck < gain.exp() { 1.0 } else { 0.0 }
 }
 
@@ -51,6 +52,11 @@ fn Model.available(self, steps: Size) -> List<List<Bool>> {
   children.filter(child => child.size < steps and @chance(child) > 0.0 and @guess_at(child) is none)
 }
 
+fn Job.done(self, observed: Survey, edit evaluator: Evaluator) -> Evaluation {
+  if @is_in_doubt { return evaluator.settle_doubt(observed, @step) }
+  evaluator.evaluate(observed, @step, () => true) else panic("nothing cancels it")
+}
+
 type Workers = Int where 1 <= it <= 9
 
 test "in any order of events, the board agrees with a list of guesses and with the plain chain" (
@@ -64,6 +70,7 @@ test "in any order of events, the board agrees with a list of guesses and with t
   expected = reference.samples(observed, seed, 7, steps)
   var model = Model { observed, first: start.next }, learned = Forecast()
   var board = Board(start, 1 << 20), running = List<Int>(), rng = random.new(seed)
+  var evaluator = Evaluator(observed)
   board.allow(steps)
   while not board.is_finished() or not running.is_empty() {
     if running.is_empty() or (running.size < workers and rng.chance(0.7)) {
@@ -73,7 +80,7 @@ test "in any order of events, the board agrees with a list of guesses and with t
         continue
       }
 
-      decisions = available.first_where(each => model.step_after(each).proposal() == job.depths)
+      decisions = available.first_where(each => model.step_after(each) == job.step)
         else panic("the job isn't an available branch")
       chance = model.chance(decisions)
       expect available.all(other => model.chance(other) <= chance + 1e-7)
@@ -84,7 +91,7 @@ test "in any order of events, the board agrees with a list of guesses and with t
       // A canceled job reports too, as it does when the cancel comes too late.
       edit guess = model.guesses[running.remove(rng.below(running.size))]
       guess.is_done = true
-      board.finish(guess.job.ticket, fit.evaluate(observed, guess.job.depths))
+      board.finish(guess.job.ticket, guess.job.done(observed, edit evaluator))
     }
 
     before = model.settled.size
@@ -94,7 +101,7 @@ test "in any order of events, the board agrees with a list of guesses and with t
       model.settled.push(is_accepted)
     }
 
-    expect board.collect() == expected[before..model.settled.size]
+    expect reference.matches(board.collect().moves, expected[before..model.settled.size])
     for index in running {
       guess = model.guesses[index]
       expect board.is_wanted(guess.job.ticket) == (model.chance(guess.decisions) > 0.0)
@@ -112,31 +119,32 @@ fn board_for(observed: Survey, max_nodes: Size, steps: Size) -> Board {
 }
 
 fn Board.run_until_idle(edit self, observed: Survey) {
-  while @assign() is some(job) { @finish(job.ticket, fit.evaluate(observed, job.depths)) }
+  var evaluator = Evaluator(observed)
+  while @assign() is some(job) { @finish(job.ticket, job.done(observed, edit evaluator)) }
 }
 
 test "a stalled worker doesn't let the tree outgrow its limit, and the chain goes on afterward" {
   observed = survey.parse(example.text(2, 1))
-  var board = board_for(observed, 20, 100)
+  var board = board_for(observed, 20, 100), evaluator = Evaluator(observed)
   stalled = board.assign() else panic("the first step is open")
   board.run_until_idle(observed)
-  expect board.work.started == 20 and board.collect().is_empty()
+  expect board.work.started == 20 and board.collect().end == 0
 
-  board.finish(stalled.ticket, fit.evaluate(observed, stalled.depths))
+  board.finish(stalled.ticket, stalled.done(observed, edit evaluator))
   board.run_until_idle(observed)
-  expect board.collect() == reference.samples(observed, 1, 0, 100)
+  expect reference.matches(board.collect().moves, reference.samples(observed, 1, 0, 100))
 }
 
 test "guesses reach the horizon, and the chain is still exact" {
   // So thin a layer is nearly always accepted, and the guesses soon run straight ahead.
   observed = survey.parse("radius 900\nlayer 5 1\ncore 5\narrival 90 250 1")
-  var board = board_for(observed, 200, 3000)
+  var board = board_for(observed, 200, 3000), evaluator = Evaluator(observed)
   board.run_until_idle(observed)
   board.allow(100)
   jobs = List.filled_by(200, _ => board.assign() else panic("there's room"))
   expect board.ahead.step_at((1 << horizon) - 1)?.index == 3000 + horizon
 
-  for job in reverse jobs { board.finish(job.ticket, fit.evaluate(observed, job.depths)) }
+  for job in reverse jobs { board.finish(job.ticket, job.done(observed, edit evaluator)) }
   board.run_until_idle(observed)
-  expect board.collect() == reference.samples(observed, 1, 0, 3100)
+  expect reference.matches(board.collect().moves, reference.samples(observed, 1, 0, 3100))
 }

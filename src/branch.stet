@@ -1,5 +1,6 @@
 // The tree of decisions that the chain may make next.
-import ./fit { Fit }
+import ./evaluator { Evaluation }
+import ./fit { Misfit }
 import ./forecast { Chance, certain }
 import ./step { Step }
 
@@ -21,8 +22,8 @@ pub type Branch =
 pub data Node {
   step: Step,
   ticket: Ticket,
-  acceptance: Chance,   // an estimate, until the step is decided
-  result: Fit? = none,  // none while a worker is evaluating it
+  acceptance: Chance,          // an estimate, until the step is decided
+  result: Evaluation? = none,  // none while a worker is evaluating it
   if_accepted: Branch = :open,
   if_rejected: Branch = :open,
 }
@@ -128,7 +129,7 @@ pub fn Branch.node_count(self) -> Int {
 }
 
 // Gives a result to the node that has its ticket, unless that's been discarded.
-pub fn Branch.record(edit self, ticket: Ticket, evaluated: Fit) {
+pub fn Branch.record(edit self, ticket: Ticket, evaluated: Evaluation) {
   :taken(node) = edit self else return
   if node.ticket == ticket {
     node.result = copy evaluated
@@ -140,11 +141,13 @@ pub fn Branch.record(edit self, ticket: Ticket, evaluated: Fit) {
 
 // Decides each step whose two misfits are known, even if earlier steps are still in doubt, and
 // discards what that rules out. `current` is the misfit of the layers that this branch starts from.
-pub fn Branch.prune(edit self, current: F64?) {
+pub fn Branch.prune(edit self, current: Misfit?) {
   :taken(node) = edit self else return
-  proposed = node.result?.misfit
-  if current is some(misfit) and node.result is not none {
-    if node.step.accepts(misfit, proposed) {
+  proposed = node.result?.trial.misfit
+  if current is some(misfit)
+      and node.result is not none
+      and node.step.accepts(misfit, proposed) is some(is_accepted) {
+    if is_accepted {
       node.acceptance = certain
       node.if_rejected = :ruled_out
     } else {

@@ -1,3 +1,4 @@
+import ./evaluator { Evaluator }
 import ./reference
 import ./survey
 
@@ -37,19 +38,24 @@ test "a route leads to the step that its decisions give" {
 
 test "a step is decided as soon as both its misfits are known, ahead of earlier steps" {
   observed = survey.parse(reference.blind)
-  possible = fit.evaluate(observed, [1.0, 2.0])
-  impossible = fit.evaluate(observed, [2.0, 1.0])
+  var evaluator = Evaluator(observed)
+  possible = evaluator.settle_doubt(observed, first)
+  impossible = evaluator.evaluate(
+    observed,
+    Step.first(step.Plan { seed: 1, burn_in: 9 }, [2.0, 1.0]),
+    () => true,
+  ) else panic("nothing cancels it")
   var tree = tree_of([(0, 4), (0b0, 4), (0b1, 4), (0b00, 4), (0b10, 4), (0b01, 4), (0b11, 4)])
   tickets = [0, 1, 2, 3, 4, 5, 6]
 
   // Node 1 starts from the chain's own layers, but node 2 starts from those of node 0.
   tree.record(1, impossible)
   tree.record(2, possible)
-  tree.prune(possible.misfit)
+  tree.prune(possible.trial.misfit)
   expect tickets.filter(ticket => tree.has(ticket)) == [0, 1, 2, 3, 5, 6]
 
   tree.record(0, possible)
-  tree.prune(possible.misfit)
+  tree.prune(possible.trial.misfit)
   expect tickets.filter(ticket => tree.has(ticket)) == [0, 2, 6]
   expect tree.likeliest(certain, 9) == Opening { route: 0b011, chance: certain / 2 }
 }

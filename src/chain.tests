@@ -2,16 +2,35 @@ import ./example
 import ./planet
 import ./reference
 
-fn sampled(observed: Survey, steps: Size) -> List<Sample> {
-  var chain = Chain(observed, Plan { seed: 1, burn_in: 1000 })
-  _ = chain.walk(observed, 1000)
-  chain.walk(observed, steps)
+data Sampled { is_accepted: Bool, depths: List<F64> }
+
+fn sampled(observed: Survey, steps: Size) -> List<Sampled> {
+  var chain = Chain(observed, Plan { seed: 1, burn_in: 1000 }), evaluator = Evaluator(observed)
+  _ = chain.walk(observed, edit evaluator, 1000)
+  List.filled_by(steps, _ => {
+    leg = chain.walk(observed, edit evaluator, 1)
+    Sampled { is_accepted: not leg.moves.is_empty(), depths: chain.next.depths }
+  })
 }
 
 test "the chain matches a plain Metropolis loop" (seed: u64, burn_in: u8, is_blind: Bool) {
   observed = survey.parse(if is_blind { reference.blind } else { example.text(5, seed) })
-  var chain = Chain(observed, Plan { seed, burn_in })
-  expect chain.walk(observed, 100) == reference.samples(observed, seed, burn_in, 100)
+  var chain = Chain(observed, Plan { seed, burn_in }), evaluator = Evaluator(observed)
+  leg = chain.walk(observed, edit evaluator, 100)
+  expected = reference.samples(observed, seed, burn_in, 100)
+  expect leg.end == 100 and reference.matches(leg.moves, expected)
+  expect chain.next.depths == expected[99].depths
+}
+
+test "a step that's in doubt is decided by exact misfits" {
+  observed = survey.parse(example.text(5, 1))
+  var chain = Chain(observed, Plan { seed: 1, burn_in: 50 }), evaluator = Evaluator(observed)
+  expected = reference.samples(observed, 1, 50, 50)
+  for sample in expected {
+    chain.misfit = Misfit { value: chain.misfit.value + 1e6, error: 1e9 }
+    _ = chain.walk(observed, edit evaluator, 1)
+    expect chain.next.depths == sample.depths and chain.misfit == Misfit { value: sample.misfit }
+  }
 }
 
 test "the samples have the mean and spread that integrating the posterior gives" {

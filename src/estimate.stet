@@ -1,5 +1,4 @@
 // What the samples add up to. It's kept as they arrive, so that a run needn't store them.
-import ./chain { Sample }
 import ./planet
 
 // One layer's thickness, by Welford's method, which stays accurate when the spread is tiny.
@@ -15,14 +14,15 @@ pub fn Estimate.new(layers: Size) -> Estimate {
   Estimate { layers: List.filled(layers, Thickness {}) }
 }
 
-pub fn Estimate.add(edit self, sample: Sample) {
-  require sample.depths.size == @layers.size
+pub inline fn Estimate.add(edit self, depths: [F64], is_accepted: Bool) {
+  require depths.size == @layers.size
 
-  claim @samples == old @samples + 1 and @accepted == old @accepted + Int(sample.is_accepted)
+  claim @samples == old @samples + 1 and @accepted == old @accepted + Int(is_accepted)
 
   @samples += 1
-  if sample.is_accepted { @accepted += 1 }
-  for i, km in planet.thicknesses(sample.depths) {
+  @accepted += Int(is_accepted)
+  for i in 0..depths.size {
+    km = planet.thickness(depths, i)
     edit layer = @layers[i]
     surprise = km - layer.mean
     layer.mean += surprise / F64(@samples)

@@ -1,8 +1,6 @@
 test "an estimate has the mean and spread of each thickness" {
   var estimate = Estimate(2)
-  for index, top in [2.0, 4.0, 4.0, 4.0, 5.0, 5.0, 7.0, 9.0] {
-    estimate.add(Sample { index, is_accepted: index < 3, misfit: 0.0, depths: [top, 1e8] })
-  }
+  for index, top in [2.0, 4.0, 4.0, 4.0, 5.0, 5.0, 7.0, 9.0] { estimate.add([top, 1e8], index < 3) }
 
   expect estimate.samples == 8 and estimate.accepted == 3
   for layer, mean in [5.0, 1e8 - 5.0] {

@@ -2,26 +2,34 @@ import random
 import ./example
 import ./generated
 import ./reference
+import ./step { Plan }
 import ./survey
 
 test "an evaluator agrees with the plain misfit, wherever the layers jump to" (seed: u64) {
   observed = generated.any_survey(seed, 400)
   var evaluator = Evaluator(observed), rng = random.new(seed)
-  for _ in 0..4 {
-    depths = generated.nearby(edit rng, observed)
-    shells = observed.planet.shells(depths)
-    plain = reference.misfit_of(observed, depths)
-    expect evaluator.estimate(observed, shells, () => true) is some(found)
-      and (found.value - plain).abs() <= found.error <= max_error
-    expect evaluator.exact(observed, shells, () => true) == plain
+  for _ in 0..3 {
+    // The tuning makes this step's strides from a tenth down to a thousandth of its depths.
+    var tried =
+      Step.first(Plan { seed: rng.next(), burn_in: 1000 }, generated.nearby(edit rng, observed))
+    for _ in 0..rng.below(100 * tried.depths.size) { tried.advance(false) }
+    plain = reference.misfit_of(observed, tried.proposal())
+    quick = evaluator.try_step(observed, tried, () => true)?.misfit
+    exact = evaluator.try_exactly(observed, tried).misfit
+    if plain == F64.infinity() {
+      expect quick is none and exact is none
+    } else {
+      expect quick is some(found) and (found.value - plain).abs() <= found.error <= max_error
+      expect exact == Misfit { value: plain }
+    }
   }
 }
 
 test "leaving out the shells that can't be first changes no bit of the misfit" {
   observed = survey.parse(example.text(1000, 1))
   var evaluator = Evaluator(observed)
-  exact = evaluator.exact(observed, observed.planet.shells(example.true_depths), () => true)
-  expect exact == reference.misfit_of(observed, example.true_depths)
+  exact = evaluator.sharp(observed, example.true_depths)
+  expect exact == Misfit { value: reference.misfit_of(observed, example.true_depths) }
   expect evaluator.sketch?.rivals(0.2, 0.3) == (1, 1)
     and evaluator.sketch?.rivals(0.0, 1.0) == (0, 2)
 }
@@ -30,8 +38,8 @@ test "layers that keep jumping are traced, once sketching them has used up the s
   observed = survey.parse(example.text(3, 1))
   var evaluator = Evaluator(observed)
   sketched = List.filled_by(40, i => {
-    shells = observed.planet.shells([50.0, 200.0 + 30.0 * F64(i), 1500.0])
-    evaluator.estimate(observed, shells, () => true)?.error != 0.0
+    evaluator.shells = observed.planet.shells([50.0, 200.0 + 30.0 * F64(i), 1500.0])
+    evaluator.sketched(observed) is not none
   })
 
   expect sketched[0] and not sketched[30..].has(true)

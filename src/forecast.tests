@@ -1,4 +1,5 @@
 import ./chain { Chain }
+import ./evaluator { Evaluator }
 import ./example
 import ./survey
 
@@ -24,10 +25,10 @@ test "old steps are forgotten" {
 test "it avoids a third of the mistakes that always guessing a rejection makes" {
   observed = survey.parse(example.text(10, 1))
   var chain = Chain(observed, step.Plan { seed: 1, burn_in: 1000 }), forecast = Forecast()
-  var accepted = 0, wrong = 0
+  var evaluator = Evaluator(observed), accepted = 0, wrong = 0
   for _ in 0..3000 {
     draw = chain.next.draw
-    is_accepted = chain.walk(observed, 1)[0].is_accepted
+    is_accepted = not chain.walk(observed, edit evaluator, 1).moves.is_empty()
     accepted += Int(is_accepted)
     wrong += Int((forecast.chance_of_accepting(draw) > certain / 2) != is_accepted)
     forecast.learn(draw, is_accepted)

@@ -3,8 +3,9 @@ import cli
 import cores
 import io
 import ./chain { Chain }
-import ./estimate { Estimate }
+import ./evaluator { Evaluator }
 import ./example
+import ./printer { Printer }
 import ./report
 import ./step { Plan }
 import ./survey { Survey }
@@ -42,20 +43,16 @@ fn sample(observed: Survey, options: Sampling) {
   steps = options.burn_in + options.samples
   threads = options.threads else cores.count()
   start = Chain(observed, Plan { seed: options.seed, burn_in: options.burn_in })
-  var found = Estimate(layers)
+  var printer = Printer(start.next.depths, start.misfit, options.burn_in, options.quiet)
+  var evaluator = Evaluator(observed), lines = List<u8>()
   if not options.quiet { io.write_stdout(report.heading(layers)) }
-  work = workers.run(observed, start, steps, threads, samples => {
-    var lines = ""
-    for each in samples {
-      if each.index < options.burn_in { continue }
-      found.add(each)
-      if not options.quiet { report.add_sample(edit lines, each) }
-    }
-
+  work = workers.run(observed, start, steps, threads, leg => {
+    lines.clear()
+    printer.add(observed, edit evaluator, leg, edit lines)
     io.write_stdout(lines)
   })
 
-  io.write_stdout(report.layers(found) + report.efficiency(steps, work))
+  io.write_stdout(report.layers(printer.found) + report.efficiency(steps, work))
 }
 
 fn main() -> u8 {

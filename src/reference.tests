@@ -1,9 +1,12 @@
 // A plain Metropolis loop for other tests to compare with. It shares only the tracing of rays with
 // the code.
 import random
-import ./chain { Sample }
+import ./chain { Move }
 import ./planet { Shell }
 import ./survey { Survey }
+
+// Where the chain stands after a step.
+pub data Sample { index: Size, is_accepted: Bool, misfit: F64, depths: List<F64> }
 
 pub fn samples(observed: Survey, seed: u64, burn_in: Size, steps: Size) -> List<Sample> {
   var depths = copy observed.first_depths, found = List<Sample>()
@@ -28,6 +31,20 @@ pub fn samples(observed: Survey, seed: u64, burn_in: Size, steps: Size) -> List<
   }
 
   found
+}
+
+// Whether these are just the accepted steps among the samples, with their misfits to within the
+// errors given.
+pub fn matches(moves: [Move], expected: [Sample]) -> Bool {
+  accepted = expected.filter(sample => sample.is_accepted)
+  if moves.size != accepted.size { return false }
+  for i, move in moves {
+    sample = accepted[i]
+    if move.index != sample.index or move.depth != sample.depths[move.boundary] { return false }
+    if not ((move.misfit.value - sample.misfit).abs() <= move.misfit.error) { return false }
+  }
+
+  true
 }
 
 // Traces rays in every shell to every station, starting afresh after each 128 stations.

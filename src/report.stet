@@ -1,18 +1,10 @@
 // The output. Every line but a sample begins with #, so a plotting tool can read it as it is.
 import ./board { Work }
-import ./chain { Sample }
 import ./estimate { Estimate }
-import ./planet
 
 pub fn heading(layers: Size) -> Text {
   columns = List.filled_by(layers, i => "layer{i + 1}_km")
   "# step accepted misfit {columns.join(" ")}\n"
-}
-
-pub fn add_sample(edit out: Text, sample: Sample) {
-  out.add("{sample.index + 1} {Int(sample.is_accepted)} {sample.misfit.to_fixed(4)}")
-  for km in planet.thicknesses(sample.depths) { out.add(" {km.to_fixed(6)}") }
-  out.push('\n')
 }
 
 pub fn layers(found: Estimate) -> Text {

@@ -4,10 +4,15 @@
 // the earlier decisions. No misfit goes into it. That's what lets a step be built ahead of time,
 // from a guess at those decisions, and be exactly the chain's own step if the guess was right.
 import random
+import ./fit { Misfit }
 
 // In the burn-in, a rejection divides a stride by this, and an acceptance multiplies it by this
 // twice. So the strides settle where one proposal in three is accepted.
 const tuning = 1.05
+
+// A misfit's error is itself an estimate, and one wrong decision would change all the later steps.
+// So a decision has to hold for errors this many times as large.
+const caution = 16.0
 
 pub data Plan { seed: u64, burn_in: Size }
 
@@ -31,34 +36,55 @@ pub fn Step.first(plan: Plan, depths: [F64]) -> Step {
   Step { index: 0, depths, draw: draw_for(plan.seed, 0, depths.size), strides, plan }
 }
 
-fn draw_for(seed: u64, index: Size, boundaries: Size) -> Draw {
+inline fn draw_for(seed: u64, index: Size, boundaries: Size) -> Draw {
   var rng = random.stream(seed, index)
-  Draw { boundary: rng.below(boundaries), shift: 2.0 * rng.float() - 1.0, luck: rng.float() }
+  (boundary, shift, luck) = (rng.below(boundaries), 2.0 * rng.float() - 1.0, rng.float())
+  Draw { boundary, shift, luck }
+}
+
+// How far the misfit may rise if the step is to be accepted.
+pub inline fn Draw.allowance(self) -> F64 { -@luck.ln() }
+
+// Where the step proposes to put its boundary.
+pub inline fn Step.moved_depth(self) -> F64 {
+  @depths[@draw.boundary] + @draw.shift * @strides[@draw.boundary]
 }
 
 pub fn Step.proposal(self) -> List<F64> {
   var depths = copy @depths
-  depths[@draw.boundary] += @draw.shift * @strides[@draw.boundary]
+  depths[@draw.boundary] = @moved_depth()
   depths
 }
 
-// The Metropolis rule, given the misfits of the current and the proposed layers.
-pub fn Step.accepts(self, current: F64, proposed: F64?) -> Bool {
-  proposed is some(misfit) and @draw.luck < (current - misfit).exp()
+// The Metropolis rule, given the misfits of the current and the proposed layers. It's none if that
+// depends on their errors.
+pub inline fn Step.accepts(self, current: Misfit, proposed: Misfit?) -> Bool? {
+  if clearly_accepts(@draw.allowance(), current, proposed) is some(verdict) { return verdict }
+  misfit = try proposed
+  if current.error > 0.0 or misfit.error > 0.0 { return none }
+  @draw.luck < (current.value - misfit.value).exp()
 }
 
-// The step that follows this one, if it's decided this way.
-pub fn Step.after(self, is_accepted: Bool) -> Step {
-  var strides = copy @strides
+// The same from the step's allowance alone, so it's also none if rounding could matter.
+pub inline fn clearly_accepts(allowance: F64, current: Misfit, proposed: Misfit?) -> Bool? {
+  misfit = proposed else return false
+  margin = allowance - (misfit.value - current.value)
+  doubt = caution * (current.error + misfit.error) + 1e-12 * (1.0 + allowance)
+  if margin.abs() > doubt { margin > 0.0 } else { none }
+}
+
+// Goes on to the step that follows this one, if it's decided this way.
+pub inline fn Step.advance(edit self, is_accepted: Bool) {
+  if is_accepted { @depths[@draw.boundary] = @moved_depth() }
   if @index < @plan.burn_in {
-    strides[@draw.boundary] *= if is_accepted { tuning * tuning } else { 1.0 / tuning }
+    @strides[@draw.boundary] *= if is_accepted { tuning * tuning } else { 1.0 / tuning }
   }
 
-  Step {
-    index: @index + 1,
-    depths: if is_accepted { @proposal() } else { copy @depths },
-    draw: draw_for(@plan.seed, @index + 1, @depths.size),
-    strides,
-    plan: @plan,
-  }
+  @index += 1
+  @draw = draw_for(@plan.seed, @index, @depths.size)
+}
+
+pub fn Step.after(take self, is_accepted: Bool) -> Step {
+  @advance(is_accepted)
+  self
 }

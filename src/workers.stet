@@ -2,8 +2,8 @@
 import cores
 import tasks
 import ./board { Board, Job, Work }
-import ./chain { Chain, Sample }
-import ./fit
+import ./chain { Chain, Leg }
+import ./evaluator { Evaluator }
 import ./survey { Survey }
 
 // This is as many as the runtime can start.
@@ -14,7 +14,7 @@ const nodes_per_thread = 16
 locked port Jobs = Board { allow, assign, is_wanted, finish, is_finished, collect, work_done }
 const job_finished = tasks.Notify.new()
 
-// Takes `steps` steps, and passes their samples to `emit` in order. It does that `leg` steps at a
+// Takes `steps` steps, and passes their moves to `emit` in order. It does that `leg` steps at a
 // time, so that memory doesn't grow with the chain.
 pub fn run<E>(
   observed: Survey,
@@ -22,12 +22,16 @@ pub fn run<E>(
   steps: Size,
   threads: ThreadCount,
   leg: Size = 2048,
-  emit: fn([Sample]) fails E,
+  emit: fn(Leg) fails E,
 ) -> Work {
   require leg >= 1
 
   if threads == 1 {
-    for done in 0..steps by leg { emit(start.walk(observed, min(leg, steps - done))) }
+    var evaluator = Evaluator(observed)
+    for done in 0..steps by leg {
+      emit(start.walk(observed, edit evaluator, min(leg, steps - done)))
+    }
+
     return Work { started: steps, finished: steps }
   }
 
@@ -43,9 +47,14 @@ pub fn run<E>(
 }
 
 fn work(observed: Survey) {
+  var evaluator = Evaluator(observed)
   while next_job() is some(job) {
-    evaluated =
-      fit.evaluate_while(observed, job.depths, () => Jobs.is_wanted(job.ticket)) else continue
+    evaluated = if job.is_in_doubt {
+      evaluator.settle_doubt(observed, job.step)
+    } else {
+      evaluator.evaluate(observed, job.step, () => Jobs.is_wanted(job.ticket)) else continue
+    }
+
     Jobs.finish(job.ticket, evaluated)
     job_finished.wake_all()
   }

@@ -8,11 +8,11 @@ test "threads that run at the same time give the plain chain" (seed: u64, thread
   // There are two batches of arrivals, so a cancel can come in the middle of an evaluation.
   observed = survey.parse(example.text(130, seed))
   start = Chain(observed, Plan { seed, burn_in: 5 })
-  var samples = List<Sample>()
+  var moves = List<chain.Move>()
   done = simulate(
     only: [],
-    () => run(observed, start, 12, threads, 2 * leg, more => samples.extend(more)),
+    () => run(observed, start, 12, threads, 2 * leg, more => moves.extend(more.moves)),
   )
-  expect samples == reference.samples(observed, seed, 5, 12)
+  expect reference.matches(moves, reference.samples(observed, seed, 5, 12))
   expect 12 <= done.finished <= done.started
 }

@@ -1,0 +1,108 @@
+// Turns the chain's moves back into samples, and prints and adds up those after the burn-in.
+import ./chain { Leg }
+import ./estimate { Estimate }
+import ./evaluator { Evaluator }
+import ./fit { Misfit }
+import ./planet
+import ./survey { Survey }
+
+const misfit_places = 4
+const km_places = 6
+
+pub type Printer {
+  pub readonly found: Estimate,
+  burn_in: Size,
+  is_quiet: Bool,
+
+  // Where the chain stands after `steps` steps.
+  steps: Size = 0,
+  depths: List<F64>,
+  misfit: Misfit,
+}
+
+pub fn Printer.new(depths: [F64], misfit: Misfit, burn_in: Size, is_quiet: Bool) -> Printer {
+  Printer { found: Estimate(depths.size), burn_in, is_quiet, depths, misfit }
+}
+
+// Adds a line to `out` for each sample in the chain's next leg.
+pub fn Printer.add(
+  edit self,
+  observed: Survey,
+  edit evaluator: Evaluator,
+  leg: Leg,
+  edit out: List<u8>,
+) {
+  var is_accepted = false
+  for move in leg.moves {
+    @stay(observed, edit evaluator, is_accepted, move.index, edit out)
+    @depths[move.boundary] = move.depth
+    @misfit = move.misfit
+    is_accepted = true
+  }
+
+  @stay(observed, edit evaluator, is_accepted, leg.end, edit out)
+}
+
+// Repeats the layers until `end` steps have been taken. Only the first can be an acceptance.
+inline fn Printer.stay(
+  edit self,
+  observed: Survey,
+  edit evaluator: Evaluator,
+  is_new: Bool,
+  end: Size,
+  edit out: List<u8>,
+) {
+  first = max(@steps, @burn_in)
+  is_accepted = is_new and first == @steps
+  @steps = end
+  if end <= first { return }
+
+  for index in first..end { @found.add(@depths, is_accepted and index == first) }
+  if @is_quiet { return }
+
+  out.extend_number(first + 1, 10)
+  out.extend(if is_accepted { " 1 " } else { " 0 " })
+  columns = out.size
+  if not add_if_clear(edit out, @misfit.value, @misfit.error, misfit_places) {
+    @sharpen(observed, edit evaluator)
+    out.extend(@misfit.value.to_fixed(misfit_places))
+  }
+
+  for layer in 0..@depths.size {
+    km = planet.thickness(@depths, layer)
+    out.push(' ')
+    if not add_if_clear(edit out, km, 0.0, km_places) { out.extend(km.to_fixed(km_places)) }
+  }
+
+  out.push('\n')
+  size = out.size - columns
+  for index in first + 1..end {
+    out.extend_number(index + 1, 10)
+    out.extend(" 0 ")
+    at = out.size
+    out.grow_by(size, 0)
+    out.copy_items(columns, at, size)
+  }
+}
+
+fn Printer.sharpen(edit self, observed: Survey, edit evaluator: Evaluator) {
+  if @misfit.error > 0.0 { @misfit = evaluator.sharp(observed, @depths) }
+}
+
+// Adds what `to_fixed` gives for every number within `error` of `value`. Returns false and adds
+// nothing unless it's clear that they all give the same, and that none is negative.
+inline fn add_if_clear(edit out: List<u8>, value: F64, error: F64, places: Int) -> Bool {
+  unit = 10.pow(places)
+  scaled = value * F64(unit)
+  nearest = (scaled + 0.5).floor()
+  doubt = error * F64(unit) + (scaled + 1.0) * F64.epsilon()
+  if not (value > error and (scaled - nearest).abs() + doubt < 0.5) { return false }
+
+  // The fraction is written with a leading 1 that keeps its zeros, and the point replaces that.
+  units = nearest.to_int() else panic("a number this large is never clear")
+  out.extend_number(units / unit, 10)
+  point = out.size
+  out.extend_number(unit + units % unit, 10)
+  out[point] = '.'
+  true
+}

@@ -1,0 +1,38 @@
+import ./chain { Move }
+import ./example
+import ./reference
+import ./survey
+
+fn fixed(value: F64, error: F64, places: Int) -> Text? {
+  var out = List<u8>()
+  if add_if_clear(edit out, value, error, places) { out.into_text() } else { none }
+}
+
+test fixed {
+  12.00304, 0.0, 4 => "12.0030"
+  0.99996, 1e-6, 4 => "1.0000"
+  0.99996, 2e-5, 4 => none
+  1e-9, 0.0, 6     => "0.000000"
+  0.03125, 0.0, 4  => none
+  1e20, 0.0, 4     => none
+}
+
+test "a number that's clear is written as `to_fixed` writes it" (any: F64, units: u32, nudge: i8) {
+  near_a_tie = (F64(units) + 0.5) / 1e6 * (1.0 + F64(nudge) * F64.epsilon())
+  for value in [any, near_a_tie, F64(units) / 977.0] {
+    if fixed(value, 0.0, 6) is some(text) { expect text == value.to_fixed(6) }
+  }
+}
+
+test "a misfit whose digits are in doubt is worked out again" {
+  observed = survey.parse(example.text(20, 1))
+  plain = reference.misfit_of(observed, [70.0, 620.0, 1500.0])
+  rough = Misfit { value: plain + 4e-4, error: 5e-4 }
+  var printer = Printer(observed.first_depths, rough, 2, false)
+  var evaluator = Evaluator(observed), out = List<u8>()
+  moves: List<Move> = [Move { index: 1, boundary: 2, depth: 1500.0, misfit: rough }]
+  printer.add(observed, edit evaluator, Leg { end: 4, moves }, edit out)
+  columns = "0 {plain.to_fixed(4)} 70.000000 550.000000 880.000000\n"
+  expect out.into_text() == "3 {columns}4 {columns}"
+  expect printer.found.samples == 2 and printer.found.accepted == 0
+}
