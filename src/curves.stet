@@ -269,7 +269,7 @@ inline fn Fans.estimate_errors(
     covers = (drift[k] <= max_drift)
       & ((place[0][k] <= @place(k, @from[k])) | (@from[k] < 0.0))
       & (@place(k, @to[k]) <= place[rays - 1][k])
-    fitted.error[k] = if covers { truncation + rounding(top, @deepest) } else { F64.infinity() }
+    fitted.error[k] = if covers { truncation + rounding(top, @shell[k]) } else { F64.infinity() }
     fitted.bend[k] = curvature[k] * @scale[k] * @scale[k] / 2.0
     fitted.squeeze[k] = change[k] * @scale[k]  // This is twice what Newton's method would give.
   }

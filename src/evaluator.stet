@@ -7,8 +7,9 @@ import ./sketch { Sketch }
 import ./step { Step }
 import ./survey { Survey }
 
-// A misfit that's any rougher would leave too many steps in doubt.
-pub const max_error = 1e-3
+// A sketched misfit is used if its error is this small, either outright or beside its difference
+// from the last misfit. A rougher one would leave too many steps in doubt.
+const max_error = 1e-3
 
 // The savings never exceed the cost of this many sketches, which is also what they start at.
 const max_sketches_saved = 16
@@ -31,6 +32,7 @@ pub type Evaluator {
   // The layers that are being evaluated.
   depths: List<F64>,
   shells: List<Shell>,
+  last_value: F64 = 0.0,
   sketch: Sketch? = none,
 
   // The sketch before that. One wild proposal then can't lose the sketch that suits the chain.
@@ -69,7 +71,7 @@ pub inline fn Evaluator.try_step(
 
   for boundary, each in @depths { observed.planet.move_boundary(edit @shells, boundary, each) }
   sketched = @sketched(observed)
-  if sketched is some(misfit) and misfit.error <= max_error {
+  if sketched is some(misfit) and @is_fine_enough(misfit) {
     return Trial { depth, allowance, misfit }
   }
 
@@ -149,7 +151,13 @@ fn Evaluator.sketched_afresh(edit self, observed: Survey) -> Misfit? {
   var made = try Sketch.of(@shells, observed.arrivals)
   misfit = try made.misfit(@shells)
   @spare = replace(edit @sketch, made)
+  @save(@tracing_cost / 2)
   misfit
+}
+
+inline fn Evaluator.is_fine_enough(edit self, misfit: Misfit) -> Bool {
+  change = (misfit.value - replace(edit @last_value, misfit.value)).abs()
+  misfit.error <= max_error or misfit.error <= max_error * change
 }
 
 fn Evaluator.save(edit self, time: Int) {

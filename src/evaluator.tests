@@ -19,7 +19,7 @@ test "an evaluator agrees with the plain misfit, wherever the layers jump to" (s
     if plain == F64.infinity() {
       expect quick is none and exact is none
     } else {
-      expect quick is some(found) and (found.value - plain).abs() <= found.error <= max_error
+      expect quick is some(found) and (found.value - plain).abs() <= found.error
       expect exact == Misfit { value: plain }
     }
   }

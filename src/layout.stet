@@ -44,8 +44,7 @@ fn lay_out(shells: [Shell], arrivals: [Arrival], reach: F64) -> Layout? {
 
   // An error in the misfit makes some samples need every ray traced, which costs more the more
   // arrivals there are. This about balances that cost against the cost of more curves.
-  wanted_error =
-    1e-4 / max(count, 100.0) / precision + 2.0 * curves.rounding(shells[0].top, shells.size)
+  spare_error = 1e-5 / max(count, 100.0) / precision
   var fans = List<List<Fan>>()
   for shell in 0..shells.size {
     before = zones.first_where(zone => zone.first_shell < shell <= zone.last_shell)
@@ -58,7 +57,7 @@ fn lay_out(shells: [Shell], arrivals: [Arrival], reach: F64) -> Layout? {
       to: after?.to else farthest,
     }
 
-    fans.push(try stretch.cover(shells, wanted_error))
+    fans.push(try stretch.cover(shells, spare_error + 2.0 * curves.rounding(shells[0].top, shell)))
   }
 
   Layout { zones, fans }

@@ -30,6 +30,7 @@ type Group {
   squares: Row = zeros,                            // weight * residual^2
   pulls: [Row; terms] = [zeros; terms],            // weight * residual * place^i
   moments: [Row; 2 * terms] = [zeros; 2 * terms],  // weight * place^i
+  rounding: Row = zeros,                           // the relative error in those sums
 
   // These say how far errors in the times can move the misfit, and include the zones' arrivals.
   by_residual: Exposure = Exposure {},  // weight * |residual|
@@ -125,6 +126,7 @@ simd fn Sketch.add_up(edit self, curve: Size, arrivals: [Arrival], begin: Size, 
   group.squares[lane] = total(squares)
   for i in 0..terms { group.pulls[i][lane] = total(pulls[i]) }
   for i in 0..2 * terms { group.moments[i][lane] = total(moments[i]) }
+  group.rounding[lane] = F64(max(end - begin, 0) / lanes + 100) * F64.epsilon() / 2.0
   max(begin, end)
 }
 
@@ -159,9 +161,9 @@ fn Sketch.add_contest(
   for at in begin..end by lanes {
     some_arrivals = arrivals[at..min(at + lanes, end)]
     entries = Entries.of(some_arrivals)
-    first = @first_times(rivals, entries.distance)
-    residual = row(k => entries.seconds[k] - first[k])
     for curve in rivals {
+      times = @times(curve, entries.distance)
+      residual = row(k => entries.seconds[k] - times[k])
       @groups[curve / lanes].expose(curve % lanes, arrivals, at, residual[..some_arrivals.size])
     }
   }
@@ -256,18 +258,10 @@ pub simd fn Sketch.misfit(edit self, shells: [Shell]) -> Misfit? {
     }
   }
 
-  worst_time = largest(totals.worst_time)
-  shift = largest(totals.shift) + worst_time
+  // Tracing adds up the squares one at a time, and each addition may round.
   squares = total(totals.squares)
-
-  // Both ways of adding up the squares may round once for each arrival.
-  rounding = F64(@arrivals + 100) * F64.epsilon()
-  error = total(row(k => {
-    size = totals.first_squares[k] + shift * (2.0 * totals.residuals[k] + shift * totals.weights[k])
-    totals.by_residual[k] + shift * totals.by_weight[k] + rounding * size
-  })) + rounding * squares
-
-  if lead > 4.0 * worst_time and error < F64.infinity() {
+  error = total(totals.error) + F64(@arrivals + 100) * F64.epsilon() / 4.0 * squares.abs()
+  if lead > 4.0 * largest(totals.worst_time) and error < F64.infinity() {
     Misfit { value: squares / 2.0, error }
   } else {
     none
@@ -285,13 +279,8 @@ pub fn Sketch.rivals(self, near: F64, far: F64) -> (Size, Size) {
 // What an evaluation adds up, in lanes that are combined at the end.
 data Totals {
   squares: Row = zeros,
-  shift: Row = zeros,       // the most that a curve has moved since the sketch was made, in seconds
+  error: Row = zeros,       // in the misfit
   worst_time: Row = zeros,  // the most that any time could be out by
-  by_residual: Row = zeros,
-  by_weight: Row = zeros,
-  first_squares: Row = zeros,
-  residuals: Row = zeros,
-  weights: Row = zeros,
 }
 
 inline fn Totals.add(edit self, group: Group, fitted: Curves) {
@@ -316,14 +305,14 @@ inline fn Totals.add(edit self, group: Group, fitted: Curves) {
   by_weight = group.by_weight.to(fitted)
   for k in 0..lanes {
     @squares[k] += squares[k]
-    @shift[k] = greater(@shift[k], shift[k])
-    @worst_time[k] =
-      greater(@worst_time[k], fitted.error[k] + fitted.bend[k] * (tolerance * tolerance))
-    @by_residual[k] += by_residual[k]
-    @by_weight[k] += by_weight[k]
-    @first_squares[k] += group.squares[k]
-    @residuals[k] += group.by_residual.all[k]
-    @weights[k] += group.by_weight.all[k]
+    worst_time = fitted.error[k] + fitted.bend[k] * (tolerance * tolerance)
+    @worst_time[k] = greater(@worst_time[k], worst_time)
+
+    // No residual has changed by more than this since the sketch was made.
+    moved = shift[k] + worst_time
+    size =
+      group.squares[k] + moved * (2.0 * group.by_residual.all[k] + moved * group.by_weight.all[k])
+    @error[k] += by_residual[k] + moved * by_weight[k] + group.rounding[k] * size
   }
 }
 
