@@ -17,9 +17,9 @@ pub data Move { index: Size, boundary: Size, depth: F64, misfit: Misfit }
 pub data Leg { end: Size, moves: List<Move> }
 
 pub fn Chain.new(observed: Survey, plan: Plan) -> Chain {
-  first = fit.evaluate(observed, observed.first_depths)
-  value = first.misfit else panic("a survey's first guess is a possible planet")
-  Chain { next: Step.first(plan, first.depths), misfit: Misfit { value } }
+  value = fit.evaluate(observed, observed.first_depths)
+    else panic("a survey's first guess is a possible planet")
+  Chain { next: Step.first(plan, observed.first_depths), misfit: Misfit { value } }
 }
 
 // Decides the next step, given the evaluation of its proposal, and returns whether it's accepted.

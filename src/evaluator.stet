@@ -118,10 +118,10 @@ fn Evaluator.traced(self, observed: Survey, is_sketched: Bool, is_wanted: fn() -
   fit.trace_all(
     observed.arrivals,
     @shells,
-    (near, far) => if is_sketched and @sketch is some(sketch) {
-      sketch.rivals(near, far)
+    shell => if is_sketched and @sketch is some(sketch) {
+      sketch.stretch(shell)
     } else {
-      (0, @shells.size - 1)
+      fit.anywhere
     },
     is_wanted,
   )

@@ -30,8 +30,7 @@ test "leaving out the shells that can't be first changes no bit of the misfit" {
   var evaluator = Evaluator(observed)
   exact = evaluator.sharp(observed, example.true_depths)
   expect exact == Misfit { value: reference.misfit_of(observed, example.true_depths) }
-  expect evaluator.sketch?.rivals(0.2, 0.3) == (1, 1)
-    and evaluator.sketch?.rivals(0.0, 1.0) == (0, 2)
+  expect evaluator.sketch?.stretch(1) is some((near, far)) and 0.05 < near and far < 0.9
 }
 
 test "layers that keep jumping are traced, once sketching them has used up the savings" {

@@ -6,5 +6,5 @@ test "the true layers leave residuals of about one sigma" {
   expect observed.arrivals.size == 2000
 
   // The misfit should be 1000, with a standard deviation of 32.
-  expect fit.evaluate(observed, true_depths).misfit is some(misfit) and 900.0 < misfit < 1100.0
+  expect fit.evaluate(observed, true_depths) is some(misfit) and 900.0 < misfit < 1100.0
 }

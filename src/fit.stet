@@ -1,61 +1,88 @@
 // An evaluation: how well some layers explain a survey's arrivals. This is the chain's slow part.
-import ./planet { Shell }
+import ./planet { Shell, tolerance }
+import ./rows { lanes }
 import ./survey { Arrival, Survey }
+import ./tracing { Sweep }
 
-// How many arrivals are traced between looks for a cancel. That takes around ten microseconds.
+// The search for rays starts afresh after this many arrivals. That decides a misfit's last bits.
 pub const batch_size = 128
+
+// How many arrivals' times are held at once.
+const window_size = 64 * batch_size
 
 // Half the sum of the squared residuals, in sigmas. Tracing every ray gives a number that's within
 // `error` of this value.
 pub data Misfit { value: F64, error: F64 = 0.0 }
 
-// Only this module can make a Fit, so a misfit can't be parted from the depths that it belongs to.
-pub type Fit {
-  pub readonly depths: List<F64>,
-
-  // Half the sum of the squared residuals, in sigmas, or none if no planet has such layers.
-  pub readonly misfit: F64?,
+// Returns none if no planet has such layers.
+pub fn evaluate(observed: Survey, depths: [F64]) -> F64? {
+  if not observed.planet.has_room_for(depths) { return none }
+  trace_all(observed.arrivals, observed.planet.shells(depths), _ => anywhere, () => true)
 }
 
-pub fn evaluate(observed: Survey, depths: [F64]) -> Fit {
-  evaluate_while(observed, depths, () => true) else panic("nothing cancels this evaluation")
-}
+pub const anywhere = (0.0, F64.infinity())
 
-// Returns none as soon as `is_wanted` is false.
-pub fn evaluate_while(observed: Survey, take depths: List<F64>, is_wanted: fn() -> Bool) -> Fit? {
-  if not observed.planet.has_room_for(depths) { return Fit { depths, misfit: none } }
-
-  shells = observed.planet.shells(depths)
-  Fit {
-    depths,
-    misfit: try trace_all(observed.arrivals, shells, (_, _) => (0, depths.size), is_wanted),
-  }
-}
-
-// Finds the misfit by tracing a ray to each station. `rivals` gives the shallowest and the deepest
-// shell that may be first between two distances. Returns none as soon as `is_wanted` is false.
+// Finds the misfit by tracing a ray to each station. `stretch` gives the distances between which a
+// shell may be first. Returns none as soon as `is_wanted` is false.
 pub fn trace_all(
   arrivals: [Arrival],
   shells: [Shell],
-  rivals: fn(F64, F64) -> (Size, Size),
+  stretch: fn(Size) -> (F64, F64),
   is_wanted: fn() -> Bool,
 ) -> F64? {
-  var distances = [0.0; batch_size], predicted = [0.0; batch_size], squares = 0.0
-  for batch in arrivals.chunks(batch_size) {
-    if not is_wanted() { return none }
-    for i, arrival in batch { distances[i] = arrival.radians }
-    (shallowest, deepest) = rivals(distances[0], distances[batch.size - 1])
-    planet.first_arrivals(
-      shells[..=deepest],
-      distances[..batch.size],
-      edit predicted[..batch.size],
-      shallowest,
-    )
-    for i, arrival in batch {
+  var predicted = List.filled(min(arrivals.size, window_size), 0.0)
+  var sweeps = List<Sweep>()
+  var squares = 0.0
+  for window in arrivals.chunks(window_size) {
+    sweeps.clear()
+    for shell in 0..shells.size {
+      add_sweeps(edit sweeps, window, shells, shell, stretch(shell))
+    }
+
+    predicted.fill(F64.infinity())
+    for some_sweeps in sweeps.chunks(lanes) {
+      if not is_wanted() { return none }
+      tracing.run_sweeps(shells, some_sweeps, window, edit predicted)
+    }
+
+    for i, arrival in window {
       residual = (arrival.seconds - predicted[i]) / arrival.sigma
       squares += residual * residual
     }
   }
 
   squares / 2.0
+}
+
+// Adds a sweep for each batch that has stations where the shell may be first.
+fn add_sweeps(
+  edit sweeps: List<Sweep>,
+  arrivals: [Arrival],
+  shells: [Shell],
+  shell: Size,
+  stretch: (F64, F64),
+) {
+  (above, last) = (shells[..shell], shells[shell])
+  flattest = planet.trace_ray(above, last, 0.0)
+  steepest = planet.trace_ray(above, last, last.max_dip())
+  reached = arrivals.partition_point(
+    arrival => not (flattest.distance - tolerance / 2.0 <= arrival.radians)
+  )
+  needed = max(reached, arrivals.partition_point(arrival => arrival.radians < stretch.0))
+  end = arrivals.partition_point(
+    arrival => arrival.radians <= steepest.distance + tolerance / 2.0
+      and arrival.radians <= stretch.1
+  )
+  if end <= needed { return }
+
+  // Each ray depends on the one before, so a sweep can't begin partway through a batch's rays.
+  for batch in needed - needed % batch_size..end by batch_size {
+    sweeps.push(Sweep {
+      shell,
+      begin: max(batch, reached),
+      end: min(batch + batch_size, end),
+      flattest,
+      max_dip: steepest.dip,
+    })
+  }
 }

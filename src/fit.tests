@@ -1,33 +1,50 @@
 import ./example
+import ./generated
+import ./reference
 
 // Straight through the center takes 2 * (100 / 4 + 900 / 9) = 250 s.
 const antipode = "radius 1000\nlayer 4 100\ncore 9\narrival 180 253 1\narrival 180 242 2"
 
 test "the misfit is half the sum of squares" {
-  expect evaluate(survey.parse(antipode), [100.0]).misfit is some(misfit)
-    and (misfit - 12.5).abs() < 1e-9
+  expect evaluate(survey.parse(antipode), [100.0]) is some(misfit) and (misfit - 12.5).abs() < 1e-9
 }
 
 test "impossible layers have no misfit" {
-  expect evaluate(survey.parse(antipode), [each(-1.0, 0.0, 1000.0)]).misfit is none
+  expect evaluate(survey.parse(antipode), [each(-1.0, 0.0, 1000.0)]) is none
 }
 
 test "every arrival counts once, however the batches fall" {
   count = each(1, 127, 128, 129, 300)
   observed = survey.parse("radius 1000\nlayer 4 100\ncore 9" + "\narrival 180 252 1".repeat(count))
-  expect evaluate(observed, [100.0]).misfit is some(misfit)
-    and (misfit - 2.0 * F64(count)).abs() < 1e-6
+  expect evaluate(observed, [100.0]) is some(misfit) and (misfit - 2.0 * F64(count)).abs() < 1e-6
 }
 
-test "a canceled evaluation stops at its next batch" {
-  observed = survey.parse(example.text(1000, 1))
+test "a canceled evaluation stops at its next batches" {
+  observed = survey.parse(example.text(2000, 1))
   var looks = 0
-  fit = evaluate_while(observed, observed.first_depths, () => {
-    looks += 1
-    looks < 3
-  })
+  misfit = trace_all(
+    observed.arrivals,
+    observed.planet.shells(observed.first_depths),
+    _ => anywhere,
+    () => {
+      looks += 1
+      looks < 3
+    },
+  )
 
-  expect fit is none and looks == 3
+  expect misfit is none and looks == 3
+}
+
+test "tracing in lanes gives the plain misfit, to the last bit" (seed: u64) {
+  observed = generated.any_survey(seed, 400)
+  expect evaluate(observed, observed.first_depths)
+    == reference.misfit_of(observed, observed.first_depths)
+}
+
+test "so it does over several windows" {
+  observed = survey.parse(example.text(window_size + 130, 1))
+  expect evaluate(observed, observed.first_depths)
+    == reference.misfit_of(observed, observed.first_depths)
 }
 
 test "the misfit is finite at the ends of a survey's ranges" {
@@ -42,5 +59,7 @@ test "the misfit is finite at the ends of a survey's ranges" {
     degrees => "\narrival {degrees} -1e9 1e-9"
   )
   observed = survey.parse(layers + arrivals.join(""))
-  expect evaluate(observed, observed.first_depths).misfit is some(misfit) and misfit.is_finite()
+  expect evaluate(observed, observed.first_depths) is some(misfit)
+    and misfit.is_finite()
+    and misfit == reference.misfit_of(observed, observed.first_depths)
 }

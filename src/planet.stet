@@ -24,6 +24,9 @@ pub data Ray {
   seconds: F64,
 }
 
+// The dip of the steepest ray that turns in the shell.
+pub fn Shell.max_dip(self) -> F64 { ((@top - @bottom) / (@top + @bottom)).sqrt() }
+
 // The time to a station near where the ray lands.
 pub fn Ray.time_at(self, distance: F64) -> F64 { @seconds + @parameter * (distance - @distance) }
 
@@ -60,21 +63,14 @@ pub inline fn Planet.move_boundary(self, edit shells: [Shell], boundary: Size, d
 }
 
 // Works out when the first wave reaches each distance, in radians from 0 to pi. Each search starts
-// from the last ray found, so with sorted distances it usually traces only one more. Rays that turn
-// above the shell `shallowest` are left out.
-pub fn first_arrivals(
-  shells: [Shell],
-  distances: [F64],
-  edit seconds: [F64],
-  shallowest: Size = 0,
-) {
+// from the last ray found, so with sorted distances it usually traces only one more.
+pub fn first_arrivals(shells: [Shell], distances: [F64], edit seconds: [F64]) {
   require seconds.size == distances.size
 
   seconds.fill(F64.infinity())
   for index, last in shells {
-    if index < shallowest { continue }
     above = shells[..index]
-    steepest = trace_ray(above, last, ((last.top - last.bottom) / (last.top + last.bottom)).sqrt())
+    steepest = trace_ray(above, last, last.max_dip())
     flattest = trace_ray(above, last, 0.0)
     var ray = flattest
     for i, distance in distances {

@@ -268,12 +268,13 @@ pub simd fn Sketch.misfit(edit self, shells: [Shell]) -> Misfit? {
   }
 }
 
-// The shallowest and the deepest shell that may be first between two distances, for any shells that
-// `misfit` accepts.
-pub fn Sketch.rivals(self, near: F64, far: F64) -> (Size, Size) {
-  shallowest = @contests.first_where(contest => near <= contest.zone.to)?.zone.first_shell
-  deepest = @contests.last_where(contest => contest.zone.from <= far)?.zone.last_shell
-  (shallowest else @contests[@contests.size - 1].zone.last_shell, deepest else 0)
+// The distances between which a shell may be first, for any shells that `misfit` accepts.
+pub fn Sketch.stretch(self, shell: Size) -> (F64, F64) {
+  before =
+    @contests.first_where(contest => contest.zone.first_shell < shell <= contest.zone.last_shell)
+  after =
+    @contests.first_where(contest => contest.zone.first_shell <= shell < contest.zone.last_shell)
+  (before?.zone.from else 0.0, after?.zone.to else F64.infinity())
 }
 
 // What an evaluation adds up, in lanes that are combined at the end.

@@ -1,6 +1,7 @@
 import random
 import ./example
 import ./generated
+import ./reference
 import ./survey { Survey }
 
 fn sketch_of(observed: Survey, depths: [F64]) -> Sketch? {
@@ -14,8 +15,7 @@ test "a sketch's misfit is within its error of the one from tracing every ray" (
   for _ in 0..4 {
     depths = generated.nearby(edit rng, observed)
     found = sketch.misfit(observed.planet.shells(depths)) else continue
-    expect fit.evaluate(observed, depths).misfit is some(traced)
-      and (found.value - traced).abs() <= found.error
+    expect (found.value - reference.misfit_of(observed, depths)).abs() <= found.error
   }
 }
 
@@ -24,7 +24,7 @@ test "the bound holds under thick layers that are nearly as fast" {
   observed = generated.any_survey(each(14528, 56086, 59790), 30)
   var sketch = sketch_of(observed, observed.first_depths) else panic("it suits polynomials")
   expect sketch.misfit(observed.planet.shells(observed.first_depths)) is some(found)
-    and fit.evaluate(observed, observed.first_depths).misfit is some(traced)
+    and fit.evaluate(observed, observed.first_depths) is some(traced)
     and (found.value - traced).abs() <= found.error
 }
 
