@@ -226,14 +226,20 @@ inline fn Sketch.first_times(self, rivals: [Size], distances: Row) -> Row {
   first
 }
 
-// Estimates the misfit that tracing every ray gives. Returns none if the shells have moved too far.
-pub simd fn Sketch.misfit(edit self, shells: [Shell]) -> Misfit? {
-  simd512.enable()
+inline fn Sketch.fit_curves(edit self, shells: [Shell]) -> Totals {
   var totals = Totals {}
   for i, group in @groups {
     group.fans.fit(shells, edit @fitted[i])
     totals.add(group, @fitted[i])
   }
+
+  totals
+}
+
+// Estimates the misfit that tracing every ray gives. Returns none if the shells have moved too far.
+pub simd fn Sketch.misfit(edit self, shells: [Shell]) -> Misfit? {
+  simd512.enable()
+  var totals = @fit_curves(shells)
 
   // If a zone's first shell leads at its near end, no later shell is first before the zone, and
   // likewise at the far end. So the arrivals outside the zones are still on the right curves.
@@ -266,6 +272,32 @@ pub simd fn Sketch.misfit(edit self, shells: [Shell]) -> Misfit? {
   } else {
     none
   }
+}
+
+// The misfit of just the arrivals that are outside the zones.
+pub simd fn Sketch.settled(edit self, shells: [Shell]) -> F64? {
+  simd512.enable()
+  totals = @fit_curves(shells)
+  if total(totals.error) < F64.infinity() { total(totals.squares) / 2.0 } else { none }
+}
+
+// That misfit, and for each arrival in a zone, its residual in sigmas for each of the zone's
+// shells.
+pub data Parts { settled: F64, contested: List<List<F64>> }
+
+pub fn Sketch.parts(edit self, shells: [Shell]) -> Parts? {
+  var found = Parts { settled: try @settled(shells), contested: [] }
+  for contest in @contests {
+    for entries in contest.entries {
+      times = contest.curves.map(curve => @times(curve, entries.distance))
+      for k, inverse_sigma in entries.inverse_sigma {
+        if inverse_sigma == 0.0 { continue }
+        found.contested.push(times.map(rival => (entries.seconds[k] - rival[k]) * inverse_sigma))
+      }
+    }
+  }
+
+  found
 }
 
 // The distances between which a shell may be first, for any shells that `misfit` accepts.
