@@ -8,6 +8,11 @@ import ./step { Step }
 
 pub data Job { ticket: Ticket, step: Step, is_in_doubt: Bool }
 
+pub type Task = evaluate(Job) | print(Leg) | stop
+
+// If printing falls this many legs behind, the chain waits for it.
+const max_legs_waiting = 4
+
 // Counts of evaluations. Those that started and never finish are the ones that a cancel cut short.
 pub data Work { started: Int = 0, finished: Int = 0 }
 
@@ -16,31 +21,43 @@ pub type Board {
   work: Work = Work {},
   ahead: Branch = :open,  // begins with the chain's next step
   forecast: Forecast,
-  steps_left: Size = 0,
+  end: Size,                  // how many steps the chain is to take. No guess reaches past that.
   is_in_doubt: Bool = false,  // whether the chain's next step needs exact misfits
 
   // If the worker on the chain's next step stalls, this stops the others from guessing forever.
   max_nodes: Size,
+
+  leg: Size,  // how many steps are worth printing at once
+  printed: Size = 0,
 }
 
-pub fn Board.new(take start: Chain, max_nodes: Size) -> Board {
-  require max_nodes >= 1
+pub fn Board.new(take start: Chain, end: Size, max_nodes: Size, leg: Size) -> Board {
+  require max_nodes >= 1, leg >= 1
 
-  Board { chain: start, forecast: Forecast(), max_nodes }
+  Board { chain: start, forecast: Forecast(), end, max_nodes, leg }
 }
 
-// Lets the chain go this much farther. No guess reaches past that.
-pub fn Board.allow(edit self, steps: Size) { @steps_left += steps }
-
-pub fn Board.is_finished(self) -> Bool { @steps_left == 0 }
+fn Board.steps_left(self) -> Size { @end - @chain.next.index }
 
 pub fn Board.work_done(self) -> Work { @work }
 
-pub fn Board.collect(edit self) -> Leg { @chain.collect() }
+// Tells a free worker what to do, or returns none if it has to wait.
+pub fn Board.next_task(edit self, can_print: Bool) -> Task? {
+  waiting = @chain.next.index - @printed
+  is_finished = @steps_left() == 0
+  if can_print and (waiting >= @leg or (is_finished and waiting > 0)) {
+    @printed = @chain.next.index
+    return :print(@chain.collect())
+  }
+
+  if is_finished { return :stop }
+  if waiting >= max_legs_waiting * @leg { return none }
+  :evaluate(try @assign())
+}
 
 // Gives a free worker the likeliest open branch, or none if there's nothing to do for now.
-pub fn Board.assign(edit self) -> Job? {
-  spec depth = min(old @steps_left, horizon)
+fn Board.assign(edit self) -> Job? {
+  spec depth = min((old self).steps_left(), horizon)
   claim if result is some(job) {
     any route: Route {
       branch.is_likeliest(old @ahead, route, depth)
@@ -61,7 +78,7 @@ pub fn Board.assign(edit self) -> Job? {
   claim identical(@chain, old @chain)
 
   if @ahead.node_count() >= @max_nodes { return none }
-  best = try @ahead.likeliest(certain, min(@steps_left, horizon))
+  best = try @ahead.likeliest(certain, min(@steps_left(), horizon))
   step = @ahead.step_at(best.route) else @chain.next
   job = Job { ticket: @work.started, step, is_in_doubt: @is_in_doubt and @ahead is :open }
   acceptance = @forecast.chance_of_accepting(step.draw)
@@ -94,7 +111,6 @@ pub fn Board.finish(edit self, ticket: Ticket, evaluated: Evaluation) {
     @forecast.learn(root.step.draw, is_accepted)
     edit survivor = if is_accepted { root.if_accepted } else { root.if_rejected }
     @ahead = replace(edit survivor, :ruled_out)
-    @steps_left -= 1
   }
 
   @ahead.prune(@chain.misfit)

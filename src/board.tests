@@ -69,10 +69,9 @@ test "in any order of events, the board agrees with a list of guesses and with t
   start = Chain(observed, Plan { seed, burn_in: 7 })
   expected = reference.samples(observed, seed, 7, steps)
   var model = Model { observed, first: start.next }, learned = Forecast()
-  var board = Board(start, 1 << 20), running = List<Int>(), rng = random.new(seed)
+  var board = Board(start, steps, 1 << 20, 1), running = List<Int>(), rng = random.new(seed)
   var evaluator = Evaluator(observed)
-  board.allow(steps)
-  while not board.is_finished() or not running.is_empty() {
+  while board.steps_left() > 0 or not running.is_empty() {
     if running.is_empty() or (running.size < workers and rng.chance(0.7)) {
       available = model.available(steps)
       job = board.assign() else {
@@ -101,7 +100,7 @@ test "in any order of events, the board agrees with a list of guesses and with t
       model.settled.push(is_accepted)
     }
 
-    expect reference.matches(board.collect().moves, expected[before..model.settled.size])
+    expect reference.matches(board.chain.collect().moves, expected[before..model.settled.size])
     for index in running {
       guess = model.guesses[index]
       expect board.is_wanted(guess.job.ticket) == (model.chance(guess.decisions) > 0.0)
@@ -113,9 +112,7 @@ test "in any order of events, the board agrees with a list of guesses and with t
 }
 
 fn board_for(observed: Survey, max_nodes: Size, steps: Size) -> Board {
-  var board = Board(Chain(observed, Plan { seed: 1, burn_in: 0 }), max_nodes)
-  board.allow(steps)
-  board
+  Board(Chain(observed, Plan { seed: 1, burn_in: 0 }), steps, max_nodes, 10)
 }
 
 fn Board.run_until_idle(edit self, observed: Survey) {
@@ -128,11 +125,11 @@ test "a stalled worker doesn't let the tree outgrow its limit, and the chain goe
   var board = board_for(observed, 20, 100), evaluator = Evaluator(observed)
   stalled = board.assign() else panic("the first step is open")
   board.run_until_idle(observed)
-  expect board.work.started == 20 and board.collect().end == 0
+  expect board.work.started == 20 and board.chain.collect().end == 0
 
   board.finish(stalled.ticket, stalled.done(observed, edit evaluator))
   board.run_until_idle(observed)
-  expect reference.matches(board.collect().moves, reference.samples(observed, 1, 0, 100))
+  expect reference.matches(board.chain.collect().moves, reference.samples(observed, 1, 0, 100))
 }
 
 test "guesses reach the horizon, and the chain is still exact" {
@@ -140,11 +137,26 @@ test "guesses reach the horizon, and the chain is still exact" {
   observed = survey.parse("radius 900\nlayer 5 1\ncore 5\narrival 90 250 1")
   var board = board_for(observed, 200, 3000), evaluator = Evaluator(observed)
   board.run_until_idle(observed)
-  board.allow(100)
+  board.end += 100
   jobs = List.filled_by(200, _ => board.assign() else panic("there's room"))
   expect board.ahead.step_at((1 << horizon) - 1)?.index == 3000 + horizon
 
   for job in reverse jobs { board.finish(job.ticket, job.done(observed, edit evaluator)) }
   board.run_until_idle(observed)
-  expect reference.matches(board.collect().moves, reference.samples(observed, 1, 0, 3100))
+  expect reference.matches(board.chain.collect().moves, reference.samples(observed, 1, 0, 3100))
+}
+
+test "the chain waits for printing that falls behind, and the last leg may be short" {
+  observed = survey.parse(example.text(2, 1))
+  var board = board_for(observed, 20, 45), evaluator = Evaluator(observed)
+  for end in [40, 45] {
+    while board.next_task(false) is some(:evaluate(job)) {
+      board.finish(job.ticket, job.done(observed, edit evaluator))
+    }
+
+    expect board.next_task(false) == if end == 45 { some(Task.stop) } else { none }
+    expect board.next_task(true) is some(:print(leg)) and leg.end == end
+  }
+
+  expect board.next_task(true) == :stop
 }

@@ -3,7 +3,6 @@ import cli
 import cores
 import io
 import ./chain { Chain }
-import ./evaluator { Evaluator }
 import ./example
 import ./printer { Printer }
 import ./report
@@ -43,16 +42,9 @@ fn sample(observed: Survey, options: Sampling) {
   steps = options.burn_in + options.samples
   threads = options.threads else cores.count()
   start = Chain(observed, Plan { seed: options.seed, burn_in: options.burn_in })
-  var printer = Printer(start.next.depths, start.misfit, options.burn_in, options.quiet)
-  var evaluator = Evaluator(observed), lines = List<u8>()
+  printer = Printer(start.next.depths, start.misfit, options.burn_in, options.quiet)
   if not options.quiet { io.write_stdout(report.heading(layers)) }
-  work = workers.run(observed, start, steps, threads, leg => {
-    lines.clear()
-    printer.add(observed, edit evaluator, leg, edit lines)
-    io.write_stdout(lines)
-  })
-
-  io.write_stdout(report.layers(printer.found) + report.efficiency(steps, work))
+  workers.run(observed, start, steps, threads, printer, text => io.write_stdout(text))
 }
 
 fn main() -> u8 {

@@ -65,7 +65,7 @@ test "bad input is refused before anything is printed" with scenarios {
 
 test "a reader that goes away ends the tool with 141" with scenarios {
   with_tool(() => {
-    process = start_command("sample blind")
+    process = start_command("sample blind -j {each(1, 3)}")
     process.close_output()
     expect process.wait_for_exit(1m) == 141
   })

@@ -1,18 +1,21 @@
 // Turns the chain's moves back into samples, and prints and adds up those after the burn-in.
+import ./board { Work }
 import ./chain { Leg }
 import ./estimate { Estimate }
 import ./evaluator { Evaluator }
 import ./fit { Misfit }
 import ./planet
+import ./report
 import ./survey { Survey }
 
 const misfit_places = 4
 const km_places = 6
 
 pub type Printer {
-  pub readonly found: Estimate,
+  found: Estimate,
   burn_in: Size,
   is_quiet: Bool,
+  buffer: List<u8> = [],
 
   // Where the chain stands after `steps` steps.
   steps: Size = 0,
@@ -24,15 +27,15 @@ pub fn Printer.new(depths: [F64], misfit: Misfit, burn_in: Size, is_quiet: Bool)
   Printer { found: Estimate(depths.size), burn_in, is_quiet, depths, misfit }
 }
 
-// Adds a line to `out` for each sample in the chain's next leg.
-pub fn Printer.add(
+// Returns a line for each sample in the chain's next leg.
+pub fn Printer.lines_for(
   edit self,
   observed: Survey,
   edit evaluator: Evaluator,
   leg: Leg,
-  edit out: List<u8>,
-) {
-  var is_accepted = false
+) -> edit [u8] {
+  var out = @buffer.take(), is_accepted = false
+  out.clear()
   for move in leg.moves {
     @stay(observed, edit evaluator, is_accepted, move.index, edit out)
     @depths[move.boundary] = move.depth
@@ -41,6 +44,12 @@ pub fn Printer.add(
   }
 
   @stay(observed, edit evaluator, is_accepted, leg.end, edit out)
+  @buffer = out
+  @buffer
+}
+
+pub fn Printer.summary(self, work: Work) -> Text {
+  report.layers(@found) + report.efficiency(@steps, work)
 }
 
 // Repeats the layers until `end` steps have been taken. Only the first can be an acceptance.

@@ -29,10 +29,10 @@ test "a misfit whose digits are in doubt is worked out again" {
   plain = reference.misfit_of(observed, [70.0, 620.0, 1500.0])
   rough = Misfit { value: plain + 4e-4, error: 5e-4 }
   var printer = Printer(observed.first_depths, rough, 2, false)
-  var evaluator = Evaluator(observed), out = List<u8>()
+  var evaluator = Evaluator(observed)
   moves: List<Move> = [Move { index: 1, boundary: 2, depth: 1500.0, misfit: rough }]
-  printer.add(observed, edit evaluator, Leg { end: 4, moves }, edit out)
+  lines = printer.lines_for(observed, edit evaluator, Leg { end: 4, moves })
   columns = "0 {plain.to_fixed(4)} 70.000000 550.000000 880.000000\n"
-  expect out.into_text() == "3 {columns}4 {columns}"
+  expect lines.utf8() == "3 {columns}4 {columns}"
   expect printer.found.samples == 2 and printer.found.accepted == 0
 }

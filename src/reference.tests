@@ -33,6 +33,17 @@ pub fn samples(observed: Survey, seed: u64, burn_in: Size, steps: Size) -> List<
   found
 }
 
+pub fn lines(all: [Sample]) -> Text {
+  var out = ""
+  for sample in all {
+    out.add("{sample.index + 1} {Int(sample.is_accepted)} {sample.misfit.to_fixed(4)}")
+    for km in planet.thicknesses(sample.depths) { out.add(" {km.to_fixed(6)}") }
+    out.push('\n')
+  }
+
+  out
+}
+
 // Whether these are just the accepted steps among the samples, with their misfits to within the
 // errors given.
 pub fn matches(moves: [Move], expected: [Sample]) -> Bool {

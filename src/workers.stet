@@ -1,9 +1,10 @@
-// Runs a chain on several threads.
+// Runs a chain on several threads, the first of which also prints it.
 import cores
 import tasks
-import ./board { Board, Job, Work }
+import ./board { Board, Task, Work }
 import ./chain { Chain, Leg }
 import ./evaluator { Evaluator }
+import ./printer { Printer }
 import ./survey { Survey }
 
 // This is as many as the runtime can start.
@@ -11,62 +12,79 @@ pub type ThreadCount = Int where 1 <= it <= 256
 
 const nodes_per_thread = 16
 
-locked port Jobs = Board { allow, assign, is_wanted, finish, is_finished, collect, work_done }
-const job_finished = tasks.Notify.new()
+locked port Jobs = Board { next_task, is_wanted, finish, work_done }
+const board_changed = tasks.Notify.new()
 
-// Takes `steps` steps, and passes their moves to `emit` in order. It does that `leg` steps at a
-// time, so that memory doesn't grow with the chain.
-pub fn run<E>(
+// Takes `steps` steps, and passes what `blank` prints of them to `write`. It does that about `leg`
+// steps at a time, so that memory doesn't grow with the chain.
+pub fn run<E: Copy>(
   observed: Survey,
   take start: Chain,
   steps: Size,
   threads: ThreadCount,
-  leg: Size = 2048,
-  emit: fn(Leg) fails E,
-) -> Work {
+  blank: Printer,
+  leg: Size = 1024,
+  write: concurrent fn([u8]) fails E,
+) {
   require leg >= 1
 
   if threads == 1 {
-    var evaluator = Evaluator(observed)
+    var evaluator = Evaluator(observed), printer = copy blank
     for done in 0..steps by leg {
-      emit(start.walk(observed, edit evaluator, min(leg, steps - done)))
+      walked = start.walk(observed, edit evaluator, min(leg, steps - done))
+      write(printer.lines_for(observed, edit evaluator, walked))
     }
 
-    return Work { started: steps, finished: steps }
+    write(printer.summary(Work { started: steps, finished: steps }))
+    return
   }
 
-  with Jobs = Board(start, threads * nodes_per_thread) {
-    for done in 0..steps by leg {
-      Jobs.allow(min(leg, steps - done))
-      cores.each(threads, _ => work(observed))
-      emit(Jobs.collect())
-    }
-
-    Jobs.work_done()
+  with Jobs = Board(start, steps, threads * nodes_per_thread, leg) {
+    cores.each(threads, thread => {
+      var evaluator = Evaluator(observed), printer = copy blank
+      while work(observed, edit evaluator, thread == 0) is some(settled) {
+        write(printer.lines_for(observed, edit evaluator, settled))
+        if settled.end == steps { write(printer.summary(Jobs.work_done())) }
+      }
+    })
   }
 }
 
-fn work(observed: Survey) {
-  var evaluator = Evaluator(observed)
-  while next_job() is some(job) {
-    evaluated = if job.is_in_doubt {
-      evaluator.settle_doubt(observed, job.step)
-    } else {
-      evaluator.evaluate(observed, job.step, () => Jobs.is_wanted(job.ticket)) else continue
-    }
+// Evaluates branches until there's a leg for this thread to print, or nothing is left to do.
+fn work(observed: Survey, edit evaluator: Evaluator, can_print: Bool) -> Leg? {
+  var task: Task? = none
+  loop {
+    match task.take() else wait_for_task(can_print) {
+      :stop => return none
+      :print(leg) => {
+        board_changed.wake_all()
+        return leg
+      }
+      :evaluate(job) => {
+        evaluated = if job.is_in_doubt {
+          evaluator.settle_doubt(observed, job.step)
+        } else {
+          evaluator.evaluate(observed, job.step, () => Jobs.is_wanted(job.ticket)) else continue
+        }
 
-    Jobs.finish(job.ticket, evaluated)
-    job_finished.wake_all()
+        task = atomic Jobs {
+          Jobs.finish(job.ticket, evaluated)
+          Jobs.next_task(can_print)
+        }
+
+        board_changed.wake_all()
+      }
+    }
   }
 }
 
-// Waits for a job. Returns none once the chain has taken all the steps that it's allowed.
-fn next_job() -> Job? {
-  var job: Job? = none
-  _ = job_finished.wait_until(() => {
-    job = Jobs.assign()
-    job is not none or Jobs.is_finished()
+// The wait is cut short if the thread that prints has failed.
+fn wait_for_task(can_print: Bool) -> Task {
+  var task: Task? = none
+  _ = board_changed.wait_until(() => {
+    task = Jobs.next_task(can_print)
+    task is not none
   })
 
-  job
+  task else :stop
 }
