@@ -2,13 +2,19 @@
 // threads, so a test can make its calls in any order.
 import ./branch { Branch, Node, Route, Ticket, horizon }
 import ./chain { Chain, Leg }
-import ./evaluator { Evaluation }
-import ./forecast { Forecast, certain }
-import ./step { Step }
+import ./evaluator { Evaluation, Exact }
+import ./forecast { Forecast, Guess, certain }
+import ./landscape { Landscape }
+import ./step { Run, Step }
 
-pub data Job { ticket: Ticket, step: Step, is_in_doubt: Bool }
+pub data Job { ticket: Ticket, run: Run }
 
-pub type Task = evaluate(Job) | print(Leg) | stop
+pub type Task =
+  | evaluate(Job)
+  | chart(List<F64>)  // make a landscape around these depths
+  | settle(Step)      // work out this step's misfits exactly
+  | print(Leg)
+  | stop
 
 // If printing falls this many legs behind, the chain waits for it.
 const max_legs_waiting = 4
@@ -16,19 +22,23 @@ const max_legs_waiting = 4
 // Counts of evaluations. Those that started and never finish are the ones that a cancel cut short.
 pub data Work { started: Int = 0, finished: Int = 0 }
 
+// Whether the chain is held up at a step whose misfits are too rough to decide it.
+type Doubt = settled | waiting | handed_out
+
 pub type Board {
   chain: Chain,
   work: Work = Work {},
   ahead: Branch = :open,  // begins with the chain's next step
   forecast: Forecast,
-  end: Size,                  // how many steps the chain is to take. No guess reaches past that.
-  is_in_doubt: Bool = false,  // whether the chain's next step needs exact misfits
+  end: Size,  // how many steps the chain is to take. No guess reaches past that.
+  doubt: Doubt = :settled,
 
   // If the worker on the chain's next step stalls, this stops the others from guessing forever.
   max_nodes: Size,
 
   leg: Size,  // how many steps are worth printing at once
   printed: Size = 0,
+  wasted_when_charted: Int = 0,
 }
 
 pub fn Board.new(take start: Chain, end: Size, max_nodes: Size, leg: Size) -> Board {
@@ -51,8 +61,25 @@ pub fn Board.next_task(edit self, can_print: Bool) -> Task? {
   }
 
   if is_finished { return :stop }
+  if @doubt is :waiting {
+    @doubt = :handed_out
+    return :settle(@chain.next)
+  }
+
   if waiting >= max_legs_waiting * @leg { return none }
+
+  // A new landscape is made whenever wrong guesses have wasted several times what it costs.
+  wasted = @work.started - @chain.next.index
+  if wasted - @wasted_when_charted >= 8 * (@chain.next.depths.size.pow(2) / 2 + 60) {
+    @wasted_when_charted = wasted
+    return :chart(@chain.next.depths)
+  }
+
   :evaluate(try @assign())
+}
+
+pub fn Board.set_landscape(edit self, take landscape: Landscape?) {
+  @forecast.set_landscape(landscape)
 }
 
 // Gives a free worker the likeliest open branch, or none if there's nothing to do for now.
@@ -79,12 +106,21 @@ fn Board.assign(edit self) -> Job? {
 
   if @ahead.node_count() >= @max_nodes { return none }
   best = try @ahead.likeliest(certain, min(@steps_left(), horizon))
-  step = @ahead.step_at(best.route) else @chain.next
-  job = Job { ticket: @work.started, step, is_in_doubt: @is_in_doubt and @ahead is :open }
-  acceptance = @forecast.chance_of_accepting(step.draw)
-  @ahead.graft(best.route, Node { step, ticket: job.ticket, acceptance })
-  @work.started += 1
-  job
+  first = @ahead.step_at(best.route) else @chain.next
+  Guess { run, last, acceptance } = @forecast.guess(first, @end - first.index)
+  after: Branch = if last.index + 1 == @end { :ruled_out } else { :open }
+  ticket = @work.started
+  @ahead.graft(best.route, Node {
+    step: last,
+    has_moved: run.moves_before(run.steps - 1),
+    ticket,
+    acceptance,
+    if_accepted: after,
+    if_rejected: after,
+  })
+
+  @work.started += run.steps
+  Job { ticket, run }
 }
 
 // False once a job's branch has been ruled out, when its worker should give it up.
@@ -95,15 +131,40 @@ pub fn Board.finish(edit self, ticket: Ticket, evaluated: Evaluation) {
   // A result from a discarded branch changes nothing but the count of evaluations.
   claim if not (old self).is_wanted(ticket) { identical(self, Board { ..old self, work: @work }) }
 
-  @work.finished += 1
+  @work.finished += evaluated.trials.size
   if not @is_wanted(ticket) { return }
 
   @ahead.record(ticket, evaluated)
-  while edit @ahead is :taken(root) and root.result is some(proposed) {
+  if @doubt is :settled { @catch_up(none) }
+  @prune()
+}
+
+// Takes the answer to a `settle` task.
+pub fn Board.settle(edit self, exact: Exact) {
+  @doubt = :settled
+  @catch_up(exact)
+  @prune()
+}
+
+// A chain that's in doubt may be partway through the first node, and so not at its start.
+fn Board.prune(edit self) {
+  @ahead.prune(if @doubt is :settled { @chain.misfit } else { none })
+}
+
+fn Board.catch_up(edit self, take exact: Exact?) {
+  while edit @ahead is :taken(root) and root.result is some(evaluated) {
     // allow(slow-guard): comparing a few depths costs nothing beside the evaluation.
-    verdict = @chain.follow(proposed)
-    @is_in_doubt = verdict is none
-    is_accepted = verdict else {
+    is_accepted = @chain.follow(evaluated, exact.take()) else {
+      @doubt = :waiting
+      return
+    }
+
+    steps = @chain.next.index - evaluated.run.first.index
+    effort = F64(evaluated.effort) / F64(evaluated.trials.size)
+    @forecast.score(steps, is_accepted != evaluated.run.guess(steps - 1), effort)
+
+    // The node's branches only lead on from its last step.
+    if @chain.next.index != root.step.index + 1 {
       @ahead = :open
       return
     }
@@ -112,6 +173,4 @@ pub fn Board.finish(edit self, ticket: Ticket, evaluated: Evaluation) {
     edit survivor = if is_accepted { root.if_accepted } else { root.if_rejected }
     @ahead = replace(edit survivor, :ruled_out)
   }
-
-  @ahead.prune(@chain.misfit)
 }

@@ -2,12 +2,12 @@ import random
 import ./evaluator { Evaluator }
 import ./example
 import ./reference
-import ./step { Plan }
+import ./step { Plan, Step }
 import ./survey { Survey }
 
 // The model has no tree. It lists every job, with all the decisions that it supposes.
-data Guess { decisions: List<Bool>, job: Job, acceptance: F64, is_done: Bool = false }
-data Model { observed: Survey, first: Step, guesses: List<Guess> = [], settled: List<Bool> = [] }
+data Handout { decisions: List<Bool>, job: Job, acceptance: F64, is_done: Bool = false }
+data Model { observed: Survey, first: Step, guesses: List<Handout> = [], settled: List<Bool> = [] }
 
 fn Model.step_after(self, decisions: [Bool]) -> Step {
   var reached = @first
@@ -15,7 +15,7 @@ fn Model.step_after(self, decisions: [Bool]) -> Step {
   reached
 }
 
-fn Model.guess_at(self, decisions: [Bool]) -> read Guess? {
+fn Model.guess_at(self, decisions: [Bool]) -> read Handout? {
   @guesses.first_where(guess => guess.decisions == decisions)
 }
 
@@ -31,7 +31,7 @@ fn Model.acceptance(self, decisions: [Bool]) -> F64 {
 
   tried = @step_after(decisions)
   gain = reference.misfit_of(@observed, tried.depths)
-    - reference.misfit_of(@observed, guess.job.step.proposal())
+    - reference.misfit_of(@observed, guess.job.run.first.proposal())
   if tried.draw.luck < gain.exp() { 1.0 } else { 0.0 }
 }
 
@@ -53,8 +53,7 @@ fn Model.available(self, steps: Size) -> List<List<Bool>> {
 }
 
 fn Job.done(self, observed: Survey, edit evaluator: Evaluator) -> Evaluation {
-  if @is_in_doubt { return evaluator.settle_doubt(observed, @step) }
-  evaluator.evaluate(observed, @step, () => true) else panic("nothing cancels it")
+  evaluator.evaluate(observed, @run, () => true)
 }
 
 type Workers = Int where 1 <= it <= 9
@@ -79,13 +78,13 @@ test "in any order of events, the board agrees with a list of guesses and with t
         continue
       }
 
-      decisions = available.first_where(each => model.step_after(each) == job.step)
+      decisions = available.first_where(each => model.step_after(each) == job.run.first)
         else panic("the job isn't an available branch")
       chance = model.chance(decisions)
       expect available.all(other => model.chance(other) <= chance + 1e-7)
       acceptance = F64(learned.chance_of_accepting(model.step_after(decisions).draw)) / F64(certain)
       running.push(model.guesses.size)
-      model.guesses.push(Guess { decisions, job, acceptance })
+      model.guesses.push(Handout { decisions, job, acceptance })
     } else {
       // A canceled job reports too, as it does when the cancel comes too late.
       edit guess = model.guesses[running.remove(rng.below(running.size))]
@@ -138,6 +137,7 @@ test "guesses reach the horizon, and the chain is still exact" {
   var board = board_for(observed, 200, 3000), evaluator = Evaluator(observed)
   board.run_until_idle(observed)
   board.end += 100
+  board.ahead = :open
   jobs = List.filled_by(200, _ => board.assign() else panic("there's room"))
   expect board.ahead.step_at((1 << horizon) - 1)?.index == 3000 + horizon
 
@@ -159,4 +159,80 @@ test "the chain waits for printing that falls behind, and the last leg may be sh
   }
 
   expect board.next_task(true) == :stop
+}
+
+// Whether a run starts from where the chain really gets to.
+fn is_on_chain(run: Run, observed: Survey, expected: [reference.Sample]) -> Bool {
+  run.first.depths
+    == if run.first.index == 0 {
+      observed.first_depths
+    } else {
+      expected[run.first.index - 1].depths
+    }
+}
+
+const crust = "radius 1000\nlayer 4 3\ncore 9\narrival 180 223 0.1\n"
+
+// These two pull against each other, and make every misfit so large that some steps are in doubt.
+const outliers = "arrival 90 140158 1\narrival 90 -139842 1"
+
+// Does the board's tasks in a random order, and returns how many steps were in doubt.
+fn shuffle_tasks(seed: u64, workers: Workers, is_misled: Bool) -> Int {
+  steps = 90
+  observed = survey.parse(crust + outliers)
+  expected = reference.samples(observed, seed, 30, steps)
+  var board = Board(Chain(observed, Plan { seed, burn_in: 30 }), steps, 20, steps)
+  var evaluator = Evaluator(observed), running = List<Task>(), rng = random.new(seed)
+
+  // A landscape of another survey is sure of its guesses, and often wrong.
+  charted = survey.parse(if is_misled { crust + "arrival 180 223.4 0.1" } else { crust })
+  var charter = Evaluator(charted)
+  board.set_landscape(charter.landscape_at(charted, observed.first_depths))
+  board.forecast.score(2000, false, 1.0)
+  var longest = 0, doubts = 0
+  while board.steps_left() > 0 {
+    if running.size < workers and rng.chance(0.7) and board.next_task(false) is some(task) {
+      running.push(task)
+    } else if not running.is_empty() {
+      match running.remove(rng.below(running.size)) {
+        :evaluate(job) => {
+          longest = max(longest, job.run.steps)
+          board.finish(
+            job.ticket,
+            evaluator.evaluate(observed, job.run, () => board.is_wanted(job.ticket)),
+          )
+        }
+        :settle(next) => {
+          board.settle(evaluator.settle_doubt(observed, next))
+          doubts += 1
+        }
+        else => {}
+      }
+    }
+
+    for task in running {
+      :evaluate(job) = task else continue
+      if is_on_chain(job.run, observed, expected) {
+        expect board.is_wanted(job.ticket)
+      } else if job.run.first.index <= board.chain.next.index {
+        expect not board.is_wanted(job.ticket)
+      }
+    }
+  }
+
+  expect reference.matches(board.chain.moves, expected) and longest > 1
+  expect steps <= board.work.finished <= board.work.started
+  doubts
+}
+
+test "with long runs and wrong guesses, in any order, just the needed jobs are kept" (
+  seed: u64,
+  workers: Workers,
+  is_misled: Bool,
+) {
+  _ = shuffle_tasks(seed, workers, is_misled)
+}
+
+test "the same holds when steps are in doubt" {
+  expect List.filled_by(12, seed => shuffle_tasks(u64(seed), 4, false)).sum() >= 3
 }

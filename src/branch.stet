@@ -1,17 +1,18 @@
-// The tree of decisions that the chain may make next.
+// The tree of decisions that the chain may make next. A node is a run of steps, and all but the
+// last of those are thought certain to go as guessed.
 import ./evaluator { Evaluation }
 import ./fit { Misfit }
 import ./forecast { Chance, certain }
 import ./step { Step }
 
-// How many steps ahead the tree reaches, so that a route fits in one Int.
+// How many nodes ahead the tree reaches, so that a route fits in one Int.
 pub const horizon = 62
 pub type Depth = Int where 0 <= it <= horizon
 
 // The decisions that lead to a branch, from the lowest bit up. A 1 is an acceptance.
 pub type Route = Int where it >= 0
 
-// Names one evaluation. Routes change as the chain moves, but a ticket doesn't, and isn't reused.
+// Names one job. Routes change as the chain moves, but a ticket doesn't, and isn't reused.
 pub type Ticket = Int
 
 pub type Branch =
@@ -20,7 +21,8 @@ pub type Branch =
   | taken(Node)
 
 pub data Node {
-  step: Step,
+  step: Step,               // the run's last
+  has_moved: Bool = false,  // whether it's guessed to accept a step before that
   ticket: Ticket,
   acceptance: Chance,          // an estimate, until the step is decided
   result: Evaluation? = none,  // none while a worker is evaluating it
@@ -31,7 +33,7 @@ pub data Node {
 // An open branch, and the estimated chance that the chain will reach it.
 pub data Opening { route: Route, chance: Chance }
 
-// The chance of reaching the branch at `route`, or none unless it's open and within `depth` steps.
+// The chance of reaching the branch at `route`, or none unless it's open and within `depth` nodes.
 pub spec fn chance_at(from: Branch, route: Int, chance: Int, depth: Int) -> Int? {
   if depth <= 0 { return none }
   match from {
@@ -59,7 +61,7 @@ pub spec fn ticket_at(from: Branch, route: Int) -> Ticket? {
     else node.ticket
 }
 
-// Finds the likeliest open branch within `depth` steps, given the chance of reaching this one.
+// Finds the likeliest open branch within `depth` nodes, given the chance of reaching this one.
 // A tie goes to the rejection.
 pub fn Branch.likeliest(self, chance: Chance, depth: Depth) -> Opening? {
   claim if result is some(best) { chance_at(self, best.route, chance, depth) == best.chance }
@@ -98,7 +100,7 @@ pub fn Branch.step_at(self, route: Route) -> Step? {
 
 // Puts a node at an open route.
 pub fn Branch.graft(edit self, route: Route, take leaf: Node) {
-  require leaf.if_accepted is :open, leaf.if_rejected is :open
+  require leaf.if_accepted is not :taken(_), leaf.if_rejected is not :taken(_)
 
   claim ticket_at(self, route) == (old leaf).ticket and @has((old leaf).ticket)
 
@@ -143,20 +145,35 @@ pub fn Branch.record(edit self, ticket: Ticket, evaluated: Evaluation) {
 // discards what that rules out. `current` is the misfit of the layers that this branch starts from.
 pub fn Branch.prune(edit self, current: Misfit?) {
   :taken(node) = edit self else return
-  proposed = node.result?.trial.misfit
-  if current is some(misfit)
-      and node.result is not none
-      and node.step.accepts(misfit, proposed) is some(is_accepted) {
+  (if_accepted, if_rejected) = node.decide(current)
+
+  // allow(deep-input): the tree is never deeper than the horizon.
+  node.if_accepted.prune(if_accepted)
+  node.if_rejected.prune(if_rejected)
+}
+
+// Returns the misfits that the node's two branches start from, where they're known.
+fn Node.decide(edit self, start: Misfit?) -> (Misfit?, Misfit?) {
+  evaluated = @result else return (none, if @has_moved { none } else { start })
+  (last, current) = evaluated.ending(start)
+
+  // A wrong guess ends the run early, and all that was built on it goes.
+  if evaluated.run.first.index + last != @step.index {
+    @step = evaluated.run.step_at(last)
+    @if_accepted = :open
+    @if_rejected = :open
+  }
+
+  proposed = evaluated.trials[last].misfit
+  if current is some(misfit) and @step.accepts(misfit, proposed) is some(is_accepted) {
     if is_accepted {
-      node.acceptance = certain
-      node.if_rejected = :ruled_out
+      @acceptance = certain
+      @if_rejected = :ruled_out
     } else {
-      node.acceptance = 0
-      node.if_accepted = :ruled_out
+      @acceptance = 0
+      @if_accepted = :ruled_out
     }
   }
 
-  // allow(deep-input): the tree is never deeper than the horizon.
-  node.if_accepted.prune(proposed)
-  node.if_rejected.prune(current)
+  (proposed, current)
 }

@@ -36,26 +36,29 @@ test "a route leads to the step that its decisions give" {
   expect tree_of([(0, 4), (1, 4)]).step_at(0b01) == first.after(true).after(false)
 }
 
-test "a step is decided as soon as both its misfits are known, ahead of earlier steps" {
+// A result for the step with this index, from layers that a small move leaves possible or not.
+fn result_at(index: Size, depths: [F64]) -> Evaluation {
   observed = survey.parse(reference.blind)
   var evaluator = Evaluator(observed)
-  possible = evaluator.settle_doubt(observed, first)
-  impossible = evaluator.evaluate(
-    observed,
-    Step.first(step.Plan { seed: 1, burn_in: 9 }, [2.0, 1.0]),
-    () => true,
-  ) else panic("nothing cancels it")
+  var waiting = Step.first(step.Plan { seed: 1, burn_in: 9 }, depths)
+  for _ in 0..index { waiting.advance(false) }
+  evaluator.evaluate(observed, step.Run { first: waiting }, () => true)
+}
+
+test "a step is decided as soon as both its misfits are known, ahead of earlier steps" {
+  (possible, impossible) = ([1.0, 2.0], [2.0, 1.0])
+  start = result_at(0, possible).trials[0].misfit
   var tree = tree_of([(0, 4), (0b0, 4), (0b1, 4), (0b00, 4), (0b10, 4), (0b01, 4), (0b11, 4)])
   tickets = [0, 1, 2, 3, 4, 5, 6]
 
   // Node 1 starts from the chain's own layers, but node 2 starts from those of node 0.
-  tree.record(1, impossible)
-  tree.record(2, possible)
-  tree.prune(possible.trial.misfit)
+  tree.record(1, result_at(1, impossible))
+  tree.record(2, result_at(1, possible))
+  tree.prune(start)
   expect tickets.filter(ticket => tree.has(ticket)) == [0, 1, 2, 3, 5, 6]
 
-  tree.record(0, possible)
-  tree.prune(possible.trial.misfit)
+  tree.record(0, result_at(0, possible))
+  tree.prune(start)
   expect tickets.filter(ticket => tree.has(ticket)) == [0, 2, 6]
   expect tree.likeliest(certain, 9) == Opening { route: 0b011, chance: certain / 2 }
 }

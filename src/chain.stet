@@ -1,5 +1,5 @@
 // The Metropolis chain itself. Every sample comes from `Chain.advance`.
-import ./evaluator { Evaluation, Evaluator, Trial }
+import ./evaluator { Evaluation, Evaluator, Exact, Trial }
 import ./fit { Misfit }
 import ./step { Plan, Step }
 import ./survey { Survey }
@@ -69,12 +69,33 @@ inline fn Chain.advance(edit self, tried: Trial) -> Bool? {
   is_accepted
 }
 
-// Does the same with a worker's result.
-pub fn Chain.follow(edit self, evaluated: Evaluation) -> Bool? {
-  require evaluated.depths == @next.depths
+// Decides a step that was in doubt.
+fn Chain.settle(edit self, exact: Exact) -> Bool {
+  require exact.depths == @next.depths
 
-  if evaluated.exact_start is some(misfit) { @misfit = misfit }
-  @advance(evaluated.trial)
+  @misfit = exact.start
+  @advance(exact.trial) else panic("exact misfits leave no doubt")
+}
+
+// Takes the steps of a worker's run, until one goes against its guess or is in doubt, and returns
+// the verdict on the last that it tried. To go on from a doubt, call it again with `exact`.
+pub fn Chain.follow(edit self, evaluated: Evaluation, exact: Exact?) -> Bool? {
+  require exact is not none
+    or (evaluated.run.first.index == @next.index and evaluated.run.first.depths == @next.depths)
+
+  var i = @next.index - evaluated.run.first.index
+  var verdict: Bool? = if exact is some(misfits) {
+    @settle(misfits)
+  } else {
+    @advance(evaluated.trials[i])
+  }
+
+  while verdict == evaluated.run.guess(i) and i + 1 < evaluated.trials.size {
+    i += 1
+    verdict = @advance(evaluated.trials[i])
+  }
+
+  verdict
 }
 
 pub fn Chain.collect(edit self) -> Leg { Leg { end: @next.index, moves: @moves.take() } }
@@ -83,10 +104,7 @@ pub fn Chain.collect(edit self) -> Leg { Leg { end: @next.index, moves: @moves.t
 pub fn Chain.walk(edit self, observed: Survey, edit evaluator: Evaluator, steps: Size) -> Leg {
   for _ in 0..steps {
     tried = evaluator.try_step(observed, @next, () => true) else panic("nothing cancels it")
-    if @advance(tried) is none {
-      _ = @follow(evaluator.settle_doubt(observed, @next))
-        else panic("exact misfits leave no doubt")
-    }
+    if @advance(tried) is none { _ = @settle(evaluator.settle_doubt(observed, @next)) }
   }
 
   @collect()

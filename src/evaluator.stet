@@ -2,9 +2,10 @@
 // sketches follow the layers that it's asked about.
 import hint
 import ./fit { Misfit }
+import ./landscape { Landscape }
 import ./planet { Shell }
 import ./sketch { Sketch }
-import ./step { Step }
+import ./step { Run, Step }
 import ./survey { Survey }
 
 // A sketched misfit is used if its error is this small, either outright or beside its difference
@@ -14,6 +15,9 @@ const max_error = 1e-3
 // The savings never exceed the cost of this many sketches, which is also what they start at.
 const max_sketches_saved = 16
 
+// How many sketched steps are evaluated between looks for a cancel.
+const steps_between_looks = 16
+
 // The evaluation of a step's proposal. Only this module can make one.
 pub type Trial {
   pub readonly depth: F64,       // where the step puts its boundary
@@ -21,11 +25,42 @@ pub type Trial {
   pub readonly misfit: Misfit?,  // none if no planet has such layers
 }
 
-// A worker's result, with the layers that it started from.
+// A worker's result.
 pub type Evaluation {
+  pub readonly run: Run,
+
+  // These stop at a step that's seen to go against its guess, or at a cancel.
+  pub readonly trials: List<Trial>,
+
+  pub readonly effort: Int = 0,  // in the unit of an evaluator's costs
+  before_last: Misfit? = none,   // the last step's starting misfit, if the run moves before that
+}
+
+// The two misfits that decide a step, with no error, and the layers that it starts from.
+pub type Exact {
   pub readonly depths: List<F64>,
-  pub readonly exact_start: Misfit? = none,  // their misfit, if the job was to settle a doubt
+  pub readonly start: Misfit,
   pub readonly trial: Trial,
+}
+
+// Finds the trial that ends the run, which is the last one unless an earlier one is seen to go
+// against its guess. Returns its place, and the misfit that it starts from if that's known.
+pub fn Evaluation.ending(self, start: Misfit?) -> (Int, Misfit?) {
+  last = @trials.size - 1
+
+  // The worker has already tested the steps that follow a move.
+  if start is some(misfit) {
+    for i, tried in @trials[..last] {
+      if tried.verdict(misfit) == (not @run.guess(i)) { return (i, start) }
+      if @run.guess(i) { break }
+    }
+  }
+
+  (last, if @run.moves_before(last) { @before_last } else { start })
+}
+
+inline fn Trial.verdict(self, current: Misfit) -> Bool? {
+  step.clearly_accepts(@allowance, current, @misfit)
 }
 
 pub type Evaluator {
@@ -43,6 +78,7 @@ pub type Evaluator {
   savings: Int,
   tracing_cost: Int,
   sketching_cost: Int,
+  effort: Int = 0,  // spent on the current run, apart from making sketches
 }
 
 pub fn Evaluator.new(observed: Survey) -> Evaluator {
@@ -61,50 +97,78 @@ pub fn Evaluator.new(observed: Survey) -> Evaluator {
 pub inline fn Evaluator.try_step(
   edit self,
   observed: Survey,
-  step: Step,
+  next: Step,
   is_wanted: fn() -> Bool,
 ) -> Trial? {
-  (depth, allowance) = (step.moved_depth(), step.draw.allowance())
-  @depths.copy_from(step.depths)
-  @depths[step.draw.boundary] = depth
+  (depth, allowance) = (next.moved_depth(), next.draw.allowance())
+  @depths.copy_from(next.depths)
+  @depths[next.draw.boundary] = depth
   if not observed.planet.has_room_for(@depths) { return Trial { depth, allowance, misfit: none } }
 
   for boundary, each in @depths { observed.planet.move_boundary(edit @shells, boundary, each) }
   sketched = @sketched(observed)
+  @effort += 3 * @shells.size
   if sketched is some(misfit) and @is_fine_enough(misfit) {
     return Trial { depth, allowance, misfit }
   }
 
+  @effort += @tracing_cost / 2
   value = try @traced(observed, sketched is not none, is_wanted)
   Trial { depth, allowance, misfit: Misfit { value } }
 }
 
 // The same, with a misfit that has no error.
-fn Evaluator.try_exactly(edit self, observed: Survey, step: Step) -> Trial {
-  depths = step.proposal()
+fn Evaluator.try_exactly(edit self, observed: Survey, next: Step) -> Trial {
+  depths = next.proposal()
   misfit: Misfit? = if observed.planet.has_room_for(depths) {
     @sharp(observed, depths)
   } else {
     none
   }
 
-  Trial { depth: step.moved_depth(), allowance: step.draw.allowance(), misfit }
+  Trial { depth: next.moved_depth(), allowance: next.draw.allowance(), misfit }
 }
 
-// Returns none if `is_wanted` turns false.
+// Evaluates each of a run's steps, supposing that the ones before it go as guessed.
 pub fn Evaluator.evaluate(
   edit self,
   observed: Survey,
-  step: Step,
+  take run: Run,
   is_wanted: fn() -> Bool,
-) -> Evaluation? {
-  Evaluation { depths: step.depths, trial: try @try_step(observed, step, is_wanted) }
+) -> Evaluation {
+  var next = copy run.first
+  var trials = List<Trial>()
+  var current: Misfit? = none
+  var before_last: Misfit? = none
+  trials.reserve(run.steps)
+  @effort = 0
+  for i in 0..run.steps {
+    if i > 0 and i % steps_between_looks == 0 and not is_wanted() { break }
+    tried = @try_step(observed, next, is_wanted) else break
+    trials.push(tried)
+    before_last = current
+    if current is some(misfit) and tried.verdict(misfit) == (not run.guess(i)) { break }
+    if run.guess(i) { current = tried.misfit }
+    next.advance(run.guess(i))
+  }
+
+  Evaluation { run, trials, effort: @effort, before_last }
 }
 
-// Works out both of the misfits that decide a step, with no error.
-pub fn Evaluator.settle_doubt(edit self, observed: Survey, step: Step) -> Evaluation {
-  exact_start = @sharp(observed, step.depths)
-  Evaluation { depths: step.depths, exact_start, trial: @try_exactly(observed, step) }
+pub fn Evaluator.settle_doubt(edit self, observed: Survey, next: Step) -> Exact {
+  Exact {
+    depths: next.depths,
+    start: @sharp(observed, next.depths),
+    trial: @try_exactly(observed, next),
+  }
+}
+
+// Returns none if there's no sketch for these layers.
+pub fn Evaluator.landscape_at(edit self, observed: Survey, depths: [F64]) -> Landscape? {
+  @shells = observed.planet.shells(depths)
+  _ = try @sketched(observed)
+  edit sketch = @sketch else return none
+  Landscape.of(edit sketch, observed.planet, depths)
 }
 
 // The very number that `fit.evaluate` gives for a possible planet.

@@ -88,3 +88,20 @@ pub fn Step.after(take self, is_accepted: Bool) -> Step {
   @advance(is_accepted)
   self
 }
+
+pub const max_run = 64
+
+// Steps that follow one another if each is decided as guessed. Bit i of `guesses` is set if step i
+// is expected to be accepted.
+pub data Run { first: Step, steps: Int = 1, guesses: u64 = 0 } where 1 <= steps <= max_run
+
+pub inline fn Run.guess(self, i: Int) -> Bool { (@guesses >> i) & 1 == 1 }
+
+// Whether any of the steps before step i is guessed to be accepted.
+pub fn Run.moves_before(self, i: Int) -> Bool { @guesses.trailing_zeros() < i }
+
+pub fn Run.step_at(self, i: Int) -> Step {
+  var step = @first
+  for earlier in 0..i { step.advance(@guess(earlier)) }
+  step
+}

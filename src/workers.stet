@@ -12,7 +12,7 @@ pub type ThreadCount = Int where 1 <= it <= 256
 
 const nodes_per_thread = 16
 
-locked port Jobs = Board { next_task, is_wanted, finish, work_done }
+locked port Jobs = Board { next_task, is_wanted, finish, settle, set_landscape, work_done }
 const board_changed = tasks.Notify.new()
 
 // Takes `steps` steps, and passes what `blank` prints of them to `write`. It does that about `leg`
@@ -60,13 +60,13 @@ fn work(observed: Survey, edit evaluator: Evaluator, can_print: Bool) -> Leg? {
         board_changed.wake_all()
         return leg
       }
+      :settle(next) => {
+        Jobs.settle(evaluator.settle_doubt(observed, next))
+        board_changed.wake_all()
+      }
+      :chart(depths) => Jobs.set_landscape(evaluator.landscape_at(observed, depths))
       :evaluate(job) => {
-        evaluated = if job.is_in_doubt {
-          evaluator.settle_doubt(observed, job.step)
-        } else {
-          evaluator.evaluate(observed, job.step, () => Jobs.is_wanted(job.ticket)) else continue
-        }
-
+        evaluated = evaluator.evaluate(observed, job.run, () => Jobs.is_wanted(job.ticket))
         task = atomic Jobs {
           Jobs.finish(job.ticket, evaluated)
           Jobs.next_task(can_print)
