@@ -15,8 +15,9 @@ const max_error = 1e-3
 // The savings never exceed the cost of this many sketches, which is also what they start at.
 const max_sketches_saved = 16
 
-// How many sketched steps are evaluated between looks for a cancel.
-const steps_between_looks = 16
+// A look for a cancel may wait for the lock, so a run only looks after this much effort, some 60
+// µs.
+const effort_between_looks = 2000
 
 // The evaluation of a step's proposal. Only this module can make one.
 pub type Trial {
@@ -100,7 +101,7 @@ pub inline fn Evaluator.try_step(
   next: Step,
   is_wanted: fn() -> Bool,
 ) -> Trial? {
-  (depth, allowance) = (next.moved_depth(), next.draw.allowance())
+  (depth, allowance) = (next.moved_depth(), next.draw.allowance)
   @depths.copy_from(next.depths)
   @depths[next.draw.boundary] = depth
   if not observed.planet.has_room_for(@depths) { return Trial { depth, allowance, misfit: none } }
@@ -126,7 +127,7 @@ fn Evaluator.try_exactly(edit self, observed: Survey, next: Step) -> Trial {
     none
   }
 
-  Trial { depth: next.moved_depth(), allowance: next.draw.allowance(), misfit }
+  Trial { depth: next.moved_depth(), allowance: next.draw.allowance, misfit }
 }
 
 // Evaluates each of a run's steps, supposing that the ones before it go as guessed.
@@ -142,8 +143,13 @@ pub fn Evaluator.evaluate(
   var before_last: Misfit? = none
   trials.reserve(run.steps)
   @effort = 0
+  var next_look = effort_between_looks
   for i in 0..run.steps {
-    if i > 0 and i % steps_between_looks == 0 and not is_wanted() { break }
+    if @effort >= next_look {
+      if not is_wanted() { break }
+      next_look = @effort + effort_between_looks
+    }
+
     tried = @try_step(observed, next, is_wanted) else break
     trials.push(tried)
     before_last = current

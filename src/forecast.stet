@@ -66,7 +66,7 @@ pub simd fn Forecast.guess(self, take first: Step, max_steps: Int) -> Guess {
   error = 3.0 * error_rate
   var spot = landscape.spot_at(first.depths), steps = 0, guesses: u64 = 0, margin = 0.0
   loop {
-    allowance = last.draw.allowance()
+    allowance = last.draw.allowance
     margin = allowance - landscape.try_move(
       edit spot,
       last.depths,

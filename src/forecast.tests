@@ -4,7 +4,7 @@ import ./example
 import ./survey
 
 test "a step only changes the estimate for similar draws" {
-  short = Draw { boundary: 0, shift: 0.0, luck: 0.0 }
+  short = Draw { boundary: 0, shift: 0.0, luck: 0.0, allowance: F64.infinity() }
   long = Draw { ..short, shift: -1.0 }
   var forecast = Forecast()
   forecast.learn(short, true)
@@ -15,7 +15,7 @@ test "a step only changes the estimate for similar draws" {
 }
 
 test "old steps are forgotten" {
-  draw = Draw { boundary: 0, shift: 0.5, luck: 0.5 }
+  draw = Draw { boundary: 0, shift: 0.5, luck: 0.5, allowance: 0.69 }
   var forecast = Forecast()
   for i in 0..1100 { forecast.learn(draw, i < 1000) }
   expect forecast.chance_of_accepting(draw) < certain / 10

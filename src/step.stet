@@ -21,6 +21,7 @@ pub data Draw {
   boundary: Size,  // the layer whose base moves
   shift: F64,      // by this many strides, from -1 to 1
   luck: F64,       // the likelihood ratio that the move has to beat, from 0 to 1
+  allowance: F64,  // which is to say, how far the misfit may rise
 }
 
 pub type Step {
@@ -29,21 +30,22 @@ pub type Step {
   pub readonly draw: Draw,
   strides: List<F64>,  // how far each boundary may move at once
   plan: Plan,
+
+  // The next step's draw is made early, so that the processor needn't wait for it.
+  upcoming: Draw,
 }
 
 pub fn Step.first(plan: Plan, depths: [F64]) -> Step {
   strides = depths.map(depth => depth / 10.0)
-  Step { index: 0, depths, draw: draw_for(plan.seed, 0, depths.size), strides, plan }
+  (draw, upcoming) = (draw_for(plan.seed, 0, depths.size), draw_for(plan.seed, 1, depths.size))
+  Step { index: 0, depths, draw, strides, plan, upcoming }
 }
 
-inline fn draw_for(seed: u64, index: Size, boundaries: Size) -> Draw {
+inline fn draw_for(seed: u64, index: Int, boundaries: Size) -> Draw {
   var rng = random.stream(seed, index)
   (boundary, shift, luck) = (rng.below(boundaries), 2.0 * rng.float() - 1.0, rng.float())
-  Draw { boundary, shift, luck }
+  Draw { boundary, shift, luck, allowance: -luck.ln() }
 }
-
-// How far the misfit may rise if the step is to be accepted.
-pub inline fn Draw.allowance(self) -> F64 { -@luck.ln() }
 
 // Where the step proposes to put its boundary.
 pub inline fn Step.moved_depth(self) -> F64 {
@@ -59,7 +61,7 @@ pub fn Step.proposal(self) -> List<F64> {
 // The Metropolis rule, given the misfits of the current and the proposed layers. It's none if that
 // depends on their errors.
 pub inline fn Step.accepts(self, current: Misfit, proposed: Misfit?) -> Bool? {
-  if clearly_accepts(@draw.allowance(), current, proposed) is some(verdict) { return verdict }
+  if clearly_accepts(@draw.allowance, current, proposed) is some(verdict) { return verdict }
   misfit = try proposed
   if current.error > 0.0 or misfit.error > 0.0 { return none }
   @draw.luck < (current.value - misfit.value).exp()
@@ -81,7 +83,8 @@ pub inline fn Step.advance(edit self, is_accepted: Bool) {
   }
 
   @index += 1
-  @draw = draw_for(@plan.seed, @index, @depths.size)
+  @draw = @upcoming
+  @upcoming = draw_for(@plan.seed, @index + 1, @depths.size)
 }
 
 pub fn Step.after(take self, is_accepted: Bool) -> Step {
