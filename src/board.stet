@@ -56,8 +56,8 @@ pub fn Board.next_task(edit self, can_print: Bool) -> Task? {
   waiting = @chain.next.index - @printed
   is_finished = @steps_left() == 0
   if can_print and (waiting >= @leg or (is_finished and waiting > 0)) {
-    @printed = @chain.next.index
-    return :print(@chain.collect())
+    @printed += min(waiting, @leg)
+    return :print(@chain.collect(@printed))
   }
 
   if is_finished { return :stop }

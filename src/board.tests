@@ -99,7 +99,10 @@ test "in any order of events, the board agrees with a list of guesses and with t
       model.settled.push(is_accepted)
     }
 
-    expect reference.matches(board.chain.collect().moves, expected[before..model.settled.size])
+    expect reference.matches(
+      board.chain.collect(board.chain.next.index).moves,
+      expected[before..model.settled.size],
+    )
     for index in running {
       guess = model.guesses[index]
       expect board.is_wanted(guess.job.ticket) == (model.chance(guess.decisions) > 0.0)
@@ -124,11 +127,14 @@ test "a stalled worker doesn't let the tree outgrow its limit, and the chain goe
   var board = board_for(observed, 20, 100), evaluator = Evaluator(observed)
   stalled = board.assign() else panic("the first step is open")
   board.run_until_idle(observed)
-  expect board.work.started == 20 and board.chain.collect().end == 0
+  expect board.work.started == 20 and board.chain.collect(board.chain.next.index).end == 0
 
   board.finish(stalled.ticket, stalled.done(observed, edit evaluator))
   board.run_until_idle(observed)
-  expect reference.matches(board.chain.collect().moves, reference.samples(observed, 1, 0, 100))
+  expect reference.matches(
+    board.chain.collect(board.chain.next.index).moves,
+    reference.samples(observed, 1, 0, 100),
+  )
 }
 
 test "guesses reach the horizon, and the chain is still exact" {
@@ -143,18 +149,22 @@ test "guesses reach the horizon, and the chain is still exact" {
 
   for job in reverse jobs { board.finish(job.ticket, job.done(observed, edit evaluator)) }
   board.run_until_idle(observed)
-  expect reference.matches(board.chain.collect().moves, reference.samples(observed, 1, 0, 3100))
+  expect reference.matches(
+    board.chain.collect(board.chain.next.index).moves,
+    reference.samples(observed, 1, 0, 3100),
+  )
 }
 
 test "the chain waits for printing that falls behind, and the last leg may be short" {
   observed = survey.parse(example.text(2, 1))
   var board = board_for(observed, 20, 45), evaluator = Evaluator(observed)
-  for end in [40, 45] {
+  for (reached, end) in [(40, 10), (45, 20), (45, 30), (45, 40), (45, 45)] {
     while board.next_task(false) is some(:evaluate(job)) {
       board.finish(job.ticket, job.done(observed, edit evaluator))
     }
 
-    expect board.next_task(false) == if end == 45 { some(Task.stop) } else { none }
+    expect board.chain.next.index == reached
+    expect board.next_task(false) == if reached == 45 { some(Task.stop) } else { none }
     expect board.next_task(true) is some(:print(leg)) and leg.end == end
   }
 

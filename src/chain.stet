@@ -98,7 +98,15 @@ pub fn Chain.follow(edit self, evaluated: Evaluation, exact: Exact?) -> Bool? {
   verdict
 }
 
-pub fn Chain.collect(edit self) -> Leg { Leg { end: @next.index, moves: @moves.take() } }
+// Hands over the moves before step `end`. The list keeps its memory for the next ones.
+pub fn Chain.collect(edit self, end: Size) -> Leg {
+  require end <= @next.index
+
+  count = @moves.partition_point(move => move.index < end)
+  leg = Leg { end, moves: copy @moves[..count] }
+  @moves.remove_range(0, count)
+  leg
+}
 
 // Takes steps one after another, on this thread.
 pub fn Chain.walk(edit self, observed: Survey, edit evaluator: Evaluator, steps: Size) -> Leg {
@@ -107,5 +115,5 @@ pub fn Chain.walk(edit self, observed: Survey, edit evaluator: Evaluator, steps:
     if @advance(tried) is none { _ = @settle(evaluator.settle_doubt(observed, @next)) }
   }
 
-  @collect()
+  @collect(@next.index)
 }
