@@ -28,30 +28,24 @@ inline fn Chain.advance(edit self, tried: Trial) -> Bool? {
   // This stops the program before a result for any other proposal could enter the chain.
   require tried.depth == @next.moved_depth()
 
-  tested claim if result is none {
-    identical(self, old self)
-  } else {
-    @next.index == old @next.index + 1
-  }
+  claim if result is none { identical(self, old self) } else { @next.index == old @next.index + 1 }
 
   // A rejected proposal leaves no trace, and an impossible one is always rejected.
-  tested claim if result == true {
+  claim if result == true {
     tried.misfit is some(misfit)
       and identical(@misfit, misfit)
-      and @next.depths == (old @next).proposal()
-      and @moves
-        == old @moves + [
-          Move {
-            index: old @next.index,
-            boundary: old @next.draw.boundary,
-            depth: tried.depth,
-            misfit,
-          },
-        ]
+      and identical(@next.depths, (old @next).proposal())
   } else {
-    identical(@next.depths, old @next.depths)
-      and identical(@misfit, old @misfit)
-      and identical(@moves, old @moves)
+    identical(@next.depths, old @next.depths) and identical(@misfit, old @misfit)
+  }
+
+  // Just the accepted steps are recorded.
+  spec index = old @next.index
+  spec boundary = old @next.draw.boundary
+  claim if result == true {
+    identical(@moves, old @moves + [Move { index, boundary, depth: tried.depth, misfit: @misfit }])
+  } else {
+    identical(@moves, old @moves)
   }
 
   is_accepted = try @next.accepts(@misfit, tried.misfit)
