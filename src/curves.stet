@@ -6,7 +6,6 @@
 //
 // The polynomial matches the times and the slopes of six rays. Their dips are chosen once, and then
 // serve for any layers near those that they were chosen for.
-import arrays
 import math { pi }
 import ./planet { Ray, Shell }
 import ./rows { Row, greater, lanes, lesser, row, zeros }
@@ -77,23 +76,25 @@ pub fn Fans.new(fans: [Fan]) -> Fans {
 
   var all = [fans[fans.size - 1]; lanes]
   for k, fan in fans { all[k] = fan }
-  var places = [0; rays]
-  for i in 0..rays { places[i] = i }
+  var shell: [Size; lanes] = [0; lanes], spread = [Rays(all, 0); rays]
+  for k, fan in all { shell[k] = fan.shell }
+  for i in 1..rays { spread[i] = Rays(all, i) }
   Fans {
-    shell: arrays.map(all, fan => fan.shell),
+    shell,
     deepest: fans.map(fan => fan.shell).max() else 0,
     from: row(k => if all[k].rays[0].dip == 0.0 { -F64.infinity() } else { all[k].from }),
     to: row(k => all[k].to),
     center: row(k => (all[k].rays[rays - 1].distance + all[k].rays[0].distance) / 2.0),
     scale: row(k => 2.0 / (all[k].rays[rays - 1].distance - all[k].rays[0].distance)),
     decay: row(k => all[k].decay),
-    rays: arrays.map(places, i => Rays(arrays.map(all, fan => fan.rays[i]))),
+    rays: spread,
   }
 }
 
-fn Rays.new(traced: [Ray; lanes]) -> Rays {
-  dip = row(k => traced[k].dip)
-  distance = row(k => traced[k].distance)
+// The ray at position i of each fan.
+fn Rays.new(fans: [Fan; lanes], i: Int) -> Rays {
+  dip = row(k => fans[k].rays[i].dip)
+  distance = row(k => fans[k].rays[i].distance)
   cos = row(k => (1.0 - dip[k] * dip[k]) / (1.0 + dip[k] * dip[k]))
   sin = row(k => 2.0 * dip[k] / (1.0 + dip[k] * dip[k]))
   (back_x, back_y) = (row(k => (distance[k] / 2.0).cos()), row(k => (distance[k] / 2.0).sin()))

@@ -1,6 +1,5 @@
 // Evaluates layers in the quickest way that works. Each thread has an evaluator of its own, whose
 // sketches follow the layers that it's asked about.
-import hint
 import ./fit { Misfit }
 import ./landscape { Landscape }
 import ./planet { Shell }
@@ -208,7 +207,6 @@ inline fn Evaluator.sketched(edit self, observed: Survey) -> Misfit? {
 }
 
 fn Evaluator.sketched_afresh(edit self, observed: Survey) -> Misfit? {
-  hint.no_inline()
   if edit @spare is some(spare) and spare.misfit(@shells) is some(misfit) {
     swap(edit @sketch, edit @spare)
     return misfit
