@@ -23,7 +23,7 @@ pub fn evaluate(observed: Survey, depths: [F64]) -> F64? {
 pub const anywhere = (0.0, F64.infinity())
 
 // Finds the misfit by tracing a ray to each station. `stretch` gives the distances between which a
-// shell may be first. Returns none as soon as `is_wanted` is false.
+// shell may be first. Returns none if `is_wanted` is false between two sets of sweeps.
 pub fn trace_all(
   arrivals: [Arrival],
   shells: [Shell],
@@ -33,6 +33,7 @@ pub fn trace_all(
   var predicted = List.filled(min(arrivals.size, window_size), 0.0)
   var sweeps = List<Sweep>()
   var squares = 0.0
+  var has_begun = false
   for window in arrivals.chunks(window_size) {
     sweeps.clear()
     for shell in 0..shells.size {
@@ -41,7 +42,7 @@ pub fn trace_all(
 
     predicted.fill(F64.infinity())
     for some_sweeps in sweeps.chunks(lanes) {
-      if not is_wanted() { return none }
+      if replace(edit has_begun, true) and not is_wanted() { return none }
       tracing.run_sweeps(shells, some_sweeps, window, edit predicted)
     }
 

@@ -1,6 +1,8 @@
-import ./chain { Move }
+import ./chain { Chain, Move }
 import ./example
+import ./generated
 import ./reference
+import ./step { Plan }
 import ./survey
 
 fn fixed(value: F64, error: F64, places: Int) -> Text? {
@@ -35,4 +37,13 @@ test "a misfit whose digits are in doubt is worked out again" {
   columns = "0 {plain.to_fixed(4)} 70.000000 550.000000 880.000000\n"
   expect lines.utf8() == "3 {columns}4 {columns}"
   expect printer.found.samples == 2 and printer.found.accepted == 0
+}
+
+test "on any survey, the lines are the plain loop's" (seed: u64) {
+  observed = generated.any_survey(seed, 20)
+  var chain = Chain(observed, Plan { seed, burn_in: 30 }), evaluator = Evaluator(observed)
+  var printer = Printer(observed.first_depths, chain.misfit, 0, false)
+  leg = chain.walk(observed, edit evaluator, 40)
+  lines = printer.lines_for(observed, edit evaluator, leg)
+  expect lines.utf8() == reference.lines(reference.samples(observed, seed, 30, 40))
 }

@@ -29,7 +29,12 @@ same_chain "2 4 7 32" tiny --seed 5 -n 3000
 same_chain "2 4 7 32" survey --seed 6 -n 300 --burn-in 300
 same_chain 256 survey --seed 7 -n 20 --burn-in 20
 
-# With slow evaluations, some are canceled partway.
-"$PROGRAM" example --arrivals 1000000 > large
+# With slow evaluations, some are canceled partway. Two layers of one speed rule out sketches.
+"$PROGRAM" example --arrivals 1000000 > sketchable
+sed 's/^layer 9 /layer 7.8 /' sketchable > large
 "$PROGRAM" sample large -q -n 30 --burn-in 0 -j 4 > out
 grep -Eq ' [1-9][0-9]* canceled' out
+
+# At that size, sketches still give what tracing every ray gave.
+"$PROGRAM" sample sketchable -n 300 --burn-in 0 -j 4 > out
+test "$(grep -v evaluation out | cksum)" = "2600497856 15155"
