@@ -5,8 +5,8 @@
   speeds are known and never fall with depth, with quakes and stations at the surface. So it has no
   liquid core and no shadow zone. Is that enough?
 - SPEC.md doesn't define "useful steps per evaluation". Here it's the chain's steps, burn-in
-  included, divided by every evaluation that was started, even one that was canceled early. One
-  thread scores exactly 1.
+  included, divided by every evaluation that was handed out, even one that was canceled early or
+  before it began. One thread scores exactly 1.
 
 ## Rules that must always hold
 1. For a given seed, I get exactly the chain that one thread produces, however many threads run and
@@ -18,6 +18,7 @@
 5. Every sample is a planet that could exist: each layer has some thickness, and there's room for a
    core.
 6. The estimates are those of a true Metropolis chain, against the quickest path through the layers.
+7. No shortcut shows: every decision and every printed digit is the one that tracing every ray gives.
 
 ## Other rules
 - A step moves the base of one layer by a uniform amount, so the layer below gives or takes the
@@ -27,10 +28,15 @@
 - The layers and the acceptance count leave out the burn-in. Nothing checks that it was long enough.
 - Proposing an impossible planet counts as a step and an evaluation, and is rejected. Evaluating the
   first guess counts as neither.
-- A branch is available once its parent has been handed out, if it's within 62 steps of the chain
-  and the tree has fewer than 16 nodes for each thread. Of two equally likely branches, the one that
+- A job is a run of up to 64 steps along one branch. It ends at the first step that the forecast
+  isn't sure of, and is shorter when guesses are often wrong or evaluations are slow.
+- A branch is available once its parent has been handed out, if it's within 62 jobs of the chain
+  and the tree has fewer than 16 jobs for each thread. Of two equally likely branches, the one that
   rejects where they part goes first.
-- Samples are printed 2,048 steps at a time, and no guess reaches past the end of such a leg.
-- A worker notices a cancel within 128 arrivals.
+- Samples are printed 1,024 steps at a time, by the first thread, between its jobs. If that falls
+  4,096 steps behind, no more jobs are handed out until it catches up.
+- Predicting a step isn't an evaluation, and nor is making a sketch or a landscape, or tracing a
+  misfit again to settle a doubt. None of those is canceled.
+- A worker notices a cancel within 1,024 traced arrivals, or about 60 µs of sketched steps.
 - A radius, speed, thickness or sigma is from 1e-9 to 1e9, and a time is within 1e9 s of 0, so that
   every misfit is finite. A survey needs a radius, a core, and at least one layer and one arrival.

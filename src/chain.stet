@@ -79,6 +79,7 @@ pub fn Chain.follow(edit self, evaluated: Evaluation, exact: Exact?) -> Bool? {
 
   var i = @next.index - evaluated.run.first.index
   var verdict: Bool? = if exact is some(misfits) {
+    // allow(slow-guard): comparing a few depths costs nothing beside tracing the rays.
     @settle(misfits)
   } else {
     @advance(evaluated.trials[i])
@@ -106,7 +107,10 @@ pub fn Chain.collect(edit self, end: Size) -> Leg {
 pub fn Chain.walk(edit self, observed: Survey, edit evaluator: Evaluator, steps: Size) -> Leg {
   for _ in 0..steps {
     tried = evaluator.try_step(observed, @next, () => true) else panic("nothing cancels it")
-    if @advance(tried) is none { _ = @settle(evaluator.settle_doubt(observed, @next)) }
+    if @advance(tried) is none {
+      // allow(slow-guard): comparing a few depths costs nothing beside tracing the rays.
+      _ = @settle(evaluator.settle_doubt(observed, @next))
+    }
   }
 
   @collect(@next.index)

@@ -1,4 +1,4 @@
-// An evaluation: how well some layers explain a survey's arrivals. This is the chain's slow part.
+// How well some layers explain a survey's arrivals, by tracing rays. This defines the misfit.
 import ./planet { Shell, tolerance }
 import ./rows { lanes }
 import ./survey { Arrival, Survey }
