@@ -22,8 +22,13 @@ fn Model.guess_at(self, decisions: [Bool]) -> read Handout? {
 fn Model.is_done(self, decisions: [Bool]) -> Bool { @guess_at(decisions)?.is_done == true }
 
 // A step's outcome is known once it's been evaluated, and so has the last accepted step before it.
+// An impossible planet is known to be rejected as soon as it's been evaluated.
 fn Model.acceptance(self, decisions: [Bool]) -> F64 {
   guess = @guess_at(decisions) else panic("a job's ancestors were handed out before it")
+  if guess.is_done and not @observed.planet.has_room_for(guess.job.run.first.proposal()) {
+    return 0.0
+  }
+
   base = decisions.find_last_where(is_accepted => is_accepted)
   if not guess.is_done or (base is some(at) and not @is_done(decisions[..at])) {
     return guess.acceptance
@@ -63,6 +68,14 @@ test "in any order of events, the board agrees with a list of guesses and with t
   workers: Workers,
   is_blind: Bool,
 ) {
+  compare_with_model(seed, workers, is_blind)
+}
+
+test "the branches that follow an impossible planet go, even before the steps above it are decided" {
+  compare_with_model(10007788857830946128, 5, true)
+}
+
+fn compare_with_model(seed: u64, workers: Workers, is_blind: Bool) {
   steps = 14
   observed = survey.parse(if is_blind { reference.blind } else { example.text(2, seed) })
   start = Chain(observed, Plan { seed, burn_in: 7 })

@@ -165,7 +165,15 @@ fn Node.decide(edit self, start: Misfit?) -> (Misfit?, Misfit?) {
   }
 
   proposed = evaluated.trials[last].misfit
-  if current is some(misfit) and @step.accepts(misfit, proposed) is some(is_accepted) {
+  verdict: Bool? = if current is some(misfit) {
+    @step.accepts(misfit, proposed)
+  } else if proposed is none {
+    false  // No misfit is needed to reject an impossible planet.
+  } else {
+    none
+  }
+
+  if verdict is some(is_accepted) {
     if is_accepted {
       @acceptance = certain
       @if_rejected = :ruled_out
