@@ -14,6 +14,11 @@ const window_size = 64 * batch_size
 // `error` of this value.
 pub data Misfit { value: F64, error: F64 = 0.0 }
 
+// The least and the most that the traced misfit could be, if the error is `caution` times as large.
+pub inline fn Misfit.least(self, caution: F64) -> F64 { @value - caution * @error }
+
+pub inline fn Misfit.most(self, caution: F64) -> F64 { @value + caution * @error }
+
 // Returns none if no planet has such layers.
 pub fn evaluate(observed: Survey, depths: [F64]) -> F64? {
   if not observed.planet.has_room_for(depths) { return none }

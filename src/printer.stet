@@ -11,6 +11,10 @@ import ./survey { Survey }
 const misfit_places = 4
 const km_places = 6
 
+// A sketch's true error has come close to its estimate, so a printed digit has to hold for this
+// many times as much. Each doubling doubles the number of misfits that are traced again.
+const caution = 2.0
+
 pub type Printer {
   found: Estimate,
   burn_in: Size,
@@ -72,7 +76,7 @@ inline fn Printer.stay(
   out.extend_number(first + 1, 10)
   out.extend(if is_accepted { " 1 " } else { " 0 " })
   columns = out.size
-  if not add_if_clear(edit out, @misfit.value, @misfit.error, misfit_places) {
+  if not add_if_clear(edit out, @misfit.least(caution), @misfit.most(caution), misfit_places) {
     @sharpen(observed, edit evaluator)
     out.extend(@misfit.value.to_fixed(misfit_places))
   }
@@ -80,7 +84,7 @@ inline fn Printer.stay(
   for layer in 0..@depths.size {
     km = planet.thickness(@depths, layer)
     out.push(' ')
-    if not add_if_clear(edit out, km, 0.0, km_places) { out.extend(km.to_fixed(km_places)) }
+    if not add_if_clear(edit out, km, km, km_places) { out.extend(km.to_fixed(km_places)) }
   }
 
   out.push('\n')
@@ -98,14 +102,11 @@ fn Printer.sharpen(edit self, observed: Survey, edit evaluator: Evaluator) {
   if @misfit.error > 0.0 { @misfit = evaluator.sharp(observed, @depths) }
 }
 
-// Adds what `to_fixed` gives for every number within `error` of `value`. Returns false and adds
+// Adds what `to_fixed` gives for every number from `least` to `most`. Returns false and adds
 // nothing unless it's clear that they all give the same, and that none is negative.
-inline fn add_if_clear(edit out: List<u8>, value: F64, error: F64, places: Int) -> Bool {
+inline fn add_if_clear(edit out: List<u8>, least: F64, most: F64, places: Int) -> Bool {
   unit = 10.pow(places)
-  scaled = value * F64(unit)
-  nearest = (scaled + 0.5).floor()
-  doubt = error * F64(unit) + (scaled + 1.0) * F64.epsilon()
-  if not (value > error and (scaled - nearest).abs() + doubt < 0.5) { return false }
+  nearest = rounded_alike(least, most, F64(unit)) else return false
 
   // The fraction is written with a leading 1 that keeps its zeros, and the point replaces that.
   units = nearest.to_int() else panic("a number this large is never clear")
@@ -114,4 +115,18 @@ inline fn add_if_clear(edit out: List<u8>, value: F64, error: F64, places: Int) 
   out.extend_number(unit + units % unit, 10)
   out[point] = '.'
   true
+}
+
+// The whole number that's nearest to `unit` times each number from `least` to `most`, if there's
+// just one. Below 1e15 the halves are floats, so rounding a product can't carry it across one.
+inline fn rounded_alike(least: F64, most: F64, unit: F64) -> F64? {
+  claim if result is some(nearest) and 1.0 <= unit <= 1e6 {
+    every exact: F64 {
+      if least <= exact <= most { nearest - 0.5 < exact * unit < nearest + 0.5 }
+    }
+  }
+
+  nearest = (most * unit + 0.5).floor()
+  is_clear = nearest - 0.5 < least * unit and most * unit < nearest + 0.5
+  if is_clear and 0.0 < least and nearest < 1e15 { nearest } else { none }
 }

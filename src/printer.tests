@@ -7,7 +7,7 @@ import ./survey
 
 fn fixed(value: F64, error: F64, places: Int) -> Text? {
   var out = List<u8>()
-  if add_if_clear(edit out, value, error, places) { out.into_text() } else { none }
+  if add_if_clear(edit out, value - error, value + error, places) { out.into_text() } else { none }
 }
 
 test fixed {
@@ -37,6 +37,21 @@ test "a misfit whose digits are in doubt is worked out again" {
   columns = "0 {plain.to_fixed(4)} 70.000000 550.000000 880.000000\n"
   expect lines.utf8() == "3 {columns}4 {columns}"
   expect printer.found.samples == 2 and printer.found.accepted == 0
+}
+
+test "a misfit's last digit is right even if its error is nearly twice the estimate" {
+  observed = survey.parse(example.text(20, 1))
+  plain = reference.misfit_of(observed, observed.first_depths)
+
+  // This is just across the nearest point at which the last digit changes.
+  tie = ((plain * 1e4).floor() + 0.5) / 1e4
+  value = tie + (tie - plain) * 1.2
+  rough = Misfit { value, error: (value - plain).abs() / 1.9 }
+  expect fixed(rough.value, rough.error, 4) is some(wrong) and wrong != plain.to_fixed(4)
+
+  var printer = Printer(observed.first_depths, rough, 0, false), evaluator = Evaluator(observed)
+  lines = printer.lines_for(observed, edit evaluator, Leg { end: 1, moves: [] })
+  expect lines.starts_with("1 0 {plain.to_fixed(4)} ")
 }
 
 test "on any survey, the lines are the plain loop's" (seed: u64) {
