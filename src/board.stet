@@ -160,8 +160,7 @@ fn Board.catch_up(edit self, take exact: Exact?) {
     }
 
     steps = @chain.next.index - evaluated.run.first.index
-    effort = F64(evaluated.effort) / F64(evaluated.trials.size)
-    @forecast.score(steps, is_accepted != evaluated.run.guess(steps - 1), effort)
+    @forecast.score(steps, is_accepted != evaluated.run.guess(steps - 1), evaluated.effort)
 
     // The node's branches only lead on from its last step.
     if @chain.next.index != root.step.index + 1 {

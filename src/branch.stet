@@ -154,8 +154,9 @@ pub fn Branch.prune(edit self, current: Misfit?) {
 
 // Returns the misfits that the node's two branches start from, where they're known.
 fn Node.decide(edit self, start: Misfit?) -> (Misfit?, Misfit?) {
-  evaluated = @result else return (none, if @has_moved { none } else { start })
-  (last, current) = evaluated.ending(start)
+  edit evaluated = @result else return (none, if @has_moved { none } else { start })
+  current = evaluated.cut_at_wrong_guess(start)
+  last = evaluated.trials.size - 1
 
   // A wrong guess ends the run early, and all that was built on it goes.
   if evaluated.run.first.index + last != @step.index {

@@ -62,3 +62,20 @@ test "a step is decided as soon as both its misfits are known, ahead of earlier 
   expect tickets.filter(ticket => tree.has(ticket)) == [0, 2, 6]
   expect tree.likeliest(certain, 9) == Opening { route: 0b011, chance: certain / 2 }
 }
+
+test "a run that was cut short keeps its new branches when its starting misfit comes into doubt" {
+  observed = survey.parse(reference.blind)
+  var evaluator = Evaluator(observed), tree = Branch.open
+  start = evaluator.sharp(observed, first.depths)
+
+  // This guesses three rejections, but the survey accepts any possible planet.
+  run = step.Run { first, steps: 3 }
+  tree.graft(0, Node { step: run.step_at(2), ticket: 0, acceptance: 0 })
+  tree.record(0, evaluator.evaluate(observed, run, () => true))
+  tree.prune(start)
+  expect tree.step_at(0b1) == first.after(true)
+
+  tree.graft(0b1, Node { step: first.after(true), ticket: 1, acceptance: 0 })
+  tree.prune(none)
+  expect tree.has(1) and tree.step_at(0b01) == first.after(true).after(false)
+}

@@ -32,8 +32,8 @@ pub type Evaluation {
   // These stop at a step that's seen to go against its guess, or at a cancel.
   pub readonly trials: List<Trial>,
 
-  pub readonly effort: Int = 0,  // in the unit of an evaluator's costs
-  before_last: Misfit? = none,   // the last step's starting misfit, if the run moves before that
+  pub readonly effort: F64,     // for each trial, in the unit of an evaluator's costs
+  before_last: Misfit? = none,  // the last step's starting misfit, if the run moves before that
 }
 
 // The two misfits that decide a step, with no error, and the layers that it starts from.
@@ -43,20 +43,24 @@ pub type Exact {
   pub readonly trial: Trial,
 }
 
-// Finds the trial that ends the run, which is the last one unless an earlier one is seen to go
-// against its guess. Returns its place, and the misfit that it starts from if that's known.
-pub fn Evaluation.ending(self, start: Misfit?) -> (Int, Misfit?) {
-  last = @trials.size - 1
-
+// Drops the trials after any that's seen to go against its guess, given the misfit that the run
+// starts from. They stay dropped if a later call knows less. Returns the misfit that the last trial
+// starts from, if that's known.
+pub fn Evaluation.cut_at_wrong_guess(edit self, start: Misfit?) -> Misfit? {
   // The worker has already tested the steps that follow a move.
   if start is some(misfit) {
-    for i, tried in @trials[..last] {
-      if tried.verdict(misfit) == (not @run.guess(i)) { return (i, start) }
+    for i in 0..@trials.size - 1 {
+      if @trials[i].verdict(misfit) == (not @run.guess(i)) {
+        @trials.truncate(i + 1)
+        @before_last = none
+        break
+      }
+
       if @run.guess(i) { break }
     }
   }
 
-  (last, if @run.moves_before(last) { @before_last } else { start })
+  if @run.moves_before(@trials.size - 1) { @before_last } else { start }
 }
 
 inline fn Trial.verdict(self, current: Misfit) -> Bool? {
@@ -157,7 +161,8 @@ pub fn Evaluator.evaluate(
     next.advance(run.guess(i))
   }
 
-  Evaluation { run, trials, effort: @effort, before_last }
+  effort = F64(@effort) / F64(max(trials.size, 1))
+  Evaluation { run, trials, effort, before_last }
 }
 
 pub fn Evaluator.settle_doubt(edit self, observed: Survey, next: Step) -> Exact {
