@@ -5,6 +5,7 @@
 // from a guess at those decisions, and be exactly the chain's own step if the guess was right.
 import random
 import ./fit { Misfit }
+import ./plain
 
 // In the burn-in, a rejection divides a stride by this, and an acceptance multiplies it by this
 // twice. So the strides settle where one proposal in three is accepted.
@@ -58,22 +59,62 @@ pub fn Step.proposal(self) -> List<F64> {
   depths
 }
 
-// The Metropolis rule, given the misfits of the current and the proposed layers. It's none if that
-// depends on their errors.
 pub inline fn Step.accepts(self, current: Misfit, proposed: Misfit?) -> Bool? {
-  if clearly_accepts(@draw.allowance, current, proposed) is some(verdict) { return verdict }
-  misfit = try proposed
-  if current.error > 0.0 or misfit.error > 0.0 { return none }
-  @draw.luck < (current.value - misfit.value).exp()
+  clearly_accepts(@draw.allowance, current, proposed)
 }
 
-// The same from the step's allowance alone, so it's also none if rounding could matter.
+// The Metropolis rule, given the misfits of the current and the proposed layers. It's none if that
+// depends on their errors.
 pub inline fn clearly_accepts(allowance: F64, current: Misfit, proposed: Misfit?) -> Bool? {
+  // A verdict is the one that any exact misfits within the errors would give.
+  claim if result is some(verdict) {
+    every start: F64 {
+      every end: F64? {
+        if plain.is_near(current, start) and plain.stands_for(proposed, end) {
+          verdict == plain.accepts(allowance, start, end)
+        }
+      }
+    }
+  }
+
+  // An impossible planet is always rejected, and exact misfits leave no doubt.
+  claim if proposed is some(misfit) {
+    result is not none or not (is_exact(current) and is_exact(misfit)) or allowance.is_nan()
+  } else {
+    result == false
+  }
+
   misfit = proposed else return false
-  margin = allowance - (misfit.value - current.value)
-  doubt = caution * (current.error + misfit.error) + 1e-12 * (1.0 + allowance)
-  if margin.abs() > doubt { margin > 0.0 } else { none }
+  prove every start: F64 {
+    every end: F64 {
+      if plain.is_near(current, start) and plain.is_near(misfit, end) {
+        misfit.least(caution) - current.most(caution)
+          <= end - start
+          <= misfit.most(caution) - current.least(caution)
+      }
+    }
+  } by {
+    rise_is_between(current, misfit, start, end)
+  }
+
+  if misfit.least(caution) - current.most(caution) >= allowance { return false }
+  if misfit.most(caution) - current.least(caution) < allowance { true } else { none }
 }
+
+// Rounding keeps differences in order, so this needs no slack.
+proof fn rise_is_between(current: Misfit, proposed: Misfit, start: F64, end: F64) {
+  require plain.is_near(current, start), plain.is_near(proposed, end)
+  claim proposed.least(caution) - current.most(caution) <= end - start
+  claim end - start <= proposed.most(caution) - current.least(caution)
+
+  prove start.is_finite() and end.is_finite()
+  prove proposed.least(caution) - current.most(caution) <= end - current.most(caution)
+  prove end - current.most(caution) <= end - start
+  prove end - start <= end - current.least(caution)
+  prove end - current.least(caution) <= proposed.most(caution) - current.least(caution)
+}
+
+spec fn is_exact(misfit: Misfit) -> Bool { misfit.value.is_finite() and misfit.error == 0.0 }
 
 // Goes on to the step that follows this one, if it's decided this way.
 pub inline fn Step.advance(edit self, is_accepted: Bool) {
