@@ -31,9 +31,21 @@ pub fn Shell.max_dip(self) -> F64 { ((@top - @bottom) / (@top + @bottom)).sqrt()
 pub fn Ray.time_at(self, distance: F64) -> F64 { @seconds + @parameter * (distance - @distance) }
 
 // Whether boundaries at these depths leave every layer, and the core, some thickness.
+pub spec fn is_possible(planet: Planet, depths: [F64]) -> Bool {
+  (every i in 0..depths.size { top_of(depths, i) < depths[i] })
+    and top_of(depths, depths.size) < planet.radius
+}
+
+spec fn top_of(depths: [F64], layer: Int) -> F64 { depths.get(layer - 1) else 0.0 }
+
 pub fn Planet.has_room_for(self, depths: [F64]) -> Bool {
+  claim result == is_possible(self, depths)
+
   var above = 0.0
-  for depth in depths {
+  for layer, depth in depths {
+    invariant identical(above, top_of(depths, layer))
+    invariant every i in 0..layer { top_of(depths, i) < depths[i] }
+
     if not (above < depth) { return false }
     above = depth
   }

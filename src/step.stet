@@ -5,7 +5,7 @@
 // from a guess at those decisions, and be exactly the chain's own step if the guess was right.
 import random
 import ./fit { Misfit }
-import ./plain
+import ./plain { State }
 
 // In the burn-in, a rejection divides a stride by this, and an acceptance multiplies it by this
 // twice. So the strides settle where one proposal in three is accepted.
@@ -35,14 +35,28 @@ pub type Step {
   // The next step's draw is made early, so that the processor needn't wait for it.
   upcoming: Draw,
 }
+  claim @strides.size == @depths.size
+  claim identical(@draw, plain.draw_at(@plan.seed, @index, @depths.size))
+  claim identical(@upcoming, plain.draw_at(@plan.seed, @index + 1, @depths.size))
+
+pub spec fn Step.state(self) -> State {
+  State { plan: @plan, index: @index, depths: @depths, strides: @strides }
+}
 
 pub fn Step.first(plan: Plan, depths: [F64]) -> Step {
+  claim identical(result.state(), State {
+    plan,
+    index: 0,
+    depths,
+    strides: depths.map(depth => depth / 10.0),
+  })
+
   strides = depths.map(depth => depth / 10.0)
   (draw, upcoming) = (draw_for(plan.seed, 0, depths.size), draw_for(plan.seed, 1, depths.size))
   Step { index: 0, depths, draw, strides, plan, upcoming }
 }
 
-inline fn draw_for(seed: u64, index: Int, boundaries: Size) -> Draw {
+pub inline fn draw_for(seed: u64, index: Int, boundaries: Size) -> Draw {
   var rng = random.stream(seed, index)
   (boundary, shift, luck) = (rng.below(boundaries), 2.0 * rng.float() - 1.0, rng.float())
   Draw { boundary, shift, luck, allowance: -luck.ln() }
@@ -54,6 +68,8 @@ pub inline fn Step.moved_depth(self) -> F64 {
 }
 
 pub fn Step.proposal(self) -> List<F64> {
+  claim identical(result, @state().proposal())
+
   var depths = copy @depths
   depths[@draw.boundary] = @moved_depth()
   depths
@@ -118,6 +134,8 @@ spec fn is_exact(misfit: Misfit) -> Bool { misfit.value.is_finite() and misfit.e
 
 // Goes on to the step that follows this one, if it's decided this way.
 pub inline fn Step.advance(edit self, is_accepted: Bool) {
+  claim identical(@state(), (old self).state().after(is_accepted))
+
   if is_accepted { @depths[@draw.boundary] = @moved_depth() }
   if @index < @plan.burn_in {
     @strides[@draw.boundary] *= if is_accepted { tuning * tuning } else { 1.0 / tuning }
@@ -129,6 +147,8 @@ pub inline fn Step.advance(edit self, is_accepted: Bool) {
 }
 
 pub fn Step.after(take self, is_accepted: Bool) -> Step {
+  claim identical(result.state(), @state().after(is_accepted))
+
   @advance(is_accepted)
   self
 }
@@ -142,10 +162,32 @@ pub data Run { first: Step, steps: Int = 1, guesses: u64 = 0 } where 1 <= steps 
 pub inline fn Run.guess(self, i: Int) -> Bool { (@guesses >> i) & 1 == 1 }
 
 // Whether any of the steps before step i is guessed to be accepted.
-pub fn Run.moves_before(self, i: Int) -> Bool { @guesses.trailing_zeros() < i }
+pub fn Run.moves_before(self, i: Int) -> Bool {
+  claim if i <= max_run {
+    result == any earlier in 0..i { @expects(earlier) }
+  }
+
+  @guesses.trailing_zeros() < i
+}
+
+// Where step i starts from, if the ones before it go as guessed.
+pub spec fn Run.state_at(self, i: Int) -> State {
+  claim result.index == @first.index + max(i, 0)
+
+  if i <= 0 { @first.state() } else { @state_at(i - 1).after(@expects(i - 1)) }
+}
+
+pub spec fn Run.expects(self, i: Int) -> Bool { 0 <= i < 64 and (@guesses >> i) & 1 == 1 }
 
 pub fn Run.step_at(self, i: Int) -> Step {
+  claim identical(result.state(), @state_at(i))
+
   var step = @first
-  for earlier in 0..i { step.advance(@guess(earlier)) }
+  for earlier in 0..i {
+    invariant identical(step.state(), @state_at(earlier))
+
+    step.advance(@guess(earlier))
+  }
+
   step
 }

@@ -13,6 +13,7 @@ pub type Survey {
   pub readonly first_depths: List<F64>,  // of each layer's base
   pub readonly arrivals: List<Arrival>,  // nearest first
 } where first_depths.size > 0, planet.speeds.size == first_depths.size + 1
+  claim planet.is_possible(@planet, @first_depths)
 
 pub table Problem | message: LogLine {
   unknown_line    | "expected radius KM, layer SPEED KM, core SPEED or arrival DEGREES SECONDS SIGMA"
