@@ -133,6 +133,7 @@ pub fn Board.finish(edit self, ticket: Ticket, evaluated: Evaluation) {
 
   @work.finished += evaluated.trials.size
   if not @is_wanted(ticket) { return }
+  if evaluated.is_canceled { panic("a job that was canceled is never wanted again") }
 
   @ahead.record(ticket, evaluated)
   if @doubt is :settled { @catch_up(none) }

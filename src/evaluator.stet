@@ -2,6 +2,7 @@
 // sketches follow the layers that it's asked about.
 import ./fit { Misfit }
 import ./landscape { Landscape }
+import ./plain { State }
 import ./planet { Shell }
 import ./sketch { Sketch }
 import ./step { Run, Step }
@@ -20,9 +21,17 @@ const effort_between_looks = 2000
 
 // The evaluation of a step's proposal. Only this module can make one.
 pub type Trial {
-  pub readonly depth: F64,       // where the step puts its boundary
-  pub readonly allowance: F64,   // from the step's draw
-  pub readonly misfit: Misfit?,  // none if no planet has such layers
+  pub readonly depth: F64,               // where the step puts its boundary
+  pub readonly allowance: F64,           // from the step's draw
+  pub readonly misfit: Misfit?,          // none if no planet has such layers
+  pub readonly state: ProofOnly<State>,  // the step that it's for
+}
+  claim identical(@allowance, @state.draw().allowance)
+
+// Whether the misfit is as near to the traced one as decisions suppose. This is what proofs take
+// on trust from sketches, and it's only tested.
+pub spec fn Trial.is_sound(self, observed: Survey) -> Bool {
+  plain.stands_for(@misfit, plain.traced(observed, @state.proposal()))
 }
 
 // A worker's result.
@@ -31,9 +40,24 @@ pub type Evaluation {
 
   // These stop at a step that's seen to go against its guess, or at a cancel.
   pub readonly trials: List<Trial>,
+  pub readonly is_canceled: Bool,
 
   pub readonly effort: F64,     // for each trial, in the unit of an evaluator's costs
   before_last: Misfit? = none,  // the last step's starting misfit, if the run moves before that
+}
+  claim @trials.size <= @run.steps and (@is_canceled or @trials.size > 0)
+  claim every i, tried in @trials { identical(tried.state, @run.state_at(i)) }
+
+// The step of the last trial.
+pub spec fn Evaluation.last_state(self) -> State { @run.state_at(@trials.size - 1) }
+
+// Whether its misfits are sound, and it only stops early for a cancel or a wrong guess.
+pub spec fn Evaluation.is_sound(self, observed: Survey) -> Bool {
+  (every tried in @trials { tried.is_sound(observed) })
+    and @last_state().starts_near(observed, @before_last)
+    and (@is_canceled
+      or @trials.size == @run.steps
+      or not @run.is_right(observed, @trials.size - 1))
 }
 
 // The two misfits that decide a step, with no error, and the layers that it starts from.
@@ -43,13 +67,29 @@ pub type Exact {
   pub readonly trial: Trial,
 }
 
+pub spec fn Exact.is_sound(self, observed: Survey) -> Bool {
+  @trial.is_sound(observed) and @trial.state.starts_near(observed, @start)
+}
+
 // Drops the trials after any that's seen to go against its guess, given the misfit that the run
 // starts from. They stay dropped if a later call knows less. Returns the misfit that the last trial
 // starts from, if that's known.
 pub fn Evaluation.cut_at_wrong_guess(edit self, start: Misfit?) -> Misfit? {
+  require not @is_canceled
+
+  claim identical(@run, old @run) and not @is_canceled and @trials.size <= old @trials.size
+  claim every observed: Survey {
+    if (old self).is_sound(observed) and @run.first.state().starts_near(observed, start) {
+      @is_sound(observed) and @last_state().starts_near(observed, result)
+    }
+  }
+
   // The worker has already tested the steps that follow a move.
   if start is some(misfit) {
     for i in 0..@trials.size - 1 {
+      invariant identical(self, old self)
+      invariant identical(@run.state_at(i).depths, @run.first.depths)
+
       if @trials[i].verdict(misfit) == (not @run.guess(i)) {
         @trials.truncate(i + 1)
         @before_last = none
@@ -60,10 +100,20 @@ pub fn Evaluation.cut_at_wrong_guess(edit self, start: Misfit?) -> Misfit? {
     }
   }
 
+  proof @run.stays_until_a_move(@trials.size - 1)
   if @run.moves_before(@trials.size - 1) { @before_last } else { start }
 }
 
-inline fn Trial.verdict(self, current: Misfit) -> Bool? {
+pub inline fn Trial.verdict(self, current: Misfit) -> Bool? {
+  // A verdict from sound misfits is the plain chain's.
+  claim every observed: Survey {
+    if result is some(is_accepted)
+        and @is_sound(observed)
+        and @state.starts_near(observed, current) {
+      is_accepted == @state.is_accepted(observed)
+    }
+  }
+
   step.clearly_accepts(@allowance, current, @misfit)
 }
 
@@ -104,21 +154,29 @@ pub inline fn Evaluator.try_step(
   next: Step,
   is_wanted: fn() -> Bool,
 ) -> Trial? {
+  claim if result is some(tried) {
+    identical(tried.state, next.state())
+      and (tried.misfit is not none) == planet.is_possible(observed.planet, next.state().proposal())
+  }
+
   (depth, allowance) = (next.moved_depth(), next.draw.allowance)
+  state: ProofOnly<State> = proof_only(next.state())
   @depths.copy_from(next.depths)
   @depths[next.draw.boundary] = depth
-  if not observed.planet.has_room_for(@depths) { return Trial { depth, allowance, misfit: none } }
+  if not observed.planet.has_room_for(@depths) {
+    return Trial { depth, allowance, misfit: none, state }
+  }
 
   for boundary, each in @depths { observed.planet.move_boundary(edit @shells, boundary, each) }
   sketched = @sketched(observed)
   @effort += 3 * @shells.size
   if sketched is some(misfit) and @is_fine_enough(misfit) {
-    return Trial { depth, allowance, misfit }
+    return Trial { depth, allowance, misfit, state }
   }
 
   @effort += @tracing_cost / 2
   value = try @traced(observed, sketched is not none, is_wanted)
-  Trial { depth, allowance, misfit: Misfit { value } }
+  Trial { depth, allowance, misfit: Misfit { value }, state }
 }
 
 // The same, with a misfit that has no error.
@@ -130,7 +188,12 @@ fn Evaluator.try_exactly(edit self, observed: Survey, next: Step) -> Trial {
     none
   }
 
-  Trial { depth: next.moved_depth(), allowance: next.draw.allowance, misfit }
+  Trial {
+    depth: next.moved_depth(),
+    allowance: next.draw.allowance,
+    misfit,
+    state: proof_only(next.state()),
+  }
 }
 
 // Evaluates each of a run's steps, supposing that the ones before it go as guessed.
@@ -140,20 +203,35 @@ pub fn Evaluator.evaluate(
   take run: Run,
   is_wanted: fn() -> Bool,
 ) -> Evaluation {
+  claim identical(result.run, run)
+  claim if every tried in result.trials { tried.is_sound(observed) } { result.is_sound(observed) }
+
   var next = copy run.first
   var trials = List<Trial>()
   var current: Misfit? = none
   var before_last: Misfit? = none
   trials.reserve(run.steps)
   @effort = 0
-  var next_look = effort_between_looks
+  var next_look = effort_between_looks, is_canceled = false
   for i in 0..run.steps {
+    invariant trials.size == i and identical(next.state(), run.state_at(i)) and not is_canceled
+    invariant every k, tried in trials { identical(tried.state, run.state_at(k)) }
+    invariant if every tried in trials { tried.is_sound(observed) } {
+      run.state_at(i).starts_near(observed, current)
+        and run.state_at(i - 1).starts_near(observed, before_last)
+    }
+
     if @effort >= next_look {
-      if not is_wanted() { break }
+      is_canceled = not is_wanted()
+      if is_canceled { break }
       next_look = @effort + effort_between_looks
     }
 
-    tried = @try_step(observed, next, is_wanted) else break
+    tried = @try_step(observed, next, is_wanted) else {
+      is_canceled = true
+      break
+    }
+
     trials.push(tried)
     before_last = current
     if current is some(misfit) and tried.verdict(misfit) == (not run.guess(i)) { break }
@@ -162,10 +240,12 @@ pub fn Evaluator.evaluate(
   }
 
   effort = F64(@effort) / F64(max(trials.size, 1))
-  Evaluation { run, trials, effort, before_last }
+  Evaluation { run, trials, is_canceled, effort, before_last }
 }
 
 pub fn Evaluator.settle_doubt(edit self, observed: Survey, next: Step) -> Exact {
+  claim identical(result.trial.state, next.state())
+
   Exact {
     depths: next.depths,
     start: @sharp(observed, next.depths),

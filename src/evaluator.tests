@@ -43,3 +43,16 @@ test "layers that keep jumping are traced, once sketching them has used up the s
 
   expect sketched[0] and not sketched[30..].has(true)
 }
+
+test "a run that's canceled says so, and stops early" {
+  // Two layers of one speed rule out sketches, whose 64 steps would be over before the first look.
+  // With few arrivals the cancel is seen between steps, and with many, partway through one.
+  observed = survey.parse(example.text(each(100, 2000), 1).replace("layer 9 ", "layer 7.8 "))
+  var evaluator = Evaluator(observed)
+  run = Run { first: Step.first(Plan { seed: 1, burn_in: 0 }, observed.first_depths), steps: 64 }
+  canceled = evaluator.evaluate(observed, run, () => false)
+  expect canceled.is_canceled and canceled.trials.size < 64
+
+  whole = evaluator.evaluate(observed, Run { ..run, steps: 2 }, () => true)
+  expect not whole.is_canceled and whole.trials.size == 2
+}

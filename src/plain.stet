@@ -78,6 +78,11 @@ pub spec fn State.is_accepted(self, observed: Survey) -> Bool {
     and accepts(@draw().allowance, current, traced(observed, @proposal()))
 }
 
+// Whether a misfit, if there is one, is near that of the layers where the chain stands.
+pub spec fn State.starts_near(self, observed: Survey, rough: Misfit?) -> Bool {
+  rough is none or stands_for(rough, traced(observed, @depths))
+}
+
 pub spec fn state_at(observed: Survey, plan: Plan, index: Int) -> State {
   if index <= 0 {
     depths = observed.first_depths

@@ -6,6 +6,7 @@
 import random
 import ./fit { Misfit }
 import ./plain { State }
+import ./survey { Survey }
 
 // In the burn-in, a rejection divides a stride by this, and an acceptance multiplies it by this
 // twice. So the strides settle where one proposal in three is accepted.
@@ -178,6 +179,17 @@ pub spec fn Run.state_at(self, i: Int) -> State {
 }
 
 pub spec fn Run.expects(self, i: Int) -> Bool { 0 <= i < 64 and (@guesses >> i) & 1 == 1 }
+
+// Whether step i is decided as guessed, supposing that the ones before it are.
+pub spec fn Run.is_right(self, observed: Survey, i: Int) -> Bool {
+  @state_at(i).is_accepted(observed) == @expects(i)
+}
+
+pub proof fn Run.stays_until_a_move(self, i: Int) {
+  claim (any earlier in 0..i { @expects(earlier) }) or identical(@state_at(i).depths, @first.depths)
+
+  if i > 0 { @stays_until_a_move(i - 1) }
+}
 
 pub fn Run.step_at(self, i: Int) -> Step {
   claim identical(result.state(), @state_at(i))
