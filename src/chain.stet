@@ -1,6 +1,7 @@
 // The Metropolis chain itself. Every sample comes from `Chain.advance`.
 import ./evaluator { Evaluation, Evaluator, Exact, Trial }
 import ./fit { Misfit }
+import ./plain
 import ./step { Plan, Step }
 import ./survey { Survey }
 
@@ -8,6 +9,31 @@ pub type Chain {
   pub readonly next: Step,
   pub readonly misfit: Misfit,
   pub readonly moves: List<Move> = [],  // those that haven't been collected
+  pub readonly observed: ProofOnly<Survey>,
+  pub readonly plan: ProofOnly<Plan>,
+}
+  claim every method { identical(@observed, old @observed) and @plan == old @plan }
+
+// Whether it stands where the plain chain does after as many steps.
+pub spec fn Chain.is_plain(self) -> Bool {
+  identical(@next.state(), plain.state_at(@observed, @plan, @next.index))
+    and @next.state().starts_near(@observed, @misfit)
+}
+
+// Whether a trial is a sound one of the next step.
+pub spec fn Chain.can_use(self, tried: Trial) -> Bool {
+  identical(tried.state, @next.state()) and tried.is_sound(@observed)
+}
+
+// The same for the answer to a doubt.
+pub spec fn Chain.can_settle(self, exact: Exact) -> Bool {
+  @can_use(exact.trial) and exact.is_sound(@observed)
+}
+
+// Whether the next step is one that a result has a trial for.
+pub spec fn Chain.is_within(self, evaluated: Evaluation) -> Bool {
+  i = @next.index - evaluated.run.first.index
+  0 <= i < evaluated.trials.size and identical(@next.state(), evaluated.run.state_at(i))
 }
 
 // An accepted step. A rejected one repeats the last sample, so it needs no record.
@@ -17,9 +43,17 @@ pub data Move { index: Size, boundary: Size, depth: F64, misfit: Misfit }
 pub data Leg { end: Size, moves: List<Move> }
 
 pub fn Chain.new(observed: Survey, plan: Plan) -> Chain {
+  claim identical(result.observed, observed) and result.plan == plan and result.next.index == 0
+  claim if result.misfit.value.is_finite() { result.is_plain() }
+
   value = fit.evaluate(observed, observed.first_depths)
     else panic("a survey's first guess is a possible planet")
-  Chain { next: Step.first(plan, observed.first_depths), misfit: Misfit { value } }
+  Chain {
+    next: Step.first(plan, observed.first_depths),
+    misfit: Misfit { value },
+    observed: proof_only(observed),
+    plan: proof_only(plan),
+  }
 }
 
 // Decides the next step, given the evaluation of its proposal, and returns whether it's accepted.
@@ -29,6 +63,25 @@ inline fn Chain.advance(edit self, tried: Trial) -> Bool? {
   require tried.depth == @next.moved_depth()
 
   claim if result is none { identical(self, old self) } else { @next.index == old @next.index + 1 }
+
+  // The verdict is the Metropolis rule's, for any exact misfits within the errors of these.
+  claim every current: F64 {
+    every proposed: F64? {
+      if result is some(is_accepted)
+          and plain.is_near(old @misfit, current)
+          and plain.stands_for(tried.misfit, proposed) {
+        is_accepted == plain.accepts(old @next.draw.allowance, current, proposed)
+      }
+    }
+  }
+
+  claim if result is some(is_accepted) {
+    identical(@next.state(), (old @next).state().after(is_accepted))
+  }
+
+  claim if (old self).is_plain() and (old self).can_use(tried) {
+    @is_plain() and result != (not (old @next).state().is_accepted(@observed))
+  }
 
   // A rejected proposal leaves no trace, and an impossible one is always rejected.
   claim if result == true {
@@ -67,6 +120,11 @@ inline fn Chain.advance(edit self, tried: Trial) -> Bool? {
 fn Chain.settle(edit self, exact: Exact) -> Bool {
   require exact.depths == @next.depths
 
+  claim identical(@next.state(), (old @next).state().after(result))
+  claim if (old self).is_plain() and (old self).can_settle(exact) {
+    @is_plain() and result == (old @next).state().is_accepted(@observed)
+  }
+
   @misfit = exact.start
   @advance(exact.trial) else panic("exact misfits leave no doubt")
 }
@@ -77,6 +135,13 @@ pub fn Chain.follow(edit self, evaluated: Evaluation, exact: Exact?) -> Bool? {
   require exact is not none
     or (evaluated.run.first.index == @next.index and evaluated.run.first.depths == @next.depths)
 
+  spec is_sound = (old self).is_plain()
+    and (old self).is_within(evaluated)
+    and evaluated.is_sound(old @observed)
+    and (exact is not some(misfits) or (old self).can_settle(misfits))
+  claim if is_sound { @is_plain() and @has_followed(evaluated, result) }
+  claim @next.index >= old @next.index + Int(result is not none or exact is not none)
+
   var i = @next.index - evaluated.run.first.index
   var verdict: Bool? = if exact is some(misfits) {
     // allow(slow-guard): comparing a few depths costs nothing beside tracing the rays.
@@ -86,16 +151,46 @@ pub fn Chain.follow(edit self, evaluated: Evaluation, exact: Exact?) -> Bool? {
   }
 
   while verdict == evaluated.run.guess(i) and i + 1 < evaluated.trials.size {
+    invariant identical(@observed, old @observed) and @plan == old @plan
+    invariant @next.index == evaluated.run.first.index + i + Int(verdict is not none)
+    invariant @next.index >= old @next.index + Int(verdict is not none or exact is not none)
+    invariant if is_sound { @is_plain() and @has_tried(evaluated, i, verdict) }
+
     i += 1
+    prove if is_sound { identical(@next.state(), evaluated.run.state_at(i)) }
+    prove if is_sound { @can_use(evaluated.trials[i]) }
     verdict = @advance(evaluated.trials[i])
   }
 
   verdict
 }
 
+// Whether the chain has just given the plain verdict on step i of a run, or is in doubt about it.
+spec fn Chain.has_tried(self, evaluated: Evaluation, i: Int, verdict: Bool?) -> Bool {
+  state = evaluated.run.state_at(i)
+  0 <= i < evaluated.trials.size
+    and if verdict is some(is_accepted) {
+      is_accepted == state.is_accepted(@observed)
+        and identical(@next.state(), state.after(is_accepted))
+    } else {
+      identical(@next.state(), state)
+    }
+}
+
+// Whether it has gone as far as a result can take it: to a doubt, a wrong guess or the last trial.
+pub spec fn Chain.has_followed(self, evaluated: Evaluation, verdict: Bool?) -> Bool {
+  i = @next.index - evaluated.run.first.index - Int(verdict is not none)
+  @has_tried(evaluated, i, verdict)
+    and (verdict is none
+      or i == evaluated.trials.size - 1
+      or not evaluated.run.is_right(@observed, i))
+}
+
 // Hands over the moves before step `end`. The list keeps its memory for the next ones.
 pub fn Chain.collect(edit self, end: Size) -> Leg {
   require end <= @next.index
+
+  claim identical(@next, old @next) and identical(@misfit, old @misfit)
 
   count = @moves.partition_point(move => move.index < end)
   leg = Leg { end, moves: copy @moves[..count] }
@@ -105,7 +200,14 @@ pub fn Chain.collect(edit self, end: Size) -> Leg {
 
 // Takes steps one after another, on this thread.
 pub fn Chain.walk(edit self, observed: Survey, edit evaluator: Evaluator, steps: Size) -> Leg {
-  for _ in 0..steps {
+  claim result.end == @next.index and @next.index == old @next.index + steps
+  claim if (old self).is_plain() and are_trials_sound(old @observed) { @is_plain() }
+
+  for done in 0..steps {
+    invariant identical(@observed, old @observed) and @plan == old @plan
+    invariant @next.index == old @next.index + done
+    invariant if (old self).is_plain() and are_trials_sound(old @observed) { @is_plain() }
+
     tried = evaluator.try_step(observed, @next, () => true) else panic("nothing cancels it")
     if @advance(tried) is none {
       // allow(slow-guard): comparing a few depths costs nothing beside tracing the rays.
@@ -114,4 +216,10 @@ pub fn Chain.walk(edit self, observed: Survey, edit evaluator: Evaluator, steps:
   }
 
   @collect(@next.index)
+}
+
+// Whether every misfit that an evaluator has given so far was sound.
+spec fn are_trials_sound(observed: Survey) -> Bool {
+  (every Evaluator.try_step returned found { found is not some(tried) or tried.is_sound(observed) })
+    and every Evaluator.settle_doubt returned exact { exact.is_sound(observed) }
 }
