@@ -1,9 +1,10 @@
 // The state that workers share: the chain, and the tree of guesses ahead of it. It knows nothing of
 // threads, so a test can make its calls in any order.
 import ./branch { Branch, Node, Route, Ticket, horizon }
-import ./chain { Chain, Leg }
+import ./chain { Chain }
 import ./evaluator { Evaluation, Exact }
 import ./forecast { Forecast, Guess, certain }
+import ./history { Leg }
 import ./landscape { Landscape }
 import ./step { Run, Step }
 
@@ -37,7 +38,6 @@ pub type Board {
   max_nodes: Size,
 
   leg: Size,  // how many steps are worth printing at once
-  printed: Size = 0,
   wasted_when_charted: Int = 0,
 }
 
@@ -53,11 +53,10 @@ pub fn Board.work_done(self) -> Work { @work }
 
 // Tells a free worker what to do, or returns none if it has to wait.
 pub fn Board.next_task(edit self, can_print: Bool) -> Task? {
-  waiting = @chain.next.index - @printed
+  waiting = @chain.next.index - @chain.collected
   is_finished = @steps_left() == 0
   if can_print and (waiting >= @leg or (is_finished and waiting > 0)) {
-    @printed += min(waiting, @leg)
-    return :print(@chain.collect(@printed))
+    return :print(@chain.collect(@chain.collected + min(waiting, @leg)))
   }
 
   if is_finished { return :stop }

@@ -177,11 +177,12 @@ test "the chain waits for printing that falls behind, and the last leg may be sh
     }
 
     expect board.chain.next.index == reached
-    expect board.next_task(false) == if reached == 45 { some(Task.stop) } else { none }
+    task = board.next_task(false)
+    expect if reached == 45 { task is some(:stop) } else { task is none }
     expect board.next_task(true) is some(:print(leg)) and leg.end == end
   }
 
-  expect board.next_task(true) == :stop
+  expect board.next_task(true) is some(:stop)
 }
 
 // Whether a run starts from where the chain really gets to.

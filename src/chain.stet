@@ -1,6 +1,7 @@
 // The Metropolis chain itself. Every sample comes from `Chain.advance`.
 import ./evaluator { Evaluation, Evaluator, Exact, Trial }
 import ./fit { Misfit }
+import ./history { Leg, Move, Sample }
 import ./plain
 import ./step { Plan, Step }
 import ./survey { Survey }
@@ -8,16 +9,22 @@ import ./survey { Survey }
 pub type Chain {
   pub readonly next: Step,
   pub readonly misfit: Misfit,
-  pub readonly moves: List<Move> = [],  // those that haven't been collected
+  pub readonly collected: Size = 0,     // how many steps have been handed over in legs
+  pub readonly moves: List<Move> = [],  // those of the steps since then
+  pub readonly samples: ProofOnly<List<Sample>>,
   pub readonly observed: ProofOnly<Survey>,
   pub readonly plan: ProofOnly<Plan>,
 }
   claim every method { identical(@observed, old @observed) and @plan == old @plan }
+  claim @samples.size == @next.index + 1 and identical(@samples[@next.index].depths, @next.depths)
+  claim history.tells(@moves, @samples, @collected, @next.index)
+  claim every method { history.extends(@samples, old @samples) }
 
-// Whether it stands where the plain chain does after as many steps.
+// Whether it stands where the plain chain does after as many steps, and has had the same samples.
 pub spec fn Chain.is_plain(self) -> Bool {
   identical(@next.state(), plain.state_at(@observed, @plan, @next.index))
     and @next.state().starts_near(@observed, @misfit)
+    and every steps, sample in @samples { sample.is_plain(@observed, @plan, steps) }
 }
 
 // Whether a trial is a sound one of the next step.
@@ -36,12 +43,6 @@ pub spec fn Chain.is_within(self, evaluated: Evaluation) -> Bool {
   0 <= i < evaluated.trials.size and identical(@next.state(), evaluated.run.state_at(i))
 }
 
-// An accepted step. A rejected one repeats the last sample, so it needs no record.
-pub data Move { index: Size, boundary: Size, depth: F64, misfit: Misfit }
-
-// The chain from the end of the last leg until it had taken `end` steps.
-pub data Leg { end: Size, moves: List<Move> }
-
 pub fn Chain.new(observed: Survey, plan: Plan) -> Chain {
   claim identical(result.observed, observed) and result.plan == plan and result.next.index == 0
   claim if result.misfit.value.is_finite() { result.is_plain() }
@@ -51,6 +52,9 @@ pub fn Chain.new(observed: Survey, plan: Plan) -> Chain {
   Chain {
     next: Step.first(plan, observed.first_depths),
     misfit: Misfit { value },
+    samples: proof_only(
+      [Sample { is_accepted: false, depths: observed.first_depths, misfit: Misfit { value } }]
+    ),
     observed: proof_only(observed),
     plan: proof_only(plan),
   }
@@ -92,14 +96,13 @@ inline fn Chain.advance(edit self, tried: Trial) -> Bool? {
     identical(@next.depths, old @next.depths) and identical(@misfit, old @misfit)
   }
 
-  // Just the accepted steps are recorded.
-  spec index = old @next.index
-  spec boundary = old @next.draw.boundary
-  claim if result == true {
-    identical(@moves, old @moves + [Move { index, boundary, depth: tried.depth, misfit: @misfit }])
-  } else {
-    identical(@moves, old @moves)
+  // The step's sample has its verdict, and is where the chain then stands.
+  claim if result is some(is_accepted) {
+    sample = @samples[@next.index]
+    sample.is_accepted == is_accepted and (not is_accepted or identical(sample.misfit, @misfit))
   }
+
+  claim @collected == old @collected
 
   is_accepted = try @next.accepts(@misfit, tried.misfit)
   if is_accepted and tried.misfit is some(misfit) {
@@ -107,12 +110,20 @@ inline fn Chain.advance(edit self, tried: Trial) -> Bool? {
     @moves.push(Move {
       index: @next.index,
       boundary: @next.draw.boundary,
-      depth: tried.depth,
+      depth: @next.moved_depth(),
       misfit,
     })
   }
 
+  spec before = @samples[@next.index]
   @next.advance(is_accepted)
+  spec sample = Sample {
+    is_accepted,
+    depths: @next.depths,
+    misfit: if is_accepted { @misfit } else { before.misfit },
+  }
+
+  @samples = proof_only(@samples + [sample])
   is_accepted
 }
 
@@ -120,7 +131,7 @@ inline fn Chain.advance(edit self, tried: Trial) -> Bool? {
 fn Chain.settle(edit self, exact: Exact) -> Bool {
   require exact.depths == @next.depths
 
-  claim identical(@next.state(), (old @next).state().after(result))
+  claim identical(@next.state(), (old @next).state().after(result)) and @collected == old @collected
   claim if (old self).is_plain() and (old self).can_settle(exact) {
     @is_plain() and result == (old @next).state().is_accepted(@observed)
   }
@@ -141,6 +152,7 @@ pub fn Chain.follow(edit self, evaluated: Evaluation, exact: Exact?) -> Bool? {
     and (exact is not some(misfits) or (old self).can_settle(misfits))
   claim if is_sound { @is_plain() and @has_followed(evaluated, result) }
   claim @next.index >= old @next.index + Int(result is not none or exact is not none)
+  claim @collected == old @collected
 
   var i = @next.index - evaluated.run.first.index
   var verdict: Bool? = if exact is some(misfits) {
@@ -152,6 +164,7 @@ pub fn Chain.follow(edit self, evaluated: Evaluation, exact: Exact?) -> Bool? {
 
   while verdict == evaluated.run.guess(i) and i + 1 < evaluated.trials.size {
     invariant identical(@observed, old @observed) and @plan == old @plan
+    invariant @collected == old @collected and history.extends(@samples, old @samples)
     invariant @next.index == evaluated.run.first.index + i + Int(verdict is not none)
     invariant @next.index >= old @next.index + Int(verdict is not none or exact is not none)
     invariant if is_sound { @is_plain() and @has_tried(evaluated, i, verdict) }
@@ -188,23 +201,30 @@ pub spec fn Chain.has_followed(self, evaluated: Evaluation, verdict: Bool?) -> B
 
 // Hands over the moves before step `end`. The list keeps its memory for the next ones.
 pub fn Chain.collect(edit self, end: Size) -> Leg {
-  require end <= @next.index
+  require @collected <= end <= @next.index
 
-  claim identical(@next, old @next) and identical(@misfit, old @misfit)
+  // Each leg begins where the last one ended, and has just the moves of its steps.
+  claim result.begin == old @collected and result.end == end and @collected == end
+  claim result.is_told() and identical(result.samples, @samples)
+  claim identical(self, Chain { ..old self, collected: end, moves: @moves })
 
   count = @moves.partition_point(move => move.index < end)
-  leg = Leg { end, moves: copy @moves[..count] }
+  leg = Leg { begin: @collected, end, moves: copy @moves[..count], samples: @samples }
   @moves.remove_range(0, count)
+  @collected = end
   leg
 }
 
 // Takes steps one after another, on this thread.
 pub fn Chain.walk(edit self, observed: Survey, edit evaluator: Evaluator, steps: Size) -> Leg {
-  claim result.end == @next.index and @next.index == old @next.index + steps
+  claim @next.index == old @next.index + steps and @collected == @next.index
+  claim result.begin == old @collected and result.end == @collected
+  claim result.is_told() and identical(result.samples, @samples)
   claim if (old self).is_plain() and are_trials_sound(old @observed) { @is_plain() }
 
   for done in 0..steps {
     invariant identical(@observed, old @observed) and @plan == old @plan
+    invariant @collected == old @collected and history.extends(@samples, old @samples)
     invariant @next.index == old @next.index + done
     invariant if (old self).is_plain() and are_trials_sound(old @observed) { @is_plain() }
 

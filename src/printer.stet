@@ -1,9 +1,9 @@
 // Turns the chain's moves back into samples, and prints and adds up those after the burn-in.
 import ./board { Work }
-import ./chain { Leg }
 import ./estimate { Estimate }
 import ./evaluator { Evaluator }
 import ./fit { Misfit }
+import ./history { Leg }
 import ./planet
 import ./report
 import ./survey { Survey }
@@ -38,6 +38,9 @@ pub fn Printer.lines_for(
   edit evaluator: Evaluator,
   leg: Leg,
 ) -> edit [u8] {
+  // This stops the program if a leg is lost or repeated on its way from the chain.
+  require leg.begin == @steps
+
   var out = @buffer.take(), is_accepted = false
   out.clear()
   for move in leg.moves {

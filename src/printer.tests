@@ -1,6 +1,7 @@
-import ./chain { Chain, Move }
+import ./chain { Chain }
 import ./example
 import ./generated
+import ./history { Move }
 import ./reference
 import ./step { Plan }
 import ./survey
@@ -33,7 +34,7 @@ test "a misfit whose digits are in doubt is worked out again" {
   var printer = Printer(observed.first_depths, rough, 2, false)
   var evaluator = Evaluator(observed)
   moves: List<Move> = [Move { index: 1, boundary: 2, depth: 1500.0, misfit: rough }]
-  lines = printer.lines_for(observed, edit evaluator, Leg { end: 4, moves })
+  lines = printer.lines_for(observed, edit evaluator, Leg { begin: 0, end: 4, moves })
   columns = "0 {plain.to_fixed(4)} 70.000000 550.000000 880.000000\n"
   expect lines.utf8() == "3 {columns}4 {columns}"
   expect printer.found.samples == 2 and printer.found.accepted == 0
@@ -50,7 +51,7 @@ test "a misfit's last digit is right even if its error is nearly twice the estim
   expect fixed(rough.value, rough.error, 4) is some(wrong) and wrong != plain.to_fixed(4)
 
   var printer = Printer(observed.first_depths, rough, 0, false), evaluator = Evaluator(observed)
-  lines = printer.lines_for(observed, edit evaluator, Leg { end: 1, moves: [] })
+  lines = printer.lines_for(observed, edit evaluator, Leg { begin: 0, end: 1, moves: [] })
   expect lines.starts_with("1 0 {plain.to_fixed(4)} ")
 }
 

@@ -1,7 +1,7 @@
 // A plain Metropolis loop for other tests to compare with. It shares only the tracing of rays with
 // the code.
 import random
-import ./chain { Move }
+import ./history { Move }
 import ./planet { Shell }
 import ./survey { Survey }
 

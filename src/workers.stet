@@ -2,8 +2,9 @@
 import cores
 import tasks
 import ./board { Board, Task, Work }
-import ./chain { Chain, Leg }
+import ./chain { Chain }
 import ./evaluator { Evaluator }
+import ./history { Leg }
 import ./printer { Printer }
 import ./survey { Survey }
 
