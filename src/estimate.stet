@@ -8,7 +8,9 @@ pub type Estimate {
   pub readonly samples: Size = 0,
   pub readonly accepted: Size = 0,
   pub readonly layers: List<Thickness>,
+  pub readonly added: ProofOnly<List<List<F64>>> = proof_only([]),  // each sample's depths
 }
+  claim @added.size == @samples
 
 pub fn Estimate.new(layers: Size) -> Estimate {
   Estimate { layers: List.filled(layers, Thickness {}) }
@@ -18,7 +20,9 @@ pub inline fn Estimate.add(edit self, depths: [F64], is_accepted: Bool) {
   require depths.size == @layers.size
 
   claim @samples == old @samples + 1 and @accepted == old @accepted + Int(is_accepted)
+  claim identical(@added, old @added + [depths])
 
+  @added = proof_only(@added + [depths])
   @samples += 1
   @accepted += Int(is_accepted)
   for i in 0..depths.size {

@@ -56,6 +56,27 @@ pub spec fn tells(moves: [Move], samples: [Sample], begin: Int, end: Int) -> Boo
 
 pub spec fn Leg.is_told(self) -> Bool { tells(@moves, @samples, @begin, @end) }
 
+// Whether the steps from `begin` up to `end` are all rejected, except the first if `is_new`.
+pub spec fn stays(samples: [Sample], begin: Int, end: Int, is_new: Bool) -> Bool {
+  first = begin + Int(is_new)
+  0 <= begin <= first <= end < samples.size
+    and (not is_new or samples[first].is_accepted)
+    and every steps in first + 1..end + 1 { identical(samples[steps], samples[first].repeated()) }
+}
+
+// The chain stays where it is between one move and the next, and after the last.
+pub proof fn Leg.stays_before_move(self, next: Int) {
+  require @is_told(), 0 <= next <= @moves.size
+
+  spec begin = if next == 0 { @begin } else { @moves[next - 1].index }
+  spec end = if next == @moves.size { @end } else { @moves[next].index }
+  claim stays(@samples, begin, end, next > 0)
+
+  first = begin + Int(next > 0)
+  prove every index in first..end { identical(@samples[index + 1], @samples[index].repeated()) }
+  prove every steps in first + 1..end + 1 { identical(@samples[steps], @samples[first].repeated()) }
+}
+
 // Whether a list of samples has only been added to.
 pub spec fn extends(later: [Sample], earlier: [Sample]) -> Bool {
   earlier.size <= later.size and identical(later[..earlier.size], earlier)

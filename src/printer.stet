@@ -3,7 +3,7 @@ import ./board { Work }
 import ./estimate { Estimate }
 import ./evaluator { Evaluator }
 import ./fit { Misfit }
-import ./history { Leg }
+import ./history { Leg, Sample }
 import ./planet
 import ./report
 import ./survey { Survey }
@@ -27,7 +27,31 @@ pub type Printer {
   misfit: Misfit,
 }
 
+// Whether the summary has just the samples that follow the burn-in, each once.
+spec fn Printer.has_counted(self, samples: [Sample]) -> Bool {
+  @steps < samples.size
+    and @found.samples == max(@steps - @burn_in, 0)
+    and @found.accepted == acceptances(samples, @burn_in, @steps)
+    and every i, depths in @found.added { identical(depths, samples[@burn_in + i + 1].depths) }
+}
+
+// How many of the steps from `begin` up to `end` were accepted.
+spec fn acceptances(samples: [Sample], begin: Int, end: Int) -> Int {
+  if 0 <= begin <= end < samples.size {
+    samples[begin + 1..end + 1].count(sample => sample.is_accepted)
+  } else {
+    0
+  }
+}
+
+// Whether it has kept up with a chain that had these samples.
+pub spec fn Printer.has_followed(self, samples: [Sample]) -> Bool {
+  @has_counted(samples) and identical(@depths, samples[@steps].depths)
+}
+
 pub fn Printer.new(depths: [F64], misfit: Misfit, burn_in: Size, is_quiet: Bool) -> Printer {
+  claim result.has_followed([Sample { is_accepted: false, depths, misfit }])
+
   Printer { found: Estimate(depths.size), burn_in, is_quiet, depths, misfit }
 }
 
@@ -38,21 +62,39 @@ pub fn Printer.lines_for(
   edit evaluator: Evaluator,
   leg: Leg,
 ) -> edit [u8] {
+  @print(observed, edit evaluator, leg)
+  @buffer
+}
+
+// Counts a leg's samples, and leaves their lines in the buffer.
+fn Printer.print(edit self, observed: Survey, edit evaluator: Evaluator, leg: Leg) {
   // This stops the program if a leg is lost or repeated on its way from the chain.
   require leg.begin == @steps
 
+  spec is_in_step = leg.is_told() and (old self).has_followed(leg.samples)
+  claim @steps == leg.end and @burn_in == old @burn_in
+  claim if is_in_step { @has_followed(leg.samples) }
+
   var out = @buffer.take(), is_accepted = false
   out.clear()
-  for move in leg.moves {
-    @stay(observed, edit evaluator, is_accepted, move.index, edit out)
+  for done, move in leg.moves {
+    invariant @burn_in == old @burn_in and is_accepted == (done > 0)
+    invariant @steps == if done == 0 { leg.begin } else { leg.moves[done - 1].index }
+    invariant if is_in_step {
+      @has_counted(leg.samples)
+        and identical(@depths, leg.samples[@steps + Int(is_accepted)].depths)
+    }
+
+    proof if is_in_step { leg.stays_before_move(done) }
+    @stay(observed, edit evaluator, is_accepted, move.index, edit out, leg.samples)
     @depths[move.boundary] = move.depth
     @misfit = move.misfit
     is_accepted = true
   }
 
-  @stay(observed, edit evaluator, is_accepted, leg.end, edit out)
+  proof if is_in_step { leg.stays_before_move(leg.moves.size) }
+  @stay(observed, edit evaluator, is_accepted, leg.end, edit out, leg.samples)
   @buffer = out
-  @buffer
 }
 
 pub fn Printer.summary(self, work: Work) -> Text {
@@ -67,13 +109,29 @@ inline fn Printer.stay(
   is_new: Bool,
   end: Size,
   edit out: List<u8>,
+  samples: ProofOnly<List<Sample>>,
 ) {
+  spec is_in_step = (old self).has_counted(samples)
+    and history.stays(samples, old @steps, end, is_new)
+    and identical(old @depths, samples[old @steps + Int(is_new)].depths)
+  claim @steps == end and @burn_in == old @burn_in and identical(@depths, old @depths)
+  claim if is_in_step { @has_followed(samples) }
+
   first = max(@steps, @burn_in)
   is_accepted = is_new and first == @steps
   @steps = end
   if end <= first { return }
 
-  for index in first..end { @found.add(@depths, is_accepted and index == first) }
+  for index in first..end {
+    invariant if is_in_step {
+      @found.samples == index - @burn_in
+        and @found.accepted == acceptances(samples, @burn_in, index)
+        and every i, depths in @found.added { identical(depths, samples[@burn_in + i + 1].depths) }
+    }
+
+    @found.add(@depths, is_accepted and index == first)
+  }
+
   if @is_quiet { return }
 
   out.extend_number(first + 1, 10)
@@ -132,4 +190,10 @@ inline fn rounded_alike(least: F64, most: F64, unit: F64) -> F64? {
   nearest = (most * unit + 0.5).floor()
   is_clear = nearest - 0.5 < least * unit and most * unit < nearest + 0.5
   if is_clear and 0.0 < least and nearest < 1e15 { nearest } else { none }
+}
+
+// So the claim on one leg leads to the next, whose list of samples is longer.
+pub proof fn Printer.keeps_following(self, earlier: [Sample], later: [Sample]) {
+  require @has_followed(earlier), history.extends(later, earlier)
+  claim @has_followed(later)
 }
