@@ -33,7 +33,7 @@ pub spec fn traced(observed: Survey, depths: [F64]) -> F64? {
 
   claim if result is not none { is_possible(observed.planet, depths) }
 
-  if depths.size <= 1 << 48 { fit.evaluate(observed, depths) } else { none }
+  if depths.size == observed.first_depths.size { fit.evaluate(observed, depths) } else { none }
 }
 
 // Where a chain stands after `index` steps.

@@ -4,16 +4,10 @@ import ./estimate { Estimate }
 import ./evaluator { Evaluator }
 import ./fit { Misfit }
 import ./history { Leg, Sample }
-import ./planet
+import ./lines
+import ./plain
 import ./report
 import ./survey { Survey }
-
-const misfit_places = 4
-const km_places = 6
-
-// A sketch's true error has come close to its estimate, so a printed digit has to hold for this
-// many times as much. Each doubling doubles the number of misfits that are traced again.
-const caution = 2.0
 
 pub type Printer {
   found: Estimate,
@@ -46,7 +40,36 @@ spec fn acceptances(samples: [Sample], begin: Int, end: Int) -> Int {
 
 // Whether it has kept up with a chain that had these samples.
 pub spec fn Printer.has_followed(self, samples: [Sample]) -> Bool {
-  @has_counted(samples) and identical(@depths, samples[@steps].depths)
+  @has_counted(samples) and @stands_at(samples[@steps])
+}
+
+spec fn Printer.stands_at(self, sample: Sample) -> Bool {
+  identical(@depths, sample.depths) and identical(@misfit, sample.misfit)
+}
+
+// A line for each of the steps from `begin` up to `end`.
+spec fn text(observed: Survey, samples: [Sample], begin: Int, end: Int) -> [u8] {
+  decreases max(end, 0)
+
+  if not (0 <= begin < end < samples.size) { return [] }
+  sample = samples[end]
+  text(observed, samples, begin, end - 1)
+    + lines.line(end - 1, sample.is_accepted, sample.depths, shown_misfit(observed, sample))
+}
+
+spec fn shown_misfit(observed: Survey, sample: Sample) -> Misfit {
+  if lines.needs_tracing(sample.misfit) {
+    Misfit { value: plain.traced(observed, sample.depths) else 0.0 }
+  } else {
+    sample.misfit
+  }
+}
+
+// Whether each misfit that's been traced again was the plain one. That's only tested.
+spec fn is_sharp_right(observed: Survey) -> Bool {
+  every Evaluator.sharp(_, _, depths) returned misfit {
+    identical(misfit, Misfit { value: plain.traced(observed, depths) else 0.0 })
+  }
 }
 
 pub fn Printer.new(depths: [F64], misfit: Misfit, burn_in: Size, is_quiet: Bool) -> Printer {
@@ -72,27 +95,48 @@ fn Printer.print(edit self, observed: Survey, edit evaluator: Evaluator, leg: Le
   require leg.begin == @steps
 
   spec is_in_step = leg.is_told() and (old self).has_followed(leg.samples)
-  claim @steps == leg.end and @burn_in == old @burn_in
+  spec first = max(leg.begin, old @burn_in)
+  claim @steps == leg.end and @burn_in == old @burn_in and @is_quiet == old @is_quiet
   claim if is_in_step { @has_followed(leg.samples) }
+  claim if @is_quiet { @buffer.is_empty() }
+  claim if is_in_step and not @is_quiet and is_sharp_right(observed) {
+    @buffer == text(observed, leg.samples, first, leg.end)
+  }
 
   var out = @buffer.take(), is_accepted = false
   out.clear()
   for done, move in leg.moves {
-    invariant @burn_in == old @burn_in and is_accepted == (done > 0)
-    invariant @steps == if done == 0 { leg.begin } else { leg.moves[done - 1].index }
-    invariant if is_in_step {
-      @has_counted(leg.samples)
-        and identical(@depths, leg.samples[@steps + Int(is_accepted)].depths)
+    invariant @burn_in == old @burn_in and @is_quiet == old @is_quiet and is_accepted == (done > 0)
+    invariant if @is_quiet { out.is_empty() }
+    invariant if is_in_step and not @is_quiet and is_sharp_right(observed) {
+      out == text(observed, leg.samples, first, @steps)
     }
 
-    proof if is_in_step { leg.stays_before_move(done) }
+    invariant @steps == if done == 0 { leg.begin } else { leg.moves[done - 1].index }
+    invariant if is_in_step {
+      @has_counted(leg.samples) and @stands_at(leg.samples[@steps + Int(is_accepted)])
+    }
+
+    proof if is_in_step {
+      leg.stays_before_move(done)
+      if first <= move.index {
+        text_joins(observed, leg.samples, first, max(@steps, first), move.index)
+      }
+    }
+
     @stay(observed, edit evaluator, is_accepted, move.index, edit out, leg.samples)
     @depths[move.boundary] = move.depth
     @misfit = move.misfit
     is_accepted = true
   }
 
-  proof if is_in_step { leg.stays_before_move(leg.moves.size) }
+  proof if is_in_step {
+    leg.stays_before_move(leg.moves.size)
+    if first <= leg.end {
+      text_joins(observed, leg.samples, first, max(@steps, first), leg.end)
+    }
+  }
+
   @stay(observed, edit evaluator, is_accepted, leg.end, edit out, leg.samples)
   @buffer = out
 }
@@ -113,9 +157,13 @@ inline fn Printer.stay(
 ) {
   spec is_in_step = (old self).has_counted(samples)
     and history.stays(samples, old @steps, end, is_new)
-    and identical(old @depths, samples[old @steps + Int(is_new)].depths)
-  claim @steps == end and @burn_in == old @burn_in and identical(@depths, old @depths)
+    and (old self).stands_at(samples[old @steps + Int(is_new)])
+  claim identical(self, Printer { ..old self, steps: end, found: @found })
   claim if is_in_step { @has_followed(samples) }
+  claim if @is_quiet { out == old out }
+  claim if is_in_step and not @is_quiet and is_sharp_right(observed) {
+    out == old out + text(observed, samples, max(old @steps, @burn_in), end)
+  }
 
   first = max(@steps, @burn_in)
   is_accepted = is_new and first == @steps
@@ -134,62 +182,45 @@ inline fn Printer.stay(
 
   if @is_quiet { return }
 
-  out.extend_number(first + 1, 10)
-  out.extend(if is_accepted { " 1 " } else { " 0 " })
-  columns = out.size
-  if not add_if_clear(edit out, @misfit.least(caution), @misfit.most(caution), misfit_places) {
-    @sharpen(observed, edit evaluator)
-    out.extend(@misfit.value.to_fixed(misfit_places))
-  }
-
-  for layer in 0..@depths.size {
-    km = planet.thickness(@depths, layer)
-    out.push(' ')
-    if not add_if_clear(edit out, km, km, km_places) { out.extend(km.to_fixed(km_places)) }
-  }
-
-  out.push('\n')
-  size = out.size - columns
-  for index in first + 1..end {
-    out.extend_number(index + 1, 10)
-    out.extend(" 0 ")
-    at = out.size
-    out.grow_by(size, 0)
-    out.copy_items(columns, at, size)
+  shown = if lines.is_too_rough(@misfit) { evaluator.sharp(observed, @depths) } else { @misfit }
+  lines.add(edit out, first, end, is_accepted, @depths, shown)
+  proof if is_in_step and is_sharp_right(observed) {
+    text_of_a_stay(observed, samples, first, end, is_accepted, @depths, shown)
   }
 }
 
-fn Printer.sharpen(edit self, observed: Survey, edit evaluator: Evaluator) {
-  if @misfit.error > 0.0 { @misfit = evaluator.sharp(observed, @depths) }
-}
-
-// Adds what `to_fixed` gives for every number from `least` to `most`. Returns false and adds
-// nothing unless it's clear that they all give the same, and that none is negative.
-inline fn add_if_clear(edit out: List<u8>, least: F64, most: F64, places: Int) -> Bool {
-  unit = 10.pow(places)
-  nearest = rounded_alike(least, most, F64(unit)) else return false
-
-  // The fraction is written with a leading 1 that keeps its zeros, and the point replaces that.
-  units = nearest.to_int() else panic("a number this large is never clear")
-  out.extend_number(units / unit, 10)
-  point = out.size
-  out.extend_number(unit + units % unit, 10)
-  out[point] = '.'
-  true
-}
-
-// The whole number that's nearest to `unit` times each number from `least` to `most`, if there's
-// just one. Below 1e15 the halves are floats, so rounding a product can't carry it across one.
-inline fn rounded_alike(least: F64, most: F64, unit: F64) -> F64? {
-  claim if result is some(nearest) and 1.0 <= unit <= 1e6 {
-    every exact: F64 {
-      if least <= exact <= most { nearest - 0.5 < exact * unit < nearest + 0.5 }
-    }
+proof fn text_of_a_stay(
+  observed: Survey,
+  samples: [Sample],
+  first: Int,
+  end: Int,
+  is_accepted: Bool,
+  depths: [F64],
+  shown: Misfit,
+) {
+  require 0 <= first <= end < samples.size
+  require every steps in first + 1..end + 1 {
+    samples[steps].is_accepted == (is_accepted and steps == first + 1)
+      and identical(samples[steps].depths, depths)
+      and identical(shown_misfit(observed, samples[steps]), shown)
   }
 
-  nearest = (most * unit + 0.5).floor()
-  is_clear = nearest - 0.5 < least * unit and most * unit < nearest + 0.5
-  if is_clear and 0.0 < least and nearest < 1e15 { nearest } else { none }
+  claim text(observed, samples, first, end)
+    == lines.repeated(first, end, is_accepted, depths, shown)
+  decreases end
+
+  if first < end {
+    text_of_a_stay(observed, samples, first, end - 1, is_accepted, depths, shown)
+  }
+}
+
+proof fn text_joins(observed: Survey, samples: [Sample], begin: Int, middle: Int, end: Int) {
+  require 0 <= begin <= middle <= end < samples.size
+  claim text(observed, samples, begin, end)
+    == text(observed, samples, begin, middle) + text(observed, samples, middle, end)
+  decreases end
+
+  if middle < end { text_joins(observed, samples, begin, middle, end - 1) }
 }
 
 // So the claim on one leg leads to the next, whose list of samples is longer.

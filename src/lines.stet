@@ -1,0 +1,165 @@
+// Writes samples as lines of text, quickly. The spec functions say what the text is.
+import ./fit { Misfit }
+import ./planet
+
+const misfit_places = 4
+const km_places = 6
+
+// A sketch's true error has come close to its estimate, so a printed digit has to hold for this
+// many times as much. Each doubling doubles the number of misfits that are traced again.
+const caution = 2.0
+
+// The line for the step that has this index.
+pub spec fn line(index: Int, is_accepted: Bool, depths: [F64], misfit: Misfit) -> [u8] {
+  signed_decimal(index + 1) + (if is_accepted { " 1 " } else { " 0 " }) + columns(depths, misfit)
+}
+
+spec fn columns(depths: [F64], misfit: Misfit) -> [u8] {
+  opaque
+  number(misfit.value, misfit.least(2.0), misfit.most(2.0), 4)
+    + thicknesses(depths, depths.size)
+    + "\n"
+}
+
+spec fn thicknesses(depths: [F64], layers: Int) -> [u8] {
+  if not (0 < layers <= depths.size) { return [] }
+  km = if layers == 1 { depths[0] } else { depths[layers - 1] - depths[layers - 2] }
+  thicknesses(depths, layers - 1) + " " + number(km, km, km, 6)
+}
+
+// The digits that every number from `least` to `most` has, or else what `to_fixed` gives.
+spec fn number(value: F64, least: F64, most: F64, places: Places) -> [u8] {
+  opaque
+  if units_of(least, most, places) is some(units) {
+    digits(units, places)
+  } else {
+    in_full(value, places) else ""
+  }
+}
+
+spec fn digits(units: Int, places: Places) -> [u8] {
+  unit = if places == 4 { 10_000 } else { 1_000_000 }
+  signed_decimal(units / unit) + "." + signed_decimal(unit + units % unit)[1..]
+}
+
+fn in_full(value: F64, places: Places) -> Text? { value.to_fixed(places) }
+
+// The lines for the steps from `first` up to `end`, of which only the first may be accepted.
+pub spec fn repeated(
+  first: Int,
+  end: Int,
+  is_accepted: Bool,
+  depths: [F64],
+  misfit: Misfit,
+) -> [u8] {
+  decreases max(end - first, 0)
+
+  if end <= first { return [] }
+  repeated(first, end - 1, is_accepted, depths, misfit)
+    + line(end - 1, is_accepted and end - 1 == first, depths, misfit)
+}
+
+pub inline fn add(
+  edit out: List<u8>,
+  first: Size,
+  end: Size,
+  is_accepted: Bool,
+  depths: [F64],
+  misfit: Misfit,
+) {
+  require first < end
+
+  claim out == old out + repeated(first, end, is_accepted, depths, misfit)
+
+  out.extend_number(first + 1, 10)
+  out.extend(if is_accepted { " 1 " } else { " 0 " })
+  from = out.size
+  add_columns(edit out, depths, misfit)
+  size = out.size - from
+  for index in first + 1..end {
+    invariant out == old out + repeated(first, index, is_accepted, depths, misfit)
+    invariant from + size <= out.size and out[from..from + size] == columns(depths, misfit)
+
+    out.extend_number(index + 1, 10)
+    out.extend(" 0 ")
+    at = out.size
+    spec before = out
+    out.grow_by(size, 0)
+    out.copy_items(from, at, size)
+    prove out == before + columns(depths, misfit)
+  }
+}
+
+inline fn add_columns(edit out: List<u8>, depths: [F64], misfit: Misfit) {
+  claim out == old out + columns(depths, misfit) by { unfold columns(depths, misfit) }
+
+  add_number(edit out, misfit.value, misfit.least(caution), misfit.most(caution), misfit_places)
+  spec before = out
+  for layer in 0..depths.size {
+    invariant out == before + thicknesses(depths, layer)
+
+    km = planet.thickness(depths, layer)
+    out.push(' ')
+    add_number(edit out, km, km, km, km_places)
+  }
+
+  out.push('\n')
+}
+
+inline fn add_number(edit out: List<u8>, value: F64, least: F64, most: F64, places: Places) {
+  claim out == old out + number(value, least, most, places) by {
+    unfold number(value, least, most, places)
+  }
+
+  units = units_of(least, most, places) else {
+    out.extend(value.to_fixed(places))
+    return
+  }
+
+  // The fraction is written with a leading 1 that keeps its zeros, and the point replaces that.
+  unit = unit_of(places)
+  out.extend_number(units / unit, 10)
+  point = out.size
+  out.extend_number(unit + units % unit, 10)
+  out[point] = '.'
+}
+
+// Whether a misfit's error could change a digit of its column.
+pub spec fn needs_tracing(misfit: Misfit) -> Bool {
+  opaque
+  misfit.error > 0.0 and units_of(misfit.least(2.0), misfit.most(2.0), 4) is none
+}
+
+pub inline fn is_too_rough(misfit: Misfit) -> Bool {
+  claim result == needs_tracing(misfit)
+
+  misfit.error > 0.0
+    and units_of(misfit.least(caution), misfit.most(caution), misfit_places) is none
+}
+
+type Places = Int where it == 4 or it == 6
+
+inline fn unit_of(places: Places) -> Int {
+  if places == 4 { 10_000 } else { 1_000_000 }
+}
+
+// The digits that `to_fixed` gives for every number from `least` to `most`, without the point. It's
+// none unless it's clear that they all give the same, and that none is negative.
+inline fn units_of(least: F64, most: F64, places: Places) -> Int? {
+  nearest = try rounded_alike(least, most, F64(unit_of(places)))
+  nearest.to_int()
+}
+
+// The whole number that's nearest to `unit` times each number from `least` to `most`, if there's
+// just one. Below 1e15 the halves are floats, so rounding a product can't carry it across one.
+inline fn rounded_alike(least: F64, most: F64, unit: F64) -> F64? {
+  claim if result is some(nearest) and 1.0 <= unit <= 1e6 {
+    every exact: F64 {
+      if least <= exact <= most { nearest - 0.5 < exact * unit < nearest + 0.5 }
+    }
+  }
+
+  nearest = (most * unit + 0.5).floor()
+  is_clear = nearest - 0.5 < least * unit and most * unit < nearest + 0.5
+  if is_clear and 0.0 < least and nearest < 1e15 { nearest } else { none }
+}
