@@ -39,11 +39,12 @@ pub type Board {
 
   leg: Size,  // how many steps are worth printing at once
   wasted_when_charted: Int = 0,
-}
+} where max_nodes >= 1, leg >= 1
+  claim every method {
+    @end == old @end and @max_nodes == old @max_nodes and @leg == old @leg
+  }
 
 pub fn Board.new(take start: Chain, end: Size, max_nodes: Size, leg: Size) -> Board {
-  require max_nodes >= 1, leg >= 1
-
   Board { chain: start, forecast: Forecast(), end, max_nodes, leg }
 }
 
@@ -53,6 +54,44 @@ pub fn Board.work_done(self) -> Work { @work }
 
 // Tells a free worker what to do, or returns none if it has to wait.
 pub fn Board.next_task(edit self, can_print: Bool) -> Task? {
+  claim if result is some(:evaluate(job)) { @took_likeliest(old self, job) }
+
+  // A worker only waits if there's no branch for it, or another has four legs to print.
+  claim if result is none {
+    (old self).has_no_branch()
+      or (not can_print and @chain.next.index - @chain.collected >= 4 * @leg)
+  }
+
+  // A leg begins where the last one ended, and no moves are collected except to be printed.
+  claim if result is some(:print(leg)) {
+    can_print
+      and leg.begin == old @chain.collected
+      and leg.begin < leg.end
+      and leg.end == @chain.collected
+      and leg.is_told()
+      and identical(leg.samples, @chain.samples)
+  } else {
+    @chain.collected == old @chain.collected
+  }
+
+  // Workers stop just when the chain has ended, and the one that prints has been given all of it.
+  claim (result is some(:stop))
+    == (@chain.next.index == @end and (not can_print or old @chain.collected == @end))
+
+  // Other tasks can't crowd out the branches. Each takes a new doubt, or newly wasted work.
+  claim if result is some(:settle(next)) {
+    identical(next, @chain.next) and old @doubt is :waiting and @doubt is :handed_out
+  }
+
+  claim if result is some(:chart(_)) {
+    @wasted_when_charted == @work.started - @chain.next.index
+      and @wasted_when_charted >= old @wasted_when_charted + 480
+  } else {
+    @wasted_when_charted == old @wasted_when_charted
+  }
+
+  claim identical(@chain.next, old @chain.next)
+
   waiting = @chain.next.index - @chain.collected
   is_finished = @steps_left() == 0
   if can_print and (waiting >= @leg or (is_finished and waiting > 0)) {
@@ -81,19 +120,29 @@ pub fn Board.set_landscape(edit self, take landscape: Landscape?) {
   @forecast.set_landscape(landscape)
 }
 
+// How many nodes ahead a branch is available.
+spec fn Board.reach(self) -> Int { min(@end - @chain.next.index, horizon) }
+
+// Whether a job is now on the branch that was the likeliest open one.
+spec fn Board.took_likeliest(self, before: Board, job: Job) -> Bool {
+  any route: Route {
+    branch.is_likeliest(before.ahead, route, before.reach())
+      and branch.ticket_at(@ahead, route) == job.ticket
+  }
+}
+
+// Whether the tree is full, or has no open branch.
+spec fn Board.has_no_branch(self) -> Bool {
+  @ahead.node_count() >= @max_nodes
+    or every route: Route { branch.chance_at(@ahead, route, certain, @reach()) is none }
+}
+
 // Gives a free worker the likeliest open branch, or none if there's nothing to do for now.
 fn Board.assign(edit self) -> Job? {
-  spec depth = min((old self).steps_left(), horizon)
   claim if result is some(job) {
-    any route: Route {
-      branch.is_likeliest(old @ahead, route, depth)
-        and branch.ticket_at(@ahead, route) == job.ticket
-    }
-  }
-
-  // A worker is only left idle if the tree is full, or has no open branch.
-  claim if result is none and (old @ahead).node_count() < @max_nodes {
-    every route: Route { branch.chance_at(old @ahead, route, certain, depth) is none }
+    @took_likeliest(old self, job)
+  } else {
+    (old self).has_no_branch()
   }
 
   // Guessing cancels nothing, and leaves the chain alone.
@@ -101,7 +150,7 @@ fn Board.assign(edit self) -> Job? {
     if (old self).is_wanted(ticket) { @is_wanted(ticket) }
   }
 
-  claim identical(@chain, old @chain)
+  claim identical(self, Board { ..old self, ahead: @ahead, work: @work })
 
   if @ahead.node_count() >= @max_nodes { return none }
   best = try @ahead.likeliest(certain, min(@steps_left(), horizon))
