@@ -44,6 +44,14 @@ pub type Board {
     @end == old @end and @max_nodes == old @max_nodes and @leg == old @leg
   }
 
+  // No two jobs share a ticket, and one that's been canceled or used never comes back.
+  claim every ticket: Ticket { @ahead.count(ticket) <= Int(ticket < @work.started) }
+  claim every method {
+    @work.started >= old @work.started and every ticket: Ticket {
+      if ticket < old @work.started { @ahead.count(ticket) <= (old @ahead).count(ticket) }
+    }
+  }
+
 pub fn Board.new(take start: Chain, end: Size, max_nodes: Size, leg: Size) -> Board {
   Board { chain: start, forecast: Forecast(), end, max_nodes, leg }
 }
@@ -54,7 +62,9 @@ pub fn Board.work_done(self) -> Work { @work }
 
 // Tells a free worker what to do, or returns none if it has to wait.
 pub fn Board.next_task(edit self, can_print: Bool) -> Task? {
-  claim if result is some(:evaluate(job)) { @took_likeliest(old self, job) }
+  claim if result is some(:evaluate(job)) {
+    @took_likeliest(old self, job) and old @work.started <= job.ticket < @work.started
+  }
 
   // A worker only waits if there's no branch for it, or another has four legs to print.
   claim if result is none {
@@ -90,7 +100,7 @@ pub fn Board.next_task(edit self, can_print: Bool) -> Task? {
     @wasted_when_charted == old @wasted_when_charted
   }
 
-  claim identical(@chain.next, old @chain.next)
+  claim identical(@chain.next, old @chain.next) and @has_kept_all(old self)
 
   waiting = @chain.next.index - @chain.collected
   is_finished = @steps_left() == 0
@@ -131,6 +141,10 @@ spec fn Board.took_likeliest(self, before: Board, job: Job) -> Bool {
   }
 }
 
+spec fn Board.has_kept_all(self, before: Board) -> Bool {
+  every ticket: Ticket { @ahead.count(ticket) >= before.ahead.count(ticket) }
+}
+
 // Whether the tree is full, or has no open branch.
 spec fn Board.has_no_branch(self) -> Bool {
   @ahead.node_count() >= @max_nodes
@@ -145,10 +159,12 @@ fn Board.assign(edit self) -> Job? {
     (old self).has_no_branch()
   }
 
-  // Guessing cancels nothing, and leaves the chain alone.
-  claim every ticket: Ticket {
-    if (old self).is_wanted(ticket) { @is_wanted(ticket) }
+  claim if result is some(job) {
+    old @work.started <= job.ticket < @work.started and @ahead.count(job.ticket) == 1
   }
+
+  // Guessing cancels nothing, and leaves the chain alone.
+  claim @has_kept_all(old self)
 
   claim identical(self, Board { ..old self, ahead: @ahead, work: @work })
 
@@ -202,6 +218,8 @@ fn Board.prune(edit self) {
 
 fn Board.catch_up(edit self, take exact: Exact?) {
   while edit @ahead is :taken(root) and root.result is some(evaluated) {
+    invariant every ticket: Ticket { @ahead.count(ticket) <= (old @ahead).count(ticket) }
+
     // allow(slow-guard): comparing a few depths costs nothing beside the evaluation.
     is_accepted = @chain.follow(evaluated, exact.take()) else {
       @doubt = :waiting

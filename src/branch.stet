@@ -61,6 +61,14 @@ pub spec fn ticket_at(from: Branch, route: Int) -> Ticket? {
     else node.ticket
 }
 
+// How many nodes have this ticket.
+pub spec fn Branch.count(self, ticket: Ticket) -> Int {
+  claim result >= 0
+
+  :taken(node) = self else return 0
+  Int(node.ticket == ticket) + node.if_accepted.count(ticket) + node.if_rejected.count(ticket)
+}
+
 // Finds the likeliest open branch within `depth` nodes, given the chance of reaching this one.
 // A tie goes to the rejection.
 pub fn Branch.likeliest(self, chance: Chance, depth: Depth) -> Opening? {
@@ -102,11 +110,11 @@ pub fn Branch.step_at(self, route: Route) -> Step? {
 pub fn Branch.graft(edit self, route: Route, take leaf: Node) {
   require leaf.if_accepted is not :taken(_), leaf.if_rejected is not :taken(_)
 
-  claim ticket_at(self, route) == (old leaf).ticket and @has((old leaf).ticket)
+  claim ticket_at(self, route) == leaf.ticket
 
   // No evaluation is lost to make room for it.
   claim every ticket: Ticket {
-    if (old self).has(ticket) { @has(ticket) }
+    @count(ticket) == (old self).count(ticket) + Int(ticket == leaf.ticket)
   }
 
   if edit self is :taken(node) {
@@ -121,6 +129,8 @@ pub fn Branch.graft(edit self, route: Route, take leaf: Node) {
 }
 
 pub fn Branch.has(self, ticket: Ticket) -> Bool {
+  claim result == (@count(ticket) > 0)
+
   :taken(node) = self else return false
   node.ticket == ticket or node.if_rejected.has(ticket) or node.if_accepted.has(ticket)
 }
@@ -132,8 +142,11 @@ pub fn Branch.node_count(self) -> Int {
 
 // Gives a result to the node that has its ticket, unless that's been discarded.
 pub fn Branch.record(edit self, ticket: Ticket, evaluated: Evaluation) {
+  claim every other: Ticket { @count(other) == (old self).count(other) }
+
   :taken(node) = edit self else return
   if node.ticket == ticket {
+    if node.result is not none { panic("a job only reports once") }
     node.result = copy evaluated
   } else {
     node.if_accepted.record(ticket, evaluated)
@@ -144,6 +157,8 @@ pub fn Branch.record(edit self, ticket: Ticket, evaluated: Evaluation) {
 // Decides each step whose two misfits are known, even if earlier steps are still in doubt, and
 // discards what that rules out. `current` is the misfit of the layers that this branch starts from.
 pub fn Branch.prune(edit self, current: Misfit?) {
+  claim every ticket: Ticket { @count(ticket) <= (old self).count(ticket) }
+
   :taken(node) = edit self else return
   (if_accepted, if_rejected) = node.decide(current)
 
@@ -154,6 +169,10 @@ pub fn Branch.prune(edit self, current: Misfit?) {
 
 // Returns the misfits that the node's two branches start from, where they're known.
 fn Node.decide(edit self, start: Misfit?) -> (Misfit?, Misfit?) {
+  claim @ticket == old @ticket
+  claim @if_accepted is not :taken(_) or identical(@if_accepted, old @if_accepted)
+  claim @if_rejected is not :taken(_) or identical(@if_rejected, old @if_rejected)
+
   edit evaluated = @result else return (none, if @has_moved { none } else { start })
   current = evaluated.cut_at_wrong_guess(start)
   last = evaluated.trials.size - 1
