@@ -52,6 +52,10 @@ pub fn Forecast.set_landscape(edit self, take landscape: Landscape?) { @landscap
 pub simd fn Forecast.guess(self, take first: Step, max_steps: Int) -> Guess {
   require max_steps >= 1
 
+  // However wrong the guesses are, `last` is the step that they lead to.
+  claim identical(result.run.first.state(), first.state()) and result.run.steps <= max_steps
+  claim identical(result.last.state(), result.run.state_at(result.run.steps - 1))
+
   simd512.enable()
   var last = copy first
   landscape = @landscape
@@ -66,6 +70,10 @@ pub simd fn Forecast.guess(self, take first: Step, max_steps: Int) -> Guess {
   error = 3.0 * error_rate
   var spot = landscape.spot_at(first.depths), steps = 0, guesses: u64 = 0, margin = 0.0
   loop {
+    invariant 0 <= steps < limit and guesses >> steps == 0
+    invariant identical(last.state(), Run { first, guesses }.state_at(steps))
+
+    spec before = Run { first, guesses }
     allowance = last.draw.allowance
     margin = allowance - landscape.try_move(
       edit spot,
@@ -75,11 +83,15 @@ pub simd fn Forecast.guess(self, take first: Step, max_steps: Int) -> Guess {
       allowance,
     )
     guesses |= u64(Int(margin > 0.0)) << steps
+    prove every i in 0..steps { Run { first, guesses }.expects(i) == before.expects(i) }
+    proof step.same_guesses(before, Run { first, guesses }, steps)
+    prove Run { first, guesses }.expects(steps) == (margin > 0.0)
     steps += 1
     if steps == limit or not (margin.abs() > error) { break }
     last.advance(margin > 0.0)
   }
 
+  proof step.same_guesses(Run { first, guesses }, Run { first, steps, guesses }, steps - 1)
   surprise = max(0.5 / (1.0 + margin.abs() / error).powi(2), error_rate)
   acceptance = if error_rate > max_error_rate {
     @chance_of_accepting(last.draw)

@@ -191,6 +191,14 @@ pub proof fn Run.stays_until_a_move(self, i: Int) {
   if i > 0 { @stays_until_a_move(i - 1) }
 }
 
+pub proof fn same_guesses(a: Run, b: Run, i: Int) {
+  require identical(a.first, b.first),
+    every earlier in 0..i { a.expects(earlier) == b.expects(earlier) }
+  claim identical(a.state_at(i), b.state_at(i))
+
+  if i > 0 { same_guesses(a, b, i - 1) }
+}
+
 pub fn Run.step_at(self, i: Int) -> Step {
   claim identical(result.state(), @state_at(i))
 
