@@ -1,11 +1,12 @@
 // The state that workers share: the chain, and the tree of guesses ahead of it. It knows nothing of
 // threads, so a test can make its calls in any order.
-import ./branch { Branch, Node, Route, Ticket, horizon }
+import ./branch { Branch, Node, Route, Setting, Ticket, horizon }
 import ./chain { Chain }
 import ./evaluator { Evaluation, Exact }
 import ./forecast { Forecast, Guess, certain }
 import ./history { Leg }
 import ./landscape { Landscape }
+import ./plain { State }
 import ./step { Run, Step }
 
 pub data Job { ticket: Ticket, run: Run }
@@ -39,7 +40,30 @@ pub type Board {
 
   leg: Size,  // how many steps are worth printing at once
   wasted_when_charted: Int = 0,
+
+  // all that were handed out
+  runs: ProofOnly<SpecMap<Ticket, Run>> = proof_only(SpecMap<Ticket, Run>()),
 } where max_nodes >= 1, leg >= 1
+  // A new board is sound, and stays so after any calls in any order, if each result that it uses is
+  // sound and is for the task that was handed out. `finish` and `settle` have their own claims.
+  claim every pub method except [finish, settle] {
+    if (old self).is_sound() { @is_sound() }
+  }
+
+  // Its problem stays the same, and no sample is ever changed.
+  claim every method {
+    identical(@chain.observed, old @chain.observed)
+      and @chain.plan == old @chain.plan
+      and history.extends(@chain.samples, old @chain.samples)
+  }
+
+  // A ticket always names the same run.
+  claim every method {
+    every ticket: Ticket {
+      if ticket < old @work.started { identical(@runs.get(ticket), (old @runs).get(ticket)) }
+    }
+  }
+
   claim every method {
     @end == old @end and @max_nodes == old @max_nodes and @leg == old @leg
   }
@@ -52,7 +76,38 @@ pub type Board {
     }
   }
 
+// Whether the chain and all its samples are the plain chain's, and the tree fits it.
+spec fn Board.is_sound(self) -> Bool { @chain.is_plain() and @is_rooted() and @is_caught_up() }
+
+spec fn Board.setting(self) -> Setting {
+  Setting { observed: @chain.observed, end: @end, runs: @runs }
+}
+
+// The tree begins where the chain stands, or where the run that it's partway through began.
+spec fn Board.root(self) -> State {
+  if @ahead.first_result() is some(evaluated) {
+    evaluated.run.first.state()
+  } else {
+    @chain.next.state()
+  }
+}
+
+spec fn Board.is_rooted(self) -> Bool {
+  @ahead.is_sound(@setting(), @root())
+    and (@ahead.first_result() is not some(evaluated) or @chain.is_within(evaluated))
+    and (@ahead is not :ruled_out or @chain.next.index == @end)
+}
+
+// Whether the chain has taken every step that it can.
+spec fn Board.is_caught_up(self) -> Bool { @doubt is not :settled or @ahead.first_result() is none }
+
 pub fn Board.new(take start: Chain, end: Size, max_nodes: Size, leg: Size) -> Board {
+  require start.next.index < end
+
+  claim result.is_sound() == start.is_plain()
+    and identical(result.chain, start)
+    and result.end == end
+
   Board { chain: start, forecast: Forecast(), end, max_nodes, leg }
 }
 
@@ -166,7 +221,9 @@ fn Board.assign(edit self) -> Job? {
   // Guessing cancels nothing, and leaves the chain alone.
   claim @has_kept_all(old self)
 
-  claim identical(self, Board { ..old self, ahead: @ahead, work: @work })
+  claim identical(self, Board { ..old self, ahead: @ahead, work: @work, runs: @runs })
+  claim if result is some(job) { identical(@runs.get(job.ticket), job.run) }
+  claim if (old self).is_sound() { @is_sound() }
 
   if @ahead.node_count() >= @max_nodes { return none }
   best = try @ahead.likeliest(certain, min(@steps_left(), horizon))
@@ -174,6 +231,14 @@ fn Board.assign(edit self) -> Job? {
   Guess { run, last, acceptance } = @forecast.guess(first, @end - first.index)
   after: Branch = if last.index + 1 == @end { :ruled_out } else { :open }
   ticket = @work.started
+  spec (setting, root) = (@setting(), @root())
+  proof if @is_rooted() {
+    @ahead.is_open_with_a_chance(best.route, certain, @reach(), setting, root)
+    @ahead.ignores_new_ticket(setting, ticket, run, root)
+    prove identical(@ahead.waiting_at(best.route, root), first.state())
+  }
+
+  @runs = proof_only(@runs.with_entry(ticket, run))
   @ahead.graft(best.route, Node {
     step: last,
     has_moved: run.moves_before(run.steps - 1),
@@ -195,6 +260,10 @@ pub fn Board.finish(edit self, ticket: Ticket, evaluated: Evaluation) {
   // A result from a discarded branch changes nothing but the count of evaluations.
   claim if not (old self).is_wanted(ticket) { identical(self, Board { ..old self, work: @work }) }
 
+  spec is_sound = (old self).is_sound()
+    and (not (old self).is_wanted(ticket) or (old self).setting().is_report(ticket, evaluated))
+  claim if is_sound { @is_sound() }
+
   @work.finished += evaluated.trials.size
   if not @is_wanted(ticket) { return }
   if evaluated.is_canceled { panic("a job that was canceled is never wanted again") }
@@ -206,6 +275,9 @@ pub fn Board.finish(edit self, ticket: Ticket, evaluated: Evaluation) {
 
 // Takes the answer to a `settle` task.
 pub fn Board.settle(edit self, exact: Exact) {
+  spec is_sound = (old self).is_sound() and (old @chain).can_settle(exact)
+  claim if is_sound { @is_sound() }
+
   @doubt = :settled
   @catch_up(exact)
   @prune()
@@ -213,30 +285,62 @@ pub fn Board.settle(edit self, exact: Exact) {
 
 // A chain that's in doubt may be partway through the first node, and so not at its start.
 fn Board.prune(edit self) {
+  claim identical(self, Board { ..old self, ahead: @ahead })
+  claim if (old self).is_sound() { @is_sound() }
+
   @ahead.prune(if @doubt is :settled { @chain.misfit } else { none })
 }
 
-fn Board.catch_up(edit self, take exact: Exact?) {
-  while edit @ahead is :taken(root) and root.result is some(evaluated) {
+fn Board.catch_up(edit self, exact: Exact?) {
+  spec is_sound = (old self).can_follow(exact)
+  claim if is_sound { @is_sound() }
+  claim identical(@runs, old @runs)
+
+  var has_more = @follow_root(exact)
+  while has_more {
+    invariant @work.started == old @work.started and identical(@runs, old @runs)
     invariant every ticket: Ticket { @ahead.count(ticket) <= (old @ahead).count(ticket) }
+    invariant identical(@chain.observed, old @chain.observed) and @chain.plan == old @chain.plan
+    invariant history.extends(@chain.samples, old @chain.samples)
+    invariant if is_sound { @can_follow(none) and (has_more or @is_caught_up()) }
 
-    // allow(slow-guard): comparing a few depths costs nothing beside the evaluation.
-    is_accepted = @chain.follow(evaluated, exact.take()) else {
-      @doubt = :waiting
-      return
-    }
-
-    steps = @chain.next.index - evaluated.run.first.index
-    @forecast.score(steps, is_accepted != evaluated.run.guess(steps - 1), evaluated.effort)
-
-    // The node's branches only lead on from its last step.
-    if @chain.next.index != root.step.index + 1 {
-      @ahead = :open
-      return
-    }
-
-    @forecast.learn(root.step.draw, is_accepted)
-    edit survivor = if is_accepted { root.if_accepted } else { root.if_rejected }
-    @ahead = replace(edit survivor, :ruled_out)
+    has_more = @follow_root(none)
   }
+}
+
+spec fn Board.can_follow(self, exact: Exact?) -> Bool {
+  @chain.is_plain() and @is_rooted() and (exact is not some(misfits) or @chain.can_settle(misfits))
+}
+
+// Moves the chain through the first node, if that has its result. Returns whether it went on to one
+// of the node's branches.
+inline fn Board.follow_root(edit self, exact: Exact?) -> Bool {
+  spec is_sound = (old self).can_follow(exact)
+  claim if is_sound { @can_follow(none) and (result or @is_caught_up()) }
+  claim @work == old @work and identical(@runs, old @runs)
+
+  :taken(root) = edit @ahead else return false
+  evaluated = root.result else return false
+
+  // allow(slow-guard): comparing a few depths costs nothing beside the evaluation.
+  is_accepted = @chain.follow(evaluated, exact) else {
+    @doubt = :waiting
+    return false
+  }
+
+  steps = @chain.next.index - evaluated.run.first.index
+  @forecast.score(steps, is_accepted != evaluated.run.guess(steps - 1), evaluated.effort)
+
+  // The node's branches only lead on from its last step.
+  if @chain.next.index != root.step.index + 1 {
+    @ahead = :open
+    return false
+  }
+
+  @forecast.learn(root.step.draw, is_accepted)
+  edit survivor = if is_accepted { root.if_accepted } else { root.if_rejected }
+  @ahead = replace(edit survivor, :ruled_out)
+  prove if is_sound { @ahead.is_sound(@setting(), @chain.next.state()) }
+  proof if is_sound { @ahead.begins_at_start(@setting(), @chain.next.state()) }
+  true
 }

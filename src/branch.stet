@@ -1,9 +1,13 @@
 // The tree of decisions that the chain may make next. A node is a run of steps, and all but the
 // last of those are thought certain to go as guessed.
+part branch_rules
+
 import ./evaluator { Evaluation }
 import ./fit { Misfit }
 import ./forecast { Chance, certain }
-import ./step { Step }
+import ./plain { State }
+import ./step { Run, Step }
+import ./survey { Survey }
 
 // How many nodes ahead the tree reaches, so that a route fits in one Int.
 pub const horizon = 62
@@ -61,6 +65,11 @@ pub spec fn ticket_at(from: Branch, route: Int) -> Ticket? {
     else node.ticket
 }
 
+// The first node's result, if there is one yet.
+pub spec fn Branch.first_result(self) -> Evaluation? {
+  if self is :taken(node) { node.result } else { none }
+}
+
 // How many nodes have this ticket.
 pub spec fn Branch.count(self, ticket: Ticket) -> Int {
   claim result >= 0
@@ -98,6 +107,13 @@ pub fn Branch.likeliest(self, chance: Chance, depth: Depth) -> Opening? {
 
 // The step that waits at an open route, or none if that's this branch itself.
 pub fn Branch.step_at(self, route: Route) -> Step? {
+  claim (result is none) == (self is not :taken(_))
+  claim every start: State {
+    if @waiting_at(route, start) is some(state) {
+      identical(state, if result is some(step) { step.state() } else { start })
+    }
+  }
+
   :taken(node) = self else return none
   if route % 2 == 1 {
     node.if_accepted.step_at(route / 2) else node.step.after(true)
@@ -116,6 +132,22 @@ pub fn Branch.graft(edit self, route: Route, take leaf: Node) {
   claim every ticket: Ticket {
     @count(ticket) == (old self).count(ticket) + Int(ticket == leaf.ticket)
   }
+
+  claim every setting: Setting {
+    every start: State {
+      if (old self).is_sound(setting, start)
+          and (old self).waiting_at(route, start) is some(state)
+          and Branch.taken(leaf).is_sound(setting, state) {
+        @is_sound(setting, start)
+      }
+    }
+  }
+
+  claim self is :taken(_)
+    and identical(
+      @first_result(),
+      if old self is :taken(_) { (old self).first_result() } else { leaf.result },
+    )
 
   if edit self is :taken(node) {
     if route % 2 == 1 {
@@ -143,6 +175,18 @@ pub fn Branch.node_count(self) -> Int {
 // Gives a result to the node that has its ticket, unless that's been discarded.
 pub fn Branch.record(edit self, ticket: Ticket, evaluated: Evaluation) {
   claim every other: Ticket { @count(other) == (old self).count(other) }
+  claim (self is :ruled_out) == (old self is :ruled_out)
+  claim identical(@first_result(), (old self).first_result())
+    or ((old self).first_result() is none and identical(@first_result(), evaluated))
+  claim every setting: Setting {
+    every start: State {
+      if (old self).is_sound(setting, start)
+          and setting.is_report(ticket, evaluated)
+          and not evaluated.is_canceled {
+        @is_sound(setting, start)
+      }
+    }
+  }
 
   :taken(node) = edit self else return
   if node.ticket == ticket {
@@ -158,6 +202,18 @@ pub fn Branch.record(edit self, ticket: Ticket, evaluated: Evaluation) {
 // discards what that rules out. `current` is the misfit of the layers that this branch starts from.
 pub fn Branch.prune(edit self, current: Misfit?) {
   claim every ticket: Ticket { @count(ticket) <= (old self).count(ticket) }
+  claim (self is :ruled_out) == (old self is :ruled_out)
+  claim if current is none or (old self).first_result() is none {
+    identical(@first_result(), (old self).first_result())
+  }
+
+  claim every setting: Setting {
+    every start: State {
+      if (old self).is_sound(setting, start) and start.starts_near(setting.observed, current) {
+        @is_sound(setting, start)
+      }
+    }
+  }
 
   :taken(node) = edit self else return
   (if_accepted, if_rejected) = node.decide(current)
@@ -172,36 +228,105 @@ fn Node.decide(edit self, start: Misfit?) -> (Misfit?, Misfit?) {
   claim @ticket == old @ticket
   claim @if_accepted is not :taken(_) or identical(@if_accepted, old @if_accepted)
   claim @if_rejected is not :taken(_) or identical(@if_rejected, old @if_rejected)
-
-  edit evaluated = @result else return (none, if @has_moved { none } else { start })
-  current = evaluated.cut_at_wrong_guess(start)
-  last = evaluated.trials.size - 1
-
-  // A wrong guess ends the run early, and all that was built on it goes.
-  if evaluated.run.first.index + last != @step.index {
-    @step = evaluated.run.step_at(last)
-    @if_accepted = :open
-    @if_rejected = :open
+  claim if start is none or old @result is none { identical(@result, old @result) }
+  claim every setting: Setting {
+    every state: State {
+      if Branch.taken(old self).is_sound(setting, state)
+          and state.starts_near(setting.observed, start) {
+        Branch.taken(self).is_sound(setting, state)
+          and @step.state().after(true).starts_near(setting.observed, result.0)
+          and @step.state().after(false).starts_near(setting.observed, result.1)
+      }
+    }
   }
 
-  proposed = evaluated.trials[last].misfit
+  current = @cut_at_wrong_guess(start)
+  evaluated = @result else {
+    prove every setting: Setting {
+      every state: State {
+        if @is_sound(setting, state) and not @has_moved { identical(@step.depths, state.depths) }
+      }
+    } by {
+      if setting.runs.get(@ticket) is some(run) {
+        run.stays_until_a_move(@step.index - state.index)
+      }
+    }
+
+    return (none, if @has_moved { none } else { start })
+  }
+
+  tried = evaluated.trials[evaluated.trials.size - 1]
+  proposed = tried.misfit
   verdict: Bool? = if current is some(misfit) {
-    @step.accepts(misfit, proposed)
+    tried.verdict(misfit)
   } else if proposed is none {
     false  // No misfit is needed to reject an impossible planet.
   } else {
     none
   }
 
-  if verdict is some(is_accepted) {
-    if is_accepted {
-      @acceptance = certain
-      @if_rejected = :ruled_out
-    } else {
-      @acceptance = 0
-      @if_accepted = :ruled_out
+  prove every setting: Setting {
+    every state: State {
+      if Branch.taken(old self).is_sound(setting, state)
+          and state.starts_near(setting.observed, start) {
+        identical(tried.state, @step.state())
+          and tried.is_sound(setting.observed)
+          and verdict != (not @step.state().is_accepted(setting.observed))
+      }
     }
   }
 
+  if verdict is some(is_accepted) { @take_verdict(is_accepted) }
   (proposed, current)
+}
+
+// A wrong guess ends the run early, and all that was built on it goes. Returns the misfit that the
+// node's last step starts from, if that's known.
+inline fn Node.cut_at_wrong_guess(edit self, start: Misfit?) -> Misfit? {
+  claim @ticket == old @ticket and (@result is none) == (old @result is none)
+  claim @if_accepted is :open or identical(@if_accepted, old @if_accepted)
+  claim @if_rejected is :open or identical(@if_rejected, old @if_rejected)
+  claim if start is none { identical(@result, old @result) }
+  claim if old @result is none { identical(self, old self) }
+  claim every setting: Setting {
+    every state: State {
+      if Branch.taken(old self).is_sound(setting, state)
+          and state.starts_near(setting.observed, start)
+          and @result is some(evaluated) {
+        Branch.taken(self).is_sound(setting, state)
+          and identical(@step.state(), evaluated.last_state())
+          and @step.state().starts_near(setting.observed, result)
+      }
+    }
+  }
+
+  edit evaluated = @result else return none
+  current = evaluated.cut_at_wrong_guess(start)
+  last = evaluated.trials.size - 1
+  if evaluated.run.first.index + last != @step.index {
+    @step = evaluated.run.step_at(last)
+    @if_accepted = :open
+    @if_rejected = :open
+  }
+
+  current
+}
+
+inline fn Node.take_verdict(edit self, is_accepted: Bool) {
+  claim every setting: Setting {
+    every state: State {
+      if Branch.taken(old self).is_sound(setting, state)
+          and is_accepted == @step.state().is_accepted(setting.observed) {
+        Branch.taken(self).is_sound(setting, state)
+      }
+    }
+  }
+
+  if is_accepted {
+    @acceptance = certain
+    @if_rejected = :ruled_out
+  } else {
+    @acceptance = 0
+    @if_accepted = :ruled_out
+  }
 }

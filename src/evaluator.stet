@@ -78,6 +78,7 @@ pub fn Evaluation.cut_at_wrong_guess(edit self, start: Misfit?) -> Misfit? {
   require not @is_canceled
 
   claim identical(@run, old @run) and not @is_canceled and @trials.size <= old @trials.size
+  claim if start is none { identical(self, old self) }
   claim every observed: Survey {
     if (old self).is_sound(observed) and @run.first.state().starts_near(observed, start) {
       @is_sound(observed) and @last_state().starts_near(observed, result)
