@@ -47,7 +47,7 @@ pub type Board {
   // A new board is sound, and stays so after any calls in any order, if each result that it uses is
   // sound and is for the task that was handed out. `finish` and `settle` have their own claims.
   claim every pub method except [finish, settle] {
-    if (old self).is_sound() { @is_sound() }
+    if (old self).is_sound() { @is_sound() and @keeps_needed(old self) }
   }
 
   // Its problem stays the same, and no sample is ever changed.
@@ -78,6 +78,15 @@ pub type Board {
 
 // Whether the chain and all its samples are the plain chain's, and the tree fits it.
 spec fn Board.is_sound(self) -> Bool { @chain.is_plain() and @is_rooted() and @is_caught_up() }
+
+// Whether a job has yet to report, and the plain chain is going to reach it.
+spec fn Board.needs(self, ticket: Ticket) -> Bool { @ahead.needs(@setting(), ticket) }
+
+spec fn Board.keeps_needed(self, before: Board) -> Bool {
+  every ticket: Ticket {
+    if before.needs(ticket) { @needs(ticket) }
+  }
+}
 
 spec fn Board.setting(self) -> Setting {
   Setting { observed: @chain.observed, end: @end, runs: @runs }
@@ -223,7 +232,7 @@ fn Board.assign(edit self) -> Job? {
 
   claim identical(self, Board { ..old self, ahead: @ahead, work: @work, runs: @runs })
   claim if result is some(job) { identical(@runs.get(job.ticket), job.run) }
-  claim if (old self).is_sound() { @is_sound() }
+  claim if (old self).is_sound() { @is_sound() and @keeps_needed(old self) }
 
   if @ahead.node_count() >= @max_nodes { return none }
   best = try @ahead.likeliest(certain, min(@steps_left(), horizon))
@@ -253,7 +262,12 @@ fn Board.assign(edit self) -> Job? {
 }
 
 // False once a job's branch has been ruled out, when its worker should give it up.
-pub fn Board.is_wanted(self, ticket: Ticket) -> Bool { @ahead.has(ticket) }
+pub fn Board.is_wanted(self, ticket: Ticket) -> Bool {
+  claim result == (@ahead.count(ticket) > 0)
+  claim if @needs(ticket) { result }
+
+  @ahead.has(ticket)
+}
 
 // Takes a job's result, and moves the chain through every step that's now ready.
 pub fn Board.finish(edit self, ticket: Ticket, evaluated: Evaluation) {
@@ -263,6 +277,13 @@ pub fn Board.finish(edit self, ticket: Ticket, evaluated: Evaluation) {
   spec is_sound = (old self).is_sound()
     and (not (old self).is_wanted(ticket) or (old self).setting().is_report(ticket, evaluated))
   claim if is_sound { @is_sound() }
+
+  // No other job that the chain needs is canceled.
+  claim if is_sound {
+    every other: Ticket {
+      if other != ticket and (old self).needs(other) { @needs(other) }
+    }
+  }
 
   @work.finished += evaluated.trials.size
   if not @is_wanted(ticket) { return }
@@ -276,7 +297,7 @@ pub fn Board.finish(edit self, ticket: Ticket, evaluated: Evaluation) {
 // Takes the answer to a `settle` task.
 pub fn Board.settle(edit self, exact: Exact) {
   spec is_sound = (old self).is_sound() and (old @chain).can_settle(exact)
-  claim if is_sound { @is_sound() }
+  claim if is_sound { @is_sound() and @keeps_needed(old self) }
 
   @doubt = :settled
   @catch_up(exact)
@@ -286,14 +307,14 @@ pub fn Board.settle(edit self, exact: Exact) {
 // A chain that's in doubt may be partway through the first node, and so not at its start.
 fn Board.prune(edit self) {
   claim identical(self, Board { ..old self, ahead: @ahead })
-  claim if (old self).is_sound() { @is_sound() }
+  claim if (old self).is_sound() { @is_sound() and @keeps_needed(old self) }
 
   @ahead.prune(if @doubt is :settled { @chain.misfit } else { none })
 }
 
 fn Board.catch_up(edit self, exact: Exact?) {
   spec is_sound = (old self).can_follow(exact)
-  claim if is_sound { @is_sound() }
+  claim if is_sound { @is_sound() and @keeps_needed(old self) }
   claim identical(@runs, old @runs)
 
   var has_more = @follow_root(exact)
@@ -303,6 +324,7 @@ fn Board.catch_up(edit self, exact: Exact?) {
     invariant identical(@chain.observed, old @chain.observed) and @chain.plan == old @chain.plan
     invariant history.extends(@chain.samples, old @chain.samples)
     invariant if is_sound { @can_follow(none) and (has_more or @is_caught_up()) }
+    invariant if is_sound { @keeps_needed(old self) }
 
     has_more = @follow_root(none)
   }
@@ -317,6 +339,7 @@ spec fn Board.can_follow(self, exact: Exact?) -> Bool {
 inline fn Board.follow_root(edit self, exact: Exact?) -> Bool {
   spec is_sound = (old self).can_follow(exact)
   claim if is_sound { @can_follow(none) and (result or @is_caught_up()) }
+  claim if is_sound { @keeps_needed(old self) }
   claim @work == old @work and identical(@runs, old @runs)
 
   :taken(root) = edit @ahead else return false

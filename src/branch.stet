@@ -149,6 +149,8 @@ pub fn Branch.graft(edit self, route: Route, take leaf: Node) {
       if old self is :taken(_) { (old self).first_result() } else { leaf.result },
     )
 
+  claim every setting: Setting { @keeps_needed(old self, setting) }
+
   if edit self is :taken(node) {
     if route % 2 == 1 {
       node.if_accepted.graft(route / 2, leaf)
@@ -188,6 +190,12 @@ pub fn Branch.record(edit self, ticket: Ticket, evaluated: Evaluation) {
     }
   }
 
+  claim every setting: Setting {
+    every other: Ticket {
+      if other != ticket and (old self).needs(setting, other) { @needs(setting, other) }
+    }
+  }
+
   :taken(node) = edit self else return
   if node.ticket == ticket {
     if node.result is not none { panic("a job only reports once") }
@@ -215,6 +223,19 @@ pub fn Branch.prune(edit self, current: Misfit?) {
     }
   }
 
+  // Only what the plain chain won't reach is discarded.
+  claim every setting: Setting {
+    every start: State {
+      every ticket: Ticket {
+        if (old self).is_sound(setting, start)
+            and start.starts_near(setting.observed, current)
+            and (old self).needs(setting, ticket) {
+          @needs(setting, ticket)
+        }
+      }
+    }
+  }
+
   :taken(node) = edit self else return
   (if_accepted, if_rejected) = node.decide(current)
 
@@ -234,6 +255,7 @@ fn Node.decide(edit self, start: Misfit?) -> (Misfit?, Misfit?) {
       if Branch.taken(old self).is_sound(setting, state)
           and state.starts_near(setting.observed, start) {
         Branch.taken(self).is_sound(setting, state)
+          and Branch.taken(self).keeps_needed(:taken(old self), setting)
           and @step.state().after(true).starts_near(setting.observed, result.0)
           and @step.state().after(false).starts_near(setting.observed, result.1)
       }
@@ -294,6 +316,7 @@ inline fn Node.cut_at_wrong_guess(edit self, start: Misfit?) -> Misfit? {
           and state.starts_near(setting.observed, start)
           and @result is some(evaluated) {
         Branch.taken(self).is_sound(setting, state)
+          and Branch.taken(self).keeps_needed(:taken(old self), setting)
           and identical(@step.state(), evaluated.last_state())
           and @step.state().starts_near(setting.observed, result)
       }
@@ -318,6 +341,7 @@ inline fn Node.take_verdict(edit self, is_accepted: Bool) {
       if Branch.taken(old self).is_sound(setting, state)
           and is_accepted == @step.state().is_accepted(setting.observed) {
         Branch.taken(self).is_sound(setting, state)
+          and Branch.taken(self).keeps_needed(:taken(old self), setting)
       }
     }
   }

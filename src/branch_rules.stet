@@ -112,9 +112,40 @@ pub proof fn Branch.ignores_new_ticket(
 
   spec after = Setting { ..before, runs: before.runs.with_entry(ticket, run) }
   claim @is_sound(after, start)
+  claim every other: Ticket { @needs(after, other) == @needs(before, other) }
 
   if self is :taken(node) {
     node.if_accepted.ignores_new_ticket(before, ticket, run, node.step.state().after(true))
     node.if_rejected.ignores_new_ticket(before, ticket, run, node.step.state().after(false))
   }
+}
+
+// Whether a job has yet to report, and the plain chain takes each decision that leads to it.
+pub spec fn Branch.needs(self, setting: Setting, ticket: Ticket) -> Bool {
+  :taken(node) = self else return false
+  if node.ticket == ticket and node.result is none { return true }
+  node.is_reached(setting)
+    and if node.step.state().is_accepted(setting.observed) {
+      node.if_accepted.needs(setting, ticket)
+    } else {
+      node.if_rejected.needs(setting, ticket)
+    }
+}
+
+// Whether the guesses that lead from the node's first step to its last are all right.
+pub spec fn Node.is_reached(self, setting: Setting) -> Bool {
+  setting.runs.get(@ticket) is some(run)
+    and every i in 0..@step.index - run.first.index { run.is_right(setting.observed, i) }
+}
+
+// Whether every job that was needed before is needed still.
+pub spec fn Branch.keeps_needed(self, before: Branch, setting: Setting) -> Bool {
+  every ticket: Ticket {
+    if before.needs(setting, ticket) { @needs(setting, ticket) }
+  }
+}
+
+pub proof fn Branch.has_what_it_needs(self, setting: Setting, ticket: Ticket) {
+  about @needs(setting, ticket)
+  claim if @needs(setting, ticket) { @count(ticket) > 0 }
 }
