@@ -88,6 +88,11 @@ spec fn Board.keeps_needed(self, before: Board) -> Bool {
   }
 }
 
+// Whether every job that the results so far rule out has been canceled.
+spec fn Board.is_pruned(self) -> Bool {
+  @ahead.is_pruned(if @doubt is :settled { @chain.misfit } else { none })
+}
+
 spec fn Board.setting(self) -> Setting {
   Setting { observed: @chain.observed, end: @end, runs: @runs }
 }
@@ -278,7 +283,8 @@ pub fn Board.finish(edit self, ticket: Ticket, evaluated: Evaluation) {
     and (not (old self).is_wanted(ticket) or (old self).setting().is_report(ticket, evaluated))
   claim if is_sound { @is_sound() }
 
-  // No other job that the chain needs is canceled.
+  // What the result rules out is canceled at once, and no job that the chain needs is.
+  claim if (old self).is_wanted(ticket) { @is_pruned() }
   claim if is_sound {
     every other: Ticket {
       if other != ticket and (old self).needs(other) { @needs(other) }
@@ -298,6 +304,7 @@ pub fn Board.finish(edit self, ticket: Ticket, evaluated: Evaluation) {
 pub fn Board.settle(edit self, exact: Exact) {
   spec is_sound = (old self).is_sound() and (old @chain).can_settle(exact)
   claim if is_sound { @is_sound() and @keeps_needed(old self) }
+  claim @is_pruned()
 
   @doubt = :settled
   @catch_up(exact)
@@ -306,7 +313,7 @@ pub fn Board.settle(edit self, exact: Exact) {
 
 // A chain that's in doubt may be partway through the first node, and so not at its start.
 fn Board.prune(edit self) {
-  claim identical(self, Board { ..old self, ahead: @ahead })
+  claim identical(self, Board { ..old self, ahead: @ahead }) and @is_pruned()
   claim if (old self).is_sound() { @is_sound() and @keeps_needed(old self) }
 
   @ahead.prune(if @doubt is :settled { @chain.misfit } else { none })

@@ -223,6 +223,8 @@ pub fn Branch.prune(edit self, current: Misfit?) {
     }
   }
 
+  claim @is_pruned(current)
+
   // Only what the plain chain won't reach is discarded.
   claim every setting: Setting {
     every start: State {
@@ -246,6 +248,9 @@ pub fn Branch.prune(edit self, current: Misfit?) {
 
 // Returns the misfits that the node's two branches start from, where they're known.
 fn Node.decide(edit self, start: Misfit?) -> (Misfit?, Misfit?) {
+  claim @is_decided(start)
+    and identical(result.0, @proposed())
+    and identical(result.1, @last_start(start))
   claim @ticket == old @ticket
   claim @if_accepted is not :taken(_) or identical(@if_accepted, old @if_accepted)
   claim @if_rejected is not :taken(_) or identical(@if_rejected, old @if_rejected)
@@ -309,7 +314,15 @@ inline fn Node.cut_at_wrong_guess(edit self, start: Misfit?) -> Misfit? {
   claim @if_accepted is :open or identical(@if_accepted, old @if_accepted)
   claim @if_rejected is :open or identical(@if_rejected, old @if_rejected)
   claim if start is none { identical(@result, old @result) }
-  claim if old @result is none { identical(self, old self) }
+  claim if @result is some(evaluated) {
+    @step.index == evaluated.run.first.index + evaluated.trials.size - 1
+      and identical(result, evaluated.last_start(start))
+      and (start is not some(misfit)
+        or evaluated.has_no_wrong_guess(misfit, evaluated.trials.size - 1))
+  } else {
+    identical(self, old self)
+  }
+
   claim every setting: Setting {
     every state: State {
       if Branch.taken(old self).is_sound(setting, state)

@@ -149,3 +149,46 @@ pub proof fn Branch.has_what_it_needs(self, setting: Setting, ticket: Ticket) {
   about @needs(setting, ticket)
   claim if @needs(setting, ticket) { @count(ticket) > 0 }
 }
+
+// Whether nothing is left below a decision that the results so far rule out, given the misfit that
+// this branch starts from if that's known.
+pub spec fn Branch.is_pruned(self, current: Misfit?) -> Bool {
+  :taken(node) = self else return true
+  node.is_decided(current)
+    and node.if_accepted.is_pruned(node.proposed())
+    and node.if_rejected.is_pruned(node.last_start(current))
+}
+
+// The misfit of the last step's proposal, if it's known.
+pub spec fn Node.proposed(self) -> Misfit? { @result?.trials.last()?.misfit }
+
+// The misfit that the last step starts from, if it's known.
+pub spec fn Node.last_start(self, current: Misfit?) -> Misfit? {
+  if @result is some(evaluated) {
+    evaluated.last_start(current)
+  } else if @has_moved {
+    none
+  } else {
+    current
+  }
+}
+
+// Whether the node ends at the first step that's known to go against its guess, and has lost any
+// branch that its last step is known not to take.
+pub spec fn Node.is_decided(self, current: Misfit?) -> Bool {
+  evaluated = @result else return true
+  tried = evaluated.trials.last() else return false
+  verdict: Bool? = if evaluated.last_start(current) is some(misfit) {
+    tried.verdict(misfit)
+  } else if tried.misfit is none {
+    false
+  } else {
+    none
+  }
+
+  @step.index == evaluated.run.first.index + evaluated.trials.size - 1
+    and (current is not some(misfit)
+      or evaluated.has_no_wrong_guess(misfit, evaluated.trials.size - 1))
+    and (verdict != true or @if_rejected is :ruled_out)
+    and (verdict != false or @if_accepted is :ruled_out)
+}

@@ -60,6 +60,20 @@ pub spec fn Evaluation.is_sound(self, observed: Survey) -> Bool {
       or not @run.is_right(observed, @trials.size - 1))
 }
 
+// The misfit that the last trial starts from, given the run's own if that's known.
+pub spec fn Evaluation.last_start(self, start: Misfit?) -> Misfit? {
+  if any i in 0..@trials.size - 1 { @run.expects(i) } { @before_last } else { start }
+}
+
+// Whether the run's starting misfit shows none of the first `count` guesses to be wrong. It says
+// nothing of those that follow a move.
+pub spec fn Evaluation.has_no_wrong_guess(self, start: Misfit, count: Int) -> Bool {
+  every i in 0..min(count, @trials.size) {
+    (any earlier in 0..i { @run.expects(earlier) })
+      or @trials[i].verdict(start) != (not @run.expects(i))
+  }
+}
+
 // The two misfits that decide a step, with no error, and the layers that it starts from.
 pub type Exact {
   pub readonly depths: List<F64>,
@@ -78,7 +92,13 @@ pub fn Evaluation.cut_at_wrong_guess(edit self, start: Misfit?) -> Misfit? {
   require not @is_canceled
 
   claim identical(@run, old @run) and not @is_canceled and @trials.size <= old @trials.size
-  claim if start is none { identical(self, old self) }
+  claim if start is some(misfit) {
+    @has_no_wrong_guess(misfit, @trials.size - 1)
+  } else {
+    identical(self, old self)
+  }
+
+  claim identical(result, @last_start(start))
   claim every observed: Survey {
     if (old self).is_sound(observed) and @run.first.state().starts_near(observed, start) {
       @is_sound(observed) and @last_state().starts_near(observed, result)
@@ -88,7 +108,8 @@ pub fn Evaluation.cut_at_wrong_guess(edit self, start: Misfit?) -> Misfit? {
   // The worker has already tested the steps that follow a move.
   if start is some(misfit) {
     for i in 0..@trials.size - 1 {
-      invariant identical(self, old self)
+      invariant identical(self, old self) and @has_no_wrong_guess(misfit, i)
+      invariant every earlier in 0..i { not @run.expects(earlier) }
       invariant identical(@run.state_at(i).depths, @run.first.depths)
 
       if @trials[i].verdict(misfit) == (not @run.guess(i)) {
