@@ -50,6 +50,18 @@ pub type Board {
     if (old self).is_sound() { @is_sound() and @keeps_needed(old self) }
   }
 
+  // While a step is in doubt, the chain stays there, and only `next_task` hands the doubt out.
+  claim every pub method except [settle] {
+    if old @doubt is not :settled {
+      identical(@chain.next, old @chain.next) and @doubt is not :settled
+    }
+  }
+
+  claim every pub method except [settle, next_task] {
+    (@doubt is :handed_out) == (old @doubt is :handed_out)
+  }
+  claim every method except [next_task] { @chain.collected == old @chain.collected }
+
   // Its problem stays the same, and no sample is ever changed.
   claim every method {
     identical(@chain.observed, old @chain.observed)
@@ -112,8 +124,13 @@ spec fn Board.is_rooted(self) -> Bool {
     and (@ahead is not :ruled_out or @chain.next.index == @end)
 }
 
-// Whether the chain has taken every step that it can.
-spec fn Board.is_caught_up(self) -> Bool { @doubt is not :settled or @ahead.first_result() is none }
+// Whether the chain has taken every step that it can, so that only a doubt leaves a result unused.
+spec fn Board.is_caught_up(self) -> Bool { (@doubt is :settled) == (@ahead.first_result() is none) }
+
+// The job that the chain's next step is waiting for, if there is one.
+spec fn Board.awaited(self) -> Ticket? {
+  if @ahead is :taken(root) and root.result is none { root.ticket } else { none }
+}
 
 pub fn Board.new(take start: Chain, end: Size, max_nodes: Size, leg: Size) -> Board {
   require start.next.index < end
@@ -132,13 +149,20 @@ pub fn Board.work_done(self) -> Work { @work }
 // Tells a free worker what to do, or returns none if it has to wait.
 pub fn Board.next_task(edit self, can_print: Bool) -> Task? {
   claim if result is some(:evaluate(job)) {
-    @took_likeliest(old self, job) and old @work.started <= job.ticket < @work.started
+    @took_likeliest(old self, job)
+      and old @work.started <= job.ticket < @work.started
+      and identical(@runs.get(job.ticket), job.run)
   }
 
   // A worker only waits if there's no branch for it, or another has four legs to print.
   claim if result is none {
     (old self).has_no_branch()
       or (not can_print and @chain.next.index - @chain.collected >= 4 * @leg)
+  }
+
+  // The one that prints never waits unless another is working on the chain's next step.
+  claim if result is none and can_print and (old self).is_sound() {
+    @awaited() is not none or @doubt is :handed_out
   }
 
   // A leg begins where the last one ended, and no moves are collected except to be printed.
@@ -151,6 +175,11 @@ pub fn Board.next_task(edit self, can_print: Bool) -> Task? {
       and identical(leg.samples, @chain.samples)
   } else {
     @chain.collected == old @chain.collected
+  }
+
+  // What's printed is the plain chain.
+  claim if result is some(:print(leg)) and (old self).is_sound() {
+    every steps, sample in leg.samples { sample.is_plain(@chain.observed, @chain.plan, steps) }
   }
 
   // Workers stop just when the chain has ended, and the one that prints has been given all of it.
@@ -236,8 +265,18 @@ fn Board.assign(edit self) -> Job? {
   claim @has_kept_all(old self)
 
   claim identical(self, Board { ..old self, ahead: @ahead, work: @work, runs: @runs })
-  claim if result is some(job) { identical(@runs.get(job.ticket), job.run) }
-  claim if (old self).is_sound() { @is_sound() and @keeps_needed(old self) }
+  claim if result is some(job) {
+    identical(@runs.get(job.ticket), job.run)
+  } else {
+    identical(self, old self)
+  }
+
+  claim if result is none and (old self).is_sound() and @chain.next.index < @end {
+    @ahead is :taken(_)
+  }
+
+  claim if (old self).is_sound() { @is_sound() }
+  claim if (old self).is_sound() { @keeps_needed(old self) }
 
   if @ahead.node_count() >= @max_nodes { return none }
   best = try @ahead.likeliest(certain, min(@steps_left(), horizon))
@@ -253,15 +292,21 @@ fn Board.assign(edit self) -> Job? {
   }
 
   @runs = proof_only(@runs.with_entry(ticket, run))
-  @ahead.graft(best.route, Node {
+  leaf = Node {
     step: last,
     has_moved: run.moves_before(run.steps - 1),
     ticket,
     acceptance,
     if_accepted: after,
     if_rejected: after,
-  })
+  }
 
+  // These steps keep the proof quick: the new node is sound, and so the tree stays sound.
+  spec grown = Setting { ..setting, runs: @runs }
+  prove if (old self).is_rooted() { leaf.is_sound(grown, first.state()) }
+  prove if (old self).is_rooted() { Branch.taken(leaf).is_sound(grown, first.state()) }
+  @ahead.graft(best.route, leaf)
+  prove if (old self).is_rooted() { @ahead.is_sound(grown, root) }
   @work.started += run.steps
   Job { ticket, run }
 }
@@ -282,6 +327,11 @@ pub fn Board.finish(edit self, ticket: Ticket, evaluated: Evaluation) {
   spec is_sound = (old self).is_sound()
     and (not (old self).is_wanted(ticket) or (old self).setting().is_report(ticket, evaluated))
   claim if is_sound { @is_sound() }
+
+  // The result that the chain was waiting for moves it on, or puts its next step in doubt.
+  claim if is_sound and (old self).awaited() == ticket {
+    @chain.next.index > old @chain.next.index or @doubt is :waiting
+  }
 
   // What the result rules out is canceled at once, and no job that the chain needs is.
   claim if (old self).is_wanted(ticket) { @is_pruned() }
@@ -305,6 +355,7 @@ pub fn Board.settle(edit self, exact: Exact) {
   spec is_sound = (old self).is_sound() and (old @chain).can_settle(exact)
   claim if is_sound { @is_sound() and @keeps_needed(old self) }
   claim @is_pruned()
+  claim if is_sound and old @doubt is not :settled { @chain.next.index > old @chain.next.index }
 
   @doubt = :settled
   @catch_up(exact)
@@ -320,9 +371,9 @@ fn Board.prune(edit self) {
 }
 
 fn Board.catch_up(edit self, exact: Exact?) {
-  spec is_sound = (old self).can_follow(exact)
+  spec is_sound = (old self).can_follow(exact) and old @doubt is :settled
   claim if is_sound { @is_sound() and @keeps_needed(old self) }
-  claim identical(@runs, old @runs)
+  claim identical(@runs, old @runs) and @has_gone_on(old self, exact)
 
   var has_more = @follow_root(exact)
   while has_more {
@@ -332,6 +383,8 @@ fn Board.catch_up(edit self, exact: Exact?) {
     invariant history.extends(@chain.samples, old @chain.samples)
     invariant if is_sound { @can_follow(none) and (has_more or @is_caught_up()) }
     invariant if is_sound { @keeps_needed(old self) }
+    invariant @has_gone_on(old self, exact) and @chain.collected == old @chain.collected
+    invariant not has_more or @doubt == old @doubt
 
     has_more = @follow_root(none)
   }
@@ -341,13 +394,22 @@ spec fn Board.can_follow(self, exact: Exact?) -> Bool {
   @chain.is_plain() and @is_rooted() and (exact is not some(misfits) or @chain.can_settle(misfits))
 }
 
+// Whether the chain has taken a step or come to a new doubt, if it had a result to go by.
+spec fn Board.has_gone_on(self, before: Board, exact: Exact?) -> Bool {
+  steps = @chain.next.index - before.chain.next.index
+  steps >= 0
+    and (@doubt == before.doubt or @doubt is :waiting)
+    and (before.ahead.first_result() is none or steps > 0 or (exact is none and @doubt is :waiting))
+}
+
 // Moves the chain through the first node, if that has its result. Returns whether it went on to one
 // of the node's branches.
 inline fn Board.follow_root(edit self, exact: Exact?) -> Bool {
-  spec is_sound = (old self).can_follow(exact)
+  spec is_sound = (old self).can_follow(exact) and old @doubt is :settled
   claim if is_sound { @can_follow(none) and (result or @is_caught_up()) }
   claim if is_sound { @keeps_needed(old self) }
-  claim @work == old @work and identical(@runs, old @runs)
+  claim @work == old @work and identical(@runs, old @runs) and @has_gone_on(old self, exact)
+  claim not result or @doubt == old @doubt
 
   :taken(root) = edit @ahead else return false
   evaluated = root.result else return false

@@ -170,6 +170,8 @@ pub fn Branch.has(self, ticket: Ticket) -> Bool {
 }
 
 pub fn Branch.node_count(self) -> Int {
+  claim (result > 0) == (self is :taken(_)) and result >= 0
+
   :taken(node) = self else return 0
   1 + node.if_accepted.node_count() + node.if_rejected.node_count()
 }
@@ -190,6 +192,7 @@ pub fn Branch.record(edit self, ticket: Ticket, evaluated: Evaluation) {
     }
   }
 
+  claim if old self is :taken(node) and node.ticket == ticket { @first_result() is not none }
   claim every setting: Setting {
     every other: Ticket {
       if other != ticket and (old self).needs(setting, other) { @needs(setting, other) }

@@ -53,8 +53,23 @@ pub fn run<E: Copy>(
 
 // Evaluates branches until there's a leg for this thread to print, or nothing is left to do.
 fn work(observed: Survey, edit evaluator: Evaluator, can_print: Bool) -> Leg? {
+  // Each result is for a task that the board handed out, as the board's claims suppose.
+  claim before Jobs.finish(ticket, evaluated) {
+    any Jobs.next_task returned task {
+      task is some(:evaluate(job)) and job.ticket == ticket and identical(job.run, evaluated.run)
+    }
+  }
+
+  claim before Jobs.settle(exact) {
+    any Jobs.next_task returned task {
+      task is some(:settle(next)) and identical(next.state(), exact.trial.state)
+    }
+  }
+
   var task: Task? = none
   loop {
+    invariant task is none or was_handed_out(task)
+
     match task.take() else wait_for_task(can_print) {
       :stop => return none
       :print(leg) => {
@@ -79,8 +94,14 @@ fn work(observed: Survey, edit evaluator: Evaluator, can_print: Bool) -> Leg? {
   }
 }
 
+spec fn was_handed_out(task: Task?) -> Bool {
+  any Jobs.next_task returned given { identical(given, task) }
+}
+
 // The wait is cut short if the thread that prints has failed.
 fn wait_for_task(can_print: Bool) -> Task {
+  claim result is :stop or was_handed_out(result)
+
   var task: Task? = none
   _ = board_changed.wait_until(() => {
     task = Jobs.next_task(can_print)
