@@ -16,10 +16,12 @@ pub spec fn line(index: Int, is_accepted: Bool, depths: [F64], misfit: Misfit) -
 
 spec fn columns(depths: [F64], misfit: Misfit) -> [u8] {
   opaque
-  number(misfit.value, misfit.least(2.0), misfit.most(2.0), 4)
-    + thicknesses(depths, depths.size)
-    + "\n"
+  number(misfit.value, lowest(misfit), highest(misfit), 4) + thicknesses(depths, depths.size) + "\n"
 }
+
+spec fn lowest(misfit: Misfit) -> F64 { misfit.value - 2.0 * misfit.error }
+
+spec fn highest(misfit: Misfit) -> F64 { misfit.value + 2.0 * misfit.error }
 
 spec fn thicknesses(depths: [F64], layers: Int) -> [u8] {
   if not (0 < layers <= depths.size) { return [] }
@@ -127,7 +129,7 @@ inline fn add_number(edit out: List<u8>, value: F64, least: F64, most: F64, plac
 // Whether a misfit's error could change a digit of its column.
 pub spec fn needs_tracing(misfit: Misfit) -> Bool {
   opaque
-  misfit.error > 0.0 and units_of(misfit.least(2.0), misfit.most(2.0), 4) is none
+  misfit.error > 0.0 and units_of(lowest(misfit), highest(misfit), 4) is none
 }
 
 pub inline fn is_too_rough(misfit: Misfit) -> Bool {
@@ -144,22 +146,21 @@ inline fn unit_of(places: Places) -> Int {
 }
 
 // The digits that `to_fixed` gives for every number from `least` to `most`, without the point. It's
-// none unless it's clear that they all give the same, and that none is negative.
+// none unless it's clear that they all give the same, and that none is negative. Up to 1e15 the
+// halves are floats, so rounding a product can't carry it across one.
 inline fn units_of(least: F64, most: F64, places: Places) -> Int? {
-  nearest = try rounded_alike(least, most, F64(unit_of(places)))
-  nearest.to_int()
-}
-
-// The whole number that's nearest to `unit` times each number from `least` to `most`, if there's
-// just one. Below 1e15 the halves are floats, so rounding a product can't carry it across one.
-inline fn rounded_alike(least: F64, most: F64, unit: F64) -> F64? {
-  claim if result is some(nearest) and 1.0 <= unit <= 1e6 {
+  claim if result is some(units) {
+    scale = if places == 4 { 1e4 } else { 1e6 }
     every exact: F64 {
-      if least <= exact <= most { nearest - 0.5 < exact * unit < nearest + 0.5 }
+      if least <= exact <= most { F64(units) - 0.5 < exact * scale < F64(units) + 0.5 }
     }
   }
 
-  nearest = (most * unit + 0.5).floor()
-  is_clear = nearest - 0.5 < least * unit and most * unit < nearest + 0.5
-  if is_clear and 0.0 < least and nearest < 1e15 { nearest } else { none }
+  unit = if places == 4 { 1e4 } else { 1e6 }
+  units = try (most * unit + 0.5).floor().to_int(0, 1_000_000_000_000_000)
+  if 0.0 < least and F64(units) - 0.5 < least * unit and most * unit < F64(units) + 0.5 {
+    units
+  } else {
+    none
+  }
 }

@@ -74,6 +74,7 @@ spec fn is_sharp_right(observed: Survey) -> Bool {
 
 pub fn Printer.new(depths: [F64], misfit: Misfit, burn_in: Size, is_quiet: Bool) -> Printer {
   claim result.has_followed([Sample { is_accepted: false, depths, misfit }])
+  claim result.burn_in == burn_in and result.is_quiet == is_quiet and result.steps == 0
 
   Printer { found: Estimate(depths.size), burn_in, is_quiet, depths, misfit }
 }
