@@ -1,7 +1,7 @@
 import random
 import ./evaluator { Evaluator }
 import ./example
-import ./reference
+import ./reference { crust, outliers }
 import ./step { Plan, Step }
 import ./survey { Survey }
 
@@ -194,11 +194,6 @@ fn is_on_chain(run: Run, observed: Survey, expected: [reference.Sample]) -> Bool
       expected[run.first.index - 1].depths
     }
 }
-
-const crust = "radius 1000\nlayer 4 3\ncore 9\narrival 180 223 0.1\n"
-
-// These two pull against each other, and make every misfit so large that some steps are in doubt.
-const outliers = "arrival 90 140158 1\narrival 90 -139842 1"
 
 // Does the board's tasks in a random order, and returns how many steps were in doubt.
 fn shuffle_tasks(seed: u64, workers: Workers, is_misled: Bool) -> Int {

@@ -56,3 +56,26 @@ test "a run that's canceled says so, and stops early" {
   whole = evaluator.evaluate(observed, Run { ..run, steps: 2 }, () => true)
   expect not whole.is_canceled and whole.trials.size == 2
 }
+
+// The proofs take this on trust, and ask for less: 16 times the error, or twice for a digit.
+test "along a chain, every trial is within its error, and every retraced misfit is exact" (
+  seed: u64,
+) {
+  observed = generated.any_survey(seed, 60)
+  var evaluator = Evaluator(observed)
+  var next = Step.first(Plan { seed, burn_in: 100 }, observed.first_depths)
+  for sample in reference.samples(observed, seed, 100, 100) {
+    traced = reference.misfit_of(observed, next.proposal())
+    quick = evaluator.try_step(observed, next, () => true)?.misfit
+    expect if quick is some(found) {
+      (found.value - traced).abs() <= found.error
+    } else {
+      traced == F64.infinity()
+    }
+
+    next.advance(sample.is_accepted)
+    if sample.index % 8 == 7 {
+      expect evaluator.settle_doubt(observed, next).start == Misfit { value: sample.misfit }
+    }
+  }
+}

@@ -36,7 +36,7 @@ pub type Step {
   // The next step's draw is made early, so that the processor needn't wait for it.
   upcoming: Draw,
 }
-  claim @strides.size == @depths.size
+  claim @strides.size == @depths.size > 0
   claim identical(@draw, plain.draw_at(@plan.seed, @index, @depths.size))
   claim identical(@upcoming, plain.draw_at(@plan.seed, @index + 1, @depths.size))
 
@@ -45,6 +45,8 @@ pub spec fn Step.state(self) -> State {
 }
 
 pub fn Step.first(plan: Plan, depths: [F64]) -> Step {
+  require depths.size > 0
+
   claim identical(result.state(), State {
     plan,
     index: 0,

@@ -11,19 +11,43 @@ fn Written.add(edit self, more: [u8]) { @bytes.extend(more) }
 
 fn Written.text(self) -> Text { @bytes.utf8_lossy() }
 
-test "threads that run at the same time give the plain chain" (seed: u64, threads: Few, leg: Few) {
-  // There are more sweeps than lanes, so a cancel can come in the middle of an evaluation.
-  observed = survey.parse(example.text(260, seed))
-  start = Chain(observed, Plan { seed, burn_in: 5 })
+// Runs a chain on simulated threads, and compares it with the plain one.
+fn compare_threads(observed: Survey, plan: Plan, steps: Size, threads: Few, leg: Size) {
+  start = Chain(observed, plan)
   printer = Printer(start.next.depths, start.misfit, 0, false)
   text = with Output = Written {} {
     simulate(
       only: [],
-      () => run(observed, start, 12, threads, printer, leg, more => Output.add(more)),
+      () => run(observed, start, steps, threads, printer, leg, more => Output.add(more)),
     )
     Output.text()
   }
 
-  expect text.starts_with(reference.lines(reference.samples(observed, seed, 5, 12)) + "# layer 1")
-  expect text.count("(12 used, ") == 1 and not text.contains(" -")
+  expected = reference.samples(observed, plan.seed, plan.burn_in, steps)
+  accepted = expected.count(sample => sample.is_accepted)
+  expect text.starts_with(reference.lines(expected) + "# layer 1")
+  expect text.contains("# accepted: {accepted} of {steps} ")
+  expect text.count("({steps} used, ") == 1 and not text.contains(" -")
+}
+
+test "threads that run at the same time give the plain chain" (seed: u64, threads: Few, leg: Few) {
+  observed = survey.parse(example.text(260, seed))
+  compare_threads(observed, Plan { seed, burn_in: 5 }, 12, threads, leg)
+}
+
+test "so they do when steps are in doubt" {
+  set_time_limit(120s)
+  observed = survey.parse(reference.crust + reference.outliers)
+  compare_threads(observed, Plan { seed: each(0, 1, 2), burn_in: 30 }, 90, 3, 7)
+}
+
+test "so they do when a cancel can come in the middle of an evaluation" (seed: u64) {
+  // Two layers of one speed rule out sketches, and there are more sweeps than lanes.
+  observed = survey.parse(example.text(520, seed).replace("layer 9 ", "layer 7.8 "))
+  compare_threads(observed, Plan { seed, burn_in: 5 }, 12, 4, 5)
+}
+
+test "so they do once wrong guesses have called for a landscape" {
+  set_time_limit(120s)
+  compare_threads(survey.parse(example.text(10, 1)), Plan { seed: 1, burn_in: 300 }, 600, 6, 64)
 }
