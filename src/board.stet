@@ -288,7 +288,6 @@ fn Board.assign(edit self) -> Job? {
   proof if @is_rooted() {
     @ahead.is_open_with_a_chance(best.route, certain, @reach(), setting, root)
     @ahead.ignores_new_ticket(setting, ticket, run, root)
-    prove identical(@ahead.waiting_at(best.route, root), first.state())
   }
 
   @runs = proof_only(@runs.with_entry(ticket, run))
@@ -303,7 +302,6 @@ fn Board.assign(edit self) -> Job? {
 
   // These steps keep the proof quick: the new node is sound, and so the tree stays sound.
   spec grown = Setting { ..setting, runs: @runs }
-  prove if (old self).is_rooted() { leaf.is_sound(grown, first.state()) }
   prove if (old self).is_rooted() { Branch.taken(leaf).is_sound(grown, first.state()) }
   @ahead.graft(best.route, leaf)
   prove if (old self).is_rooted() { @ahead.is_sound(grown, root) }
@@ -377,13 +375,7 @@ fn Board.catch_up(edit self, exact: Exact?) {
 
   var has_more = @follow_root(exact)
   while has_more {
-    invariant @work.started == old @work.started and identical(@runs, old @runs)
-    invariant every ticket: Ticket { @ahead.count(ticket) <= (old @ahead).count(ticket) }
-    invariant identical(@chain.observed, old @chain.observed) and @chain.plan == old @chain.plan
-    invariant history.extends(@chain.samples, old @chain.samples)
     invariant if is_sound { @can_follow(none) and (has_more or @is_caught_up()) }
-    invariant if is_sound { @keeps_needed(old self) }
-    invariant @has_gone_on(old self, exact) and @chain.collected == old @chain.collected
     invariant not has_more or @doubt == old @doubt
 
     has_more = @follow_root(none)
@@ -432,6 +424,14 @@ inline fn Board.follow_root(edit self, exact: Exact?) -> Bool {
   @forecast.learn(root.step.draw, is_accepted)
   edit survivor = if is_accepted { root.if_accepted } else { root.if_rejected }
   @ahead = replace(edit survivor, :ruled_out)
+
+  // The chain went the plain chain's way from the node's last step, so that branch fits it.
+  prove if is_sound and old @ahead is :taken(node) {
+    identical(@ahead, node.survivor(@setting()))
+      and identical(@chain.next.state(), node.step.state().after(is_accepted))
+      and is_accepted == node.step.state().is_accepted(@chain.observed)
+  }
+
   prove if is_sound { @ahead.is_sound(@setting(), @chain.next.state()) }
   proof if is_sound { @ahead.begins_at_start(@setting(), @chain.next.state()) }
   true

@@ -163,15 +163,10 @@ pub fn Chain.follow(edit self, evaluated: Evaluation, exact: Exact?) -> Bool? {
   }
 
   while verdict == evaluated.run.guess(i) and i + 1 < evaluated.trials.size {
-    invariant identical(@observed, old @observed) and @plan == old @plan
-    invariant @collected == old @collected and history.extends(@samples, old @samples)
-    invariant @next.index == evaluated.run.first.index + i + Int(verdict is not none)
-    invariant @next.index >= old @next.index + Int(verdict is not none or exact is not none)
     invariant if is_sound { @is_plain() and @has_tried(evaluated, i, verdict) }
 
     i += 1
     prove if is_sound { identical(@next.state(), evaluated.run.state_at(i)) }
-    prove if is_sound { @can_use(evaluated.trials[i]) }
     verdict = @advance(evaluated.trials[i])
   }
 
@@ -223,8 +218,6 @@ pub fn Chain.walk(edit self, observed: Survey, edit evaluator: Evaluator, steps:
   claim if (old self).is_plain() and are_trials_sound(old @observed) { @is_plain() }
 
   for done in 0..steps {
-    invariant identical(@observed, old @observed) and @plan == old @plan
-    invariant @collected == old @collected and history.extends(@samples, old @samples)
     invariant @next.index == old @next.index + done
     invariant if (old self).is_plain() and are_trials_sound(old @observed) { @is_plain() }
 

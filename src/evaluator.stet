@@ -109,7 +109,6 @@ pub fn Evaluation.cut_at_wrong_guess(edit self, start: Misfit?) -> Misfit? {
   if start is some(misfit) {
     for i in 0..@trials.size - 1 {
       invariant identical(self, old self) and @has_no_wrong_guess(misfit, i)
-      invariant every earlier in 0..i { not @run.expects(earlier) }
       invariant identical(@run.state_at(i).depths, @run.first.depths)
 
       if @trials[i].verdict(misfit) == (not @run.guess(i)) {
@@ -122,7 +121,6 @@ pub fn Evaluation.cut_at_wrong_guess(edit self, start: Misfit?) -> Misfit? {
     }
   }
 
-  proof @run.stays_until_a_move(@trials.size - 1)
   if @run.moves_before(@trials.size - 1) { @before_last } else { start }
 }
 
@@ -237,7 +235,6 @@ pub fn Evaluator.evaluate(
   var next_look = effort_between_looks, is_canceled = false
   for i in 0..run.steps {
     invariant trials.size == i and identical(next.state(), run.state_at(i)) and not is_canceled
-    invariant every k, tried in trials { identical(tried.state, run.state_at(k)) }
     invariant if every tried in trials { tried.is_sound(observed) } {
       run.state_at(i).starts_near(observed, current)
         and run.state_at(i - 1).starts_near(observed, before_last)

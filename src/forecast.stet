@@ -83,9 +83,7 @@ pub simd fn Forecast.guess(self, take first: Step, max_steps: Int) -> Guess {
       allowance,
     )
     guesses |= u64(Int(margin > 0.0)) << steps
-    prove every i in 0..steps { Run { first, guesses }.expects(i) == before.expects(i) }
     proof step.same_guesses(before, Run { first, guesses }, steps)
-    prove Run { first, guesses }.expects(steps) == (margin > 0.0)
     steps += 1
     if steps == limit or not (margin.abs() > error) { break }
     last.advance(margin > 0.0)

@@ -71,10 +71,6 @@ pub proof fn Leg.stays_before_move(self, next: Int) {
   spec begin = if next == 0 { @begin } else { @moves[next - 1].index }
   spec end = if next == @moves.size { @end } else { @moves[next].index }
   claim stays(@samples, begin, end, next > 0)
-
-  first = begin + Int(next > 0)
-  prove every index in first..end { identical(@samples[index + 1], @samples[index].repeated()) }
-  prove every steps in first + 1..end + 1 { identical(@samples[steps], @samples[first].repeated()) }
 }
 
 // Whether a list of samples has only been added to.

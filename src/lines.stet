@@ -85,15 +85,13 @@ pub inline fn add(
     out.extend_number(index + 1, 10)
     out.extend(" 0 ")
     at = out.size
-    spec before = out
     out.grow_by(size, 0)
     out.copy_items(from, at, size)
-    prove out == before + columns(depths, misfit)
   }
 }
 
 inline fn add_columns(edit out: List<u8>, depths: [F64], misfit: Misfit) {
-  claim out == old out + columns(depths, misfit) by { unfold columns(depths, misfit) }
+  claim out == old out + columns(depths, misfit)
 
   add_number(edit out, misfit.value, misfit.least(caution), misfit.most(caution), misfit_places)
   spec before = out
@@ -109,9 +107,7 @@ inline fn add_columns(edit out: List<u8>, depths: [F64], misfit: Misfit) {
 }
 
 inline fn add_number(edit out: List<u8>, value: F64, least: F64, most: F64, places: Places) {
-  claim out == old out + number(value, least, most, places) by {
-    unfold number(value, least, most, places)
-  }
+  claim out == old out + number(value, least, most, places)
 
   units = units_of(least, most, places) else {
     out.extend(value.to_fixed(places))

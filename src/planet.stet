@@ -44,7 +44,6 @@ pub fn Planet.has_room_for(self, depths: [F64]) -> Bool {
   var above = 0.0
   for layer, depth in depths {
     invariant identical(above, top_of(depths, layer))
-    invariant every i in 0..layer { top_of(depths, i) < depths[i] }
 
     if not (above < depth) { return false }
     above = depth

@@ -108,7 +108,6 @@ fn Printer.print(edit self, observed: Survey, edit evaluator: Evaluator, leg: Le
   out.clear()
   for done, move in leg.moves {
     invariant @burn_in == old @burn_in and @is_quiet == old @is_quiet and is_accepted == (done > 0)
-    invariant if @is_quiet { out.is_empty() }
     invariant if is_in_step and not @is_quiet and is_sharp_right(observed) {
       out == text(observed, leg.samples, first, @steps)
     }

@@ -205,11 +205,7 @@ pub fn Run.step_at(self, i: Int) -> Step {
   claim identical(result.state(), @state_at(i))
 
   var step = @first
-  for earlier in 0..i {
-    invariant identical(step.state(), @state_at(earlier))
-
-    step.advance(@guess(earlier))
-  }
+  for earlier in 0..i { step.advance(@guess(earlier)) }
 
   step
 }
