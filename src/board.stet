@@ -88,6 +88,13 @@ pub type Board {
     }
   }
 
+  // Nor is a job that has reported ever waited for again.
+  claim every method {
+    every ticket: Ticket {
+      if ticket < old @work.started and @ahead.awaits(ticket) { (old @ahead).awaits(ticket) }
+    }
+  }
+
 // Whether the chain and all its samples are the plain chain's, and the tree fits it.
 spec fn Board.is_sound(self) -> Bool { @chain.is_plain() and @is_rooted() and @is_caught_up() }
 
@@ -152,6 +159,8 @@ pub fn Board.next_task(edit self, can_print: Bool) -> Task? {
     @took_likeliest(old self, job)
       and old @work.started <= job.ticket < @work.started
       and identical(@runs.get(job.ticket), job.run)
+  } else {
+    identical(@ahead, old @ahead) and @work == old @work
   }
 
   // A worker only waits if there's no branch for it, or another has four legs to print.
@@ -189,6 +198,8 @@ pub fn Board.next_task(edit self, can_print: Bool) -> Task? {
   // Other tasks can't crowd out the branches. Each takes a new doubt, or newly wasted work.
   claim if result is some(:settle(next)) {
     identical(next, @chain.next) and old @doubt is :waiting and @doubt is :handed_out
+  } else {
+    @doubt == old @doubt
   }
 
   claim if result is some(:chart(_)) {
@@ -261,6 +272,10 @@ fn Board.assign(edit self) -> Job? {
     old @work.started <= job.ticket < @work.started and @ahead.count(job.ticket) == 1
   }
 
+  claim every ticket: Ticket {
+    if @ahead.awaits(ticket) { (old @ahead).awaits(ticket) or result?.ticket == ticket }
+  }
+
   // Guessing cancels nothing, and leaves the chain alone.
   claim @has_kept_all(old self)
 
@@ -325,6 +340,8 @@ pub fn Board.finish(edit self, ticket: Ticket, evaluated: Evaluation) {
   spec is_sound = (old self).is_sound()
     and (not (old self).is_wanted(ticket) or (old self).setting().is_report(ticket, evaluated))
   claim if is_sound { @is_sound() }
+
+  claim not @ahead.awaits(ticket)
 
   // The result that the chain was waiting for moves it on, or puts its next step in doubt.
   claim if is_sound and (old self).awaited() == ticket {

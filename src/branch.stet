@@ -150,6 +150,9 @@ pub fn Branch.graft(edit self, route: Route, take leaf: Node) {
     )
 
   claim every setting: Setting { @keeps_needed(old self, setting) }
+  claim every ticket: Ticket {
+    if @awaits(ticket) { (old self).awaits(ticket) or ticket == leaf.ticket }
+  }
 
   if edit self is :taken(node) {
     if route % 2 == 1 {
@@ -179,6 +182,11 @@ pub fn Branch.node_count(self) -> Int {
 // Gives a result to the node that has its ticket, unless that's been discarded.
 pub fn Branch.record(edit self, ticket: Ticket, evaluated: Evaluation) {
   claim every other: Ticket { @count(other) == (old self).count(other) }
+  claim every other: Ticket {
+    if @awaits(other) { (old self).awaits(other) }
+  }
+
+  claim if @count(ticket) <= 1 { not @awaits(ticket) }
   claim (self is :ruled_out) == (old self is :ruled_out)
   claim identical(@first_result(), (old self).first_result())
     or ((old self).first_result() is none and identical(@first_result(), evaluated))
@@ -213,6 +221,10 @@ pub fn Branch.record(edit self, ticket: Ticket, evaluated: Evaluation) {
 // discards what that rules out. `current` is the misfit of the layers that this branch starts from.
 pub fn Branch.prune(edit self, current: Misfit?) {
   claim every ticket: Ticket { @count(ticket) <= (old self).count(ticket) }
+  claim every ticket: Ticket {
+    if @awaits(ticket) { (old self).awaits(ticket) }
+  }
+
   claim (self is :ruled_out) == (old self is :ruled_out)
   claim if current is none or (old self).first_result() is none {
     identical(@first_result(), (old self).first_result())
@@ -254,7 +266,7 @@ fn Node.decide(edit self, start: Misfit?) -> (Misfit?, Misfit?) {
   claim @is_decided(start)
     and identical(result.0, @proposed())
     and identical(result.1, @last_start(start))
-  claim @ticket == old @ticket
+  claim @ticket == old @ticket and (@result is none) == (old @result is none)
   claim @if_accepted is not :taken(_) or identical(@if_accepted, old @if_accepted)
   claim @if_rejected is not :taken(_) or identical(@if_rejected, old @if_rejected)
   claim if start is none or old @result is none { identical(@result, old @result) }

@@ -120,6 +120,16 @@ pub proof fn Branch.ignores_new_ticket(
   }
 }
 
+// Whether a job is in the tree, and has yet to report.
+pub spec fn Branch.awaits(self, ticket: Ticket) -> Bool {
+  claim if result { @count(ticket) > 0 }
+
+  :taken(node) = self else return false
+  (node.ticket == ticket and node.result is none)
+    or node.if_accepted.awaits(ticket)
+    or node.if_rejected.awaits(ticket)
+}
+
 // Whether a job has yet to report, and the plain chain takes each decision that leads to it.
 pub spec fn Branch.needs(self, setting: Setting, ticket: Ticket) -> Bool {
   :taken(node) = self else return false
