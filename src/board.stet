@@ -1,5 +1,7 @@
 // The state that workers share: the chain, and the tree of guesses ahead of it. It knows nothing of
 // threads, so a test can make its calls in any order.
+part board_rules
+
 import ./branch { Branch, Node, Route, Setting, Ticket, horizon }
 import ./chain { Chain }
 import ./evaluator { Evaluation, Exact }
@@ -41,7 +43,7 @@ pub type Board {
   leg: Size,  // how many steps are worth printing at once
   wasted_when_charted: Int = 0,
 
-  // all that were handed out
+  // The run that was handed out with each ticket.
   runs: ProofOnly<SpecMap<Ticket, Run>> = proof_only(SpecMap<Ticket, Run>()),
 } where max_nodes >= 1, leg >= 1
   // A new board is sound, and stays so after any calls in any order, if each result that it uses is
@@ -60,12 +62,14 @@ pub type Board {
   claim every pub method except [settle, next_task] {
     (@doubt is :handed_out) == (old @doubt is :handed_out)
   }
+
   claim every method except [next_task] { @chain.collected == old @chain.collected }
 
   // Its problem stays the same, and no sample is ever changed.
   claim every method {
     identical(@chain.observed, old @chain.observed)
       and @chain.plan == old @chain.plan
+      and (@end, @max_nodes, @leg) == (old @end, old @max_nodes, old @leg)
       and history.extends(@chain.samples, old @chain.samples)
   }
 
@@ -74,10 +78,6 @@ pub type Board {
     every ticket: Ticket {
       if ticket < old @work.started { identical(@runs.get(ticket), (old @runs).get(ticket)) }
     }
-  }
-
-  claim every method {
-    @end == old @end and @max_nodes == old @max_nodes and @leg == old @leg
   }
 
   // No two jobs share a ticket, and one that's been canceled or used never comes back.
@@ -94,50 +94,6 @@ pub type Board {
       if ticket < old @work.started and @ahead.awaits(ticket) { (old @ahead).awaits(ticket) }
     }
   }
-
-// Whether the chain and all its samples are the plain chain's, and the tree fits it.
-spec fn Board.is_sound(self) -> Bool { @chain.is_plain() and @is_rooted() and @is_caught_up() }
-
-// Whether a job has yet to report, and the plain chain is going to reach it.
-spec fn Board.needs(self, ticket: Ticket) -> Bool { @ahead.needs(@setting(), ticket) }
-
-spec fn Board.keeps_needed(self, before: Board) -> Bool {
-  every ticket: Ticket {
-    if before.needs(ticket) { @needs(ticket) }
-  }
-}
-
-// Whether every job that the results so far rule out has been canceled.
-spec fn Board.is_pruned(self) -> Bool {
-  @ahead.is_pruned(if @doubt is :settled { @chain.misfit } else { none })
-}
-
-spec fn Board.setting(self) -> Setting {
-  Setting { observed: @chain.observed, end: @end, runs: @runs }
-}
-
-// The tree begins where the chain stands, or where the run that it's partway through began.
-spec fn Board.root(self) -> State {
-  if @ahead.first_result() is some(evaluated) {
-    evaluated.run.first.state()
-  } else {
-    @chain.next.state()
-  }
-}
-
-spec fn Board.is_rooted(self) -> Bool {
-  @ahead.is_sound(@setting(), @root())
-    and (@ahead.first_result() is not some(evaluated) or @chain.is_within(evaluated))
-    and (@ahead is not :ruled_out or @chain.next.index == @end)
-}
-
-// Whether the chain has taken every step that it can, so that only a doubt leaves a result unused.
-spec fn Board.is_caught_up(self) -> Bool { (@doubt is :settled) == (@ahead.first_result() is none) }
-
-// The job that the chain's next step is waiting for, if there is one.
-spec fn Board.awaited(self) -> Ticket? {
-  if @ahead is :taken(root) and root.result is none { root.ticket } else { none }
-}
 
 pub fn Board.new(take start: Chain, end: Size, max_nodes: Size, leg: Size) -> Board {
   require start.next.index < end
@@ -237,27 +193,6 @@ pub fn Board.next_task(edit self, can_print: Bool) -> Task? {
 
 pub fn Board.set_landscape(edit self, take landscape: Landscape?) {
   @forecast.set_landscape(landscape)
-}
-
-// How many nodes ahead a branch is available.
-spec fn Board.reach(self) -> Int { min(@end - @chain.next.index, horizon) }
-
-// Whether a job is now on the branch that was the likeliest open one.
-spec fn Board.took_likeliest(self, before: Board, job: Job) -> Bool {
-  any route: Route {
-    branch.is_likeliest(before.ahead, route, before.reach())
-      and branch.ticket_at(@ahead, route) == job.ticket
-  }
-}
-
-spec fn Board.has_kept_all(self, before: Board) -> Bool {
-  every ticket: Ticket { @ahead.count(ticket) >= before.ahead.count(ticket) }
-}
-
-// Whether the tree is full, or has no open branch.
-spec fn Board.has_no_branch(self) -> Bool {
-  @ahead.node_count() >= @max_nodes
-    or every route: Route { branch.chance_at(@ahead, route, certain, @reach()) is none }
 }
 
 // Gives a free worker the likeliest open branch, or none if there's nothing to do for now.
@@ -397,18 +332,6 @@ fn Board.catch_up(edit self, exact: Exact?) {
 
     has_more = @follow_root(none)
   }
-}
-
-spec fn Board.can_follow(self, exact: Exact?) -> Bool {
-  @chain.is_plain() and @is_rooted() and (exact is not some(misfits) or @chain.can_settle(misfits))
-}
-
-// Whether the chain has taken a step or come to a new doubt, if it had a result to go by.
-spec fn Board.has_gone_on(self, before: Board, exact: Exact?) -> Bool {
-  steps = @chain.next.index - before.chain.next.index
-  steps >= 0
-    and (@doubt == before.doubt or @doubt is :waiting)
-    and (before.ahead.first_result() is none or steps > 0 or (exact is none and @doubt is :waiting))
 }
 
 // Moves the chain through the first node, if that has its result. Returns whether it went on to one

@@ -16,6 +16,8 @@ pub type Chain {
   pub readonly plan: ProofOnly<Plan>,
 }
   claim every method { identical(@observed, old @observed) and @plan == old @plan }
+
+  // The last sample is where it stands, and the moves stand for those that haven't been collected.
   claim @samples.size == @next.index + 1 and identical(@samples[@next.index].depths, @next.depths)
   claim history.tells(@moves, @samples, @collected, @next.index)
   claim every method { history.extends(@samples, old @samples) }

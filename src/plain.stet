@@ -27,7 +27,7 @@ pub spec fn stands_for(rough: Misfit?, traced: F64?) -> Bool {
   }
 }
 
-// What tracing every ray gives. This and `drawn` are optional so that they always have a value.
+// The misfit that tracing every ray gives, or none if no planet has such layers.
 pub spec fn traced(observed: Survey, depths: [F64]) -> F64? {
   opaque
 
@@ -48,6 +48,7 @@ pub spec fn draw_at(seed: u64, index: Int, boundaries: Int) -> Draw {
   drawn(seed, index, boundaries) else nothing
 }
 
+// It's optional so that a proof has a value for it, whether or not the call returns.
 fn drawn(seed: u64, index: Int, boundaries: Size) -> Draw? {
   step.draw_for(seed, index, boundaries)
 }
@@ -83,6 +84,7 @@ pub spec fn State.starts_near(self, observed: Survey, rough: Misfit?) -> Bool {
   rough is none or stands_for(rough, traced(observed, @depths))
 }
 
+// The plain chain itself.
 pub spec fn state_at(observed: Survey, plan: Plan, index: Int) -> State {
   if index <= 0 {
     depths = observed.first_depths
