@@ -23,6 +23,7 @@
 ## Other rules
 - A step moves the base of one layer by a uniform amount, so the layer below gives or takes the
   difference. All possible planets are equally likely beforehand, and timing errors are normal.
+- A step is accepted if the misfit rises by less than -ln(luck), so an exact tie is rejected.
 - The burn-in tunes how far each base moves, toward accepting one proposal in three, and then that's
   fixed. So changing `--burn-in` changes the chain, while raising `--samples` only extends it.
 - The layers and the acceptance count leave out the burn-in. Nothing checks that it was long enough.

@@ -45,15 +45,15 @@ These are for a machine with four cores and AVX-512, with every sample printed t
 
 | Survey | Samples | 1 thread | 2 threads | 4 threads | Memory on 4 |
 |-|-|-|-|-|-|
-| earth: 8 layers, 5,000 arrivals | 50,000 | 0.09 s | | 0.04 s | 4 MB |
-| | 10,000,000 | 9.9 s | 5.2 s | 3.0 s | 6 MB |
-| mars: 3 layers, 200 arrivals | 1,000,000 | 0.30 s | | 0.14 s | 4 MB |
-| | 20,000,000 | 6.5 s | 3.6 s | 2.3 s | 5 MB |
+| earth: 8 layers, 5,000 arrivals | 50,000 | 0.12 s | 0.07 s | 0.04 s | 4 MB |
+| | 10,000,000 | 13 s | 7.2 s | 3.9 s | 7 MB |
+| mars: 3 layers, 200 arrivals | 1,000,000 | 0.38 s | 0.24 s | 0.15 s | 4 MB |
+| | 20,000,000 | 7.6 s | 4.8 s | 3.0 s | 5 MB |
 
 The misfit is defined by tracing a ray to every station, but that's seldom needed:
 - **A sketch** (`sketch.stet`) fits polynomials to a few rays, and gives the misfit with a bound on
   its error, in under a microsecond on these surveys. Every ray is traced (`tracing.stet`) only when
-  that error could change a decision or a printed digit.
+  16 times that error could change a decision, or twice that error a printed digit.
 - **A landscape** (`landscape.stet`) is a rougher model that predicts the decisions, so a worker
   can take up to 64 steps of a branch at once. Each of those is still evaluated.
 
@@ -63,31 +63,64 @@ Every ray is then traced, which takes 15 µs for 200 arrivals. With only a handf
 thread is quicker. More threads than cores slow it down.
 
 ## What's proved and what's tested
-**Proved**
-- A job goes on the open branch with the highest estimated chance, within the tree's reach. The tree
-  refuses a job only if there's no such branch, or it's full. The estimate takes all but the last of
-  a job's steps as certain. When workers print, or wait for printing, is only tested.
-- A result whose job is no longer in the tree changes nothing but the count of evaluations. That
-  jobs are told apart, and that the right ones leave the tree, is only tested.
-- A rejected step leaves the chain's layers and misfit alone and records no move, and an accepted
-  one takes and records those that were evaluated. A step that's in doubt changes nothing. Turning
-  the moves into printed samples is only tested.
-- Counting a sample adds to the acceptances only if it's said to be accepted.
+The proofs compare the program with the *plain chain* (`plain.stet`): one thread's Metropolis loop,
+which traces every ray. The two share the random draws and the tracing, which are only tested. All
+the claims are about calls that return, so none rules out a panic.
+
+**Proved, given sound misfits.** These suppose that each misfit which the evaluator gives is finite,
+and within 16 times its stated error of the traced one. That is only tested.
+- The chain is the plain chain. That holds for one thread's walk, and for the board that threads
+  share, whatever order its tasks are handed out and finished in. Each sample has exactly the plain
+  chain's layers and verdict, and a misfit that's within the same margin.
+- A verdict from rough misfits is the one that the Metropolis rule gives for the exact ones: accept
+  if the misfit rises by less than -ln(luck).
+- Every sample is a possible planet.
+- A job that the plain chain is going to reach is never canceled.
+- The board can't get stuck. The thread that prints only waits while a job or a doubt on the chain's
+  next step is with a worker. That job's result moves the chain on or raises a doubt, and a doubt's
+  answer moves it on.
+
+The board's claims are each about one call. They suppose that a result is for a task that the board
+handed out, and it's proved that a worker reports no other. That the lock makes the calls one at a
+time, that waiting threads wake, and so that a run ends, is only tested.
+
+**Proved, whatever the misfits**
+- A job goes on the open branch with the highest estimated chance, within the tree's reach. A free
+  worker only waits if there's no such branch, the tree is full, or printing is four legs behind.
+  Printing, a doubt or a new landscape may come before a job. The estimate takes all but the last of
+  a job's steps as certain, and how it's made is only tested.
+- No two jobs share a ticket, and a job that has left the tree never comes back. Its result changes
+  nothing but the count of evaluations.
+- After each result, the tree keeps no branch that a decided step rules out. A step is decided once
+  its two misfits settle it, even ahead of the chain. Work stops at a worker's next look, and how
+  soon that comes is only tested.
+- Each step adds one sample, which has its verdict and is where the chain then stands. No sample is
+  ever changed. Legs follow one another with no gap or overlap, each has just the moves of its
+  steps, and the thread that prints isn't stopped until it has been given them all.
+- Given those legs in order, the printer counts each sample after the burn-in once, and the
+  acceptance count is the number of those that were accepted. It writes one line for each, in order,
+  with its step's number, verdict, misfit and layers. That supposes that a misfit which it traces
+  again is the plain one, which is only tested.
+- A misfit is only printed from a sketch if every number within twice its error rounds to the same
+  digits.
 
 **Checked at run time**
+- Each leg that reaches the printer begins where the last one ended.
 - A job's result is only used if it starts from the chain's own step and layers, and each step is
-  decided by an evaluation of the very depth that it proposes. Any other result would stop the
-  program before it became a sample.
+  decided by an evaluation of the very depth that it proposes.
+- A job reports only once, and a result that a cancel cut short is never used.
 - Indexes and integer arithmetic, where the compiler couldn't prove them safe.
 
 **Only tested**
-- The whole chain equals a plain Metropolis loop's, under generated orders of events, simulated
-  threads and real ones. Runs finish, and print the right samples and summary.
-- A sketch's misfit is within its error of the traced one. That error is a cautious estimate, and not
-  a theorem, so a decision has to hold for 16 times as much. Tracing in vector lanes gives the same
-  bits as the plain loop.
-- Just the branches that are ruled out get canceled, and the estimated chances beat always guessing
-  a rejection.
-- Every sample is a possible planet, and the samples have the mean and spread that integrating the
-  posterior gives.
+- A sketch's misfit is within its error of the traced one. That error is an estimate, and not a
+  theorem. In 5.6 million random evaluations, the true error reached 0.94 of it.
+- Tracing in vector lanes gives the same bits as the plain loop, even when it leaves out shells that
+  a sketch says can't be first.
+- The whole command gives a plain Metropolis loop's output, on simulated threads and real ones. That
+  covers what the proofs leave out: setting up the chain and the printer from the options, passing
+  legs and lines along, and the heading. The loop compares luck with the likelihood ratio itself.
+- The digits are those that `to_fixed` gives.
+- The summary's text, its means and spreads, and its counts of evaluations.
+- The estimated chances beat always guessing a rejection.
+- The samples have the mean and spread that integrating the posterior gives.
 - Travel times agree with the textbook formulas, and with a search for the quickest path.
