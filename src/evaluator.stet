@@ -226,6 +226,11 @@ pub fn Evaluator.evaluate(
   claim identical(result.run, run)
   claim if every tried in result.trials { tried.is_sound(observed) } { result.is_sound(observed) }
 
+  // It stops at the first step after a move that's seen to go against its guess, and passes on the
+  // misfit that its last step starts from.
+  claim has_tested(run, result.trials, result.trials.size - 1)
+  claim is_start(run, result.trials, result.trials.size - 1, result.before_last)
+
   var next = copy run.first
   var trials = List<Trial>()
   var current: Misfit? = none
@@ -239,6 +244,9 @@ pub fn Evaluator.evaluate(
       run.state_at(i).starts_near(observed, current)
         and run.state_at(i - 1).starts_near(observed, before_last)
     }
+
+    invariant has_tested(run, trials, i) and is_start(run, trials, i, current)
+    invariant is_start(run, trials, i - 1, before_last)
 
     if @effort >= next_look {
       is_canceled = not is_wanted()
@@ -260,6 +268,29 @@ pub fn Evaluator.evaluate(
 
   effort = F64(@effort) / F64(max(trials.size, 1))
   Evaluation { run, trials, is_canceled, effort, before_last }
+}
+
+// Whether `move` is the last step before step i that's guessed to be accepted.
+spec fn is_last_move(run: Run, move: Int, i: Int) -> Bool {
+  move < i and run.expects(move) and every between in move + 1..i { not run.expects(between) }
+}
+
+// Whether step i starts from this misfit, if it follows a move.
+spec fn is_start(run: Run, trials: [Trial], i: Int, misfit: Misfit?) -> Bool {
+  every move, tried in trials {
+    if is_last_move(run, move, i) { identical(misfit, tried.misfit) }
+  }
+}
+
+// Whether none of the first `count` steps follows a move and is seen to go against its guess.
+spec fn has_tested(run: Run, trials: [Trial], count: Int) -> Bool {
+  every i, tried in trials {
+    every move in 0..i {
+      if i < count and is_last_move(run, move, i) and trials[move].misfit is some(start) {
+        tried.verdict(start) != (not run.expects(i))
+      }
+    }
+  }
 }
 
 pub fn Evaluator.settle_doubt(edit self, observed: Survey, next: Step) -> Exact {
