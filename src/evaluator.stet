@@ -246,7 +246,6 @@ pub fn Evaluator.evaluate(
     }
 
     invariant has_tested(run, trials, i) and is_start(run, trials, i, current)
-    invariant is_start(run, trials, i - 1, before_last)
 
     if @effort >= next_look {
       is_canceled = not is_wanted()
