@@ -51,3 +51,27 @@ test "so they do once wrong guesses have called for a landscape" {
   set_time_limit(120s)
   compare_threads(survey.parse(example.text(10, 1)), Plan { seed: 1, burn_in: 300 }, 600, 6, 64)
 }
+
+type DiskFull {}
+
+// Fails a write once `room` have succeeded, and returns how many jobs were done after that. It
+// isn't simulated, since that can stall the first thread between its failure and its cancel of the
+// rest.
+fn jobs_after_failure(seed: u64, threads: Few, leg: Size, room: Size) -> Int {
+  observed = survey.parse(reference.blind)
+  start = Chain(observed, Plan { seed, burn_in: 0 })
+  printer = Printer(start.next.depths, start.misfit, 0, false)
+  with Output = Written {} {
+    expect run(observed, start, 1000, threads, printer, leg, more => {
+      Output.add(more)
+      if Output.text().count("\n") > room * leg { fail DiskFull {} }
+    }) fails DiskFull {}
+  }
+
+  failure = Output.text.calls[room]
+  Jobs.finish.calls.count(call => call.start_index > failure.start_index)
+}
+
+test "when the first write fails, the other thread only finishes the job that it has" {
+  expect jobs_after_failure(1, 2, 10, 0) <= 1
+}
