@@ -75,3 +75,12 @@ fn jobs_after_failure(seed: u64, threads: Few, leg: Size, room: Size) -> Int {
 test "when the first write fails, the other thread only finishes the job that it has" {
   expect jobs_after_failure(1, 2, 10, 0) <= 1
 }
+
+test "whichever write fails, no thread does more than one job after it" (
+  seed: u64,
+  threads: Few,
+  leg: Few,
+  room: Few,
+) {
+  expect jobs_after_failure(seed, threads, leg, room - 1) < threads
+}
