@@ -39,5 +39,6 @@
 - Predicting a step isn't an evaluation, and nor is making a sketch or a landscape, or tracing a
   misfit again to settle a doubt. None of those is canceled.
 - A worker notices a cancel within 1,024 traced arrivals, or about 60 µs of sketched steps.
+- If output is lost, each thread finishes the job that it has, and the command ends.
 - A radius, speed, thickness or sigma is from 1e-9 to 1e9, and a time is within 1e9 s of 0, so that
   every misfit is finite. A survey needs a radius, a core, and at least one layer and one arrival.

@@ -70,6 +70,8 @@ fn work(observed: Survey, edit evaluator: Evaluator, can_print: Bool) -> Leg? {
   loop {
     invariant task is none or was_handed_out(task)
 
+    // If printing fails, the other threads are canceled. A busy one only finds out by asking.
+    if not tasks.yield_now() { return none }
     match task.take() else wait_for_task(can_print) {
       :stop => return none
       :print(leg) => {

@@ -84,3 +84,12 @@ test "whichever write fails, no thread does more than one job after it" (
 ) {
   expect jobs_after_failure(seed, threads, leg, room - 1) < threads
 }
+
+test "in any order of threads, a failed write ends the run" (seed: u64, threads: Few, leg: Few) {
+  observed = survey.parse(reference.blind)
+  start = Chain(observed, Plan { seed, burn_in: 0 })
+  printer = Printer(start.next.depths, start.misfit, 0, false)
+  expect simulate(only: [], () => run(observed, start, 1000, threads, printer, leg, _ => {
+    fail DiskFull {}
+  })) fails DiskFull {}
+}
