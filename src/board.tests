@@ -255,3 +255,23 @@ test "with long runs and wrong guesses, in any order, just the needed jobs are k
 test "the same holds when steps are in doubt" {
   expect List.filled_by(12, seed => shuffle_tasks(u64(seed), 4, false)).sum() >= 3
 }
+
+test "while the chain is in doubt, a later step that's decided still loses its other branch" {
+  observed = survey.parse(crust + outliers)
+  start = Chain(observed, Plan { seed: 123, burn_in: 0 })
+  var board = Board(start, 3, 7, 3), evaluator = Evaluator(observed)
+  jobs = List.filled_by(7, _ => board.assign() else panic("three steps have seven branches"))
+
+  // The second job supposes that the first is rejected, so it starts from the chain's own misfit.
+  second = jobs[1].run.first
+  expect second == start.next.after(false)
+  for job in jobs[..2] { board.finish(job.ticket, job.done(observed, edit evaluator)) }
+  expect board.doubt is :waiting
+
+  verdict = jobs[1].done(observed, edit evaluator).trials[0].verdict(start.misfit)
+  for is_accepted in [false, true] {
+    next = jobs.first_where(job => job.run.first == second.after(is_accepted))
+      else panic("every branch was handed out")
+    expect verdict is not none and board.is_wanted(next.ticket) == (verdict == is_accepted)
+  }
+}
