@@ -15,7 +15,13 @@ spec fn Board.keeps_needed(self, before: Board) -> Bool {
 
 // Whether every job that the results so far rule out has been canceled.
 spec fn Board.is_pruned(self) -> Bool {
-  @ahead.is_pruned(if @doubt is :settled { @chain.misfit } else { none })
+  @ahead.is_pruned(if @has_left_root() { none } else { @chain.misfit })
+}
+
+// Whether the chain has accepted a step since the one that the tree begins with.
+spec fn Board.has_left_root(self) -> Bool {
+  @ahead.first_result() is some(evaluated)
+    and any i in 0..@chain.next.index - evaluated.run.first.index { evaluated.run.expects(i) }
 }
 
 spec fn Board.setting(self) -> Setting {
