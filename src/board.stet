@@ -5,6 +5,7 @@ part board_rules
 import ./branch { Branch, Node, Route, Setting, Ticket, horizon }
 import ./chain { Chain }
 import ./evaluator { Evaluation, Exact }
+import ./fit { Misfit }
 import ./forecast { Forecast, Guess, certain }
 import ./history { Leg }
 import ./landscape { Landscape }
@@ -312,12 +313,35 @@ pub fn Board.settle(edit self, exact: Exact) {
   @prune()
 }
 
-// A chain that's in doubt may be partway through the first node, and so not at its start.
 fn Board.prune(edit self) {
   claim identical(self, Board { ..old self, ahead: @ahead }) and @is_pruned()
   claim if (old self).is_sound() { @is_sound() and @keeps_needed(old self) }
 
-  @ahead.prune(if @doubt is :settled { @chain.misfit } else { none })
+  // A chain that's in doubt may be partway through the first node, and have moved from its start.
+  has_moved = @ahead is :taken(root)
+    and root.result is some(evaluated)
+    and evaluated.run.moves_before(@chain.next.index - evaluated.run.first.index)
+  proof if @ahead.first_result() is some(evaluated) {
+    evaluated.run.stays_until_a_move(@chain.next.index - evaluated.run.first.index)
+  }
+
+  current: Misfit? = if has_moved { none } else { @chain.misfit }
+  spec (setting, start) = (@setting(), @root())
+  prove if (old self).is_sound() { start.starts_near(@chain.observed, current) }
+  @ahead.prune(current)
+
+  // The run is only cut at a wrong guess, and the chain hasn't passed one.
+  prove if (old self).is_sound() {
+    @ahead.is_sound(setting, start) and identical(@root(), start)
+  }
+
+  prove if (old self).is_sound() and @ahead.first_result() is some(evaluated) {
+    evaluated.is_sound(@chain.observed) and not evaluated.is_canceled
+  }
+
+  prove if (old self).is_sound() and @ahead.first_result() is some(evaluated) {
+    @chain.is_within(evaluated)
+  }
 }
 
 fn Board.catch_up(edit self, exact: Exact?) {

@@ -226,9 +226,7 @@ pub fn Branch.prune(edit self, current: Misfit?) {
   }
 
   claim (self is :ruled_out) == (old self is :ruled_out)
-  claim if current is none or (old self).first_result() is none {
-    identical(@first_result(), (old self).first_result())
-  }
+  claim identical(@first_result()?.run, (old self).first_result()?.run)
 
   claim every setting: Setting {
     every start: State {
@@ -269,7 +267,7 @@ fn Node.decide(edit self, start: Misfit?) -> (Misfit?, Misfit?) {
   claim @ticket == old @ticket and (@result is none) == (old @result is none)
   claim @if_accepted is not :taken(_) or identical(@if_accepted, old @if_accepted)
   claim @if_rejected is not :taken(_) or identical(@if_rejected, old @if_rejected)
-  claim if start is none or old @result is none { identical(@result, old @result) }
+  claim identical(@result?.run, (old @result)?.run)
   claim every setting: Setting {
     every state: State {
       if Branch.taken(old self).is_sound(setting, state)
@@ -328,7 +326,7 @@ inline fn Node.cut_at_wrong_guess(edit self, start: Misfit?) -> Misfit? {
   claim @ticket == old @ticket and (@result is none) == (old @result is none)
   claim @if_accepted is :open or identical(@if_accepted, old @if_accepted)
   claim @if_rejected is :open or identical(@if_rejected, old @if_rejected)
-  claim if start is none { identical(@result, old @result) }
+  claim identical(@result?.run, (old @result)?.run)
   claim if @result is some(evaluated) {
     @step.index == evaluated.run.first.index + evaluated.trials.size - 1
       and identical(result, evaluated.last_start(start))

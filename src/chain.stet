@@ -39,10 +39,12 @@ pub spec fn Chain.can_settle(self, exact: Exact) -> Bool {
   @can_use(exact.trial) and exact.is_sound(@observed)
 }
 
-// Whether the next step is one that a result has a trial for.
+// Whether the next step is one that a result has a trial for, and its guesses so far were right.
 pub spec fn Chain.is_within(self, evaluated: Evaluation) -> Bool {
   i = @next.index - evaluated.run.first.index
-  0 <= i < evaluated.trials.size and identical(@next.state(), evaluated.run.state_at(i))
+  0 <= i < evaluated.trials.size
+    and identical(@next.state(), evaluated.run.state_at(i))
+    and every earlier in 0..i { evaluated.run.is_right(@observed, earlier) }
 }
 
 pub fn Chain.new(observed: Survey, plan: Plan) -> Chain {
@@ -179,6 +181,7 @@ pub fn Chain.follow(edit self, evaluated: Evaluation, exact: Exact?) -> Bool? {
 spec fn Chain.has_tried(self, evaluated: Evaluation, i: Int, verdict: Bool?) -> Bool {
   state = evaluated.run.state_at(i)
   0 <= i < evaluated.trials.size
+    and (every earlier in 0..i { evaluated.run.is_right(@observed, earlier) })
     and if verdict is some(is_accepted) {
       is_accepted == state.is_accepted(@observed)
         and identical(@next.state(), state.after(is_accepted))

@@ -166,11 +166,9 @@ pub inline fn Run.guess(self, i: Int) -> Bool { (@guesses >> i) & 1 == 1 }
 
 // Whether any of the steps before step i is guessed to be accepted.
 pub fn Run.moves_before(self, i: Int) -> Bool {
-  claim if i <= max_run {
-    result == any earlier in 0..i { @expects(earlier) }
-  }
+  claim result == any earlier in 0..i { @expects(earlier) }
 
-  @guesses.trailing_zeros() < i
+  @guesses.trailing_zeros() < min(i, max_run)
 }
 
 // Where step i starts from, if the ones before it go as guessed.
