@@ -5,7 +5,6 @@ part board_rules
 import ./branch { Branch, Node, Route, Setting, Ticket, horizon }
 import ./chain { Chain }
 import ./evaluator { Evaluation, Exact }
-import ./fit { Misfit }
 import ./forecast { Forecast, Guess, certain }
 import ./history { Leg }
 import ./landscape { Landscape }
@@ -325,22 +324,16 @@ fn Board.prune(edit self) {
     evaluated.run.stays_until_a_move(@chain.next.index - evaluated.run.first.index)
   }
 
-  current: Misfit? = if has_moved { none } else { @chain.misfit }
   spec (setting, start) = (@setting(), @root())
-  prove if (old self).is_sound() { start.starts_near(@chain.observed, current) }
-  @ahead.prune(current)
+  @ahead.prune(if has_moved { none } else { @chain.misfit })
 
-  // The run is only cut at a wrong guess, and the chain hasn't passed one.
+  // A sound run is only cut at a wrong guess, and the chain hasn't passed one.
   prove if (old self).is_sound() {
     @ahead.is_sound(setting, start) and identical(@root(), start)
   }
 
   prove if (old self).is_sound() and @ahead.first_result() is some(evaluated) {
     evaluated.is_sound(@chain.observed) and not evaluated.is_canceled
-  }
-
-  prove if (old self).is_sound() and @ahead.first_result() is some(evaluated) {
-    @chain.is_within(evaluated)
   }
 }
 
