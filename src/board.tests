@@ -275,3 +275,35 @@ test "while the chain is in doubt, a later step that's decided still loses its o
     expect verdict is not none and board.is_wanted(next.ticket) == (verdict == is_accepted)
   }
 }
+
+// Takes the chain to step `end` with four workers that all go at one pace, so that only wrong
+// guesses waste anything. Returns how many jobs they did.
+fn Board.run_in_turns(edit self, observed: Survey, edit running: Deque<Job>, end: Size) -> Int {
+  var evaluator = Evaluator(observed), jobs = 0
+  while @chain.next.index < end {
+    while running.size < 4 and @next_task(false) is some(task) {
+      match task {
+        :evaluate(job) => running.push_back(job)
+        :chart(depths) => @set_landscape(evaluator.landscape_at(observed, depths))
+        else => panic("no step is in doubt")
+      }
+    }
+
+    job = running.pop_front() else panic("the chain's next step is with a worker")
+    @finish(job.ticket, job.done(observed, edit evaluator))
+    jobs += 1
+  }
+
+  jobs
+}
+
+test "once the chain has settled, jobs are long and few evaluations are wasted" {
+  set_time_limit(120s)
+  observed = survey.parse(example.text(100, 1))
+  var board = Board(Chain(observed, Plan { seed: 1, burn_in: 1000 }), 10_000, 64, 10_000)
+  var running = Deque<Job>()
+  _ = board.run_in_turns(observed, edit running, 5000)
+  before = board.work.started
+  jobs = board.run_in_turns(observed, edit running, 10_000)
+  expect jobs < 500 and board.work.started - before < 5500
+}

@@ -36,3 +36,19 @@ test "it avoids a third of the mistakes that always guessing a rejection makes" 
 
   expect wrong < accepted * 2 / 3
 }
+
+test "with a landscape, the likelier outcome is nearly always the one that happens" {
+  observed = survey.parse(example.text(100, 1))
+  var chain = Chain(observed, step.Plan { seed: 1, burn_in: 1000 }), forecast = Forecast()
+  var evaluator = Evaluator(observed), wrong = 0
+  _ = chain.walk(observed, edit evaluator, 1000)
+  forecast.set_landscape(evaluator.landscape_at(observed, chain.next.depths))
+  forecast.score(100, false, 1.0)
+  for _ in 0..1000 {
+    acceptance = forecast.guess(chain.next, 1).acceptance
+    is_accepted = not chain.walk(observed, edit evaluator, 1).moves.is_empty()
+    wrong += Int((acceptance > certain / 2) != is_accepted)
+  }
+
+  expect wrong < 20
+}
