@@ -28,6 +28,9 @@ fn compare_threads(observed: Survey, plan: Plan, steps: Size, threads: Few, leg:
   expect text.starts_with(reference.lines(expected) + "# layer 1")
   expect text.contains("# accepted: {accepted} of {steps} ")
   expect text.count("({steps} used, ") == 1 and not text.contains(" -")
+  if Jobs.work_done.calls.last()?.result is some(work) {
+    expect text.contains("{work.started} ({steps} used, {work.finished - steps} discarded, ")
+  }
 }
 
 test "threads that run at the same time give the plain chain" (seed: u64, threads: Few, leg: Few) {
@@ -39,6 +42,12 @@ test "so they do when steps are in doubt" {
   set_time_limit(120s)
   observed = survey.parse(reference.crust + reference.outliers)
   compare_threads(observed, Plan { seed: each(0, 1, 2), burn_in: 30 }, 90, 3, 7)
+}
+
+test "so they do when a doubt about the last step is all that the others are waiting for" {
+  observed = survey.parse(reference.crust + reference.outliers)
+  compare_threads(observed, Plan { seed: 123, burn_in: 0 }, 1, each(2, 3), 7)
+  expect Jobs.settle.calls.size == 1
 }
 
 test "so they do when a cancel can come in the middle of an evaluation" (seed: u64) {

@@ -29,11 +29,23 @@ same_chain "2 4 7 32" tiny --seed 5 -n 3000
 same_chain "2 4 7 32" survey --seed 6 -n 300 --burn-in 300
 same_chain 256 survey --seed 7 -n 20 --burn-in 20
 
+# Output that can't be written is reported, whether that's the heading or the summary.
+for options in "-j 1" "-j 4" "-j 1 -q" "-j 4 -q"; do
+  status=0
+  "$PROGRAM" sample tiny $options >&- 2> errors || status=$?
+  test $status = 3
+  grep -q 'output was lost' errors
+done
+
 # With slow evaluations, some are canceled partway. Two layers of one speed rule out sketches.
 "$PROGRAM" example --arrivals 1000000 > sketchable
 sed 's/^layer 9 /layer 7.8 /' sketchable > large
 "$PROGRAM" sample large -q -n 30 --burn-in 0 -j 4 > out
 grep -Eq ' [1-9][0-9]* canceled' out
+
+# Without -j there's a thread for each core, so some guesses are wasted.
+STET_CORES=4 "$PROGRAM" sample large -q -n 30 --burn-in 0 > out
+grep -q 'useful steps per evaluation: 0' out
 
 # At that size, sketches still give what tracing every ray gave.
 "$PROGRAM" sample sketchable -n 300 --burn-in 0 -j 4 > out
