@@ -19,6 +19,21 @@ test "a sketch's misfit is within its error of the one from tracing every ray" (
   }
 }
 
+// Errors can't average out then, so this comes nearest to the bound.
+test "so it is when one arrival outweighs all the rest" (seed: u64) {
+  observed = generated.any_survey(seed, 300)
+  var rng = random.new(seed), arrivals = copy observed.arrivals
+  arrivals[rng.below(arrivals.size)].sigma /= 1e4
+  var sketch = Sketch.of(observed.planet.shells(observed.first_depths), arrivals) else return
+  for _ in 0..4 {
+    shells = observed.planet.shells(generated.nearby(edit rng, observed))
+    found = sketch.misfit(shells) else continue
+    traced = fit.trace_all(arrivals, shells, _ => fit.anywhere, () => true)
+    expect traced is some(exact) and (found.value - exact).abs() <= found.error
+    expect fit.trace_all(arrivals, shells, shell => sketch.stretch(shell), () => true) == traced
+  }
+}
+
 // A bound from only a curve's last two terms was too small for these.
 test "the bound holds under thick layers that are nearly as fast" {
   observed = generated.any_survey(each(14528, 56086, 59790), 30)
