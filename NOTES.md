@@ -7,6 +7,15 @@
 - SPEC.md doesn't define "useful steps per evaluation". Here it's the chain's steps, burn-in
   included, divided by every evaluation that was handed out, even one that was canceled early or
   before it began. One thread scores exactly 1.
+- Should the summary warn when the chain hasn't settled? It's just the samples' mean and spread, so
+  it can look sure and be wrong. Give the example first guesses of 500 and 1500 km for its top two
+  layers, and seed 3 gets stuck at 194.4 +/- 0.6 km for a layer of 50 km, which a longer burn-in
+  doesn't cure. A warning could come from a misfit that's far above half the number of arrivals, or
+  from two halves of the samples that disagree.
+- Should `--threads` be capped at the number of cores? It's taken at its word, and README.md says
+  what that can cost. A cap would never change the samples.
+- Should the summary have more places when the spread is under a meter? It always has three, so such
+  a spread is printed as 0.000 km.
 
 ## Rules that must always hold
 1. For a given seed, I get exactly the chain that one thread produces, however many threads run and

@@ -27,8 +27,11 @@ Each layer has its mean and standard deviation. A discarded evaluation finished 
 and a canceled one was handed out but never finished. Only the last two lines vary from run to run.
 
 `sample` takes `--samples`, `--burn-in`, `--seed`, `--threads` and `--quiet`, which `sample --help`
-explains. It exits with 1 for a bad survey, 2 for a bad option or an unreadable file, and 3 if output
-was lost.
+explains. It exits with 1 for a bad survey, 2 for a bad option or an unreadable file, 3 if output was
+lost, and 141 if its reader went away.
+
+Nothing checks that the chain has settled. A poor first guess can leave it stuck far from the truth,
+and a short run can give too small a spread, so compare a few seeds before you trust the layers.
 
 ## The survey
 It comes from a file or standard input. Speeds are in km/s, and can't fall with depth.
@@ -60,7 +63,11 @@ The misfit is defined by tracing a ray to every station, but that's seldom neede
 Sketches don't help if two neighboring layers have nearly the same speed, if the data leave the
 layers so loose that they keep jumping by more than a few kilometers, or if the sigmas are tiny.
 Every ray is then traced, which takes 15 µs for 200 arrivals. With only a handful of arrivals, one
-thread is quicker. More threads than cores slow it down.
+thread is quicker.
+
+More threads than cores slow it down, and far more can all but stop it. On four cores, a run that
+takes 0.08 s on 4 threads takes 0.3 s on 16, 1.6 s on 64 and 75 s on 256. It hasn't been timed on
+more than four cores.
 
 ## What's proved and what's tested
 The proofs compare the program with the *plain chain* (`plain.stet`): one thread's Metropolis loop,
@@ -108,12 +115,13 @@ time, that waiting threads wake, and so that a run ends, is only tested.
 - Each leg that reaches the printer begins where the last one ended.
 - A job's result is only used if it starts from the chain's own step and layers, and each step is
   decided by an evaluation of the very depth that it proposes.
+- Exact misfits decide a step that was in doubt.
 - A job reports only once, and a result that a cancel cut short is never used.
 - Indexes and integer arithmetic, where the compiler couldn't prove them safe.
 
 **Only tested**
 - A sketch's misfit is within its error of the traced one. That error is an estimate, and not a
-  theorem. In 5.6 million random evaluations, the true error reached 0.94 of it.
+  theorem. In 85 million random evaluations, the true error reached 0.997 of it.
 - Tracing in vector lanes gives the same bits as the plain loop, even when it leaves out shells that
   a sketch says can't be first.
 - The whole command gives a plain Metropolis loop's output, on simulated threads and real ones. That
@@ -121,6 +129,9 @@ time, that waiting threads wake, and so that a run ends, is only tested.
   legs and lines along, and the heading. The loop compares luck with the likelihood ratio itself.
 - The digits are those that `to_fixed` gives.
 - The summary's text, its means and spreads, and its counts of evaluations.
-- The estimated chances beat always guessing a rejection.
+- The estimated chances beat always guessing a rejection, and a landscape's waste few evaluations.
+- Every thread stops once output is lost.
 - The samples have the mean and spread that integrating the posterior gives.
 - Travel times agree with the textbook formulas, and with a search for the quickest path.
+
+How much the threads speed it up is neither proved nor tested, and is only timed by hand.
