@@ -1,5 +1,6 @@
 // These tests run the real main on a simulated machine.
 import server/scenarios { CommandResult, run_command, start_command }
+import ./example
 import ./reference
 
 fn with_tool(scene: fn()) {
@@ -37,6 +38,63 @@ test "it prints the plain chain's samples after the burn-in, and their summary" 
     threaded = run_command("{command} -j 3 blind")
     expect threaded.exit_code == 0
       and threaded.stdout.starts_with("{lines}{summary}# evaluations: ")
+  })
+}
+
+// What one thread prints last.
+fn none_wasted(steps: Size) -> Text {
+  "# evaluations: {steps} ({steps} used, 0 discarded, 0 canceled)\n"
+    + "# useful steps per evaluation: 1.000\n"
+}
+
+test "the summary warns of a chain that a poor first guess left stuck" with scenarios {
+  set_time_limit(120s)
+  poor = example.text(200, 1).replace("5.5 70\n", "5.5 500\n").replace("7.8 550\n", "7.8 1500\n")
+  stdout = "# layer 1: 197.990 +/- 0.621 km\n# layer 2: 0.029 +/- 0.028 km\n"
+    + "# layer 3: 1303.626 +/- 2.876 km\n# accepted: 3386 of 10000 (33.9%)\n"
+    + reference.warning("29830.0013", "150.0000")
+    + none_wasted(12_000)
+  with_tool(() => {
+    expect run_command("sample --seed 3 -q -j 1", input: poor) == CommandResult { stdout }
+  })
+}
+
+test "it warns of a burn-in that's too short, though the chain settles later" with scenarios {
+  set_time_limit(120s)
+  stdout = "# layer 1: 50.282 +/- 1.623 km\n# layer 2: 599.288 +/- 8.228 km\n"
+    + "# layer 3: 848.903 +/- 11.700 km\n# accepted: 102 of 3000 (3.4%)\n"
+    + reference.warning("2692.6871", "150.0000")
+    + none_wasted(3000)
+  with_tool(() => {
+    expect run_command("sample --burn-in 0 -n 3000 -q -j 1", input: example.text(200, 1))
+      == CommandResult { stdout }
+  })
+}
+
+test "it warns when the samples are printed too" with scenarios {
+  input = "radius 3390\nlayer 5.5 70\ncore 7.8\n"
+    + "arrival 20 162.1 0.5\narrival 40 300 0.5\narrival 60 450 0.5\n"
+  stdout = "# step accepted misfit layer1_km\n"
+    + "6 1 226.3725 62.003914\n7 0 226.3725 62.003914\n8 0 226.3725 62.003914\n"
+    + "# layer 1: 62.004 +/- 0.000 km\n# accepted: 1 of 3 (33.3%)\n"
+    + reference.warning("226.3725", "7.6237")
+    + none_wasted(8)
+  with_tool(() => {
+    expect run_command("sample --burn-in 5 -n 3 -j 1", input: input) == CommandResult { stdout }
+  })
+}
+
+test "a misfit at the limit gives no warning, and one that's a hair over does" with scenarios {
+  over = reference.warning("14.0000", "14.0000")
+  (last_time, warning) = each(("0", ""), ("0.001", over[..]))
+  var input = "radius 1000\nlayer 5 100\ncore 8\n"
+  for time in ["4", "2", "2", "2", "0", "0", "0", last_time] { input.add("arrival 0 {time} 1\n") }
+  stdout = "# step accepted misfit layer1_km\n1 1 14.0000 100.408732\n2 1 14.0000 106.757043\n"
+    + "# layer 1: 103.583 +/- 3.174 km\n# accepted: 2 of 2 (100.0%)\n"
+    + warning
+    + none_wasted(2)
+  with_tool(() => {
+    expect run_command("sample --burn-in 0 -n 2 -j 1", input: input) == CommandResult { stdout }
   })
 }
 

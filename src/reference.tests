@@ -44,6 +44,11 @@ pub fn lines(all: [Sample]) -> Text {
   out
 }
 
+pub fn warning(misfit: Str, limit: Str) -> Text {
+  "# warning: the first sample's misfit is {misfit}, over the limit of {limit}. "
+    + "The chain may not have settled, or the sigmas may be too small.\n"
+}
+
 // Whether these are just the accepted steps among the samples, with their misfits to within the
 // errors given.
 pub fn matches(moves: [Move], expected: [Sample]) -> Bool {
