@@ -44,6 +44,17 @@ pub fn lines(all: [Sample]) -> Text {
   out
 }
 
+pub fn limit(observed: Survey) -> F64 {
+  arrivals = F64(observed.arrivals.size)
+  arrivals / 2.0 + 5.0 * (arrivals / 2.0).sqrt()
+}
+
+// The summary's warning, if any, given the first sample after the burn-in.
+pub fn warning_for(observed: Survey, first: Sample) -> Text {
+  if first.misfit <= limit(observed) { return "" }
+  warning(first.misfit.to_fixed(4), limit(observed).to_fixed(4))
+}
+
 pub fn warning(misfit: Str, limit: Str) -> Text {
   "# warning: the first sample's misfit is {misfit}, over the limit of {limit}. "
     + "The chain may not have settled, or the sigmas may be too small.\n"

@@ -1,4 +1,5 @@
 import ./example
+import ./generated
 import ./reference
 import ./step { Plan }
 
@@ -59,6 +60,49 @@ test "so they do when a cancel can come in the middle of an evaluation" (seed: u
 test "so they do once wrong guesses have called for a landscape" {
   set_time_limit(120s)
   compare_threads(survey.parse(example.text(10, 1)), Plan { seed: 1, burn_in: 300 }, 600, 6, 64)
+}
+
+// Expects the plain chain's warning, or none, between the accepted steps and the evaluations.
+fn compare_warning(observed: Survey, plan: Plan, threads: Few, leg: Size, is_quiet: Bool) {
+  start = Chain(observed, plan)
+  printer = Printer(start.next.depths, start.misfit, plan.burn_in, is_quiet)
+  text = with Output = Written {} {
+    run(observed, start, plan.burn_in + 8, threads, printer, leg, more => Output.add(more))
+    Output.text()
+  }
+
+  first = reference.samples(observed, plan.seed, plan.burn_in, plan.burn_in + 1)[plan.burn_in]
+  warning = reference.warning_for(observed, first)
+  expect text.contains("%)\n{warning}# evaluations: ")
+  expect text.count("warning") == Int(not warning.is_empty())
+}
+
+type BurnIn = Int where 0 <= it <= 30
+
+test "on any survey, it warns just when the first sample's traced misfit is over the limit" (
+  seed: u64,
+  burn_in: BurnIn,
+  threads: Few,
+  leg: Few,
+  is_quiet: Bool,
+) {
+  compare_warning(generated.any_survey(seed, 20), Plan { seed, burn_in }, threads, leg, is_quiet)
+}
+
+test "so it does when that misfit is too near the limit for a sketch to tell" (
+  seed: u64,
+  threads: Few,
+  is_quiet: Bool,
+  is_over: Bool,
+) {
+  text = example.text(20, seed)
+  observed = survey.parse(text)
+
+  // A misfit falls with the square of the sigmas, so these put the first sample's beside the limit.
+  misfit = reference.samples(observed, seed, 0, 1)[0].misfit
+  target = reference.limit(observed) * if is_over { 1.0 + 1e-13 } else { 1.0 - 1e-13 }
+  scaled = survey.parse(text.replace(" 0.5\n", " {0.5 * (misfit / target).sqrt()}\n"))
+  compare_warning(scaled, Plan { seed, burn_in: 0 }, threads, 3, is_quiet)
 }
 
 type DiskFull {}
