@@ -7,11 +7,6 @@
 - SPEC.md doesn't define "useful steps per evaluation". Here it's the chain's steps, burn-in
   included, divided by every evaluation that was handed out, even one that was canceled early or
   before it began. One thread scores exactly 1.
-- Should the summary warn when the chain hasn't settled? It's just the samples' mean and spread, so
-  it can look sure and be wrong. Give the example first guesses of 500 and 1500 km for its top two
-  layers, and seed 3 gets stuck at 194.4 +/- 0.6 km for a layer of 50 km, which a longer burn-in
-  doesn't cure. A warning could come from a misfit that's far above half the number of arrivals, or
-  from two halves of the samples that disagree.
 - Should `--threads` be capped at the number of cores? It's taken at its word, and README.md says
   what that can cost. A cap would never change the samples.
 - Should the summary have more places when the spread is under a meter? It always has three, so such
@@ -28,6 +23,8 @@
    core.
 6. The estimates are those of a true Metropolis chain, against the quickest path through the layers.
 7. No shortcut shows: every decision and every printed digit is the one that tracing every ray gives.
+8. The warning appears exactly when the first sample's misfit, as tracing every ray gives it, is
+   over the limit, on any number of threads and with or without `--quiet`.
 
 ## Other rules
 - A step moves the base of one layer by a uniform amount, so the layer below gives or takes the
@@ -35,7 +32,9 @@
 - A step is accepted if the misfit rises by less than -ln(luck), so an exact tie is rejected.
 - The burn-in tunes how far each base moves, toward accepting one proposal in three, and then that's
   fixed. So changing `--burn-in` changes the chain, while raising `--samples` only extends it.
-- The layers and the acceptance count leave out the burn-in. Nothing checks that it was long enough.
+- The layers and the acceptance count leave out the burn-in.
+- The warning's misfit and limit are compared before they're rounded to four places, so the two may
+  be printed alike. A misfit that equals the limit gives no warning.
 - Proposing an impossible planet counts as a step and an evaluation, and is rejected. Evaluating the
   first guess counts as neither.
 - A job is a run of up to 64 steps along one branch. It ends at the first step that the forecast
@@ -46,7 +45,7 @@
 - Samples are printed 1,024 steps at a time, by the first thread, between its jobs. If that falls
   4,096 steps behind, no more jobs are handed out until it catches up.
 - Predicting a step isn't an evaluation, and nor is making a sketch or a landscape, or tracing a
-  misfit again to settle a doubt. None of those is canceled.
+  misfit again to settle a doubt or the warning. None of those is canceled.
 - A worker notices a cancel within 1,024 traced arrivals, or about 60 µs of sketched steps.
 - If output is lost, each thread finishes the job that it has, and the command ends.
 - A radius, speed, thickness or sigma is from 1e-9 to 1e9, and a time is within 1e9 s of 0, so that

@@ -30,8 +30,15 @@ and a canceled one was handed out but never finished. Only the last two lines va
 explains. It exits with 1 for a bad survey, 2 for a bad option or an unreadable file, 3 if output was
 lost, and 141 if its reader went away.
 
-Nothing checks that the chain has settled. A poor first guess can leave it stuck far from the truth,
-and a short run can give too small a spread, so compare a few seeds before you trust the layers.
+A poor first guess can leave the chain stuck far from the truth. With N arrivals, the right layers
+have a misfit of about N/2, and the limit is N/2 + 5 × sqrt(N/2). If the misfit of the first sample
+after the burn-in is over the limit, this line follows `# accepted:`, and the exit code is still 0:
+
+    # warning: the first sample's misfit is 29830.0013, over the limit of 150.0000. The chain may not have settled, or the sigmas may be too small.
+
+No rule can tell for sure that a chain has settled. One that's stuck where the fit is nearly as
+good, or a run that's too short, can still pass in silence, so compare a few seeds before you trust
+the layers.
 
 ## The survey
 It comes from a file or standard input. Speeds are in km/s, and can't fall with depth.
@@ -56,7 +63,7 @@ These are for a machine with four cores and AVX-512, with every sample printed t
 The misfit is defined by tracing a ray to every station, but that's seldom needed:
 - **A sketch** (`sketch.stet`) fits polynomials to a few rays, and gives the misfit with a bound on
   its error, in under a microsecond on these surveys. Every ray is traced (`tracing.stet`) only when
-  16 times that error could change a decision, or twice that error a printed digit.
+  16 times that error could change a decision or the warning, or twice that error a printed digit.
 - **A landscape** (`landscape.stet`) is a rougher model that predicts the decisions, so a worker
   can take up to 64 steps of a branch at once. Each of those is still evaluated.
 

@@ -9,7 +9,8 @@ fn with_tool(scene: fn()) {
 
 test "it prints the plain chain's samples after the burn-in, and their summary" with scenarios {
   // These samples straddle the end of a leg.
-  kept = reference.samples(survey.parse(reference.blind), 7, 2040, 2060).split_off(2040)
+  observed = survey.parse(reference.blind)
+  kept = reference.samples(observed, 7, 2040, 2060).split_off(2040)
   var lines = "# step accepted misfit layer1_km layer2_km\n", summary = ""
   var columns: List<List<F64>> = [[], []]
   for i, row in kept {
@@ -28,8 +29,8 @@ test "it prints the plain chain's samples after the burn-in, and their summary" 
 
   accepted = kept.count(row => row.is_accepted)
   summary.add("# accepted: {accepted} of 20 ({accepted * 5}.0%)\n")
-  alone = "# evaluations: 2060 (2060 used, 0 discarded, 0 canceled)\n"
-    + "# useful steps per evaluation: 1.000\n"
+  summary.add(reference.warning_for(observed, kept[0]))
+  alone = none_wasted(2060)
   command = "sample --seed 7 --burn-in 2040 -n 20"
   with_tool(() => {
     expect run_command("{command} -j 1 blind") == CommandResult { stdout: lines + summary + alone }

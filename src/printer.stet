@@ -8,12 +8,14 @@ import ./lines
 import ./plain
 import ./report
 import ./survey { Survey }
+import ./warning
 
 pub type Printer {
   found: Estimate,
   burn_in: Size,
   is_quiet: Bool,
   buffer: List<u8> = [],
+  first_kept: (List<F64>, Misfit)? = none,  // the first sample after the burn-in
 
   // Where the chain stands after `steps` steps.
   steps: Size = 0,
@@ -141,8 +143,11 @@ fn Printer.print(edit self, observed: Survey, edit evaluator: Evaluator, leg: Le
   @buffer = out
 }
 
-pub fn Printer.summary(self, work: Work) -> Text {
-  report.layers(@found) + report.efficiency(@steps, work)
+pub fn Printer.summary(self, observed: Survey, work: Work) -> Text {
+  (depths, misfit) = @first_kept else panic("a run has at least one sample")
+  var out = report.layers(@found)
+  if warning.about(observed, depths, misfit) is some(found) { out.add(report.poor_fit(found)) }
+  out + report.efficiency(@steps, work)
 }
 
 // Repeats the layers until `end` steps have been taken. Only the first can be an acceptance.
@@ -158,7 +163,7 @@ inline fn Printer.stay(
   spec is_in_step = (old self).has_counted(samples)
     and history.stays(samples, old @steps, end, is_new)
     and (old self).stands_at(samples[old @steps + Int(is_new)])
-  claim identical(self, Printer { ..old self, steps: end, found: @found })
+  claim identical(self, Printer { ..old self, steps: end, found: @found, first_kept: @first_kept })
   claim if is_in_step { @has_followed(samples) }
   claim if @is_quiet { out == old out }
   claim if is_in_step and not @is_quiet and is_sharp_right(observed) {
@@ -169,6 +174,7 @@ inline fn Printer.stay(
   is_accepted = is_new and first == @steps
   @steps = end
   if end <= first { return }
+  if first == @burn_in { @first_kept = (@depths, @misfit) }
 
   for index in first..end {
     invariant if is_in_step {

@@ -1,6 +1,7 @@
 // The output. Every line but a sample begins with #, so a plotting tool can read it as it is.
 import ./board { Work }
 import ./estimate { Estimate }
+import ./warning { Warning }
 
 pub fn heading(layers: Size) -> Text {
   columns = List.filled_by(layers, i => "layer{i + 1}_km")
@@ -15,6 +16,12 @@ pub fn layers(found: Estimate) -> Text {
 
   percent = 100.0 * F64(found.accepted) / F64(found.samples)
   out + "# accepted: {found.accepted} of {found.samples} ({percent.to_fixed(1)}%)\n"
+}
+
+pub fn poor_fit(found: Warning) -> Text {
+  "# warning: the first sample's misfit is {found.misfit.to_fixed(4)}, "
+    + "over the limit of {found.limit.to_fixed(4)}. "
+    + "The chain may not have settled, or the sigmas may be too small.\n"
 }
 
 // These are the only lines that depend on the threads, or on their timing.

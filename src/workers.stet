@@ -36,7 +36,7 @@ pub fn run<E: Copy>(
       write(printer.lines_for(observed, edit evaluator, walked))
     }
 
-    write(printer.summary(Work { started: steps, finished: steps }))
+    write(printer.summary(observed, Work { started: steps, finished: steps }))
     return
   }
 
@@ -45,7 +45,7 @@ pub fn run<E: Copy>(
       var evaluator = Evaluator(observed), printer = copy blank
       while work(observed, edit evaluator, thread == 0) is some(settled) {
         write(printer.lines_for(observed, edit evaluator, settled))
-        if settled.end == steps { write(printer.summary(Jobs.work_done())) }
+        if settled.end == steps { write(printer.summary(observed, Jobs.work_done())) }
       }
     })
   }

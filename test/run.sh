@@ -49,4 +49,5 @@ grep -q 'useful steps per evaluation: 0' out
 
 # At that size, sketches still give what tracing every ray gave.
 "$PROGRAM" sample sketchable -n 300 --burn-in 0 -j 4 > out
-test "$(grep -v evaluation out | cksum)" = "2600497856 15155"
+test "$(grep -v -e evaluation -e warning out | cksum)" = "2600497856 15155"
+grep -q "^# warning: .* is 13187765.1539, over the limit of 503535.5339\. " out
