@@ -89,6 +89,8 @@ and within 16 times its stated error of the traced one. That is only tested.
 - A verdict from rough misfits is the one that the Metropolis rule gives for the exact ones: accept
   if the misfit rises by less than -ln(luck).
 - Every sample is a possible planet.
+- The summary makes a warning just when the plain chain's first sample after the burn-in has a traced
+  misfit over the limit, with or without `--quiet`. The line's words and place are only tested.
 - A job that the plain chain is going to reach is never canceled.
 - The board can't get stuck. The thread that prints only waits while a job or a doubt on the chain's
   next step is with a worker. That job's result moves the chain on or raises a doubt, and a doubt's

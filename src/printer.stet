@@ -7,6 +7,7 @@ import ./history { Leg, Sample }
 import ./lines
 import ./plain
 import ./report
+import ./step { Plan }
 import ./survey { Survey }
 import ./warning
 
@@ -29,6 +30,13 @@ spec fn Printer.has_counted(self, samples: [Sample]) -> Bool {
     and @found.samples == max(@steps - @burn_in, 0)
     and @found.accepted == acceptances(samples, @burn_in, @steps)
     and every i, depths in @found.added { identical(depths, samples[@burn_in + i + 1].depths) }
+    and (@steps <= @burn_in or @has_kept(samples[@burn_in + 1]))
+}
+
+spec fn Printer.has_kept(self, first: Sample) -> Bool {
+  @first_kept is some((depths, misfit))
+    and identical(depths, first.depths)
+    and identical(misfit, first.misfit)
 }
 
 // How many of the steps from `begin` up to `end` were accepted.
@@ -144,6 +152,18 @@ fn Printer.print(edit self, observed: Survey, edit evaluator: Evaluator, leg: Le
 }
 
 pub fn Printer.summary(self, observed: Survey, work: Work) -> Text {
+  // It warns just when the plain chain's first sample after the burn-in is over the limit.
+  claim every samples: List<Sample> {
+    every plan: Plan {
+      if @steps > @burn_in
+          and @has_followed(samples)
+          and samples[@burn_in + 1].is_plain(observed, plan, @burn_in + 1) {
+        (report.poor_fit called)
+          == warning.is_due(observed, plain.state_at(observed, plan, @burn_in + 1).depths)
+      }
+    }
+  }
+
   (depths, misfit) = @first_kept else panic("a run has at least one sample")
   var out = report.layers(@found)
   if warning.about(observed, depths, misfit) is some(found) { out.add(report.poor_fit(found)) }
