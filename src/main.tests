@@ -107,6 +107,29 @@ test "the example is a survey that can be sampled" with scenarios {
   })
 }
 
+const from_spreadsheet =
+  "radius 3390\nlayer 5.5 50\ncore 7.8\n" + "arrival 20 162.1 0.5\narrival 60 441.3 0.5\n"
+
+test "a byte-order mark at the start of a file or of standard input is skipped" with scenarios {
+  marked = "\u{feff}# From a spreadsheet\n{from_spreadsheet}"
+  stdout = "# step accepted misfit layer1_km\n"
+    + "2001 1 3.4657 45.912761\n2002 0 3.4657 45.912761\n2003 1 3.2265 49.136387\n"
+    + "# layer 1: 46.987 +/- 1.520 km\n# accepted: 2 of 3 (66.7%)\n"
+    + none_wasted(2003)
+  with_tool(() => {
+    scenarios.write_file("marked", marked)
+    expect run_command("sample -n 3 -j 1", input: marked) == CommandResult { stdout }
+    expect run_command("sample -n 3 -j 1 marked") == CommandResult { stdout }
+  })
+}
+
+test "a byte-order mark on a later line is refused" with scenarios {
+  with_tool(() => {
+    refused = run_command("sample -j 1", input: "# From a spreadsheet\n\u{feff}{from_spreadsheet}")
+    expect refused.exit_code == 1 and refused.stdout == "" and refused.stderr.contains("line 2")
+  })
+}
+
 test "bad input is refused before anything is printed" with scenarios {
   with_tool(() => {
     expect run_command("sample", input: "radius 9\nlayer 4 thick")
