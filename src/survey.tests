@@ -44,3 +44,37 @@ test "a number has to be finite" {
   line = each("radius {word}", "arrival {word} 1 1", "arrival 1 {word} 1")
   expect parse(line) fails Invalid { line: some(1), .. }
 }
+
+const mark = "\u{feff}"
+const moon = ["radius 1000", "layer 4 30", "core 5", "arrival 180 300 2"]
+const extra_lines = ["", "# A moon", " layer 4 70", "arrival 0 1 1 # near", "radius 9", "mantle"]
+
+type Place = Int where 0 <= it <= 4
+type Extra = Int where 0 <= it <= 5
+type Extras = List<(Place, Extra)> where it.size <= 3
+
+test "however an editor saves a survey, it's read or refused alike" (
+  extras: Extras,
+  has_mark: Bool,
+  has_returns: Bool,
+  has_last_break: Bool,
+) {
+  var lines = moon.map(line => line[..])
+  for (place, extra) in extras { lines.insert(place, extra_lines[extra]) }
+  typed = lines.join("\n")
+
+  line_break = if has_returns { "\r\n" } else { "\n" }
+  var saved = lines.join(line_break)
+  if has_mark { saved.insert(0, mark) }
+  if has_last_break { saved.add(line_break) }
+
+  expect refusal(saved) == refusal(typed)
+  if refusal(typed) is none { expect parse(saved) == parse(typed) }
+}
+
+test "only one mark is skipped, and only at the very start" {
+  text = each("", mark) + moon.join("\n")
+  at = each(1..text.size + 1)
+  before = text.slice(0, at) else return  // That's inside the first mark.
+  expect refusal(before + mark + text[at..]) is some((_, line)) and line == before.count("\n") + 1
+}
