@@ -41,7 +41,8 @@ good, or a run that's too short, can still pass in silence, so compare a few see
 the layers.
 
 ## The survey
-It comes from a file or standard input. Speeds are in km/s, and can't fall with depth.
+It comes from a file or standard input, and may begin with one UTF-8 byte-order mark. Speeds are in
+km/s, and can't fall with depth.
 
     radius 3390             # km
     layer 5.5 70            # speed, and a first guess at the thickness in km, from the top down

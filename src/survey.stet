@@ -47,7 +47,11 @@ type Draft {
   arrivals: List<Arrival> = [],
 }
 
-pub fn parse(text: [u8]) -> Survey {
+// Spreadsheets begin a file with this, and editors don't show it.
+const byte_order_mark = "\u{feff}"
+
+pub fn parse(saved: [u8]) -> Survey {
+  text = saved.strip_prefix(byte_order_mark) else saved
   var draft = Draft {}, line_number = 0
   for line in text.split('\n') {
     line_number += 1
