@@ -105,6 +105,26 @@ test "so it does when that misfit is too near the limit for a sketch to tell" (
   compare_warning(scaled, Plan { seed, burn_in: 0 }, threads, 3, is_quiet)
 }
 
+// Takes 10,000 steps on the example. A test's threads take turns in one fixed order, so the calls
+// that they make are the same however busy the machine is.
+fn run_example(threads: Few) {
+  observed = survey.parse(example.text(200, 1))
+  start = Chain(observed, Plan { seed: 1, burn_in: 2000 })
+  printer = Printer(start.next.depths, start.misfit, 2000, true)
+  run(observed, start, 10_000, threads, printer, _ => {})
+}
+
+test "once the chain has settled, threads get long jobs and waste few evaluations" {
+  set_time_limit(120s)
+  run_example(each(2, 4, 6))
+
+  // These are the jobs for the last 5,000 steps.
+  runs =
+    Jobs.finish.calls.map(call => call.args.evaluated.run).filter(run => run.first.index >= 5000)
+  expect runs.size < 500
+  expect 5000.0 / F64(runs.sum(run => run.steps)) > 0.8
+}
+
 type DiskFull {}
 
 // Fails a write once `room` have succeeded, and returns how many jobs were done after that. It
