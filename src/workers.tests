@@ -125,6 +125,22 @@ test "once the chain has settled, threads get long jobs and waste few evaluation
   expect 5000.0 / F64(runs.sum(run => run.steps)) > 0.8
 }
 
+test "nearly every thread has a job at any time" {
+  set_time_limit(120s)
+  threads = each(2, 4, 6)
+  run_example(threads)
+
+  // Each time that a job is handed out, this counts those that have yet to report.
+  handouts = Jobs.next_task.calls.filter(call => call.result is some(some(:evaluate(_))))
+  reports = Jobs.finish.calls
+  var busy = 0
+  for earlier, handout in handouts {
+    busy += earlier + 1 - reports.partition_point(call => call.start_index < handout.start_index)
+  }
+
+  expect F64(busy) / F64(handouts.size) > 0.8 * F64(threads)
+}
+
 type DiskFull {}
 
 // Fails a write once `room` have succeeded, and returns how many jobs were done after that. It
