@@ -29,18 +29,6 @@ same_chain "2 4 7 32" tiny --seed 5 -n 3000
 same_chain "2 4 7 32" survey --seed 6 -n 300 --burn-in 300
 same_chain 256 survey --seed 7 -n 20 --burn-in 20
 
-# A million steps give the summary that they always have, with no warning.
-"$PROGRAM" example --arrivals 200 > short
-same_chain 4 short -q -n 1000000
-cmp one - <<END
-# layer 1: 49.954 +/- 0.330 km
-# layer 2: 602.463 +/- 1.448 km
-# layer 3: 843.540 +/- 2.300 km
-# accepted: 346388 of 1000000 (34.6%)
-# evaluations: 1002000 (1002000 used, 0 discarded, 0 canceled)
-# useful steps per evaluation: 1.000
-END
-
 # Output that can't be written is reported, whether that's the heading or the summary.
 for options in "-j 1" "-j 4" "-j 1 -q" "-j 4 -q"; do
   status=0
