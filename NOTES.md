@@ -1,16 +1,7 @@
 # Notes
 
 ## Open questions
-- SPEC.md doesn't say which travel time model to use. This one is a round planet of layers whose
-  speeds are known and never fall with depth, with quakes and stations at the surface. So it has no
-  liquid core and no shadow zone. Is that enough?
-- SPEC.md doesn't define "useful steps per evaluation". Here it's the chain's steps, burn-in
-  included, divided by every evaluation that was handed out, even one that was canceled early or
-  before it began. One thread scores exactly 1.
-- Should `--threads` be capped at the number of cores? It's taken at its word, and README.md says
-  what that can cost. A cap would never change the samples.
-- Should the summary have more places when the spread is under a meter? It always has three, so such
-  a spread is printed as 0.000 km.
+None.
 
 ## Rules that must always hold
 1. For a given seed, I get exactly the chain that one thread produces, however many threads run and
@@ -25,8 +16,15 @@
 7. No shortcut shows: every decision and every printed digit is the one that tracing every ray gives.
 8. The warning appears exactly when the first sample's misfit, as tracing every ray gives it, is
    over the limit, on any number of threads and with or without `--quiet`.
+9. Threads speed the chain up, within the limits that README.md gives.
 
 ## Other rules
+- The travel time model is a round planet of layers whose speeds are known and never fall with
+  depth, with quakes and stations at the surface. So it has no liquid core and no shadow zone.
+- "Useful steps per evaluation" is the chain's steps, burn-in included, divided by every evaluation
+  that was handed out. A canceled one counts in full, so one thread scores exactly 1.
+- `--threads` is taken at its word, and isn't capped at the number of cores.
+- The summary's layers have three places, so a spread under half a meter is printed as 0.000 km.
 - A step moves the base of one layer by a uniform amount, so the layer below gives or takes the
   difference. All possible planets are equally likely beforehand, and timing errors are normal.
 - A step is accepted if the misfit rises by less than -ln(luck), so an exact tie is rejected.
@@ -50,3 +48,4 @@
 - If output is lost, each thread finishes the job that it has, and the command ends.
 - A radius, speed, thickness or sigma is from 1e-9 to 1e9, and a time is within 1e9 s of 0, so that
   every misfit is finite. A survey needs a radius, a core, and at least one layer and one arrival.
+- Only one byte-order mark is skipped, at the very start. Any other, outside a comment, is refused.

@@ -90,8 +90,8 @@ and within 16 times its stated error of the traced one. That is only tested.
 - A verdict from rough misfits is the one that the Metropolis rule gives for the exact ones: accept
   if the misfit rises by less than -ln(luck).
 - Every sample is a possible planet.
-- The summary makes a warning just when the plain chain's first sample after the burn-in has a traced
-  misfit over the limit, with or without `--quiet`. The line's words and place are only tested.
+- A printer that's been given the chain's legs makes a warning just when the first sample after the
+  burn-in has a traced misfit over the limit, with or without `--quiet`.
 - A job that the plain chain is going to reach is never canceled.
 - The board can't get stuck. The thread that prints only waits while a job or a doubt on the chain's
   next step is with a worker. That job's result moves the chain on or raises a doubt, and a doubt's
@@ -138,10 +138,14 @@ time, that waiting threads wake, and so that a run ends, is only tested.
   covers what the proofs leave out: setting up the chain and the printer from the options, passing
   legs and lines along, and the heading. The loop compares luck with the likelihood ratio itself.
 - The digits are those that `to_fixed` gives.
-- The summary's text, its means and spreads, and its counts of evaluations.
+- The summary's text, its means and spreads, and its counts of evaluations. That includes the
+  warning's words and numbers, and that it reaches its place in the output.
+- A survey reads the same with or without a byte-order mark.
 - The estimated chances beat always guessing a rejection, and a landscape's waste few evaluations.
 - Every thread stops once output is lost.
 - The samples have the mean and spread that integrating the posterior gives.
 - Travel times agree with the textbook formulas, and with a search for the quickest path.
+- Threads have what they need to speed it up. On the example, nearly every simulated thread has a
+  job at any time, and once the chain has settled, jobs are long and few evaluations are wasted.
 
-How much the threads speed it up is neither proved nor tested, and is only timed by hand.
+How much time the threads save is neither proved nor tested, and is only timed by hand.
