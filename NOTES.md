@@ -15,8 +15,13 @@ None.
 6. The estimates are those of a true Metropolis chain, against the quickest path through the layers.
 7. No shortcut shows: every decision and every printed digit is the one that tracing every ray gives.
 8. The warning appears exactly when the first sample's misfit, as tracing every ray gives it, is
-   over the limit, on any number of threads and with or without `--quiet`.
+   over the limit, on any number of threads and with or without `--quiet`. With `--chains`, that's
+   the lowest of the first misfits.
 9. Threads speed the chain up, within the limits that README.md gives.
+10. With `--chains`, each chain is exactly the one that its seed gives alone, and only the last two
+    lines depend on the threads.
+11. Nothing from a chain that's set aside enters my layers, ranges, R-hats or acceptance count.
+12. Which chains are kept is what tracing every ray gives, with or without `--quiet`.
 
 ## Other rules
 - The travel time model is a round planet of layers whose speeds are known and never fall with
@@ -33,6 +38,11 @@ None.
 - The layers and the acceptance count leave out the burn-in.
 - The warning's misfit and limit are compared before they're rounded to four places, so the two may
   be printed alike. A misfit that equals the limit gives no warning.
+- Whether a chain is set aside, and whether an R-hat is over 1.05, are also decided before rounding.
+  So an R-hat that's printed as 1.050 may come with the warning.
+- With an odd `--samples`, each chain's middle sample is in neither half, but is in the pool.
+- Chains run one after another, and each has all the threads. All of them together may take at most
+  2^56 steps, burn-in included.
 - Proposing an impossible planet counts as a step and an evaluation, and is rejected. Evaluating the
   first guess counts as neither.
 - A job is a run of up to 64 steps along one branch. It ends at the first step that the forecast
@@ -43,9 +53,10 @@ None.
 - Samples are printed 1,024 steps at a time, by the first thread, between its jobs. If that falls
   4,096 steps behind, no more jobs are handed out until it catches up.
 - Predicting a step isn't an evaluation, and nor is making a sketch or a landscape, or tracing a
-  misfit again to settle a doubt or the warning. None of those is canceled.
+  misfit again to settle a doubt, the warning or which chains are kept. None of those is canceled.
 - A worker notices a cancel within 1,024 traced arrivals, or about 60 µs of sketched steps.
-- If output is lost, each thread finishes the job that it has, and the command ends.
+- If output is lost, each thread finishes the job that it has, and the command ends. No later
+  chain starts.
 - A radius, speed, thickness or sigma is from 1e-9 to 1e9, and a time is within 1e9 s of 0, so that
   every misfit is finite. A survey needs a radius, a core, and at least one layer and one arrival.
 - Only one byte-order mark is skipped, at the very start. Any other, outside a comment, is refused.
