@@ -44,7 +44,8 @@ fn sample(observed: Survey, options: Sampling) {
   start = Chain(observed, Plan { seed: options.seed, burn_in: options.burn_in })
   printer = Printer(start.next.depths, start.misfit, options.burn_in, options.quiet)
   if not options.quiet { io.write_stdout(report.heading(layers)) }
-  workers.run(observed, start, steps, threads, printer, text => io.write_stdout(text))
+  finished = workers.run(observed, start, steps, threads, printer, text => io.write_stdout(text))
+  io.write_stdout(finished.printer.summary(observed, finished.work))
 }
 
 fn main() -> u8 {

@@ -16,6 +16,17 @@ const nodes_per_thread = 16
 locked port Jobs = Board { next_task, is_wanted, finish, settle, set_landscape, work_done }
 const board_changed = tasks.Notify.new()
 
+// The printer that followed a chain to its end, and the evaluations that it took.
+pub data Finished { printer: Printer, work: Work }
+
+// A thread can't return a value, so the one that prints leaves it here.
+locked port Handover = Slot { leave, collect }
+type Slot { finished: Finished? = none }
+
+fn Slot.leave(edit self, take finished: Finished) { @finished = finished }
+
+fn Slot.collect(edit self) -> Finished? { @finished.take() }
+
 // Takes `steps` steps, and passes what `blank` prints of them to `write`. It does that about `leg`
 // steps at a time, so that memory doesn't grow with the chain.
 pub fn run<E: Copy>(
@@ -26,7 +37,7 @@ pub fn run<E: Copy>(
   blank: Printer,
   leg: Size = 1024,
   write: concurrent fn([u8]) fails E,
-) {
+) -> Finished {
   require leg >= 1
 
   if threads == 1 {
@@ -36,18 +47,22 @@ pub fn run<E: Copy>(
       write(printer.lines_for(observed, edit evaluator, walked))
     }
 
-    write(printer.summary(observed, Work { started: steps, finished: steps }))
-    return
+    return Finished { printer, work: Work { started: steps, finished: steps } }
   }
 
-  with Jobs = Board(start, steps, threads * nodes_per_thread, leg) {
+  with Jobs = Board(start, steps, threads * nodes_per_thread, leg), Handover = Slot {} {
     cores.each(threads, thread => {
       var evaluator = Evaluator(observed), printer = copy blank
       while work(observed, edit evaluator, thread == 0) is some(settled) {
         write(printer.lines_for(observed, edit evaluator, settled))
-        if settled.end == steps { write(printer.summary(observed, Jobs.work_done())) }
+        if settled.end == steps {
+          Handover.leave(Finished { printer, work: Jobs.work_done() })
+          break
+        }
       }
     })
+
+    Handover.collect() else panic("the thread that prints only stops early if it fails")
   }
 }
 

@@ -17,11 +17,11 @@ fn compare_threads(observed: Survey, plan: Plan, steps: Size, threads: Few, leg:
   start = Chain(observed, plan)
   printer = Printer(start.next.depths, start.misfit, 0, false)
   text = with Output = Written {} {
-    simulate(
+    finished = simulate(
       only: [],
       () => run(observed, start, steps, threads, printer, leg, more => Output.add(more)),
     )
-    Output.text()
+    Output.text() + finished.printer.summary(observed, finished.work)
   }
 
   expected = reference.samples(observed, plan.seed, plan.burn_in, steps)
@@ -67,8 +67,9 @@ fn compare_warning(observed: Survey, plan: Plan, threads: Few, leg: Size, is_qui
   start = Chain(observed, plan)
   printer = Printer(start.next.depths, start.misfit, plan.burn_in, is_quiet)
   text = with Output = Written {} {
-    run(observed, start, plan.burn_in + 8, threads, printer, leg, more => Output.add(more))
-    Output.text()
+    finished =
+      run(observed, start, plan.burn_in + 8, threads, printer, leg, more => Output.add(more))
+    Output.text() + finished.printer.summary(observed, finished.work)
   }
 
   first = reference.samples(observed, plan.seed, plan.burn_in, plan.burn_in + 1)[plan.burn_in]
@@ -111,7 +112,7 @@ fn run_example(threads: Few) {
   observed = survey.parse(example.text(200, 1))
   start = Chain(observed, Plan { seed: 1, burn_in: 2000 })
   printer = Printer(start.next.depths, start.misfit, 2000, true)
-  run(observed, start, 10_000, threads, printer, _ => {})
+  _ = run(observed, start, 10_000, threads, printer, _ => {})
 }
 
 test "once the chain has settled, threads get long jobs and waste few evaluations" {
