@@ -9,9 +9,18 @@ const km_places = 6
 // many times as much. Each doubling doubles the number of misfits that are traced again.
 const caution = 2.0
 
-// The line for the step that has this index.
-pub spec fn line(index: Int, is_accepted: Bool, depths: [F64], misfit: Misfit) -> [u8] {
-  signed_decimal(index + 1) + (if is_accepted { " 1 " } else { " 0 " }) + columns(depths, misfit)
+// The line for the step that has this index. The label says which chain it's from, if any.
+pub spec fn line(
+  label: [u8],
+  index: Int,
+  is_accepted: Bool,
+  depths: [F64],
+  misfit: Misfit,
+) -> [u8] {
+  label
+    + signed_decimal(index + 1)
+    + (if is_accepted { " 1 " } else { " 0 " })
+    + columns(depths, misfit)
 }
 
 spec fn columns(depths: [F64], misfit: Misfit) -> [u8] {
@@ -48,6 +57,7 @@ fn in_full(value: F64, places: Places) -> Text? { value.to_fixed(places) }
 
 // The lines for the steps from `first` up to `end`, of which only the first may be accepted.
 pub spec fn repeated(
+  label: [u8],
   first: Int,
   end: Int,
   is_accepted: Bool,
@@ -57,12 +67,13 @@ pub spec fn repeated(
   decreases max(end - first, 0)
 
   if end <= first { return [] }
-  repeated(first, end - 1, is_accepted, depths, misfit)
-    + line(end - 1, is_accepted and end - 1 == first, depths, misfit)
+  repeated(label, first, end - 1, is_accepted, depths, misfit)
+    + line(label, end - 1, is_accepted and end - 1 == first, depths, misfit)
 }
 
 pub inline fn add(
   edit out: List<u8>,
+  label: [u8],
   first: Size,
   end: Size,
   is_accepted: Bool,
@@ -71,17 +82,19 @@ pub inline fn add(
 ) {
   require first < end
 
-  claim out == old out + repeated(first, end, is_accepted, depths, misfit)
+  claim out == old out + repeated(label, first, end, is_accepted, depths, misfit)
 
+  out.extend(label)
   out.extend_number(first + 1, 10)
   out.extend(if is_accepted { " 1 " } else { " 0 " })
   from = out.size
   add_columns(edit out, depths, misfit)
   size = out.size - from
   for index in first + 1..end {
-    invariant out == old out + repeated(first, index, is_accepted, depths, misfit)
+    invariant out == old out + repeated(label, first, index, is_accepted, depths, misfit)
     invariant from + size <= out.size and out[from..from + size] == columns(depths, misfit)
 
+    out.extend(label)
     out.extend_number(index + 1, 10)
     out.extend(" 0 ")
     at = out.size

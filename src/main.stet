@@ -3,6 +3,7 @@ import cli
 import cores
 import io
 import ./chain { Chain }
+import ./chains { ChainCount }
 import ./example
 import ./printer { Printer }
 import ./report
@@ -20,9 +21,10 @@ data Sampling {
   samples: Count = 10_000,  // how many steps to keep
   burn_in: Size = 2000,     // how many steps to take before those
   seed: u64 = 1,            // picks the chain
+  chains: ChainCount?,      // how many chains to run and pool, from that seed on
   threads: ThreadCount?,    // how many threads to use, if not one for each core
   quiet: Bool,              // print only the summary
-} where samples + burn_in <= 1 << 56, "there are too many steps to count"
+} where samples + burn_in <= (1 << 56) / (chains else 1), "there are too many steps to count"
 
 data Example {
   arrivals: Count = 2000,  // how many arrival times to make up
@@ -41,9 +43,18 @@ fn sample(observed: Survey, options: Sampling) {
   layers = observed.first_depths.size
   steps = options.burn_in + options.samples
   threads = options.threads else cores.count()
-  start = Chain(observed, Plan { seed: options.seed, burn_in: options.burn_in })
+  plan = Plan { seed: options.seed, burn_in: options.burn_in }
+  if not options.quiet {
+    io.write_stdout(report.heading(layers, options.chains is not none))
+  }
+
+  if options.chains is some(count) {
+    chains.run(observed, plan, count, steps, threads, options.quiet, text => io.write_stdout(text))
+    return
+  }
+
+  start = Chain(observed, plan)
   printer = Printer(start.next.depths, start.misfit, options.burn_in, options.quiet)
-  if not options.quiet { io.write_stdout(report.heading(layers)) }
   finished = workers.run(observed, start, steps, threads, printer, text => io.write_stdout(text))
   io.write_stdout(finished.printer.summary(observed, finished.work))
 }

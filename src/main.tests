@@ -145,9 +145,27 @@ test "bad input is refused before anything is printed" with scenarios {
   })
 }
 
-test "a reader that goes away ends the tool with 141" with scenarios {
+test "a bad number of chains is refused, and so are too many steps in all" with scenarios {
+  (options, message) = each(
+    ("--chains 0", "chains"),
+    ("--chains 257", "chains"),
+    ("--chains -1", "chains"),
+    ("--chains x", "chains"),
+    ("--chains 2 --burn-in 1 -n 36028797018963968 -q", "too many steps"),
+    ("--chains 3 --burn-in 0 -n 24019198012642646", "too many steps"),
+    ("--chains 256 --burn-in 72057594037927936 -n 72057594037927936", "too many steps"),
+  )
   with_tool(() => {
-    process = start_command("sample blind -j {each(1, 3)}")
+    refused = run_command("sample {options}", input: from_spreadsheet)
+    expect refused.exit_code == 2 and refused.stdout == "" and refused.stderr.contains(message)
+  })
+}
+
+test "a reader that goes away ends the tool with 141" with scenarios {
+  // The last of these has just 2^56 steps, which are allowed.
+  chains = each("", " --chains 3", " --chains 2 --burn-in 0 -n 36028797018963968")
+  with_tool(() => {
+    process = start_command("sample blind -j {each(1, 3)}{chains}")
     process.close_output()
     expect process.wait_for_exit(1m) == 141
   })

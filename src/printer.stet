@@ -15,6 +15,7 @@ pub type Printer {
   found: Estimate,
   burn_in: Size,
   is_quiet: Bool,
+  label: Text,  // begins each line
   buffer: List<u8> = [],
   first_kept: (List<F64>, Misfit)? = none,  // the first sample after the burn-in
 
@@ -58,13 +59,13 @@ spec fn Printer.stands_at(self, sample: Sample) -> Bool {
 }
 
 // A line for each of the steps from `begin` up to `end`.
-spec fn text(observed: Survey, samples: [Sample], begin: Int, end: Int) -> [u8] {
+spec fn text(observed: Survey, label: [u8], samples: [Sample], begin: Int, end: Int) -> [u8] {
   decreases max(end, 0)
 
   if not (0 <= begin < end < samples.size) { return [] }
   sample = samples[end]
-  text(observed, samples, begin, end - 1)
-    + lines.line(end - 1, sample.is_accepted, sample.depths, shown_misfit(observed, sample))
+  text(observed, label, samples, begin, end - 1)
+    + lines.line(label, end - 1, sample.is_accepted, sample.depths, shown_misfit(observed, sample))
 }
 
 spec fn shown_misfit(observed: Survey, sample: Sample) -> Misfit {
@@ -82,11 +83,19 @@ spec fn is_sharp_right(observed: Survey) -> Bool {
   }
 }
 
-pub fn Printer.new(depths: [F64], misfit: Misfit, burn_in: Size, is_quiet: Bool) -> Printer {
+// `chain` is the chain's number, if it's one of several.
+pub fn Printer.new(
+  depths: [F64],
+  misfit: Misfit,
+  burn_in: Size,
+  is_quiet: Bool,
+  chain: Int? = none,
+) -> Printer {
   claim result.has_followed([Sample { is_accepted: false, depths, misfit }])
   claim result.burn_in == burn_in and result.is_quiet == is_quiet and result.steps == 0
 
-  Printer { found: Estimate(depths.size), burn_in, is_quiet, depths, misfit }
+  label = if chain is some(number) { "{number} " } else { "" }
+  Printer { found: Estimate(depths.size), burn_in, is_quiet, label, depths, misfit }
 }
 
 // Returns a line for each sample in the chain's next leg.
@@ -108,18 +117,20 @@ fn Printer.print(edit self, observed: Survey, edit evaluator: Evaluator, leg: Le
   spec is_in_step = leg.is_told() and (old self).has_followed(leg.samples)
   spec first = max(leg.begin, old @burn_in)
   claim @steps == leg.end and @burn_in == old @burn_in and @is_quiet == old @is_quiet
+  claim @label == old @label
   claim if is_in_step { @has_followed(leg.samples) }
   claim if @is_quiet { @buffer.is_empty() }
   claim if is_in_step and not @is_quiet and is_sharp_right(observed) {
-    @buffer == text(observed, leg.samples, first, leg.end)
+    @buffer == text(observed, @label, leg.samples, first, leg.end)
   }
 
   var out = @buffer.take(), is_accepted = false
   out.clear()
   for done, move in leg.moves {
     invariant @burn_in == old @burn_in and @is_quiet == old @is_quiet and is_accepted == (done > 0)
+    invariant @label == old @label
     invariant if is_in_step and not @is_quiet and is_sharp_right(observed) {
-      out == text(observed, leg.samples, first, @steps)
+      out == text(observed, @label, leg.samples, first, @steps)
     }
 
     invariant @steps == if done == 0 { leg.begin } else { leg.moves[done - 1].index }
@@ -130,7 +141,7 @@ fn Printer.print(edit self, observed: Survey, edit evaluator: Evaluator, leg: Le
     proof if is_in_step {
       leg.stays_before_move(done)
       if first <= move.index {
-        text_joins(observed, leg.samples, first, max(@steps, first), move.index)
+        text_joins(observed, @label, leg.samples, first, max(@steps, first), move.index)
       }
     }
 
@@ -143,7 +154,7 @@ fn Printer.print(edit self, observed: Survey, edit evaluator: Evaluator, leg: Le
   proof if is_in_step {
     leg.stays_before_move(leg.moves.size)
     if first <= leg.end {
-      text_joins(observed, leg.samples, first, max(@steps, first), leg.end)
+      text_joins(observed, @label, leg.samples, first, max(@steps, first), leg.end)
     }
   }
 
@@ -187,7 +198,7 @@ inline fn Printer.stay(
   claim if is_in_step { @has_followed(samples) }
   claim if @is_quiet { out == old out }
   claim if is_in_step and not @is_quiet and is_sharp_right(observed) {
-    out == old out + text(observed, samples, max(old @steps, @burn_in), end)
+    out == old out + text(observed, @label, samples, max(old @steps, @burn_in), end)
   }
 
   first = max(@steps, @burn_in)
@@ -209,14 +220,15 @@ inline fn Printer.stay(
   if @is_quiet { return }
 
   shown = if lines.is_too_rough(@misfit) { evaluator.sharp(observed, @depths) } else { @misfit }
-  lines.add(edit out, first, end, is_accepted, @depths, shown)
+  lines.add(edit out, @label, first, end, is_accepted, @depths, shown)
   proof if is_in_step and is_sharp_right(observed) {
-    text_of_a_stay(observed, samples, first, end, is_accepted, @depths, shown)
+    text_of_a_stay(observed, @label, samples, first, end, is_accepted, @depths, shown)
   }
 }
 
 proof fn text_of_a_stay(
   observed: Survey,
+  label: [u8],
   samples: [Sample],
   first: Int,
   end: Int,
@@ -231,22 +243,29 @@ proof fn text_of_a_stay(
       and identical(shown_misfit(observed, samples[steps]), shown)
   }
 
-  claim text(observed, samples, first, end)
-    == lines.repeated(first, end, is_accepted, depths, shown)
+  claim text(observed, label, samples, first, end)
+    == lines.repeated(label, first, end, is_accepted, depths, shown)
   decreases end
 
   if first < end {
-    text_of_a_stay(observed, samples, first, end - 1, is_accepted, depths, shown)
+    text_of_a_stay(observed, label, samples, first, end - 1, is_accepted, depths, shown)
   }
 }
 
-proof fn text_joins(observed: Survey, samples: [Sample], begin: Int, middle: Int, end: Int) {
+proof fn text_joins(
+  observed: Survey,
+  label: [u8],
+  samples: [Sample],
+  begin: Int,
+  middle: Int,
+  end: Int,
+) {
   require 0 <= begin <= middle <= end < samples.size
-  claim text(observed, samples, begin, end)
-    == text(observed, samples, begin, middle) + text(observed, samples, middle, end)
+  claim text(observed, label, samples, begin, end)
+    == text(observed, label, samples, begin, middle) + text(observed, label, samples, middle, end)
   decreases end
 
-  if middle < end { text_joins(observed, samples, begin, middle, end - 1) }
+  if middle < end { text_joins(observed, label, samples, begin, middle, end - 1) }
 }
 
 // So the claim on one leg leads to the next, whose list of samples is longer.

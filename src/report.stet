@@ -3,9 +3,10 @@ import ./board { Work }
 import ./estimate { Estimate }
 import ./warning { Warning }
 
-pub fn heading(layers: Size) -> Text {
+pub fn heading(layers: Size, has_chains: Bool) -> Text {
   columns = List.filled_by(layers, i => "layer{i + 1}_km")
-  "# step accepted misfit {columns.join(" ")}\n"
+  chain = if has_chains { "chain " } else { "" }
+  "# {chain}step accepted misfit {columns.join(" ")}\n"
 }
 
 pub fn layers(found: Estimate) -> Text {

@@ -1,6 +1,8 @@
+import ./chains
 import ./example
 import ./generated
 import ./reference
+import ./report
 import ./step { Plan }
 
 type Few = Int where 1 <= it <= 6
@@ -104,6 +106,19 @@ test "so it does when that misfit is too near the limit for a sketch to tell" (
   target = reference.limit(observed) * if is_over { 1.0 + 1e-13 } else { 1.0 - 1e-13 }
   scaled = survey.parse(text.replace(" 0.5\n", " {0.5 * (misfit / target).sqrt()}\n"))
   compare_warning(scaled, Plan { seed, burn_in: 0 }, threads, 3, is_quiet)
+}
+
+test "with several chains, the last two lines count the evaluations of them all" {
+  (observed, first) = (survey.parse(reference.blind), Plan { seed: 1, burn_in: 20 })
+  text = with Output = Written {} {
+    chains.run(observed, first, 3, 50, 4, true, more => Output.add(more))
+    Output.text()
+  }
+
+  works = Jobs.work_done.calls.filter_map(call => call.result)
+  (started, finished) = (works.sum(work => work.started), works.sum(work => work.finished))
+  expect works.size == 3 and started > 150
+  expect text.ends_with(report.efficiency(150, Work { started, finished }))
 }
 
 // Takes 10,000 steps on the example. A test's threads take turns in one fixed order, so the calls
