@@ -1,10 +1,13 @@
 // Runs several chains one after another, each on all the threads.
 import ./board { Work }
 import ./chain { Chain }
+import ./fit { Misfit }
+import ./pool { Outcome, Pool }
 import ./printer { Printer }
 import ./report
 import ./step { Plan }
 import ./survey { Survey }
+import ./warning
 import ./workers { ThreadCount }
 
 pub type ChainCount = Int where 1 <= it <= 256
@@ -20,7 +23,7 @@ pub fn run<E: Copy>(
   is_quiet: Bool,
   write: concurrent fn([u8]) fails E,
 ) {
-  var work = Work {}
+  var outcomes = List<Outcome>(), work = Work {}
   for index in 0..count {
     plan = Plan { ..first, seed: first.seed +% u64(index) }
     start = Chain(observed, plan)
@@ -28,7 +31,23 @@ pub fn run<E: Copy>(
     finished = workers.run(observed, start, steps, threads, printer, write: write)
     work.started += finished.work.started
     work.finished += finished.work.finished
+    outcomes.push(finished.printer.outcome(observed, plan.seed))
   }
 
-  write(report.efficiency(count * steps, work))
+  write(summary(observed, outcomes) + report.efficiency(count * steps, work))
+}
+
+fn summary(observed: Survey, take outcomes: List<Outcome>) -> Text {
+  layers = observed.first_depths.size
+  best = pool.best(outcomes)
+  poor_fit = warning.about(observed, best.first_depths, Misfit { value: best.first_misfit })
+  var out = ""
+  for index, outcome in outcomes {
+    out.add(report.chain(index + 1, outcome, outcome.is_kept(best.first_misfit, layers)))
+  }
+
+  pooled = Pool(outcomes, layers)
+  out.add(report.layers(pooled.found))
+  if poor_fit is some(found) { out.add(report.poor_fit(found)) }
+  out
 }

@@ -1,6 +1,9 @@
 // These compare several chains with a slow model, which keeps every sample of the plain loop.
+import math
+import ./example
 import ./generated
-import ./reference
+import ./planet
+import ./reference { Sample }
 
 type Few = Int where 1 <= it <= 5
 type BurnIn = Int where 0 <= it <= 30
@@ -15,17 +18,56 @@ fn Written.text(self) -> Text { @bytes.utf8_lossy() }
 
 // All of the output but the heading and the last two lines.
 fn model(observed: Survey, first: Plan, count: Size, samples: Size, is_quiet: Bool) -> Text {
-  var seed = first.seed, out = ""
-  for number in 1..=count {
-    steps = reference.samples(observed, seed, first.burn_in, first.burn_in + samples)
-    for line in reference.lines(steps[first.burn_in..]).lines() {
-      if not is_quiet { out.add("{number} {line}\n") }
-    }
-
-    seed = if seed == u64.max_value() { 0 } else { seed + 1 }
+  var seeds: List<u64> = [first.seed], out = ""
+  for i in 1..count {
+    seeds.push(if seeds[i - 1] == u64.max_value() { 0 } else { seeds[i - 1] + 1 })
   }
 
-  out
+  steps = first.burn_in + samples
+  chains = seeds.map(
+    seed => reference.samples(observed, seed, first.burn_in, steps)[first.burn_in..].list()
+  )
+  for i, chain in chains {
+    for line in reference.lines(chain).lines() {
+      if not is_quiet { out.add("{i + 1} {line}\n") }
+    }
+  }
+
+  layers = observed.first_depths.size
+  best = chains.map(chain => chain[0]).sorted_by(sample => sample.misfit)[0]
+  var kept = List<List<Sample>>()
+  for i, chain in chains {
+    out.add("# chain {i + 1}: seed {seeds[i]}, first misfit {chain[0].misfit.to_fixed(4)}, ")
+    if chain[0].misfit - best.misfit > F64(layers) / 2.0 + 5.0 * (F64(layers) / 2.0).sqrt() {
+      out.add("set aside\n")
+    } else {
+      out.add("kept\n")
+      kept.push(chain)
+    }
+  }
+
+  pooled = kept.flatten()
+  for layer in 0..layers {
+    kms = column(pooled, layer)
+    spread = (squares(kms) / F64(kms.size)).sqrt()
+    out.add("# layer {layer + 1}: {mean(kms).to_fixed(3)} +/- {spread.to_fixed(3)} km\n")
+  }
+
+  accepted = pooled.count(sample => sample.is_accepted)
+  percent = 100.0 * F64(accepted) / F64(pooled.size)
+  out.add("# accepted: {accepted} of {pooled.size} ({percent.to_fixed(1)}%)\n")
+  out + reference.warning_for(observed, best)
+}
+
+fn column(samples: [Sample], layer: Size) -> List<F64> {
+  samples.map(sample => planet.thicknesses(sample.depths)[layer])
+}
+
+fn mean(values: [F64]) -> F64 { math.exact_sum(values) / F64(values.size) }
+
+fn squares(values: [F64]) -> F64 {
+  middle = mean(values)
+  values.sum(value => (value - middle) * (value - middle))
 }
 
 fn compare(observed: Survey, first: Plan, count: Few, samples: Size, threads: Few, is_quiet: Bool) {
@@ -54,6 +96,24 @@ test "on any survey, several chains give the model's output" (
 test "so they do when their samples straddle a leg, and their seeds pass the largest" {
   first = Plan { seed: u64.max_value() - 1, burn_in: 1000 }
   compare(survey.parse(reference.blind), first, 3, 101, each(1, 3), false)
+}
+
+test "so they do when one chain is too near the margin for a sketch to tell" (
+  seed: u64,
+  threads: Few,
+  is_quiet: Bool,
+  is_over: Bool,
+) {
+  // A misfit falls with the square of the sigmas, so these put the gap between two chains' first
+  // misfits beside the margin, unless they change a first step's verdict.
+  text = example.text(20, seed)
+  misfits =
+    [seed, seed +% 1].map(each => reference.samples(survey.parse(text), each, 0, 1)[0].misfit)
+  gap = (misfits[0] - misfits[1]).abs()
+  target = (1.5 + 5.0 * 1.5.sqrt()) * if is_over { 1.0 + 1e-12 } else { 1.0 - 1e-12 }
+  sigma = if gap > 0.0 { 0.5 * (gap / target).sqrt() } else { 0.5 }
+  scaled = survey.parse(text.replace(" 0.5\n", " {sigma}\n"))
+  compare(scaled, Plan { seed, burn_in: 0 }, 2, 4, threads, is_quiet)
 }
 
 type DiskFull {}

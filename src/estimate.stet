@@ -34,6 +34,23 @@ pub inline fn Estimate.add(edit self, depths: [F64], is_accepted: Bool) {
   }
 }
 
+// Adds another chain's samples. If this has none yet, it becomes just like the other.
+pub fn Estimate.merge(edit self, other: Estimate) {
+  require other.samples > 0, other.layers.size == @layers.size
+
+  earlier = F64(@samples)
+  @added = proof_only(@added + other.added)
+  @samples += other.samples
+  @accepted += other.accepted
+  share = F64(other.samples) / F64(@samples)
+  for i, theirs in other.layers {
+    edit layer = @layers[i]
+    gap = theirs.mean - layer.mean
+    layer.mean += gap * share
+    layer.squares += theirs.squares + gap * gap * earlier * share
+  }
+}
+
 // The standard deviation of a layer's thickness.
 pub fn Estimate.spread(self, layer: Size) -> F64 {
   require @samples > 0

@@ -6,6 +6,7 @@ import ./fit { Misfit }
 import ./history { Leg, Sample }
 import ./lines
 import ./plain
+import ./pool { Outcome }
 import ./report
 import ./step { Plan }
 import ./survey { Survey }
@@ -179,6 +180,14 @@ pub fn Printer.summary(self, observed: Survey, work: Work) -> Text {
   var out = report.layers(@found)
   if warning.about(observed, depths, misfit) is some(found) { out.add(report.poor_fit(found)) }
   out + report.efficiency(@steps, work)
+}
+
+// Sums up a chain that's one of several.
+pub fn Printer.outcome(take self, observed: Survey, seed: u64) -> Outcome {
+  (first_depths, _) = @first_kept else panic("a run has at least one sample")
+  first_misfit =
+    fit.evaluate(observed, first_depths) else panic("every sample is a possible planet")
+  Outcome { seed, first_depths, first_misfit, found: @found }
 }
 
 // Repeats the layers until `end` steps have been taken. Only the first can be an acceptance.

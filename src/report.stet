@@ -1,12 +1,18 @@
 // The output. Every line but a sample begins with #, so a plotting tool can read it as it is.
 import ./board { Work }
 import ./estimate { Estimate }
+import ./pool { Outcome }
 import ./warning { Warning }
 
 pub fn heading(layers: Size, has_chains: Bool) -> Text {
   columns = List.filled_by(layers, i => "layer{i + 1}_km")
-  chain = if has_chains { "chain " } else { "" }
-  "# {chain}step accepted misfit {columns.join(" ")}\n"
+  first = if has_chains { "chain " } else { "" }
+  "# {first}step accepted misfit {columns.join(" ")}\n"
+}
+
+pub fn chain(number: Int, outcome: Outcome, is_kept: Bool) -> Text {
+  verdict = if is_kept { "kept" } else { "set aside" }
+  "# chain {number}: seed {outcome.seed}, first misfit {outcome.first_misfit.to_fixed(4)}, {verdict}\n"
 }
 
 pub fn layers(found: Estimate) -> Text {
