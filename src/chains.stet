@@ -47,7 +47,7 @@ fn summary(observed: Survey, take outcomes: List<Outcome>) -> Text {
   }
 
   pooled = Pool(outcomes, layers)
-  out.add(report.layers(pooled.found))
+  out.add(report.pooled_layers(pooled))
   if poor_fit is some(found) { out.add(report.poor_fit(found)) }
   out
 }

@@ -50,7 +50,9 @@ fn model(observed: Survey, first: Plan, count: Size, samples: Size, is_quiet: Bo
   for layer in 0..layers {
     kms = column(pooled, layer)
     spread = (squares(kms) / F64(kms.size)).sqrt()
-    out.add("# layer {layer + 1}: {mean(kms).to_fixed(3)} +/- {spread.to_fixed(3)} km\n")
+    out.add("# layer {layer + 1}: {mean(kms).to_fixed(3)} +/- {spread.to_fixed(3)} km, ")
+    (rising, k) = (kms.sorted(), (kms.size + 39) / 40)
+    out.add("95% from {rising[k - 1].to_fixed(3)} to {rising.reversed()[k - 1].to_fixed(3)}\n")
   }
 
   accepted = pooled.count(sample => sample.is_accepted)

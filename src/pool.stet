@@ -1,5 +1,6 @@
 // Decides which of several chains are stuck, and pools the samples of the rest.
 import ./estimate { Estimate }
+import ./series { Series, Stay }
 
 // What the summary needs of one chain.
 pub data Outcome {
@@ -7,6 +8,7 @@ pub data Outcome {
   first_depths: List<F64>,  // of the first sample after the burn-in
   first_misfit: F64,        // which is never a sketch's, since it's compared with other chains'
   found: Estimate,
+  series: List<Series>,  // for each layer
 }
 
 // The chain whose first sample fits best.
@@ -22,7 +24,7 @@ pub fn Outcome.is_kept(self, lowest: F64, layers: Size) -> Bool {
 }
 
 // The samples of the chains that were kept. It holds nothing of the others.
-pub type Pool { pub readonly found: Estimate }
+pub type Pool { pub readonly found: Estimate, kept: List<Outcome> }
 
 pub fn Pool.new(take chains: List<Outcome>, layers: Size) -> Pool {
   lowest = best(chains).first_misfit
@@ -30,5 +32,18 @@ pub fn Pool.new(take chains: List<Outcome>, layers: Size) -> Pool {
 
   var found = Estimate(layers)
   for chain in chains { found.merge(chain.found) }
-  Pool { found }
+  Pool { found, kept: chains }
+}
+
+// The range that leaves out a layer's thinnest and thickest 2.5%.
+pub fn Pool.range(self, layer: Size) -> (F64, F64) {
+  k = @found.samples.ceil_div(40)
+  (series.at_rank(@stays(layer), k), series.at_rank(@stays(layer), @found.samples + 1 - k))
+}
+
+fn Pool.stays(self, layer: Size) -> List<Stay> {
+  var all = List<Stay>()
+  all.reserve(@kept.sum(chain => chain.series[layer].stays.size))
+  for chain in @kept { all.extend(chain.series[layer].stays) }
+  all
 }

@@ -6,8 +6,10 @@ import ./fit { Misfit }
 import ./history { Leg, Sample }
 import ./lines
 import ./plain
+import ./planet
 import ./pool { Outcome }
 import ./report
+import ./series { Series }
 import ./step { Plan }
 import ./survey { Survey }
 import ./warning
@@ -16,7 +18,8 @@ pub type Printer {
   found: Estimate,
   burn_in: Size,
   is_quiet: Bool,
-  label: Text,  // begins each line
+  series: List<Series>,  // for each layer, but only if the chain is to be pooled
+  label: Text,           // begins each line
   buffer: List<u8> = [],
   first_kept: (List<F64>, Misfit)? = none,  // the first sample after the burn-in
 
@@ -96,7 +99,8 @@ pub fn Printer.new(
   claim result.burn_in == burn_in and result.is_quiet == is_quiet and result.steps == 0
 
   label = if chain is some(number) { "{number} " } else { "" }
-  Printer { found: Estimate(depths.size), burn_in, is_quiet, label, depths, misfit }
+  series = List.filled(if chain is none { 0 } else { depths.size }, Series())
+  Printer { found: Estimate(depths.size), series, burn_in, is_quiet, label, depths, misfit }
 }
 
 // Returns a line for each sample in the chain's next leg.
@@ -187,7 +191,7 @@ pub fn Printer.outcome(take self, observed: Survey, seed: u64) -> Outcome {
   (first_depths, _) = @first_kept else panic("a run has at least one sample")
   first_misfit =
     fit.evaluate(observed, first_depths) else panic("every sample is a possible planet")
-  Outcome { seed, first_depths, first_misfit, found: @found }
+  Outcome { seed, first_depths, first_misfit, found: @found, series: @series }
 }
 
 // Repeats the layers until `end` steps have been taken. Only the first can be an acceptance.
@@ -203,7 +207,14 @@ inline fn Printer.stay(
   spec is_in_step = (old self).has_counted(samples)
     and history.stays(samples, old @steps, end, is_new)
     and (old self).stands_at(samples[old @steps + Int(is_new)])
-  claim identical(self, Printer { ..old self, steps: end, found: @found, first_kept: @first_kept })
+  claim identical(self, Printer {
+    ..old self,
+    steps: end,
+    found: @found,
+    series: @series,
+    first_kept: @first_kept,
+  })
+
   claim if is_in_step { @has_followed(samples) }
   claim if @is_quiet { out == old out }
   claim if is_in_step and not @is_quiet and is_sharp_right(observed) {
@@ -224,6 +235,10 @@ inline fn Printer.stay(
     }
 
     @found.add(@depths, is_accepted and index == first)
+  }
+
+  for layer in 0..@series.size {
+    @series[layer].add(planet.thickness(@depths, layer), end - first)
   }
 
   if @is_quiet { return }

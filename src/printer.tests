@@ -42,3 +42,13 @@ test "on any survey, the lines are the plain loop's" (seed: u64) {
   printed = printer.lines_for(observed, edit evaluator, leg)
   expect printed.utf8() == reference.lines(reference.samples(observed, seed, 30, 40))
 }
+
+test "only a chain that's to be pooled has its thicknesses stored" {
+  observed = survey.parse(reference.blind)
+  number: Int? = each(none, 1)
+  var chain = Chain(observed, Plan { seed: 1, burn_in: 5 }), evaluator = Evaluator(observed)
+  var printer = Printer(observed.first_depths, chain.misfit, 5, true, number)
+  _ = printer.lines_for(observed, edit evaluator, chain.walk(observed, edit evaluator, 40))
+  stored = printer.series.sum(column => column.stays.sum(stay => stay.samples))
+  expect stored == if number is none { 0 } else { 2 * 35 }
+}

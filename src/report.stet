@@ -1,7 +1,7 @@
 // The output. Every line but a sample begins with #, so a plotting tool can read it as it is.
 import ./board { Work }
 import ./estimate { Estimate }
-import ./pool { Outcome }
+import ./pool { Outcome, Pool }
 import ./warning { Warning }
 
 pub fn heading(layers: Size, has_chains: Bool) -> Text {
@@ -17,12 +17,28 @@ pub fn chain(number: Int, outcome: Outcome, is_kept: Bool) -> Text {
 
 pub fn layers(found: Estimate) -> Text {
   var out = ""
-  for i, layer in found.layers {
-    out.add("# layer {i + 1}: {layer.mean.to_fixed(3)} +/- {found.spread(i).to_fixed(3)} km\n")
+  for layer in 0..found.layers.size { out.add("{thickness(found, layer)}\n") }
+  out + acceptance(found)
+}
+
+pub fn pooled_layers(pooled: Pool) -> Text {
+  var out = ""
+  for layer in 0..pooled.found.layers.size {
+    (low, high) = pooled.range(layer)
+    out.add("{thickness(pooled.found, layer)}, 95% from {low.to_fixed(3)} to {high.to_fixed(3)}\n")
   }
 
+  out + acceptance(pooled.found)
+}
+
+fn thickness(found: Estimate, layer: Size) -> Text {
+  mean = found.layers[layer].mean
+  "# layer {layer + 1}: {mean.to_fixed(3)} +/- {found.spread(layer).to_fixed(3)} km"
+}
+
+fn acceptance(found: Estimate) -> Text {
   percent = 100.0 * F64(found.accepted) / F64(found.samples)
-  out + "# accepted: {found.accepted} of {found.samples} ({percent.to_fixed(1)}%)\n"
+  "# accepted: {found.accepted} of {found.samples} ({percent.to_fixed(1)}%)\n"
 }
 
 pub fn poor_fit(found: Warning) -> Text {
