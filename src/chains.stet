@@ -1,4 +1,5 @@
 // Runs several chains one after another, each on all the threads.
+import ./agreement
 import ./board { Work }
 import ./chain { Chain }
 import ./fit { Misfit }
@@ -47,7 +48,9 @@ fn summary(observed: Survey, take outcomes: List<Outcome>) -> Text {
   }
 
   pooled = Pool(outcomes, layers)
-  out.add(report.pooled_layers(pooled))
+  r_hats = List.filled_by(layers, layer => pooled.r_hat(layer))
+  out.add(report.pooled_layers(pooled, r_hats))
   if poor_fit is some(found) { out.add(report.poor_fit(found)) }
+  if not r_hats.all(agreement.is_trusted) { out.add(report.disagreement()) }
   out
 }

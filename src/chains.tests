@@ -47,18 +47,32 @@ fn model(observed: Survey, first: Plan, count: Size, samples: Size, is_quiet: Bo
   }
 
   pooled = kept.flatten()
+  var disagreement = ""
   for layer in 0..layers {
     kms = column(pooled, layer)
     spread = (squares(kms) / F64(kms.size)).sqrt()
     out.add("# layer {layer + 1}: {mean(kms).to_fixed(3)} +/- {spread.to_fixed(3)} km, ")
     (rising, k) = (kms.sorted(), (kms.size + 39) / 40)
-    out.add("95% from {rising[k - 1].to_fixed(3)} to {rising.reversed()[k - 1].to_fixed(3)}\n")
+    out.add("95% from {rising[k - 1].to_fixed(3)} to {rising.reversed()[k - 1].to_fixed(3)}, ")
+    found = r_hat(kept.map(chain => column(chain, layer)))
+    out.add("R-hat {found?.to_fixed(3) else "unknown"}\n")
+    if found is not some(value) or value > 1.05 { disagreement = reference.disagreement }
   }
 
   accepted = pooled.count(sample => sample.is_accepted)
   percent = 100.0 * F64(accepted) / F64(pooled.size)
   out.add("# accepted: {accepted} of {pooled.size} ({percent.to_fixed(1)}%)\n")
-  out + reference.warning_for(observed, best)
+  out + reference.warning_for(observed, best) + disagreement
+}
+
+fn r_hat(chains: [List<F64>]) -> F64? {
+  h = chains[0].size / 2
+  halves =
+    chains.map(kms => kms.first_items(h).list()) + chains.map(kms => kms.last_items(h).list())
+  if h < 2 or halves.all(half => half.all(km => km == half[0])) { return none }
+  within = mean(halves.map(half => squares(half) / F64(h - 1)))
+  between = squares(halves.map(half => mean(half))) / F64(halves.size - 1)
+  (F64(h - 1) / F64(h) + between / within).sqrt()
 }
 
 fn column(samples: [Sample], layer: Size) -> List<F64> {

@@ -1,4 +1,5 @@
 // Decides which of several chains are stuck, and pools the samples of the rest.
+import ./agreement
 import ./estimate { Estimate }
 import ./series { Series, Stay }
 
@@ -39,6 +40,13 @@ pub fn Pool.new(take chains: List<Outcome>, layers: Size) -> Pool {
 pub fn Pool.range(self, layer: Size) -> (F64, F64) {
   k = @found.samples.ceil_div(40)
   (series.at_rank(@stays(layer), k), series.at_rank(@stays(layer), @found.samples + 1 - k))
+}
+
+// Returns none if it's unknown.
+pub fn Pool.r_hat(self, layer: Size) -> F64? {
+  var chains = List<read Series>()
+  for chain in @kept { chains.push(chain.series[layer]) }
+  agreement.r_hat(chains, @kept[0].found.samples)
 }
 
 fn Pool.stays(self, layer: Size) -> List<Stay> {

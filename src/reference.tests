@@ -60,6 +60,9 @@ pub fn warning(misfit: Str, limit: Str) -> Text {
     + "The chain may not have settled, or the sigmas may be too small.\n"
 }
 
+pub const disagreement = "# warning: an R-hat is over 1.05 or unknown, "
+  + "so the spreads can't be trusted yet. Take more samples.\n"
+
 // Whether these are just the accepted steps among the samples, with their misfits to within the
 // errors given.
 pub fn matches(moves: [Move], expected: [Sample]) -> Bool {

@@ -21,11 +21,12 @@ pub fn layers(found: Estimate) -> Text {
   out + acceptance(found)
 }
 
-pub fn pooled_layers(pooled: Pool) -> Text {
+pub fn pooled_layers(pooled: Pool, r_hats: [F64?]) -> Text {
   var out = ""
-  for layer in 0..pooled.found.layers.size {
+  for layer, r_hat in r_hats {
     (low, high) = pooled.range(layer)
-    out.add("{thickness(pooled.found, layer)}, 95% from {low.to_fixed(3)} to {high.to_fixed(3)}\n")
+    out.add("{thickness(pooled.found, layer)}, 95% from {low.to_fixed(3)} to {high.to_fixed(3)}, ")
+    out.add("R-hat {r_hat?.to_fixed(3) else "unknown"}\n")
   }
 
   out + acceptance(pooled.found)
@@ -45,6 +46,11 @@ pub fn poor_fit(found: Warning) -> Text {
   "# warning: the first sample's misfit is {found.misfit.to_fixed(4)}, "
     + "over the limit of {found.limit.to_fixed(4)}. "
     + "The chain may not have settled, or the sigmas may be too small.\n"
+}
+
+pub fn disagreement() -> Text {
+  "# warning: an R-hat is over 1.05 or unknown, so the spreads can't be trusted yet. "
+    + "Take more samples.\n"
 }
 
 // These are the only lines that depend on the threads, or on their timing.

@@ -17,6 +17,18 @@ pub inline fn Series.add(edit self, km: F64, samples: Int) {
   }
 }
 
+// The samples from `begin` up to `end`.
+pub fn Series.part(self, begin: Size, end: Size) -> List<Stay> {
+  var found = List<Stay>(), at = 0
+  for stay in @stays {
+    samples = min(at + stay.samples, end) - max(at, begin)
+    if samples > 0 { found.push(Stay { km: stay.km, samples }) }
+    at += stay.samples
+  }
+
+  found
+}
+
 // The thickness that would be at this rank, counting from 1, if every sample were sorted. This is
 // quickselect, since a sort would take longer than the chains did.
 pub fn at_rank(take stays: List<Stay>, rank: Int) -> F64 {
