@@ -1,7 +1,10 @@
 # Notes
 
 ## Open questions
-None.
+1. Should an acceptance rate that's an exact tie be rounded the same way with and without `--chains`?
+   153 of 400 is 38.25%. It has always been printed as 38.3%, but the ticket's case with
+   `--chains 1` has 38.2%. For now both hold: with `--chains`, that percentage's tie goes to the
+   even digit, as in C and Python. Every other tie still goes up.
 
 ## Rules that must always hold
 1. For a given seed, I get exactly the chain that one thread produces, however many threads run and

@@ -48,15 +48,18 @@ fn none_wasted(steps: Size) -> Text {
     + "# useful steps per evaluation: 1.000\n"
 }
 
+fn poor_guess() -> Text {
+  example.text(200, 1).replace("5.5 70\n", "5.5 500\n").replace("7.8 550\n", "7.8 1500\n")
+}
+
 test "the summary warns of a chain that a poor first guess left stuck" with scenarios {
   set_time_limit(120s)
-  poor = example.text(200, 1).replace("5.5 70\n", "5.5 500\n").replace("7.8 550\n", "7.8 1500\n")
   stdout = "# layer 1: 197.990 +/- 0.621 km\n# layer 2: 0.029 +/- 0.028 km\n"
     + "# layer 3: 1303.626 +/- 2.876 km\n# accepted: 3386 of 10000 (33.9%)\n"
     + reference.warning("29830.0013", "150.0000")
     + none_wasted(12_000)
   with_tool(() => {
-    expect run_command("sample --seed 3 -q -j 1", input: poor) == CommandResult { stdout }
+    expect run_command("sample --seed 3 -q -j 1", input: poor_guess()) == CommandResult { stdout }
   })
 }
 
@@ -72,16 +75,18 @@ test "it warns of a burn-in that's too short, though the chain settles later" wi
   })
 }
 
+const ill_fitting = "radius 3390\nlayer 5.5 70\ncore 7.8\n"
+  + "arrival 20 162.1 0.5\narrival 40 300 0.5\narrival 60 450 0.5\n"
+
 test "it warns when the samples are printed too" with scenarios {
-  input = "radius 3390\nlayer 5.5 70\ncore 7.8\n"
-    + "arrival 20 162.1 0.5\narrival 40 300 0.5\narrival 60 450 0.5\n"
   stdout = "# step accepted misfit layer1_km\n"
     + "6 1 226.3725 62.003914\n7 0 226.3725 62.003914\n8 0 226.3725 62.003914\n"
     + "# layer 1: 62.004 +/- 0.000 km\n# accepted: 1 of 3 (33.3%)\n"
     + reference.warning("226.3725", "7.6237")
     + none_wasted(8)
   with_tool(() => {
-    expect run_command("sample --burn-in 5 -n 3 -j 1", input: input) == CommandResult { stdout }
+    expect run_command("sample --burn-in 5 -n 3 -j 1", input: ill_fitting)
+      == CommandResult { stdout }
   })
 }
 
@@ -143,6 +148,146 @@ test "bad input is refused before anything is printed" with scenarios {
       expect refused.exit_code == 2 and refused.stdout == ""
     }
   })
+}
+
+const two_layers = "radius 3390\nlayer 5.5 70\nlayer 7.8 550\ncore 9\n"
+  + "arrival 10 87.7 1\narrival 30 235.0 1\narrival 60 427.5 1\narrival 80 525.5 1\n"
+
+// Expects this output, and then the two lines that depend on the threads.
+fn expect_pooled(options: Str, input: Str, output: Str, steps: Size) {
+  with_tool(() => {
+    expect run_command("sample {options} -j 1", input: input)
+      == CommandResult { stdout: "{output}{none_wasted(steps)}" }
+    threaded = run_command("sample {options} -j 3", input: input)
+    expect threaded.exit_code == 0 and threaded.stdout.starts_with("{output}# evaluations: ")
+  })
+}
+
+test "chains that a poor first guess left stuck are set aside" with scenarios {
+  set_time_limit(120s)
+  lines = """
+    # chain 1: seed 3, first misfit 29830.0013, set aside
+    # chain 2: seed 4, first misfit 81.1725, kept
+    # chain 3: seed 5, first misfit 29801.4434, set aside
+    # chain 4: seed 6, first misfit 79.3884, kept
+    # layer 1: 49.954 +/- 0.339 km, 95% from 49.272 to 50.619, R-hat 1.007
+    # layer 2: 602.444 +/- 1.498 km, 95% from 599.590 to 605.323, R-hat 1.004
+    # layer 3: 843.592 +/- 2.354 km, 95% from 839.094 to 848.268, R-hat 1.001
+    # accepted: 7393 of 20000 (37.0%)
+    """
+  expect_pooled("--chains 4 --seed 3 -q", poor_guess(), "{lines}\n", 48_000)
+}
+
+test "each chain's samples are printed in turn, and seed 0 follows the largest" with scenarios {
+  lines = """
+    # chain step accepted misfit layer1_km
+    1 51 1 3.1954 49.057269
+    1 52 0 3.1954 49.057269
+    1 53 0 3.1954 49.057269
+    1 54 1 3.0916 46.800535
+    1 55 0 3.0916 46.800535
+    2 51 0 4.2155 50.690080
+    2 52 1 5.0564 44.009452
+    2 53 1 3.4566 49.618744
+    2 54 0 3.4566 49.618744
+    2 55 1 2.9610 48.039311
+    # chain 1: seed 18446744073709551615, first misfit 3.1954, kept
+    # chain 2: seed 0, first misfit 4.2155, kept
+    # layer 1: 48.275 +/- 1.841 km, 95% from 44.009 to 50.690, R-hat 0.841
+    # accepted: 5 of 10 (50.0%)
+    """
+  expect_pooled(
+    "--chains 2 --seed 18446744073709551615 --burn-in 50 -n 5",
+    from_spreadsheet,
+    "{lines}\n",
+    110,
+  )
+}
+
+test "one chain has the summary of several" with scenarios {
+  lines = """
+    # chain 1: seed 1, first misfit 2.9526, kept
+    # layer 1: 47.663 +/- 1.880 km, 95% from 44.118 to 51.267, R-hat 1.001
+    # accepted: 153 of 400 (38.2%)
+    """
+  expect_pooled("--chains 1 --burn-in 200 -n 400 -q", from_spreadsheet, "{lines}\n", 600)
+}
+
+test "without --chains, that chain's 38.25% is still rounded up" with scenarios {
+  stdout = "# layer 1: 47.663 +/- 1.880 km\n# accepted: 153 of 400 (38.3%)\n" + none_wasted(600)
+  with_tool(() => {
+    expect run_command("sample --burn-in 200 -n 400 -q -j 1", input: from_spreadsheet)
+      == CommandResult { stdout }
+  })
+}
+
+test "a chain is set aside by how far it is from the best one" with scenarios {
+  lines = """
+    # chain 1: seed 2051, first misfit 6.5263, kept
+    # chain 2: seed 2052, first misfit 2.6571, kept
+    # chain 3: seed 2053, first misfit 0.5739, kept
+    # chain 4: seed 2054, first misfit 6.6197, set aside
+    # layer 1: 51.066 +/- 3.440 km, 95% from 43.548 to 56.291, R-hat 1.410
+    # layer 2: 596.882 +/- 15.915 km, 95% from 565.328 to 618.641, R-hat 1.684
+    # accepted: 46 of 123 (37.4%)
+    """
+  expect_pooled(
+    "--chains 4 --seed 2051 --burn-in 20 -n 41 -q",
+    two_layers,
+    "{lines}\n" + reference.disagreement,
+    244,
+  )
+}
+
+test "the best chain's poor fit is warned of, and then an R-hat that's unknown" with scenarios {
+  lines = """
+    # chain step accepted misfit layer1_km
+    1 6 1 226.3725 62.003914
+    1 7 0 226.3725 62.003914
+    1 8 0 226.3725 62.003914
+    2 6 1 195.8365 51.899396
+    2 7 0 195.8365 51.899396
+    2 8 1 196.4906 52.585618
+    3 6 1 212.2250 58.903358
+    3 7 0 212.2250 58.903358
+    3 8 1 198.8966 54.229118
+    # chain 1: seed 1, first misfit 226.3725, set aside
+    # chain 2: seed 2, first misfit 195.8365, kept
+    # chain 3: seed 3, first misfit 212.2250, set aside
+    # layer 1: 52.128 +/- 0.323 km, 95% from 51.899 to 52.586, R-hat unknown
+    # accepted: 2 of 3 (66.7%)
+    """
+  expect_pooled(
+    "--chains 3 --burn-in 5 -n 3",
+    ill_fitting,
+    "{lines}\n" + reference.warning("195.8365", "7.6237") + reference.disagreement,
+    24,
+  )
+}
+
+test "a layer that varies within no half has no R-hat, though the next one does" with scenarios {
+  lines = """
+    # chain step accepted misfit layer1_km layer2_km
+    1 101 0 0.4423 47.040865 607.429243
+    1 102 1 0.9709 47.040865 618.704751
+    1 103 0 0.9709 47.040865 618.704751
+    1 104 0 0.9709 47.040865 618.704751
+    2 101 0 0.1840 51.841702 596.756774
+    2 102 0 0.1840 51.841702 596.756774
+    2 103 0 0.1840 51.841702 596.756774
+    2 104 0 0.1840 51.841702 596.756774
+    # chain 1: seed 3, first misfit 0.4423, kept
+    # chain 2: seed 4, first misfit 0.1840, kept
+    # layer 1: 49.441 +/- 2.400 km, 95% from 47.041 to 51.842, R-hat unknown
+    # layer 2: 606.321 +/- 10.169 km, 95% from 596.757 to 618.705, R-hat 2.917
+    # accepted: 1 of 8 (12.5%)
+    """
+  expect_pooled(
+    "--chains 2 --seed 3 --burn-in 100 -n 4",
+    two_layers,
+    "{lines}\n" + reference.disagreement,
+    208,
+  )
 }
 
 test "a bad number of chains is refused, and so are too many steps in all" with scenarios {
