@@ -3,6 +3,7 @@ import ./agreement
 import ./board { Work }
 import ./chain { Chain }
 import ./fit { Misfit }
+import ./plain
 import ./pool { Outcome, Pool }
 import ./printer { Printer }
 import ./report
@@ -39,8 +40,33 @@ pub fn run<E: Copy>(
 }
 
 fn summary(observed: Survey, take outcomes: List<Outcome>) -> Text {
+  // Each chain's line says whether it's stuck, and the layers are those of just the other chains.
+  spec all = old outcomes
+  spec is_finite = pool.are_finite(all)
+  claim before report.chain(number, outcome, is_kept) {
+    1 <= number <= all.size
+      and identical(outcome, all[number - 1])
+      and (not is_finite or is_kept != pool.is_stuck(outcome, all, observed.first_depths.size))
+  }
+
+  claim before report.pooled_layers(pooled, _) {
+    not is_finite
+      or identical(
+        pooled.kept,
+        all.filter(chain => not pool.is_stuck(chain, all, observed.first_depths.size)),
+      )
+  }
+
+  // It warns of a poor fit just when even the best first sample is over the limit.
+  claim if is_finite and every chain in all {
+    identical(plain.traced(observed, chain.first_depths), chain.first_misfit)
+  } {
+    (report.poor_fit called) == every chain in all { warning.is_due(observed, chain.first_depths) }
+  }
+
   layers = observed.first_depths.size
   best = pool.best(outcomes)
+  proof pool.lowest_decides(outcomes, best.first_misfit, layers)
   poor_fit = warning.about(observed, best.first_depths, Misfit { value: best.first_misfit })
   var out = ""
   for index, outcome in outcomes {

@@ -38,6 +38,9 @@ pub inline fn Estimate.add(edit self, depths: [F64], is_accepted: Bool) {
 pub fn Estimate.merge(edit self, other: Estimate) {
   require other.samples > 0, other.layers.size == @layers.size
 
+  claim @samples == old @samples + other.samples and @accepted == old @accepted + other.accepted
+  claim identical(@added, old @added + other.added)
+
   earlier = F64(@samples)
   @added = proof_only(@added + other.added)
   @samples += other.samples

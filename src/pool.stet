@@ -12,23 +12,82 @@ pub data Outcome {
   series: List<Series>,  // for each layer
 }
 
+pub spec fn are_finite(chains: [Outcome]) -> Bool {
+  every chain in chains { chain.first_misfit.is_finite() }
+}
+
+spec fn is_far_above(misfit: F64, other: F64, layers: Size) -> Bool {
+  misfit - other > F64(layers) / 2.0 + 5.0 * (F64(layers) / 2.0).sqrt()
+}
+
+// Whether some other chain's first sample fits better by more than the margin.
+pub spec fn is_stuck(chain: Outcome, chains: [Outcome], layers: Size) -> Bool {
+  any other in chains { is_far_above(chain.first_misfit, other.first_misfit, layers) }
+}
+
+pub spec fn is_lowest(chains: [Outcome], lowest: F64) -> Bool {
+  (any chain in chains { identical(chain.first_misfit, lowest) })
+    and every chain in chains { lowest <= chain.first_misfit }
+}
+
+// So it's enough to compare each chain with the best one.
+pub proof fn lowest_decides(chains: [Outcome], lowest: F64, layers: Size) {
+  claim if are_finite(chains) and is_lowest(chains, lowest) {
+    every chain in chains {
+      is_stuck(chain, chains, layers) == is_far_above(chain.first_misfit, lowest, layers)
+    }
+  }
+
+  if are_finite(chains) and is_lowest(chains, lowest) {
+    prove every chain in chains {
+      every other in chains {
+        chain.first_misfit - other.first_misfit <= chain.first_misfit - lowest
+      }
+    } by {
+      gap_is_widest(chain.first_misfit, other.first_misfit, lowest)
+    }
+  }
+}
+
+// Rounding keeps differences in order.
+proof fn gap_is_widest(misfit: F64, other: F64, lowest: F64) {
+  require misfit.is_finite(), other.is_finite(), lowest.is_finite(), lowest <= other
+  claim misfit - other <= misfit - lowest
+}
+
 // The chain whose first sample fits best.
 pub fn best(chains: [Outcome]) -> read Outcome {
+  claim any chain in chains { identical(chain, result) }
+  claim if are_finite(chains) { is_lowest(chains, result.first_misfit) }
+
   chains.min_by(chain => chain.first_misfit) else panic("a run has at least one chain")
 }
 
 // `lowest` is the best chain's first misfit.
 pub fn Outcome.is_kept(self, lowest: F64, layers: Size) -> Bool {
+  claim result == not is_far_above(@first_misfit, lowest, layers)
+
   // A settled chain's misfit is above the least possible by L/2 on average, with a variance of L/2.
   expected = F64(layers) / 2.0
   not (@first_misfit - lowest > expected + 5.0 * expected.sqrt())
 }
 
 // The samples of the chains that were kept. It holds nothing of the others.
-pub type Pool { pub readonly found: Estimate, kept: List<Outcome> }
+pub type Pool { pub readonly found: Estimate, pub readonly kept: List<Outcome> }
+  claim @found.samples == @kept.sum(chain => chain.found.samples)
+  claim @found.accepted == @kept.sum(chain => chain.found.accepted)
+  claim identical(@found.added, @kept.flat_map(chain => chain.found.added))
 
 pub fn Pool.new(take chains: List<Outcome>, layers: Size) -> Pool {
+  claim if are_finite(old chains) {
+    identical(result.kept, (old chains).filter(chain => not is_stuck(chain, old chains, layers)))
+  }
+
+  // However badly they all fit, there's always a pool.
+  claim result.kept.size > 0
+
   lowest = best(chains).first_misfit
+  proof lowest_decides(chains, lowest, layers)
   chains.retain(chain => chain.is_kept(lowest, layers))
 
   var found = Estimate(layers)
@@ -38,6 +97,11 @@ pub fn Pool.new(take chains: List<Outcome>, layers: Size) -> Pool {
 
 // The range that leaves out a layer's thinnest and thickest 2.5%.
 pub fn Pool.range(self, layer: Size) -> (F64, F64) {
+  spec all = @kept.flat_map(chain => chain.series[layer].stays)
+  spec rank = (@found.samples + 39) / 40
+  claim series.has_rank(all, result.0, rank)
+    and series.has_rank(all, result.1, @found.samples - (rank - 1))
+
   k = @found.samples.ceil_div(40)
   (series.at_rank(@stays(layer), k), series.at_rank(@stays(layer), @found.samples + 1 - k))
 }
@@ -50,6 +114,8 @@ pub fn Pool.r_hat(self, layer: Size) -> F64? {
 }
 
 fn Pool.stays(self, layer: Size) -> List<Stay> {
+  claim identical(result, @kept.flat_map(chain => chain.series[layer].stays))
+
   var all = List<Stay>()
   all.reserve(@kept.sum(chain => chain.series[layer].stays.size))
   for chain in @kept { all.extend(chain.series[layer].stays) }

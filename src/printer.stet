@@ -188,6 +188,21 @@ pub fn Printer.summary(self, observed: Survey, work: Work) -> Text {
 
 // Sums up a chain that's one of several.
 pub fn Printer.outcome(take self, observed: Survey, seed: u64) -> Outcome {
+  claim identical(result.found, old @found) and identical(result.series, old @series)
+
+  // Its first misfit is the traced one of the plain chain's first sample after the burn-in.
+  claim every samples: List<Sample> {
+    every plan: Plan {
+      if old @steps > old @burn_in
+          and (old self).has_followed(samples)
+          and samples[old @burn_in + 1].is_plain(observed, plan, old @burn_in + 1) {
+        depths = plain.state_at(observed, plan, old @burn_in + 1).depths
+        identical(result.first_depths, depths)
+          and identical(plain.traced(observed, depths), result.first_misfit)
+      }
+    }
+  }
+
   (first_depths, _) = @first_kept else panic("a run has at least one sample")
   first_misfit =
     fit.evaluate(observed, first_depths) else panic("every sample is a possible planet")

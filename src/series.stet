@@ -29,15 +29,36 @@ pub fn Series.part(self, begin: Size, end: Size) -> List<Stay> {
   found
 }
 
-// The thickness that would be at this rank, counting from 1, if every sample were sorted. This is
-// quickselect, since a sort would take longer than the chains did.
+spec fn thinner(stays: [Stay], km: F64) -> Int {
+  stays.sum(stay => if stay.km < km { stay.samples } else { 0 })
+}
+
+spec fn no_thicker(stays: [Stay], km: F64) -> Int {
+  stays.sum(stay => if stay.km <= km { stay.samples } else { 0 })
+}
+
+// Whether this thickness would be at this rank, counting from 1, if every sample were sorted.
+pub spec fn has_rank(stays: [Stay], km: F64, rank: Int) -> Bool {
+  thinner(stays, km) < rank <= no_thicker(stays, km)
+}
+
+// This is quickselect, since a sort would take longer than the chains did.
 pub fn at_rank(take stays: List<Stay>, rank: Int) -> F64 {
+  claim has_rank(old stays, result, rank)
+
   // The pivots only decide how long it takes.
   var rng = random.new(0), wanted = rank
   loop {
+    invariant every stay in stays {
+      if has_rank(stays, stay.km, wanted) { has_rank(old stays, stay.km, rank) }
+    }
+
     pivot = stays[rng.below(stays.size)].km
-    thinner = stays.sum(stay => if stay.km < pivot { stay.samples } else { 0 })
-    if wanted <= thinner {
+    prove every stay in stays { keeps_ranks(stays, pivot, stay.km) } by {
+      split_keeps_ranks(stays, pivot, stay.km)
+    }
+
+    if wanted <= stays.sum(stay => if stay.km < pivot { stay.samples } else { 0 }) {
       stays.retain(stay => stay.km < pivot)
       continue
     }
@@ -46,4 +67,25 @@ pub fn at_rank(take stays: List<Stay>, rank: Int) -> F64 {
     if wanted <= 0 { return pivot }
     stays.retain(stay => stay.km > pivot)
   }
+}
+
+// A thickness has the same rank on its own side of a pivot, less any samples that were dropped
+// below.
+spec fn keeps_ranks(stays: [Stay], pivot: F64, km: F64) -> Bool {
+  below = stays.filter(stay => stay.km < pivot)
+  above = stays.filter(stay => stay.km > pivot)
+  if km < pivot {
+    thinner(below, km) == thinner(stays, km) and no_thicker(below, km) == no_thicker(stays, km)
+  } else if km > pivot {
+    thinner(above, km) + no_thicker(stays, pivot) == thinner(stays, km)
+      and no_thicker(above, km) + no_thicker(stays, pivot) == no_thicker(stays, km)
+  } else {
+    true
+  }
+}
+
+proof fn split_keeps_ranks(stays: [Stay], pivot: F64, km: F64) {
+  claim keeps_ranks(stays, pivot, km)
+
+  if stays.size > 0 { split_keeps_ranks(stays[..stays.size - 1], pivot, km) }
 }
