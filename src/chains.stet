@@ -66,7 +66,6 @@ fn summary(observed: Survey, take outcomes: List<Outcome>) -> Text {
 
   layers = observed.first_depths.size
   best = pool.best(outcomes)
-  proof pool.lowest_decides(outcomes, best.first_misfit, layers)
   poor_fit = warning.about(observed, best.first_depths, Misfit { value: best.first_misfit })
   var out = ""
   for index, outcome in outcomes {

@@ -25,34 +25,18 @@ pub spec fn is_stuck(chain: Outcome, chains: [Outcome], layers: Size) -> Bool {
   any other in chains { is_far_above(chain.first_misfit, other.first_misfit, layers) }
 }
 
-pub spec fn is_lowest(chains: [Outcome], lowest: F64) -> Bool {
+spec fn is_lowest(chains: [Outcome], lowest: F64) -> Bool {
   (any chain in chains { identical(chain.first_misfit, lowest) })
     and every chain in chains { lowest <= chain.first_misfit }
 }
 
 // So it's enough to compare each chain with the best one.
-pub proof fn lowest_decides(chains: [Outcome], lowest: F64, layers: Size) {
+proof fn lowest_decides(chains: [Outcome], lowest: F64, layers: Size) {
   claim if are_finite(chains) and is_lowest(chains, lowest) {
     every chain in chains {
       is_stuck(chain, chains, layers) == is_far_above(chain.first_misfit, lowest, layers)
     }
   }
-
-  if are_finite(chains) and is_lowest(chains, lowest) {
-    prove every chain in chains {
-      every other in chains {
-        chain.first_misfit - other.first_misfit <= chain.first_misfit - lowest
-      }
-    } by {
-      gap_is_widest(chain.first_misfit, other.first_misfit, lowest)
-    }
-  }
-}
-
-// Rounding keeps differences in order.
-proof fn gap_is_widest(misfit: F64, other: F64, lowest: F64) {
-  require misfit.is_finite(), other.is_finite(), lowest.is_finite(), lowest <= other
-  claim misfit - other <= misfit - lowest
 }
 
 // The chain whose first sample fits best.

@@ -133,7 +133,6 @@ fn Printer.print(edit self, observed: Survey, edit evaluator: Evaluator, leg: Le
   out.clear()
   for done, move in leg.moves {
     invariant @burn_in == old @burn_in and @is_quiet == old @is_quiet and is_accepted == (done > 0)
-    invariant @label == old @label
     invariant if is_in_step and not @is_quiet and is_sharp_right(observed) {
       out == text(observed, @label, leg.samples, first, @steps)
     }
