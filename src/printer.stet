@@ -97,6 +97,7 @@ pub fn Printer.new(
 ) -> Printer {
   claim result.has_followed([Sample { is_accepted: false, depths, misfit }])
   claim result.burn_in == burn_in and result.is_quiet == is_quiet and result.steps == 0
+  claim result.label.bytes == if chain is some(number) { signed_decimal(number) + " " } else { [] }
 
   label = if chain is some(number) { "{number} " } else { "" }
   series = List.filled(if chain is none { 0 } else { depths.size }, Series())
