@@ -1,8 +1,8 @@
 # Notes
 
 ## Open questions
-1. Should an acceptance rate that's an exact tie be rounded the same way with and without `--chains`?
-   153 of 400 is 38.25%. It has always been printed as 38.3%, but the ticket's case with
+1. Should an acceptance rate that's an exact tie be rounded the same way with and without
+   `--chains`? 153 of 400 is 38.25%. It has always been printed as 38.3%, but the ticket's case with
    `--chains 1` has 38.2%. For now both hold: with `--chains`, that percentage's tie goes to the
    even digit, as in C and Python. Every other tie still goes up.
 
@@ -16,7 +16,8 @@
 5. Every sample is a planet that could exist: each layer has some thickness, and there's room for a
    core.
 6. The estimates are those of a true Metropolis chain, against the quickest path through the layers.
-7. No shortcut shows: every decision and every printed digit is the one that tracing every ray gives.
+7. No shortcut shows: every decision and every printed digit is the one that tracing every ray
+   gives.
 8. The warning appears exactly when the first sample's misfit, as tracing every ray gives it, is
    over the limit, on any number of threads and with or without `--quiet`. With `--chains`, that's
    the lowest of the first misfits.

@@ -26,9 +26,9 @@ That prints each sample after the burn-in, and then a summary:
 Each layer has its mean and standard deviation. A discarded evaluation finished but wasn't needed,
 and a canceled one was handed out but never finished. Only the last two lines vary from run to run.
 
-`sample` takes `--samples`, `--burn-in`, `--seed`, `--threads` and `--quiet`, which `sample --help`
-explains. It exits with 1 for a bad survey, 2 for a bad option or an unreadable file, 3 if output was
-lost, and 141 if its reader went away.
+`sample` takes `--samples`, `--burn-in`, `--seed`, `--chains`, `--threads` and `--quiet`, which
+`sample --help` explains. It exits with 1 for a bad survey, 2 for a bad option or an unreadable
+file, 3 if output was lost, and 141 if its reader went away.
 
 A poor first guess can leave the chain stuck far from the truth. With N arrivals, the right layers
 have a misfit of about N/2, and the limit is N/2 + 5 × sqrt(N/2). If the misfit of the first sample
@@ -37,8 +37,51 @@ after the burn-in is over the limit, this line follows `# accepted:`, and the ex
     # warning: the first sample's misfit is 29830.0013, over the limit of 150.0000. The chain may not have settled, or the sigmas may be too small.
 
 No rule can tell for sure that a chain has settled. One that's stuck where the fit is nearly as
-good, or a run that's too short, can still pass in silence, so compare a few seeds before you trust
+good, or a run that's too short, can still pass in silence, so compare a few chains before you trust
 the layers.
+
+## Several chains
+`sample --chains K` runs from 1 to 256 chains, sets the stuck ones aside, and pools the rest. Chain
+c is the one that seed S + c - 1 gives alone, where S is `--seed`, and seed 0 follows the largest.
+Each has the whole burn-in and all the samples. Every chain's samples are printed in turn, after its
+number, and then comes one summary:
+
+    # chain step accepted misfit layer1_km layer2_km layer3_km
+    ...
+    # chain 1: seed 3, first misfit 29830.0013, set aside
+    # chain 2: seed 4, first misfit 81.1725, kept
+    ...
+    # layer 1: 49.954 +/- 0.339 km, 95% from 49.272 to 50.619, R-hat 1.007
+    ...
+    # accepted: 7393 of 20000 (37.0%)
+    # evaluations: 48000 (48000 used, 0 discarded, 0 canceled)
+    # useful steps per evaluation: 1.000
+
+- **Set aside.** A chain's first misfit is that of its first sample after the burn-in. With L
+  layers, a chain is set aside if that's more than L/2 + 5 × sqrt(L/2) above the lowest of them all.
+- **The pool** is the M samples of the kept chains. The layers and the acceptance count come from it
+  alone, but the last two lines count every chain.
+- **The 95% range** runs from the pool's k-th smallest thickness to its k-th largest, where k is
+  M/40 rounded up.
+- **R-hat** is near 1 when the kept chains agree. Each gives two halves, its first h samples and its
+  last h, where h is `--samples` / 2, rounded down. If W is the mean of the halves' variances, and B
+  the variance of their means, it's sqrt((h - 1)/h + B/W). Each variance divides by its count less
+  one. It's `unknown` if h is under 2, or the layer varies within no half.
+
+The warning of a poor fit goes by the lowest first misfit. If any R-hat is over 1.05 or unknown,
+this line comes next, and the exit code is still 0:
+
+    # warning: an R-hat is over 1.05 or unknown, so the spreads can't be trusted yet. Take more samples.
+
+Chains that are all stuck alike can still pass in silence. They agree with each other, so none is
+set aside and R-hat is near 1, and the only warning left is for a misfit that's over the limit.
+
+The chains run one after another, each on all the threads. That takes about as long as K single
+runs, and up to a quarter longer on four threads where steps are cheapest, as on mars below.
+
+With `--chains`, memory grows with K × `--samples`, counting the chains that are set aside. It takes
+12 to 15 bytes a sample when a third of the steps are accepted, and about 40 if nearly all are. More
+layers hardly add to that. Eight chains of 10,000,000 samples on earth, below, take 1 GB and 23 s.
 
 ## The survey
 It comes from a file or standard input, and may begin with one UTF-8 byte-order mark. Speeds are in
@@ -96,6 +139,8 @@ and within 16 times its stated error of the traced one. That is only tested.
 - The board can't get stuck. The thread that prints only waits while a job or a doubt on the chain's
   next step is with a worker. That job's result moves the chain on or raises a doubt, and a doubt's
   answer moves it on.
+- Given a chain's legs, its first misfit for `--chains` is the traced one of the plain chain's first
+  sample after the burn-in, with or without `--quiet`.
 
 The board's claims are each about one call. They suppose that a result is for a task that the board
 handed out, and it's proved that a worker reports no other. That the lock makes the calls one at a
@@ -116,10 +161,19 @@ time, that waiting threads wake, and so that a run ends, is only tested.
   steps, and the thread that prints isn't stopped until it has been given them all.
 - Given those legs in order, the printer counts each sample after the burn-in once, and the
   acceptance count is the number of those that were accepted. It writes one line for each, in order,
-  with its step's number, verdict, misfit and layers. That supposes that a misfit which it traces
-  again is the plain one, which is only tested.
+  with its chain's number if it's given one, and its step's number, verdict, misfit and layers. That
+  supposes that a misfit which it traces again is the plain one, which is only tested.
 - A misfit is only printed from a sketch if every number within twice its error rounds to the same
   digits.
+
+**Proved of the summary of several chains,** given each one's samples and a finite first misfit
+- A chain is set aside just when another's first misfit is lower by more than the margin, and the
+  verdict on its line is that one. Some chain is always kept.
+- The pool holds the kept chains and nothing of the others. Its counts of samples and acceptances
+  are the sums of theirs.
+- A range's ends are the k-th smallest and k-th largest of the thicknesses that were stored for the
+  kept chains, repeats included. That those are the samples' thicknesses is only tested.
+- If the first misfits are the traced ones, it warns of a poor fit just when all are over the limit.
 
 **Checked at run time**
 - Each leg that reaches the printer begins where the last one ended.
@@ -137,12 +191,15 @@ time, that waiting threads wake, and so that a run ends, is only tested.
 - The whole command gives a plain Metropolis loop's output, on simulated threads and real ones. That
   covers what the proofs leave out: setting up the chain and the printer from the options, passing
   legs and lines along, and the heading. The loop compares luck with the likelihood ratio itself.
-- The digits are those that `to_fixed` gives.
+- The digits are those that `to_fixed` gives, except that a tie in a pool's percentage goes to even.
 - The summary's text, its means and spreads, and its counts of evaluations. That includes the
   warning's words and numbers, and that it reaches its place in the output.
+- With `--chains`, the whole output is that of a slow model, which keeps every sample of the plain
+  loop. That covers each chain's seed and number, the pool's means and spreads, R-hat and its
+  warning, and the summary's text. The last two lines are tested to count every chain.
 - A survey reads the same with or without a byte-order mark.
 - The estimated chances beat always guessing a rejection, and a landscape's waste few evaluations.
-- Every thread stops once output is lost.
+- Every thread stops once output is lost, and no later chain starts.
 - The samples have the mean and spread that integrating the posterior gives.
 - Travel times agree with the textbook formulas, and with a search for the quickest path.
 - Threads have what they need to speed it up. On the example, nearly every simulated thread has a
