@@ -1,10 +1,7 @@
 # Notes
 
 ## Open questions
-1. Should an acceptance rate that's an exact tie be rounded the same way with and without
-   `--chains`? 153 of 400 is 38.25%. It has always been printed as 38.3%, but the ticket's case with
-   `--chains 1` has 38.2%. For now both hold: with `--chains`, that percentage's tie goes to the
-   even digit, as in C and Python. Every other tie still goes up.
+None.
 
 ## Rules that must always hold
 1. For a given seed, I get exactly the chain that one thread produces, however many threads run and
@@ -26,6 +23,9 @@
     lines depend on the threads.
 11. Nothing from a chain that's set aside enters my layers, ranges, R-hats or acceptance count.
 12. Which chains are kept is what tracing every ray gives, with or without `--quiet`.
+13. The best line is one of the samples that the summary covers, and none of those has a lower
+    misfit, as tracing every ray gives it.
+14. `--best` only adds its line. My samples and the rest of my summary are as they'd be without it.
 
 ## Other rules
 - The travel time model is a round planet of layers whose speeds are known and never fall with
@@ -40,6 +40,10 @@
 - The burn-in tunes how far each base moves, toward accepting one proposal in three, and then that's
   fixed. So changing `--burn-in` changes the chain, while raising `--samples` only extends it.
 - The layers and the acceptance count leave out the burn-in.
+- An acceptance rate that's an exact tie is rounded up, with or without `--chains`, so 153 of 400 is
+  38.3%.
+- The best sample is chosen before rounding, so an earlier sample may be printed with the same
+  misfit. A chain that's set aside never gives the best line, even if it later fits best of all.
 - The warning's misfit and limit are compared before they're rounded to four places, so the two may
   be printed alike. A misfit that equals the limit gives no warning.
 - Whether a chain is set aside, and whether an R-hat is over 1.05, are also decided before rounding.
@@ -57,7 +61,8 @@
 - Samples are printed 1,024 steps at a time, by the first thread, between its jobs. If that falls
   4,096 steps behind, no more jobs are handed out until it catches up.
 - Predicting a step isn't an evaluation, and nor is making a sketch or a landscape, or tracing a
-  misfit again to settle a doubt, the warning or which chains are kept. None of those is canceled.
+  misfit again to settle a doubt, the warning, which chains are kept or which sample is best. None
+  of those is canceled.
 - A worker notices a cancel within 1,024 traced arrivals, or about 60 µs of sketched steps.
 - If output is lost, each thread finishes the job that it has, and the command ends. No later
   chain starts.
