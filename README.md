@@ -191,7 +191,7 @@ time, that waiting threads wake, and so that a run ends, is only tested.
 - The whole command gives a plain Metropolis loop's output, on simulated threads and real ones. That
   covers what the proofs leave out: setting up the chain and the printer from the options, passing
   legs and lines along, and the heading. The loop compares luck with the likelihood ratio itself.
-- The digits are those that `to_fixed` gives, except that a tie in a pool's percentage goes to even.
+- The digits are those that `to_fixed` gives.
 - The summary's text, its means and spreads, and its counts of evaluations. That includes the
   warning's words and numbers, and that it reaches its place in the output.
 - With `--chains`, the whole output is that of a slow model, which keeps every sample of the plain

@@ -61,8 +61,7 @@ fn model(observed: Survey, first: Plan, count: Size, samples: Size, is_quiet: Bo
 
   accepted = pooled.count(sample => sample.is_accepted)
   percent = 100.0 * F64(accepted) / F64(pooled.size)
-  rounded = if percent - percent.floor() == 0.25 { percent - 0.05 } else { percent }
-  out.add("# accepted: {accepted} of {pooled.size} ({rounded.to_fixed(1)}%)\n")
+  out.add("# accepted: {accepted} of {pooled.size} ({percent.to_fixed(1)}%)\n")
   out + reference.warning_for(observed, best) + disagreement
 }
 

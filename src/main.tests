@@ -208,12 +208,12 @@ test "one chain has the summary of several" with scenarios {
   lines = """
     # chain 1: seed 1, first misfit 2.9526, kept
     # layer 1: 47.663 +/- 1.880 km, 95% from 44.118 to 51.267, R-hat 1.001
-    # accepted: 153 of 400 (38.2%)
+    # accepted: 153 of 400 (38.3%)
     """
   expect_pooled("--chains 1 --burn-in 200 -n 400 -q", from_spreadsheet, "{lines}\n", 600)
 }
 
-test "without --chains, that chain's 38.25% is still rounded up" with scenarios {
+test "without --chains, that chain's 38.25% is rounded up too" with scenarios {
   stdout = "# layer 1: 47.663 +/- 1.880 km\n# accepted: 153 of 400 (38.3%)\n" + none_wasted(600)
   with_tool(() => {
     expect run_command("sample --burn-in 200 -n 400 -q -j 1", input: from_spreadsheet)

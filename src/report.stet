@@ -1,5 +1,4 @@
 // The output. Every line but a sample begins with #, so a plotting tool can read it as it is.
-import printf
 import ./board { Work }
 import ./estimate { Estimate }
 import ./pool { Outcome, Pool }
@@ -19,7 +18,7 @@ pub fn chain(number: Int, outcome: Outcome, is_kept: Bool) -> Text {
 pub fn layers(found: Estimate) -> Text {
   var out = ""
   for layer in 0..found.layers.size { out.add("{thickness(found, layer)}\n") }
-  out + acceptance(found, percent(found).to_fixed(1))
+  out + acceptance(found)
 }
 
 pub fn pooled_layers(pooled: Pool, r_hats: [F64?]) -> Text {
@@ -30,8 +29,7 @@ pub fn pooled_layers(pooled: Pool, r_hats: [F64?]) -> Text {
     out.add("R-hat {r_hat?.to_fixed(3) else "unknown"}\n")
   }
 
-  // Only here does a tie go to the even digit, so that 38.25 is 38.2. NOTES.md says why.
-  out + acceptance(pooled.found, printf.format_double(percent(pooled.found), 'f', 1))
+  out + acceptance(pooled.found)
 }
 
 fn thickness(found: Estimate, layer: Size) -> Text {
@@ -39,10 +37,9 @@ fn thickness(found: Estimate, layer: Size) -> Text {
   "# layer {layer + 1}: {mean.to_fixed(3)} +/- {found.spread(layer).to_fixed(3)} km"
 }
 
-fn percent(found: Estimate) -> F64 { 100.0 * F64(found.accepted) / F64(found.samples) }
-
-fn acceptance(found: Estimate, rounded: Str) -> Text {
-  "# accepted: {found.accepted} of {found.samples} ({rounded}%)\n"
+fn acceptance(found: Estimate) -> Text {
+  percent = 100.0 * F64(found.accepted) / F64(found.samples)
+  "# accepted: {found.accepted} of {found.samples} ({percent.to_fixed(1)}%)\n"
 }
 
 pub fn poor_fit(found: Warning) -> Text {
