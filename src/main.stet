@@ -24,6 +24,7 @@ data Sampling {
   chains: ChainCount?,      // how many chains to run and pool, from that seed on
   threads: ThreadCount?,    // how many threads to use, if not one for each core
   quiet: Bool,              // print only the summary
+  best: Bool,               // add the sample that fits best to the summary
 } where samples + burn_in <= (1 << 56) / (chains else 1), "there are too many steps to count"
 
 data Example {
@@ -54,7 +55,13 @@ fn sample(observed: Survey, options: Sampling) {
   }
 
   start = Chain(observed, plan)
-  printer = Printer(start.next.depths, start.misfit, options.burn_in, options.quiet)
+  printer = Printer(
+    start.next.depths,
+    start.misfit,
+    options.burn_in,
+    options.quiet,
+    finds_best: options.best,
+  )
   finished = workers.run(observed, start, steps, threads, printer, text => io.write_stdout(text))
   io.write_stdout(finished.printer.summary(observed, finished.work))
 }

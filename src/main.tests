@@ -154,7 +154,7 @@ const two_layers = "radius 3390\nlayer 5.5 70\nlayer 7.8 550\ncore 9\n"
   + "arrival 10 87.7 1\narrival 30 235.0 1\narrival 60 427.5 1\narrival 80 525.5 1\n"
 
 // Expects this output, and then the two lines that depend on the threads.
-fn expect_pooled(options: Str, input: Str, output: Str, steps: Size) {
+fn expect_output(options: Str, input: Str, output: Str, steps: Size) {
   with_tool(() => {
     expect run_command("sample {options} -j 1", input: input)
       == CommandResult { stdout: "{output}{none_wasted(steps)}" }
@@ -175,7 +175,7 @@ test "chains that a poor first guess left stuck are set aside" with scenarios {
     # layer 3: 843.592 +/- 2.354 km, 95% from 839.094 to 848.268, R-hat 1.001
     # accepted: 7393 of 20000 (37.0%)
     """
-  expect_pooled("--chains 4 --seed 3 -q", poor_guess(), "{lines}\n", 48_000)
+  expect_output("--chains 4 --seed 3 -q", poor_guess(), "{lines}\n", 48_000)
 }
 
 test "each chain's samples are printed in turn, and seed 0 follows the largest" with scenarios {
@@ -196,7 +196,7 @@ test "each chain's samples are printed in turn, and seed 0 follows the largest" 
     # layer 1: 48.275 +/- 1.841 km, 95% from 44.009 to 50.690, R-hat 0.841
     # accepted: 5 of 10 (50.0%)
     """
-  expect_pooled(
+  expect_output(
     "--chains 2 --seed 18446744073709551615 --burn-in 50 -n 5",
     from_spreadsheet,
     "{lines}\n",
@@ -210,7 +210,7 @@ test "one chain has the summary of several" with scenarios {
     # layer 1: 47.663 +/- 1.880 km, 95% from 44.118 to 51.267, R-hat 1.001
     # accepted: 153 of 400 (38.3%)
     """
-  expect_pooled("--chains 1 --burn-in 200 -n 400 -q", from_spreadsheet, "{lines}\n", 600)
+  expect_output("--chains 1 --burn-in 200 -n 400 -q", from_spreadsheet, "{lines}\n", 600)
 }
 
 test "without --chains, that chain's 38.25% is rounded up too" with scenarios {
@@ -231,7 +231,7 @@ test "a chain is set aside by how far it is from the best one" with scenarios {
     # layer 2: 596.882 +/- 15.915 km, 95% from 565.328 to 618.641, R-hat 1.684
     # accepted: 46 of 123 (37.4%)
     """
-  expect_pooled(
+  expect_output(
     "--chains 4 --seed 2051 --burn-in 20 -n 41 -q",
     two_layers,
     "{lines}\n" + reference.disagreement,
@@ -257,7 +257,7 @@ test "the best chain's poor fit is warned of, and then an R-hat that's unknown" 
     # layer 1: 52.128 +/- 0.323 km, 95% from 51.899 to 52.586, R-hat unknown
     # accepted: 2 of 3 (66.7%)
     """
-  expect_pooled(
+  expect_output(
     "--chains 3 --burn-in 5 -n 3",
     ill_fitting,
     "{lines}\n" + reference.warning("195.8365", "7.6237") + reference.disagreement,
@@ -282,11 +282,75 @@ test "a layer that varies within no half has no R-hat, though the next one does"
     # layer 2: 606.321 +/- 10.169 km, 95% from 596.757 to 618.705, R-hat 2.917
     # accepted: 1 of 8 (12.5%)
     """
-  expect_pooled(
+  expect_output(
     "--chains 2 --seed 3 --burn-in 100 -n 4",
     two_layers,
     "{lines}\n" + reference.disagreement,
     208,
+  )
+}
+
+test "--best names the step at which the best sample first comes" with scenarios {
+  lines = """
+    # step accepted misfit layer1_km layer2_km
+    101 0 0.2439 49.041471 596.551419
+    102 1 0.2132 52.060947 593.531943
+    103 0 0.2132 52.060947 593.531943
+    104 0 0.2132 52.060947 593.531943
+    105 1 0.5460 52.060947 602.541401
+    106 0 0.5460 52.060947 602.541401
+    107 1 1.1397 52.060947 580.608060
+    108 0 1.1397 52.060947 580.608060
+    # layer 1: 51.684 +/- 0.999 km
+    # layer 2: 592.931 +/- 7.926 km
+    # best: step 102, misfit 0.2132, layers 52.060947 593.531943 km
+    # accepted: 3 of 8 (37.5%)
+    """
+  expect_output("--best --seed 15 --burn-in 100 -n 8", two_layers, "{lines}\n", 108)
+}
+
+test "a quiet run has the best line too" with scenarios {
+  lines = """
+    # layer 1: 49.540 +/- 1.388 km
+    # layer 2: 599.978 +/- 4.909 km
+    # layer 3: 857.292 +/- 5.426 km
+    # best: step 535, misfit 8.2081, layers 49.764039 602.747777 849.577649 km
+    # accepted: 57 of 200 (28.5%)
+    """
+  expect_output("--best --seed 2 --burn-in 500 -n 200 -q", example.text(20, 1), "{lines}\n", 700)
+}
+
+test "the best sample may be a rejection that follows the burn-in" with scenarios {
+  lines = """
+    # step accepted misfit layer1_km
+    31 0 3.0966 46.783477
+    32 1 3.1421 48.909254
+    33 0 3.1421 48.909254
+    34 0 3.1421 48.909254
+    35 0 3.1421 48.909254
+    # layer 1: 48.484 +/- 0.850 km
+    # best: step 31, misfit 3.0966, layers 46.783477 km
+    # accepted: 1 of 5 (20.0%)
+    """
+  expect_output("--best --seed 16 --burn-in 30 -n 5", from_spreadsheet, "{lines}\n", 35)
+}
+
+test "the best line comes even when there's a warning" with scenarios {
+  lines = """
+    # step accepted misfit layer1_km
+    1 0 282.4629 70.000000
+    2 0 282.4629 70.000000
+    3 1 276.7335 69.336797
+    4 1 258.8221 67.096496
+    # layer 1: 69.108 +/- 1.193 km
+    # best: step 4, misfit 258.8221, layers 67.096496 km
+    # accepted: 2 of 4 (50.0%)
+    """
+  expect_output(
+    "--best --seed 1 --burn-in 0 -n 4",
+    ill_fitting,
+    "{lines}\n" + reference.warning("282.4629", "7.6237"),
+    4,
   )
 }
 

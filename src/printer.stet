@@ -1,4 +1,5 @@
 // Turns the chain's moves back into samples, and prints and adds up those after the burn-in.
+import ./best { Best, Leader }
 import ./board { Work }
 import ./estimate { Estimate }
 import ./evaluator { Evaluator }
@@ -18,10 +19,12 @@ pub type Printer {
   found: Estimate,
   burn_in: Size,
   is_quiet: Bool,
+  finds_best: Bool,
   series: List<Series>,  // for each layer, but only if the chain is to be pooled
   label: Text,           // begins each line
   buffer: List<u8> = [],
   first_kept: (List<F64>, Misfit)? = none,  // the first sample after the burn-in
+  leader: Leader? = none,                   // the best since then, if `finds_best`
 
   // Where the chain stands after `steps` steps.
   steps: Size = 0,
@@ -94,6 +97,7 @@ pub fn Printer.new(
   burn_in: Size,
   is_quiet: Bool,
   chain: Int? = none,
+  finds_best: Bool = false,
 ) -> Printer {
   claim result.has_followed([Sample { is_accepted: false, depths, misfit }])
   claim result.burn_in == burn_in and result.is_quiet == is_quiet and result.steps == 0
@@ -101,7 +105,16 @@ pub fn Printer.new(
 
   label = if chain is some(number) { "{number} " } else { "" }
   series = List.filled(if chain is none { 0 } else { depths.size }, Series())
-  Printer { found: Estimate(depths.size), series, burn_in, is_quiet, label, depths, misfit }
+  Printer {
+    found: Estimate(depths.size),
+    series,
+    burn_in,
+    is_quiet,
+    finds_best,
+    label,
+    depths,
+    misfit,
+  }
 }
 
 // Returns a line for each sample in the chain's next leg.
@@ -181,7 +194,7 @@ pub fn Printer.summary(self, observed: Survey, work: Work) -> Text {
   }
 
   (depths, misfit) = @first_kept else panic("a run has at least one sample")
-  var out = report.layers(@found)
+  var out = report.layers(@found, @leader?.best(observed))
   if warning.about(observed, depths, misfit) is some(found) { out.add(report.poor_fit(found)) }
   out + report.efficiency(@steps, work)
 }
@@ -228,6 +241,7 @@ inline fn Printer.stay(
     found: @found,
     series: @series,
     first_kept: @first_kept,
+    leader: @leader,
   })
 
   claim if is_in_step { @has_followed(samples) }
@@ -240,7 +254,12 @@ inline fn Printer.stay(
   is_accepted = is_new and first == @steps
   @steps = end
   if end <= first { return }
-  if first == @burn_in { @first_kept = (@depths, @misfit) }
+  if first == @burn_in {
+    @first_kept = (@depths, @misfit)
+    if @finds_best { @leader = Leader(first + 1, @depths, @misfit) }
+  } else if is_accepted and edit @leader is some(leader) {
+    leader.challenge(observed, first + 1, @depths, @misfit)
+  }
 
   for index in first..end {
     invariant if is_in_step {

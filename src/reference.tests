@@ -44,6 +44,14 @@ pub fn lines(all: [Sample]) -> Text {
   out
 }
 
+// The summary's line for the first of the samples that have the lowest misfit.
+pub fn best_line(all: [Sample], chain: Str = "") -> Text {
+  best = all.sorted_by(sample => (sample.misfit, sample.index))[0]
+  var out = "# best: {chain}step {best.index + 1}, misfit {best.misfit.to_fixed(4)}, layers"
+  for km in planet.thicknesses(best.depths) { out.add(" {km.to_fixed(6)}") }
+  out + " km\n"
+}
+
 pub fn limit(observed: Survey) -> F64 {
   arrivals = F64(observed.arrivals.size)
   arrivals / 2.0 + 5.0 * (arrivals / 2.0).sqrt()
@@ -106,6 +114,9 @@ pub fn misfit_of(observed: Survey, depths: [F64]) -> F64 {
 
 // A survey whose one arrival says nothing, so that many proposals are impossible planets.
 pub const blind = "radius 900\nlayer 5 10\nlayer 5 10\ncore 5\narrival 90 250 1"
+
+// The direct wave is first unless the layer is very thin, so nearly all samples tie.
+pub const plateau = "radius 3390\nlayer 5.5 200\ncore 7.8\narrival 1 11 0.5\narrival 2 21 0.5\n"
 
 pub const crust = "radius 1000\nlayer 4 3\ncore 9\narrival 180 223 0.1\n"
 

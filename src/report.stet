@@ -1,6 +1,8 @@
 // The output. Every line but a sample begins with #, so a plotting tool can read it as it is.
+import ./best { Best }
 import ./board { Work }
 import ./estimate { Estimate }
+import ./planet
 import ./pool { Outcome, Pool }
 import ./warning { Warning }
 
@@ -15,9 +17,10 @@ pub fn chain(number: Int, outcome: Outcome, is_kept: Bool) -> Text {
   "# chain {number}: seed {outcome.seed}, first misfit {outcome.first_misfit.to_fixed(4)}, {verdict}\n"
 }
 
-pub fn layers(found: Estimate) -> Text {
+pub fn layers(found: Estimate, best: Best?) -> Text {
   var out = ""
   for layer in 0..found.layers.size { out.add("{thickness(found, layer)}\n") }
+  if best is some(sample) { out.add(best_line(sample)) }
   out + acceptance(found)
 }
 
@@ -35,6 +38,11 @@ pub fn pooled_layers(pooled: Pool, r_hats: [F64?]) -> Text {
 fn thickness(found: Estimate, layer: Size) -> Text {
   mean = found.layers[layer].mean
   "# layer {layer + 1}: {mean.to_fixed(3)} +/- {found.spread(layer).to_fixed(3)} km"
+}
+
+fn best_line(sample: Best) -> Text {
+  kms = planet.thicknesses(sample.depths).map(km => km.to_fixed(6))
+  "# best: step {sample.step}, misfit {sample.misfit.to_fixed(4)}, layers {kms.join(" ")} km\n"
 }
 
 fn acceptance(found: Estimate) -> Text {

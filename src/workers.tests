@@ -108,6 +108,60 @@ test "so it does when that misfit is too near the limit for a sketch to tell" (
   compare_warning(scaled, Plan { seed, burn_in: 0 }, threads, 3, is_quiet)
 }
 
+// Expects the output that there'd be anyway, with the plain chain's best sample added.
+fn compare_best(
+  observed: Survey,
+  plan: Plan,
+  samples: Size,
+  threads: Few,
+  leg: Size,
+  is_quiet: Bool,
+) {
+  (start, steps) = (Chain(observed, plan), plan.burn_in + samples)
+  texts = [false, true].map(finds_best => {
+    printer =
+      Printer(start.next.depths, start.misfit, plan.burn_in, is_quiet, finds_best: finds_best)
+    with Output = Written {} {
+      finished = run(observed, start, steps, threads, printer, leg, more => Output.add(more))
+      Output.text() + finished.printer.summary(observed, finished.work)
+    }
+  })
+
+  line =
+    reference.best_line(reference.samples(observed, plan.seed, plan.burn_in, steps)[plan.burn_in..])
+  expect texts[1] == texts[0].replace("# accepted: ", "{line}# accepted: ")
+}
+
+type Samples = Int where 1 <= it <= 40
+
+test "on any survey, the best line is the plain chain's, and nothing else changes" (
+  seed: u64,
+  burn_in: BurnIn,
+  samples: Samples,
+  threads: Few,
+  leg: Few,
+  is_quiet: Bool,
+) {
+  compare_best(
+    generated.any_survey(seed, 20),
+    Plan { seed, burn_in },
+    samples,
+    threads,
+    leg,
+    is_quiet,
+  )
+}
+
+test "so it is when misfits tie, or are too near for a sketch to tell" (
+  seed: u64,
+  burn_in: BurnIn,
+  threads: Few,
+  is_quiet: Bool,
+) {
+  text = each(reference.plateau, reference.blind, reference.crust + reference.outliers)
+  compare_best(survey.parse(text), Plan { seed, burn_in }, 60, threads, 7, is_quiet)
+}
+
 test "with several chains, the last two lines count the evaluations of them all" {
   (observed, first) = (survey.parse(reference.blind), Plan { seed: 1, burn_in: 20 })
   text = with Output = Written {} {
