@@ -23,17 +23,19 @@ pub fn run<E: Copy>(
   steps: Size,
   threads: ThreadCount,
   is_quiet: Bool,
+  finds_best: Bool = false,
   write: concurrent fn([u8]) fails E,
 ) {
   var outcomes = List<Outcome>(), work = Work {}
   for index in 0..count {
     plan = Plan { ..first, seed: first.seed +% u64(index) }
     start = Chain(observed, plan)
-    printer = Printer(start.next.depths, start.misfit, plan.burn_in, is_quiet, chain: index + 1)
+    printer =
+      Printer(start.next.depths, start.misfit, plan.burn_in, is_quiet, index + 1, finds_best)
     finished = workers.run(observed, start, steps, threads, printer, write: write)
     work.started += finished.work.started
     work.finished += finished.work.finished
-    outcomes.push(finished.printer.outcome(observed, plan.seed))
+    outcomes.push(finished.printer.outcome(observed, index + 1, plan.seed))
   }
 
   write(summary(observed, outcomes) + report.efficiency(count * steps, work))

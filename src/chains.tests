@@ -17,7 +17,14 @@ fn Written.add(edit self, more: [u8]) { @bytes.extend(more) }
 fn Written.text(self) -> Text { @bytes.utf8_lossy() }
 
 // All of the output but the heading and the last two lines.
-fn model(observed: Survey, first: Plan, count: Size, samples: Size, is_quiet: Bool) -> Text {
+fn model(
+  observed: Survey,
+  first: Plan,
+  count: Size,
+  samples: Size,
+  is_quiet: Bool,
+  finds_best: Bool = false,
+) -> Text {
   var seeds: List<u64> = [first.seed], out = ""
   for i in 1..count {
     seeds.push(if seeds[i - 1] == u64.max_value() { 0 } else { seeds[i - 1] + 1 })
@@ -35,7 +42,7 @@ fn model(observed: Survey, first: Plan, count: Size, samples: Size, is_quiet: Bo
 
   layers = observed.first_depths.size
   best = chains.map(chain => chain[0]).sorted_by(sample => sample.misfit)[0]
-  var kept = List<List<Sample>>()
+  var kept = List<List<Sample>>(), numbers = List<Int>()
   for i, chain in chains {
     out.add("# chain {i + 1}: seed {seeds[i]}, first misfit {chain[0].misfit.to_fixed(4)}, ")
     if chain[0].misfit - best.misfit > F64(layers) / 2.0 + 5.0 * (F64(layers) / 2.0).sqrt() {
@@ -43,6 +50,7 @@ fn model(observed: Survey, first: Plan, count: Size, samples: Size, is_quiet: Bo
     } else {
       out.add("kept\n")
       kept.push(chain)
+      numbers.push(i + 1)
     }
   }
 
@@ -57,6 +65,13 @@ fn model(observed: Survey, first: Plan, count: Size, samples: Size, is_quiet: Bo
     found = r_hat(kept.map(chain => column(chain, layer)))
     out.add("R-hat {found?.to_fixed(3) else "unknown"}\n")
     if found is not some(value) or value > 1.05 { disagreement = reference.disagreement }
+  }
+
+  if finds_best {
+    lowest = pooled.map(sample => sample.misfit).sorted()[0]
+    at = kept.find_where(chain => chain.any(sample => sample.misfit == lowest))
+      else panic("some chain has the lowest misfit")
+    out.add(reference.best_line(kept[at], "chain {numbers[at]}, "))
   }
 
   accepted = pooled.count(sample => sample.is_accepted)
@@ -88,14 +103,18 @@ fn squares(values: [F64]) -> F64 {
 
 fn compare(observed: Survey, first: Plan, count: Few, samples: Size, threads: Few, is_quiet: Bool) {
   steps = first.burn_in + samples
-  text = with Output = Written {} {
-    run(observed, first, count, steps, threads, is_quiet, more => Output.add(more))
-    Output.text()
-  }
+  for finds_best in [false, true] {
+    text = with Output = Written {} {
+      run(observed, first, count, steps, threads, is_quiet, finds_best, more => Output.add(more))
+      Output.text()
+    }
 
-  (output, counts) = text.cut_text("# evaluations: ")
-  expect output == model(observed, first, count, samples, is_quiet)
-  expect counts is some(rest) and rest.contains("({count * steps} used, ") and rest.count("\n") == 2
+    (output, counts) = text.cut_text("# evaluations: ")
+    expect output == model(observed, first, count, samples, is_quiet, finds_best)
+    expect counts is some(rest)
+      and rest.contains("({count * steps} used, ")
+      and rest.count("\n") == 2
+  }
 }
 
 test "on any survey, several chains give the model's output" (
@@ -130,6 +149,16 @@ test "so they do when one chain is too near the margin for a sketch to tell" (
   sigma = if gap > 0.0 { 0.5 * (gap / target).sqrt() } else { 0.5 }
   scaled = survey.parse(text.replace(" 0.5\n", " {sigma}\n"))
   compare(scaled, Plan { seed, burn_in: 0 }, 2, 4, threads, is_quiet)
+}
+
+test "so they do when their best misfits tie, or are too near for a sketch to tell" (
+  seed: u64,
+  burn_in: BurnIn,
+  count: Few,
+  is_quiet: Bool,
+) {
+  text = each(reference.plateau, reference.blind, reference.crust + reference.outliers)
+  compare(survey.parse(text), Plan { seed, burn_in }, count, 20, 1, is_quiet)
 }
 
 type DiskFull {}

@@ -50,7 +50,16 @@ fn sample(observed: Survey, options: Sampling) {
   }
 
   if options.chains is some(count) {
-    chains.run(observed, plan, count, steps, threads, options.quiet, text => io.write_stdout(text))
+    chains.run(
+      observed,
+      plan,
+      count,
+      steps,
+      threads,
+      options.quiet,
+      options.best,
+      text => io.write_stdout(text),
+    )
     return
   }
 

@@ -354,6 +354,65 @@ test "the best line comes even when there's a warning" with scenarios {
   )
 }
 
+test "with --chains, the best line is the pool's, and names its chain" with scenarios {
+  lines = """
+    # chain 1: seed 12, first misfit 1.9320, kept
+    # chain 2: seed 13, first misfit 12.4874, set aside
+    # chain 3: seed 14, first misfit 11.9749, set aside
+    # chain 4: seed 15, first misfit 2.1770, kept
+    # layer 1: 50.602 +/- 3.328 km, 95% from 42.972 to 56.904, R-hat 1.325
+    # layer 2: 597.108 +/- 11.761 km, 95% from 573.626 to 621.938, R-hat 1.283
+    # best: chain 4, step 60, misfit 0.0955, layers 48.693844 605.104583 km
+    # accepted: 31 of 80 (38.8%)
+    """
+  expect_output(
+    "--best --chains 4 --seed 12 --burn-in 20 -n 40 -q",
+    two_layers,
+    "{lines}\n" + reference.disagreement,
+    240,
+  )
+}
+
+test "of equal misfits, the lowest chain wins" with scenarios {
+  lines = """
+    # chain step accepted misfit layer1_km
+    1 1 1 3.1668 48.979990
+    1 2 0 3.1668 48.979990
+    2 1 0 2.9581 48.000000
+    2 2 1 3.2660 46.317692
+    3 1 0 2.9581 48.000000
+    3 2 1 3.0787 48.702578
+    # chain 1: seed 5, first misfit 3.1668, kept
+    # chain 2: seed 6, first misfit 2.9581, kept
+    # chain 3: seed 7, first misfit 2.9581, kept
+    # layer 1: 48.163 +/- 0.921 km, 95% from 46.318 to 48.980, R-hat unknown
+    # best: chain 2, step 1, misfit 2.9581, layers 48.000000 km
+    # accepted: 3 of 6 (50.0%)
+    """
+  expect_output(
+    "--best --chains 3 --seed 5 --burn-in 0 -n 2",
+    from_spreadsheet.replace("5.5 50", "5.5 48"),
+    "{lines}\n" + reference.disagreement,
+    6,
+  )
+}
+
+test "the best line names its chain even if there's only one" with scenarios {
+  lines = """
+    # chain 1: seed 1, first misfit 0.9543, kept
+    # layer 1: 47.551 +/- 0.000 km, 95% from 47.551 to 47.551, R-hat unknown
+    # layer 2: 618.378 +/- 0.000 km, 95% from 618.378 to 618.378, R-hat unknown
+    # best: chain 1, step 101, misfit 0.9543, layers 47.551282 618.377764 km
+    # accepted: 1 of 1 (100.0%)
+    """
+  expect_output(
+    "--best --chains 1 --seed 1 --burn-in 100 -n 1 -q",
+    two_layers,
+    "{lines}\n" + reference.disagreement,
+    101,
+  )
+}
+
 test "a bad number of chains is refused, and so are too many steps in all" with scenarios {
   (options, message) = each(
     ("--chains 0", "chains"),

@@ -1,15 +1,18 @@
 // Decides which of several chains are stuck, and pools the samples of the rest.
 import ./agreement
+import ./best { Best }
 import ./estimate { Estimate }
 import ./series { Series, Stay }
 
 // What the summary needs of one chain.
 pub data Outcome {
+  number: Int,
   seed: u64,
   first_depths: List<F64>,  // of the first sample after the burn-in
   first_misfit: F64,        // which is never a sketch's, since it's compared with other chains'
   found: Estimate,
   series: List<Series>,  // for each layer
+  best: Best? = none,    // if it was asked for
 }
 
 pub spec fn are_finite(chains: [Outcome]) -> Bool {
@@ -77,6 +80,19 @@ pub fn Pool.new(take chains: List<Outcome>, layers: Size) -> Pool {
   var found = Estimate(layers)
   for chain in chains { found.merge(chain.found) }
   Pool { found, kept: chains }
+}
+
+// The pool's best sample and its chain's number, or none if the chains didn't look for theirs.
+pub fn Pool.best_sample(self) -> (Int, Best)? {
+  var found: (Int, Best)? = none
+  for chain in @kept {
+    sample = try chain.best
+    if found is not some((_, leader)) or sample.misfit < leader.misfit {
+      found = (chain.number, sample)
+    }
+  }
+
+  found
 }
 
 // The range that leaves out a layer's thinnest and thickest 2.5%.

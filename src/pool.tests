@@ -8,6 +8,7 @@ fn outcome(first_misfit: F64, kms: [F64], layers: Size) -> Outcome {
   }
 
   Outcome {
+    number: 1,
     seed: 0,
     first_depths: samples[0],
     first_misfit,
@@ -41,4 +42,15 @@ test "the range runs from the k-th smallest to the k-th largest, of the kept cha
   stuck = List.filled_by(half, i => if i % 2 == 0 { 900.0 } else { 0.1 })
   pooled = Pool([outcome(1.0, odd, 1), outcome(99.0, stuck, 1), outcome(2.0, even, 1)], 1)
   expect pooled.range(0) == (F64(k), F64(2 * half + 1 - k))
+}
+
+test "the best sample is a kept chain's, and of equal misfits the lowest chain's" {
+  // Each has its first misfit, and then its best sample's step and misfit.
+  var chains = List<Outcome>()
+  for i, (first, step, misfit) in [(99.0, 2, 0.1), (1.0, 1, 1.0), (3.0, 9, 0.5), (2.0, 3, 0.5)] {
+    found = Best { step, depths: [5.0], misfit }
+    chains.push(Outcome { ..outcome(first, [5.0], 1), number: i + 1, best: found })
+  }
+
+  expect Pool(chains, 1).best_sample() == (3, Best { step: 9, depths: [5.0], misfit: 0.5 })
 }

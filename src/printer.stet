@@ -200,7 +200,7 @@ pub fn Printer.summary(self, observed: Survey, work: Work) -> Text {
 }
 
 // Sums up a chain that's one of several.
-pub fn Printer.outcome(take self, observed: Survey, seed: u64) -> Outcome {
+pub fn Printer.outcome(take self, observed: Survey, number: Int, seed: u64) -> Outcome {
   claim identical(result.found, old @found) and identical(result.series, old @series)
 
   // Its first misfit is the traced one of the plain chain's first sample after the burn-in.
@@ -219,7 +219,8 @@ pub fn Printer.outcome(take self, observed: Survey, seed: u64) -> Outcome {
   (first_depths, _) = @first_kept else panic("a run has at least one sample")
   first_misfit =
     fit.evaluate(observed, first_depths) else panic("every sample is a possible planet")
-  Outcome { seed, first_depths, first_misfit, found: @found, series: @series }
+  best = @leader?.best(observed)
+  Outcome { number, seed, first_depths, first_misfit, found: @found, series: @series, best }
 }
 
 // Repeats the layers until `end` steps have been taken. Only the first can be an acceptance.

@@ -20,7 +20,7 @@ pub fn chain(number: Int, outcome: Outcome, is_kept: Bool) -> Text {
 pub fn layers(found: Estimate, best: Best?) -> Text {
   var out = ""
   for layer in 0..found.layers.size { out.add("{thickness(found, layer)}\n") }
-  if best is some(sample) { out.add(best_line(sample)) }
+  if best is some(sample) { out.add(best_line("", sample)) }
   out + acceptance(found)
 }
 
@@ -32,6 +32,10 @@ pub fn pooled_layers(pooled: Pool, r_hats: [F64?]) -> Text {
     out.add("R-hat {r_hat?.to_fixed(3) else "unknown"}\n")
   }
 
+  if pooled.best_sample() is some((number, sample)) {
+    out.add(best_line("chain {number}, ", sample))
+  }
+
   out + acceptance(pooled.found)
 }
 
@@ -40,9 +44,9 @@ fn thickness(found: Estimate, layer: Size) -> Text {
   "# layer {layer + 1}: {mean.to_fixed(3)} +/- {found.spread(layer).to_fixed(3)} km"
 }
 
-fn best_line(sample: Best) -> Text {
+fn best_line(label: Str, sample: Best) -> Text {
   kms = planet.thicknesses(sample.depths).map(km => km.to_fixed(6))
-  "# best: step {sample.step}, misfit {sample.misfit.to_fixed(4)}, layers {kms.join(" ")} km\n"
+  "# best: {label}step {sample.step}, misfit {sample.misfit.to_fixed(4)}, layers {kms.join(" ")} km\n"
 }
 
 fn acceptance(found: Estimate) -> Text {
