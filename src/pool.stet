@@ -82,13 +82,42 @@ pub fn Pool.new(take chains: List<Outcome>, layers: Size) -> Pool {
   Pool { found, kept: chains }
 }
 
+spec fn have_finite_bests(chains: [Outcome]) -> Bool {
+  every chain in chains { chain.best is some(sample) and sample.misfit.is_finite() }
+}
+
+// Whether this is the best sample of the chain at `at`, no chain's has a lower misfit, and the
+// earlier chains' all have a higher.
+spec fn is_first_best(chains: [Outcome], at: Int, number: Int, sample: Best) -> Bool {
+  0 <= at < chains.size
+    and chains[at].number == number
+    and identical(chains[at].best, sample)
+    and every i, chain in chains {
+      chain.best is some(other)
+        and if i < at { sample.misfit < other.misfit } else { sample.misfit <= other.misfit }
+    }
+}
+
 // The pool's best sample and its chain's number, or none if the chains didn't look for theirs.
 pub fn Pool.best_sample(self) -> (Int, Best)? {
+  claim (result is not none) == (@kept.size > 0 and every chain in @kept { chain.best is not none })
+  claim if result is some((number, sample)) and have_finite_bests(@kept) {
+    any at in 0..@kept.size { is_first_best(@kept, at, number, sample) }
+  }
+
   var found: (Int, Best)? = none
-  for chain in @kept {
+  spec var at = 0
+  for done, chain in @kept {
+    invariant (found is none) == (done == 0)
+      and every earlier in @kept[..done] { earlier.best is not none }
+    invariant if found is some((number, leader)) and have_finite_bests(@kept) {
+      is_first_best(@kept[..done], at, number, leader)
+    }
+
     sample = try chain.best
     if found is not some((_, leader)) or sample.misfit < leader.misfit {
       found = (chain.number, sample)
+      spec at = done
     }
   }
 

@@ -61,8 +61,25 @@ pub spec fn Printer.has_followed(self, samples: [Sample]) -> Bool {
   @has_counted(samples) and @stands_at(samples[@steps])
 }
 
+// Whether its leader is the best of the samples that it has counted, if it's to have one.
+spec fn Printer.has_leader(self, observed: Survey, samples: [Sample]) -> Bool {
+  if @finds_best and @steps > @burn_in {
+    @leader is some(leader) and leader.leads(observed, samples, @burn_in, @steps)
+  } else {
+    @leader is none
+  }
+}
+
 spec fn Printer.stands_at(self, sample: Sample) -> Bool {
   identical(@depths, sample.depths) and identical(@misfit, sample.misfit)
+}
+
+spec fn Printer.names_best(self, observed: Survey, samples: [Sample], found: Best?) -> Bool {
+  if found is some(sample) {
+    @finds_best and sample.is_best_of(observed, samples, @burn_in, @steps)
+  } else {
+    not @finds_best
+  }
 }
 
 // A line for each of the steps from `begin` up to `end`.
@@ -101,6 +118,7 @@ pub fn Printer.new(
 ) -> Printer {
   claim result.has_followed([Sample { is_accepted: false, depths, misfit }])
   claim result.burn_in == burn_in and result.is_quiet == is_quiet and result.steps == 0
+  claim result.finds_best == finds_best and result.leader is none
   claim result.label.bytes == if chain is some(number) { signed_decimal(number) + " " } else { [] }
 
   label = if chain is some(number) { "{number} " } else { "" }
@@ -136,8 +154,11 @@ fn Printer.print(edit self, observed: Survey, edit evaluator: Evaluator, leg: Le
   spec is_in_step = leg.is_told() and (old self).has_followed(leg.samples)
   spec first = max(leg.begin, old @burn_in)
   claim @steps == leg.end and @burn_in == old @burn_in and @is_quiet == old @is_quiet
-  claim @label == old @label
+  spec was_led =
+    best.are_sound(observed, leg.samples) and (old self).has_leader(observed, leg.samples)
+  claim @label == old @label and @finds_best == old @finds_best
   claim if is_in_step { @has_followed(leg.samples) }
+  claim if is_in_step and was_led { @has_leader(observed, leg.samples) }
   claim if @is_quiet { @buffer.is_empty() }
   claim if is_in_step and not @is_quiet and is_sharp_right(observed) {
     @buffer == text(observed, @label, leg.samples, first, leg.end)
@@ -151,6 +172,7 @@ fn Printer.print(edit self, observed: Survey, edit evaluator: Evaluator, leg: Le
       out == text(observed, @label, leg.samples, first, @steps)
     }
 
+    invariant if is_in_step and was_led { @has_leader(observed, leg.samples) }
     invariant @steps == if done == 0 { leg.begin } else { leg.moves[done - 1].index }
     invariant if is_in_step {
       @has_counted(leg.samples) and @stands_at(leg.samples[@steps + Int(is_accepted)])
@@ -193,6 +215,15 @@ pub fn Printer.summary(self, observed: Survey, work: Work) -> Text {
     }
   }
 
+  // It names the best sample after the burn-in if that's asked for, and otherwise none.
+  claim before report.layers(_, named) {
+    every samples: List<Sample> {
+      if @steps > @burn_in and @has_leader(observed, samples) {
+        @names_best(observed, samples, named)
+      }
+    }
+  }
+
   (depths, misfit) = @first_kept else panic("a run has at least one sample")
   var out = report.layers(@found, @leader?.best(observed))
   if warning.about(observed, depths, misfit) is some(found) { out.add(report.poor_fit(found)) }
@@ -216,11 +247,25 @@ pub fn Printer.outcome(take self, observed: Survey, number: Int, seed: u64) -> O
     }
   }
 
+  claim result.number == number
+  claim every samples: List<Sample> {
+    if old @steps > old @burn_in and (old self).has_leader(observed, samples) {
+      (old self).names_best(observed, samples, result.best)
+    }
+  }
+
   (first_depths, _) = @first_kept else panic("a run has at least one sample")
   first_misfit =
     fit.evaluate(observed, first_depths) else panic("every sample is a possible planet")
-  best = @leader?.best(observed)
-  Outcome { number, seed, first_depths, first_misfit, found: @found, series: @series, best }
+  Outcome {
+    number,
+    seed,
+    first_depths,
+    first_misfit,
+    found: @found,
+    series: @series,
+    best: @leader?.best(observed),
+  }
 }
 
 // Repeats the layers until `end` steps have been taken. Only the first can be an acceptance.
@@ -246,6 +291,12 @@ inline fn Printer.stay(
   })
 
   claim if is_in_step { @has_followed(samples) }
+  claim if is_in_step
+      and best.are_sound(observed, samples)
+      and (old self).has_leader(observed, samples) {
+    @has_leader(observed, samples)
+  }
+
   claim if @is_quiet { out == old out }
   claim if is_in_step and not @is_quiet and is_sharp_right(observed) {
     out == old out + text(observed, @label, samples, max(old @steps, @burn_in), end)
@@ -331,4 +382,9 @@ proof fn text_joins(
 pub proof fn Printer.keeps_following(self, earlier: [Sample], later: [Sample]) {
   require @has_followed(earlier), history.extends(later, earlier)
   claim @has_followed(later)
+}
+
+pub proof fn Printer.keeps_leader(self, observed: Survey, earlier: [Sample], later: [Sample]) {
+  require @has_leader(observed, earlier), history.extends(later, earlier)
+  claim @has_leader(observed, later)
 }
