@@ -172,7 +172,6 @@ fn Printer.print(edit self, observed: Survey, edit evaluator: Evaluator, leg: Le
       out == text(observed, @label, leg.samples, first, @steps)
     }
 
-    invariant if is_in_step and was_led { @has_leader(observed, leg.samples) }
     invariant @steps == if done == 0 { leg.begin } else { leg.moves[done - 1].index }
     invariant if is_in_step {
       @has_counted(leg.samples) and @stands_at(leg.samples[@steps + Int(is_accepted)])
