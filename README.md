@@ -26,9 +26,9 @@ That prints each sample after the burn-in, and then a summary:
 Each layer has its mean and standard deviation. A discarded evaluation finished but wasn't needed,
 and a canceled one was handed out but never finished. Only the last two lines vary from run to run.
 
-`sample` takes `--samples`, `--burn-in`, `--seed`, `--chains`, `--threads` and `--quiet`, which
-`sample --help` explains. It exits with 1 for a bad survey, 2 for a bad option or an unreadable
-file, 3 if output was lost, and 141 if its reader went away.
+`sample` takes `--samples`, `--burn-in`, `--seed`, `--chains`, `--threads`, `--quiet` and `--best`,
+which `sample --help` explains. It exits with 1 for a bad survey, 2 for a bad option or an
+unreadable file, 3 if output was lost, and 141 if its reader went away.
 
 A poor first guess can leave the chain stuck far from the truth. With N arrivals, the right layers
 have a misfit of about N/2, and the limit is N/2 + 5 × sqrt(N/2). If the misfit of the first sample
@@ -83,6 +83,23 @@ With `--chains`, memory grows with K × `--samples`, counting the chains that ar
 12 to 15 bytes a sample when a third of the steps are accepted, and about 40 if nearly all are. More
 layers hardly add to that. Eight chains of 10,000,000 samples on earth, below, take 1 GB and 23 s.
 
+## The sample that fits best
+`sample --best` adds one line to the summary, just before `# accepted:`, and changes nothing else.
+It's the same with or without `--quiet`, and comes even when there's a warning.
+
+    # best: step 9503, misfit 991.8647, layers 49.978427 599.963937 850.822865 km
+
+That's the sample after the burn-in with the lowest misfit, compared before rounding. Of equal
+misfits the earliest step wins, so a repeated sample is named where it first comes after the
+burn-in, even if that step was a rejection. With `--chains`, it's the best of the pool, and the line
+begins as in `# best: chain 4, step 60`. Of equal misfits the lowest chain wins, and then the
+earliest step.
+
+It holds one sample for each chain, and takes no time to speak of on earth or mars, below. But every
+ray is traced for a sample that's too near the best for a sketch to tell. That shows with one layer
+and tens of thousands of arrivals: with 50,000, a million quiet samples on one thread take 1.1 s,
+against 0.3 s without `--best`, and 12 s to print them.
+
 ## The survey
 It comes from a file or standard input, and may begin with one UTF-8 byte-order mark. Speeds are in
 km/s, and can't fall with depth.
@@ -107,7 +124,8 @@ These are for a machine with four cores and AVX-512, with every sample printed t
 The misfit is defined by tracing a ray to every station, but that's seldom needed:
 - **A sketch** (`sketch.stet`) fits polynomials to a few rays, and gives the misfit with a bound on
   its error, in under a microsecond on these surveys. Every ray is traced (`tracing.stet`) only when
-  16 times that error could change a decision or the warning, or twice that error a printed digit.
+  16 times that error could change a decision, the warning or which sample is best, or twice that
+  error a printed digit.
 - **A landscape** (`landscape.stet`) is a rougher model that predicts the decisions, so a worker
   can take up to 64 steps of a branch at once. Each of those is still evaluated.
 
@@ -135,6 +153,9 @@ and within 16 times its stated error of the traced one. That is only tested.
 - Every sample is a possible planet.
 - A printer that's been given the chain's legs makes a warning just when the first sample after the
   burn-in has a traced misfit over the limit, with or without `--quiet`.
+- With `--best`, a printer that's been given the chain's legs names a sample after the burn-in, with
+  its step, layers and traced misfit. None of the others has a lower traced misfit, and no earlier
+  one has the same. That holds with or without `--quiet`. Without `--best`, it names none.
 - A job that the plain chain is going to reach is never canceled.
 - The board can't get stuck. The thread that prints only waits while a job or a doubt on the chain's
   next step is with a worker. That job's result moves the chain on or raises a doubt, and a doubt's
@@ -162,7 +183,8 @@ time, that waiting threads wake, and so that a run ends, is only tested.
 - Given those legs in order, the printer counts each sample after the burn-in once, and the
   acceptance count is the number of those that were accepted. It writes one line for each, in order,
   with its chain's number if it's given one, and its step's number, verdict, misfit and layers. That
-  supposes that a misfit which it traces again is the plain one, which is only tested.
+  supposes that a misfit which it traces again is the plain one, which is only tested. All of this
+  holds with or without `--best`.
 - A misfit is only printed from a sketch if every number within twice its error rounds to the same
   digits.
 
@@ -173,6 +195,8 @@ time, that waiting threads wake, and so that a run ends, is only tested.
   are the sums of theirs.
 - A range's ends are the k-th smallest and k-th largest of the thicknesses that were stored for the
   kept chains, repeats included. That those are the samples' thicknesses is only tested.
+- Given each chain's best sample and its finite misfit, the pool's is a kept chain's. No kept
+  chain's has a lower misfit, and no earlier kept chain's has the same.
 - If the first misfits are the traced ones, it warns of a poor fit just when all are over the limit.
 
 **Checked at run time**
@@ -197,6 +221,9 @@ time, that waiting threads wake, and so that a run ends, is only tested.
 - With `--chains`, the whole output is that of a slow model, which keeps every sample of the plain
   loop. That covers each chain's seed and number, the pool's means and spreads, R-hat and its
   warning, and the summary's text. The last two lines are tested to count every chain.
+- The best line's text, its chain's number and its place, and that `--best` changes nothing else in
+  the summary. They're compared with the plain loop's, on ties and near ties too, and with the built
+  program's own samples.
 - A survey reads the same with or without a byte-order mark.
 - The estimated chances beat always guessing a rejection, and a landscape's waste few evaluations.
 - Every thread stops once output is lost, and no later chain starts.
@@ -205,4 +232,5 @@ time, that waiting threads wake, and so that a run ends, is only tested.
 - Threads have what they need to speed it up. On the example, nearly every simulated thread has a
   job at any time, and once the chain has settled, jobs are long and few evaluations are wasted.
 
-How much time the threads save is neither proved nor tested, and is only timed by hand.
+How much time the threads save, and what `--best` costs in time and memory, is neither proved nor
+tested, and is only measured by hand.
