@@ -140,70 +140,73 @@ more than four cores.
 
 ## What's proved and what's tested
 The proofs compare the program with the *plain chain* (`plain.stet`): one thread's Metropolis loop,
-which traces every ray. The two share the random draws and the tracing, which are only tested. All
-the claims are about calls that return, so none rules out a panic.
+which traces every ray. A *traced misfit* is the one that it would find. A *job* is a few steps along
+one branch, which a worker thread evaluates. A step is *in doubt* if sketches can't decide it, and a
+worker then traces its rays.
 
-**Proved, given sound misfits.** These suppose that each misfit which the evaluator gives is finite,
-and within 16 times its stated error of the traced one. That is only tested.
-- The chain is the plain chain. That holds for one thread's walk, and for the board that threads
-  share, whatever order its tasks are handed out and finished in. Each sample has exactly the plain
-  chain's layers and verdict, and a misfit that's within the same margin.
-- A verdict from rough misfits is the one that the Metropolis rule gives for the exact ones: accept
-  if the misfit rises by less than -ln(luck).
+The proofs are about the program's parts, and all of them leave these gaps:
+- Reading the survey, the random draws and the ray tracing are only tested. The plain chain shares
+  them, so it would share their mistakes.
+- Joining the parts up is only tested: passing on the options, the samples and the printed lines.
+- The summary's text is only tested. What's proved is the choices and numbers that it's given.
+- The rules on threads are proved for each call to the tree that they share. That those calls come
+  one at a time, that waiting threads wake, and so that a run ends, is only tested.
+- No proof rules out a panic.
+
+**Proved, if the sketches are accurate.** These suppose that each misfit which the chain uses is
+finite, and within 16 times its estimated error of the traced one. That is only tested.
+- The chain is the plain chain, on any number of threads and whichever finishes first. Each sample
+  has exactly its layers and its decision, and a misfit that's within that margin.
+- Each decision is the one that the Metropolis rule gives for the traced misfits: accept if the
+  misfit rises by less than -ln(luck), where luck is the step's random draw.
 - Every sample is a possible planet.
-- A printer that's been given the chain's legs makes a warning just when the first sample after the
-  burn-in has a traced misfit over the limit, with or without `--quiet`.
-- With `--best`, a printer that's been given the chain's legs names a sample after the burn-in, with
-  its step, layers and traced misfit. None of the others has a lower traced misfit, and no earlier
-  one has the same. That holds with or without `--quiet`. Without `--best`, it names none.
-- A job that the plain chain is going to reach is never canceled.
-- The board can't get stuck. The thread that prints only waits while a job or a doubt on the chain's
-  next step is with a worker. That job's result moves the chain on or raises a doubt, and a doubt's
-  answer moves it on.
-- Given a chain's legs, its first misfit for `--chains` is the traced one of the plain chain's first
-  sample after the burn-in, with or without `--quiet`.
+- A single chain warns just when its first sample after the burn-in has a traced misfit over the
+  limit. With `--chains`, that traced misfit is the chain's first misfit. Both hold with or without
+  `--quiet`.
+- `--best` picks a sample after the burn-in, with its step, layers and traced misfit. None of the
+  others has a lower traced misfit, and no earlier one has the same. That holds with or without
+  `--quiet`. Without `--best`, none is picked.
+- The tree never cancels a job that the plain chain is going to reach.
+- The tree can't get stuck. The thread that prints only waits while a worker has the chain's next
+  step. That worker's result moves the chain on or puts the step in doubt, and settling a doubt
+  always moves it on.
 
-The board's claims are each about one call. They suppose that a result is for a task that the board
-handed out, and it's proved that a worker reports no other. That the lock makes the calls one at a
-time, that waiting threads wake, and so that a run ends, is only tested.
-
-**Proved, whatever the misfits**
-- A job goes on the open branch with the highest estimated chance, within the tree's reach. A free
-  worker only waits if there's no such branch, the tree is full, or printing is four legs behind.
-  Printing, a doubt or a new landscape may come before a job. The estimate takes all but the last of
-  a job's steps as certain, and how it's made is only tested.
-- No two jobs share a ticket, and a job that has left the tree never comes back. Its result changes
-  nothing but the count of evaluations.
+**Proved, however accurate the sketches are**
+- Each job goes to the available branch with the highest estimated chance. Printing, settling a
+  doubt or making a landscape may come first. The estimate takes all but the last of a job's steps
+  as certain, and how it's made is only tested.
+- A free worker only waits if no branch is available, the tree is full, or printing is far behind.
+- A worker only reports on work that it was given. A discarded job never comes back, and its result
+  changes nothing but the count of evaluations.
 - After each result, the tree keeps no branch that a decided step rules out. A step is decided once
-  its two misfits settle it, even ahead of the chain. Work stops at a worker's next look, and how
-  soon that comes is only tested.
-- Each step adds one sample, which has its verdict and is where the chain then stands. No sample is
-  ever changed. Legs follow one another with no gap or overlap, each has just the moves of its
-  steps, and the thread that prints isn't stopped until it has been given them all.
-- Given those legs in order, the printer counts each sample after the burn-in once, and the
-  acceptance count is the number of those that were accepted. It writes one line for each, in order,
-  with its chain's number if it's given one, and its step's number, verdict, misfit and layers. That
-  supposes that a misfit which it traces again is the plain one, which is only tested. All of this
-  holds with or without `--best`.
-- A misfit is only printed from a sketch if every number within twice its error rounds to the same
-  digits.
+  its two misfits settle it, even ahead of the chain. How soon a worker then stops is only tested.
+- Each step adds one sample, which is never changed. The thread that prints is handed them all, once
+  and in order.
+- Each sample after the burn-in is counted once, and the acceptance count is the number of those
+  that were accepted. That holds with or without `--best`.
+- Unless the run is quiet, each of those samples gets one line, in order, with its step, decision,
+  misfit and layers, and with `--chains` its chain's number. This supposes that a misfit which is
+  traced again for printing equals the plain chain's, which is only tested.
+- A misfit is only printed from a sketch if every number within twice its estimated error rounds to
+  the same digits. So its digits are the traced misfit's only if the sketch is that accurate. That's
+  a tighter margin than the 16 above, and is also only tested.
 
-**Proved of the summary of several chains,** given each one's samples and a finite first misfit
-- A chain is set aside just when another's first misfit is lower by more than the margin, and the
-  verdict on its line is that one. Some chain is always kept.
+**Proved of the summary of several chains,** if their misfits are finite
+- A chain is set aside just when another's first misfit is lower by more than L/2 + 5 × sqrt(L/2).
+  Some chain is always kept.
 - The pool holds the kept chains and nothing of the others. Its counts of samples and acceptances
   are the sums of theirs.
-- A range's ends are the k-th smallest and k-th largest of the thicknesses that were stored for the
-  kept chains, repeats included. That those are the samples' thicknesses is only tested.
-- Given each chain's best sample and its finite misfit, the pool's is a kept chain's. No kept
-  chain's has a lower misfit, and no earlier kept chain's has the same.
-- If the first misfits are the traced ones, it warns of a poor fit just when all are over the limit.
+- A 95% range's ends are the k-th smallest and k-th largest of the thicknesses that were stored for
+  the kept chains, repeats included. That those are the samples' thicknesses is only tested.
+- The pool's best sample is the best of a kept chain. No kept chain's best has a lower misfit, and
+  no earlier kept chain's has the same.
+- It warns of a poor fit just when every chain's first misfit is over the limit.
 
 **Checked at run time**
-- Each leg that reaches the printer begins where the last one ended.
+- Each batch of samples to be printed begins where the last one ended.
 - A job's result is only used if it starts from the chain's own step and layers, and each step is
   decided by an evaluation of the very depth that it proposes.
-- Exact misfits decide a step that was in doubt.
+- Traced misfits decide a step that was in doubt.
 - A job reports only once, and a result that a cancel cut short is never used.
 - Indexes and integer arithmetic, where the compiler couldn't prove them safe.
 
@@ -213,8 +216,8 @@ time, that waiting threads wake, and so that a run ends, is only tested.
 - Tracing in vector lanes gives the same bits as the plain loop, even when it leaves out shells that
   a sketch says can't be first.
 - The whole command gives a plain Metropolis loop's output, on simulated threads and real ones. That
-  covers what the proofs leave out: setting up the chain and the printer from the options, passing
-  legs and lines along, and the heading. The loop compares luck with the likelihood ratio itself.
+  covers what the proofs leave out: setting up the chain from the options, passing samples and lines
+  along, and the heading. The loop compares luck with the likelihood ratio itself.
 - The digits are those that `to_fixed` gives.
 - The summary's text, its means and spreads, and its counts of evaluations. That includes the
   warning's words and numbers, and that it reaches its place in the output.
@@ -224,7 +227,7 @@ time, that waiting threads wake, and so that a run ends, is only tested.
 - The best line's text, its chain's number and its place, and that `--best` changes nothing else in
   the summary. They're compared with the plain loop's, on ties and near ties too, and with the built
   program's own samples.
-- A survey reads the same with or without a byte-order mark.
+- A survey is read as written, with or without a byte-order mark, and a bad one is refused.
 - The estimated chances beat always guessing a rejection, and a landscape's waste few evaluations.
 - Every thread stops once output is lost, and no later chain starts.
 - The samples have the mean and spread that integrating the posterior gives.
@@ -233,4 +236,4 @@ time, that waiting threads wake, and so that a run ends, is only tested.
   job at any time, and once the chain has settled, jobs are long and few evaluations are wasted.
 
 How much time the threads save, and what `--best` costs in time and memory, is neither proved nor
-tested, and is only measured by hand.
+tested, and is only measured by hand. REVIEWS.md has the cases where they fall short.
