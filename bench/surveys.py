@@ -58,3 +58,7 @@ write("vague", *mars, 200, noise=40, claimed=40)
 write("overconfident", *mars, 200, claimed=1e-4)
 write("uniform", 3390, [5.5, 7.8, 7.8, 10.5], *mars[2:], 200)
 write("deep", 6371, [4 + i / 5 for i in range(41)], [100] * 40, [101] * 40, 300, degrees=180)
+write("weak", 3390, [8, 8.01, 8.02, 8.03], *mars[2:], 2000, degrees=180)
+local = dict(arrivals=20000, degrees=10, noise=0.4, claimed=0.4)
+write("crust", 6371, [6, 8], [35], [38], **local)
+write("crusts", 6371, [5.8, 6.5, 8], [20, 15], [22, 17], **local)

@@ -413,6 +413,96 @@ test "the best line names its chain even if there's only one" with scenarios {
   )
 }
 
+// Each pick is a distance and a time, and commas come between them.
+fn survey_of(layers: Str, picks: Str, sigma: F64) -> Text {
+  layers + picks.split(',').map(pick => "\narrival {pick.trim()} {sigma}").join("")
+}
+
+test "it prints the samples of a crust of two layers" with scenarios {
+  picks = """
+    0.1323 2.7357, 0.278 5.2634, 0.3262 6.0895, 0.9499 18.4251, 1.1296 21.7566,
+    1.2382 23.4202, 1.2944 24.8372, 1.3085 24.8133, 1.311 25.3027, 1.3143 24.7961,
+    1.325 25.9911, 1.6754 30.1018, 1.7805 32.2401, 1.8759 33.8235, 2.1333 36.7969,
+    2.3255 39.2977, 2.3989 40.6624, 2.6011 43.3614, 2.7069 44.5233, 2.7891 46.0078,
+    3.1456 50.7491, 3.6811 58.555, 3.9168 61.8438, 4.1724 65.3451, 4.1757 65.0837,
+    4.641 71.4339, 5.0645 76.8648, 5.2034 79.5877, 5.9726 89.8354, 6.3304 95.5425,
+    6.6222 98.9182, 6.7946 101.2598, 6.9057 102.8873, 7.6374 112.6667, 7.7105 114.0146,
+    8.4226 124.2663, 9.04 132.0257, 9.0991 133.1932, 9.8474 144.0839, 9.8901 144.4482
+    """
+  input = survey_of("radius 6371\nlayer 5.8 22\nlayer 6.5 17\ncore 8", picks, 0.3)
+  lines = """
+    # step accepted misfit layer1_km layer2_km
+    301 1 19.7810 27.418887 4.801700
+    302 1 20.0831 29.449688 2.770899
+    303 1 20.0256 29.402639 2.817948
+    304 0 20.0256 29.402639 2.817948
+    305 0 20.0256 29.402639 2.817948
+    306 1 19.3338 29.402639 2.491177
+    307 0 19.3338 29.402639 2.491177
+    308 0 19.3338 29.402639 2.491177
+    # layer 1: 29.161 +/- 0.658 km
+    # layer 2: 2.937 +/- 0.720 km
+    # accepted: 4 of 8 (50.0%)
+    """
+  expect_output("--seed 1 --burn-in 300 -n 8", input, "{lines}\n", 308)
+}
+
+test "an arrival that's an hour late drags the layers off, with a warning" with scenarios {
+  input = example.text(200, 1).replace(" 363.549 ", " 3963.549 ")
+  lines = """
+    # layer 1: 311.251 +/- 0.018 km
+    # layer 2: 440.032 +/- 0.018 km
+    # layer 3: 192.768 +/- 0.000 km
+    # accepted: 1 of 100 (1.0%)
+    """
+  expect_output(
+    "--seed 1 --burn-in 400 -n 100 -q",
+    input,
+    "{lines}\n" + reference.warning("25532787.1997", "150.0000"),
+    500,
+  )
+}
+
+test "layers of nearly the same speed are left loose" with scenarios {
+  picks = """
+    0.6403 4.13, 12.9788 95.791, 18.4727 135.614, 23.6456 173.8189, 34.964 254.0194,
+    35.3612 256.4234, 39.5261 286.3954, 53.3283 380.1213, 57.5119 407.2399, 59.3798 420.1357,
+    61.5637 432.76, 64.7681 452.4949, 65.7865 460.2833, 72.0239 497.9929, 72.163 498.472,
+    81.1887 550.4341, 91.0685 602.9831, 91.9535 608.2068, 103.6531 664.9419, 117.4647 722.427,
+    121.0498 735.0061, 125.4748 751.0353, 128.8702 762.6874, 136.8023 786.0027, 142.0836 799.6102,
+    144.8712 806.5941, 159.8192 831.9018, 162.0151 834.5299, 176.1615 844.5632, 177.237 844.696
+    """
+  input =
+    survey_of("radius 3390\nlayer 8 70\nlayer 8.01 550\nlayer 8.02 900\ncore 8.03", picks, 0.5)
+  lines = """
+    # layer 1: 191.049 +/- 151.250 km
+    # layer 2: 431.359 +/- 261.140 km
+    # layer 3: 717.520 +/- 689.391 km
+    # accepted: 94 of 200 (47.0%)
+    """
+  expect_output("--seed 1 --burn-in 200 -n 200 -q", input, "{lines}\n", 400)
+}
+
+test "--best finds a crust's thickness" with scenarios {
+  picks = """
+    0.2445 4.7874, 0.3482 6.6222, 0.3851 6.9152, 0.6273 11.6215, 1.1575 21.6344,
+    1.4921 28.4294, 1.5973 29.7219, 2.0136 36.0181, 2.0414 35.9844, 2.0709 36.2326,
+    2.2146 38.5789, 2.5602 42.9343, 2.7648 46.4873, 3.1827 51.8508, 3.5064 55.9692,
+    3.5929 57.2809, 3.7167 59.391, 3.7216 58.7824, 3.7283 59.4583, 3.9296 62.1746,
+    4.2798 66.8578, 4.5155 70.0261, 4.9637 76.4988, 5.101 78.357, 5.5005 83.3722,
+    5.7572 87.0675, 5.8456 88.9625, 5.8566 88.7508, 6.3667 95.8005, 6.4657 97.2061,
+    6.6011 98.7708, 7.3924 109.9649, 7.8481 116.3034, 7.8828 116.5896, 8.3073 122.0933,
+    8.6884 126.9638, 8.75 128.6336, 8.8336 130.0121, 9.4548 138.8508, 9.9854 145.6896
+    """
+  input = survey_of("radius 6371\nlayer 6 38\ncore 8", picks, 0.3)
+  lines = """
+    # layer 1: 35.111 +/- 0.257 km
+    # best: step 573, misfit 18.9725, layers 35.100370 km
+    # accepted: 643 of 1500 (42.9%)
+    """
+  expect_output("--best --seed 1 --burn-in 200 -n 1500 -q", input, "{lines}\n", 1700)
+}
+
 test "a bad number of chains is refused, and so are too many steps in all" with scenarios {
   (options, message) = each(
     ("--chains 0", "chains"),

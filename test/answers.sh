@@ -19,4 +19,7 @@ vague 10000 990549228 478337
 overconfident 10000 3200345422 552183 9629117034.3841
 uniform 10000 633241633 477175
 deep 1000 2272652841 437231
+weak 2000 4264662402 96835
+crust 30000 2234487911 832099
+crusts 30000 1951211446 1132141
 END
