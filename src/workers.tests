@@ -1,6 +1,8 @@
 import ./chains
 import ./example
 import ./generated
+import ./history { Move }
+import ./lines
 import ./reference
 import ./report
 import ./step { Plan }
@@ -209,6 +211,41 @@ test "nearly every thread has a job at any time" {
   }
 
   expect F64(busy) / F64(handouts.size) > 0.8 * F64(threads)
+}
+
+// These two pull against each other. That makes a sketch's error as large as a great many arrivals
+// would, at little cost to a test.
+fn tug_of_war(seconds: Int) -> Text {
+  "arrival 90 {600 + seconds} 1\narrival 90 {600 - seconds} 1\n"
+}
+
+// The moves after the burn-in, as they reach the thread that prints.
+fn moves_to_print(text: Str, seed: u64, threads: Few, is_quiet: Bool) -> List<Move> {
+  observed = survey.parse(text)
+  start = Chain(observed, Plan { seed, burn_in: 1000 })
+  printer = Printer(start.next.depths, start.misfit, 1000, is_quiet)
+  earlier = Jobs.next_task.calls.size
+  _ = run(observed, start, 2500, threads, printer, _ => {})
+  var moves = List<Move>()
+  for call in Jobs.next_task.calls[earlier..] {
+    if call.result is some(some(:print(leg))) { moves.extend(leg.moves) }
+  }
+
+  moves.filter(move => move.index >= 1000)
+}
+
+// Expects that a quiet run skips the tracing that digits would need, and that a printed one doesn't
+// leave it to one thread.
+fn expect_shared_tracing(text: Str, seed: u64, threads: Few) {
+  unclear = [true, false].map(is_quiet => {
+    moves_to_print(text, seed, threads, is_quiet).count(move => lines.is_too_rough(move.misfit))
+  })
+
+  expect unclear[0] >= 50 and unclear[1] <= unclear[0] / 8
+}
+
+test "the threads share the tracing that printed digits need" {
+  expect_shared_tracing(example.text(40, 1) + tug_of_war(20_000), 1, 4)
 }
 
 type DiskFull {}
