@@ -248,6 +248,22 @@ test "the threads share the tracing that printed digits need" {
   expect_shared_tracing(example.text(40, 1) + tug_of_war(20_000), 1, 4)
 }
 
+type Several = Int where 2 <= it <= 6
+type Tug = Int where 5000 <= it <= 50_000
+
+const one_layer =
+  "radius 3390\nlayer 5.5 50\ncore 7.8\narrival 20 162.1 0.5\narrival 60 441.3 0.5\n"
+
+test "they do for any chain, on any number of threads, however many digits are in doubt" (
+  seed: u64,
+  threads: Several,
+  seconds: Tug,
+  has_one_layer: Bool,
+) {
+  text = if has_one_layer { one_layer } else { example.text(40, seed) }
+  expect_shared_tracing(text + tug_of_war(seconds), seed, threads)
+}
+
 type DiskFull {}
 
 // Fails a write once `room` have succeeded, and returns how many jobs were done after that. It
