@@ -2,6 +2,7 @@
 // sketches follow the layers that it's asked about.
 import ./fit { Misfit }
 import ./landscape { Landscape }
+import ./needs { Needs }
 import ./plain { State }
 import ./planet { Shell }
 import ./sketch { Sketch }
@@ -142,6 +143,7 @@ pub type Evaluator {
   depths: List<F64>,
   shells: List<Shell>,
   last_value: F64 = 0.0,
+  needs: Needs,
   sketch: Sketch? = none,
 
   // The sketch before that. One wild proposal then can't lose the sketch that suits the chain.
@@ -152,14 +154,18 @@ pub type Evaluator {
   savings: Int,
   tracing_cost: Int,
   sketching_cost: Int,
-  effort: Int = 0,  // spent on the current run, apart from making sketches
+
+  // What's been spent on the current run. That leaves out making sketches and tracing for the
+  // output, since they come too unevenly for shorter runs to help.
+  effort: Int = 0,
 }
 
-pub fn Evaluator.new(observed: Survey) -> Evaluator {
+pub fn Evaluator.new(observed: Survey, needs: Needs = Needs()) -> Evaluator {
   (arrivals, shells) = (observed.arrivals.size, observed.planet.speeds.size)
   sketching_cost = 300 * shells + arrivals / 2
   Evaluator {
     depths: observed.first_depths,
+    needs,
     shells: observed.planet.shells(observed.first_depths),
     savings: max_sketches_saved * sketching_cost,
     tracing_cost: (arrivals + 4) * shells,
@@ -191,15 +197,26 @@ pub inline fn Evaluator.try_step(
   sketched = @sketched(observed)
   @effort += 3 * @shells.size
   if sketched is some(misfit) and @is_fine_enough(misfit) {
-    return Trial { depth, allowance, misfit, state }
+    if not (@needs.has_unclear_digit(next.index, misfit)
+        and @seems_accepted(observed, next, misfit)) {
+      return Trial { depth, allowance, misfit, state }
+    }
+  } else {
+    @effort += @tracing_cost / 2
   }
 
-  @effort += @tracing_cost / 2
   value = try @traced(observed, sketched is not none, is_wanted)
   Trial { depth, allowance, misfit: Misfit { value }, state }
 }
 
-// The same, with a misfit that has no error.
+// A worker isn't told the misfit that a step starts from, so this sketches it.
+fn Evaluator.seems_accepted(edit self, observed: Survey, next: Step, proposed: Misfit) -> Bool {
+  edit sketch = @sketch else return false
+  current = sketch.misfit(observed.planet.shells(next.depths)) else return false
+  next.accepts(current, proposed) != false
+}
+
+// The same as `try_step`, with a misfit that has no error.
 fn Evaluator.try_exactly(edit self, observed: Survey, next: Step) -> Trial {
   depths = next.proposal()
   misfit: Misfit? = if observed.planet.has_room_for(depths) {

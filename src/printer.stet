@@ -6,6 +6,7 @@ import ./evaluator { Evaluator }
 import ./fit { Misfit }
 import ./history { Leg, Sample }
 import ./lines
+import ./needs { Needs }
 import ./plain
 import ./planet
 import ./pool { Outcome }
@@ -134,6 +135,8 @@ pub fn Printer.new(
     misfit,
   }
 }
+
+pub fn Printer.needs(self) -> Needs { Needs(@burn_in, not @is_quiet) }
 
 // Returns a line for each sample in the chain's next leg.
 pub fn Printer.lines_for(

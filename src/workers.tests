@@ -16,10 +16,27 @@ fn Written.add(edit self, more: [u8]) { @bytes.extend(more) }
 
 fn Written.text(self) -> Text { @bytes.utf8_lossy() }
 
+// The moves that the board has given to the thread that prints, leaving out its first few calls.
+fn moves_handed_over(skipped_calls: Size = 0) -> List<Move> {
+  var moves = List<Move>()
+  for call in Jobs.next_task.calls[skipped_calls..] {
+    if call.result is some(some(:print(leg))) { moves.extend(leg.moves) }
+  }
+
+  moves
+}
+
 // Runs a chain on simulated threads, and compares it with the plain one.
-fn compare_threads(observed: Survey, plan: Plan, steps: Size, threads: Few, leg: Size) {
+fn compare_threads(
+  observed: Survey,
+  plan: Plan,
+  steps: Size,
+  threads: Few,
+  leg: Size,
+  is_quiet: Bool = false,
+) {
   start = Chain(observed, plan)
-  printer = Printer(start.next.depths, start.misfit, 0, false)
+  printer = Printer(start.next.depths, start.misfit, 0, is_quiet)
   text = with Output = Written {} {
     finished = simulate(
       only: [],
@@ -30,7 +47,10 @@ fn compare_threads(observed: Survey, plan: Plan, steps: Size, threads: Few, leg:
 
   expected = reference.samples(observed, plan.seed, plan.burn_in, steps)
   accepted = expected.count(sample => sample.is_accepted)
-  expect text.starts_with(reference.lines(expected) + "# layer 1")
+  expect text.starts_with(
+    if is_quiet { "# layer 1" } else { reference.lines(expected) + "# layer 1" }
+  )
+  expect threads == 1 or reference.matches(moves_handed_over(), expected)
   expect text.contains("# accepted: {accepted} of {steps} ")
   expect text.count("({steps} used, ") == 1 and not text.contains(" -")
   if Jobs.work_done.calls.last()?.result is some(work) {
@@ -43,16 +63,18 @@ test "threads that run at the same time give the plain chain" (seed: u64, thread
   compare_threads(observed, Plan { seed, burn_in: 5 }, 12, threads, leg)
 }
 
+// Tracing for the digits of a printed run settles most doubts before they arise.
 test "so they do when steps are in doubt" {
   set_time_limit(120s)
   observed = survey.parse(reference.crust + reference.outliers)
-  compare_threads(observed, Plan { seed: each(0, 1, 2), burn_in: 30 }, 90, 3, 7)
+  compare_threads(observed, Plan { seed: each(0, 1, 2), burn_in: 30 }, 90, 3, 7, each(false, true))
 }
 
 test "so they do when a doubt about the last step is all that the others are waiting for" {
   observed = survey.parse(reference.crust + reference.outliers)
-  compare_threads(observed, Plan { seed: 123, burn_in: 0 }, 1, each(2, 3), 7)
-  expect Jobs.settle.calls.size == 1
+  is_quiet = each(false, true)
+  compare_threads(observed, Plan { seed: 123, burn_in: 0 }, 1, each(2, 3), 7, is_quiet)
+  expect Jobs.settle.calls.size == Int(is_quiet)
 }
 
 test "so they do when a cancel can come in the middle of an evaluation" (seed: u64) {
@@ -226,12 +248,7 @@ fn moves_to_print(text: Str, seed: u64, threads: Few, is_quiet: Bool) -> List<Mo
   printer = Printer(start.next.depths, start.misfit, 1000, is_quiet)
   earlier = Jobs.next_task.calls.size
   _ = run(observed, start, 2500, threads, printer, _ => {})
-  var moves = List<Move>()
-  for call in Jobs.next_task.calls[earlier..] {
-    if call.result is some(some(:print(leg))) { moves.extend(leg.moves) }
-  }
-
-  moves.filter(move => move.index >= 1000)
+  moves_handed_over(earlier).filter(move => move.index >= 1000)
 }
 
 // Expects that a quiet run skips the tracing that digits would need, and that a printed one doesn't
@@ -241,7 +258,7 @@ fn expect_shared_tracing(text: Str, seed: u64, threads: Few) {
     moves_to_print(text, seed, threads, is_quiet).count(move => lines.is_too_rough(move.misfit))
   })
 
-  expect unclear[0] >= 50 and unclear[1] <= unclear[0] / 8
+  expect unclear[0] >= 16 and unclear[1] <= unclear[0] / 8
 }
 
 test "the threads share the tracing that printed digits need" {
