@@ -242,10 +242,16 @@ fn tug_of_war(seconds: Int) -> Text {
 }
 
 // The moves after the burn-in, as they reach the thread that prints.
-fn moves_to_print(text: Str, seed: u64, threads: Few, is_quiet: Bool) -> List<Move> {
+fn moves_to_print(
+  text: Str,
+  seed: u64,
+  threads: Few,
+  is_quiet: Bool,
+  finds_best: Bool = false,
+) -> List<Move> {
   observed = survey.parse(text)
   start = Chain(observed, Plan { seed, burn_in: 1000 })
-  printer = Printer(start.next.depths, start.misfit, 1000, is_quiet)
+  printer = Printer(start.next.depths, start.misfit, 1000, is_quiet, finds_best: finds_best)
   earlier = Jobs.next_task.calls.size
   _ = run(observed, start, 2500, threads, printer, _ => {})
   moves_handed_over(earlier).filter(move => move.index >= 1000)
@@ -279,6 +285,32 @@ test "they do for any chain, on any number of threads, however many digits are i
 ) {
   text = if has_one_layer { one_layer } else { example.text(40, seed) }
   expect_shared_tracing(text + tug_of_war(seconds), seed, threads)
+}
+
+// Counts the rough misfits that can't be told from the lowest before them, and so have to be
+// traced.
+fn near_ties(moves: [Move]) -> Int {
+  var lowest = moves[0].misfit, count = 0
+  for move in moves[1..] {
+    gap = move.misfit.value - lowest.value
+    if move.misfit.error > 0.0 and gap.abs() < 16.0 * (move.misfit.error + lowest.error) {
+      count += 1
+    }
+
+    if gap < 0.0 { lowest = move.misfit }
+  }
+
+  count
+}
+
+// Expects near ties that are left alone without --best, and aren't left to one thread with it.
+fn expect_shared_ties(text: Str, seed: u64, threads: Few, is_quiet: Bool) {
+  ties = near_ties(moves_to_print(text, seed, threads, true))
+  expect ties >= 16 and near_ties(moves_to_print(text, seed, threads, is_quiet, true)) <= ties / 8
+}
+
+test "the threads share the tracing that --best needs for one layer" {
+  expect_shared_ties(one_layer + tug_of_war(200_000), 1, 4, true)
 }
 
 type DiskFull {}
