@@ -303,14 +303,22 @@ fn near_ties(moves: [Move]) -> Int {
   count
 }
 
-// Expects near ties that are left alone without --best, and aren't left to one thread with it.
-fn expect_shared_ties(text: Str, seed: u64, threads: Few, is_quiet: Bool) {
-  ties = near_ties(moves_to_print(text, seed, threads, true))
-  expect ties >= 16 and near_ties(moves_to_print(text, seed, threads, is_quiet, true)) <= ties / 8
+test "the threads share the tracing that --best needs for one layer" {
+  text = one_layer + tug_of_war(200_000)
+  ties = near_ties(moves_to_print(text, 1, 4, true))
+  expect ties >= 16 and near_ties(moves_to_print(text, 1, 4, true, finds_best: true)) <= ties / 8
 }
 
-test "the threads share the tracing that --best needs for one layer" {
-  expect_shared_ties(one_layer + tug_of_war(200_000), 1, 4, true)
+test "they do for any chain whose samples keep coming near the best" (
+  seed: u64,
+  threads: Several,
+  is_quiet: Bool,
+  are_ties_exact: Bool,
+) {
+  text = if are_ties_exact { reference.plateau[..] } else { one_layer + tug_of_war(200_000) }
+
+  // Each thread goes by the best that it has seen itself, so it may miss a tie at first.
+  expect near_ties(moves_to_print(text, seed, threads, is_quiet, true)) <= 2 * threads
 }
 
 type DiskFull {}
