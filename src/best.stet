@@ -6,7 +6,7 @@ import ./step { Plan }
 import ./survey { Survey }
 
 // As for a step's verdict, a comparison has to hold for errors this many times as large.
-const caution = 16.0
+pub const caution = 16.0
 
 // A sample, by the number that its line has, with the misfit that tracing every ray gives.
 pub data Best { step: Int, depths: List<F64>, misfit: F64 }

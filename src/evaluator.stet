@@ -196,9 +196,9 @@ pub inline fn Evaluator.try_step(
   for boundary, each in @depths { observed.planet.move_boundary(edit @shells, boundary, each) }
   sketched = @sketched(observed)
   @effort += 3 * @shells.size
-  if sketched is some(misfit) and @is_fine_enough(misfit) {
-    if not (@needs.has_unclear_digit(next.index, misfit)
-        and @seems_accepted(observed, next, misfit)) {
+  if sketched is some(rough) and @is_fine_enough(rough) {
+    if @fit_for_output(observed, next, rough) is some(misfit) {
+      @needs.note(next.index, misfit)
       return Trial { depth, allowance, misfit, state }
     }
   } else {
@@ -206,7 +206,22 @@ pub inline fn Evaluator.try_step(
   }
 
   value = try @traced(observed, sketched is not none, is_wanted)
+  @needs.note(next.index, Misfit { value })
   Trial { depth, allowance, misfit: Misfit { value }, state }
+}
+
+// Returns none if the output is likely to need every ray traced for this step.
+inline fn Evaluator.fit_for_output(
+  edit self,
+  observed: Survey,
+  next: Step,
+  rough: Misfit,
+) -> Misfit? {
+  if @needs.has_unclear_digit(next.index, rough) and @seems_accepted(observed, next, rough) {
+    return none
+  }
+
+  if @needs.is_near_best(next.index, rough) { none } else { rough }
 }
 
 // A worker isn't told the misfit that a step starts from, so this sketches it.

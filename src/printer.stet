@@ -136,7 +136,7 @@ pub fn Printer.new(
   }
 }
 
-pub fn Printer.needs(self) -> Needs { Needs(@burn_in, not @is_quiet) }
+pub fn Printer.needs(self) -> Needs { Needs(@burn_in, not @is_quiet, @finds_best) }
 
 // Returns a line for each sample in the chain's next leg.
 pub fn Printer.lines_for(

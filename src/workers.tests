@@ -153,7 +153,11 @@ fn compare_best(
 
   line =
     reference.best_line(reference.samples(observed, plan.seed, plan.burn_in, steps)[plan.burn_in..])
-  expect texts[1] == texts[0].replace("# accepted: ", "{line}# accepted: ")
+  expected = texts[0].replace("# accepted: ", "{line}# accepted: ")
+
+  // With several threads, the last two lines depend on their timing.
+  expect texts[1].cut_text("# evaluations: ").0 == expected.cut_text("# evaluations: ").0
+  expect texts[1].count("({steps} used, ") == 1 and (threads > 1 or texts[1] == expected)
 }
 
 type Samples = Int where 1 <= it <= 40
@@ -293,11 +297,10 @@ fn near_ties(moves: [Move]) -> Int {
   var lowest = moves[0].misfit, count = 0
   for move in moves[1..] {
     gap = move.misfit.value - lowest.value
-    if move.misfit.error > 0.0 and gap.abs() < 16.0 * (move.misfit.error + lowest.error) {
-      count += 1
-    }
-
+    is_tie = gap.abs() < 16.0 * (move.misfit.error + lowest.error)
+    count += Int(is_tie and move.misfit.error > 0.0)
     if gap < 0.0 { lowest = move.misfit }
+    if is_tie { lowest.error = 0.0 }  // It's been traced too.
   }
 
   count
@@ -315,7 +318,12 @@ test "they do for any chain whose samples keep coming near the best" (
   is_quiet: Bool,
   are_ties_exact: Bool,
 ) {
-  text = if are_ties_exact { reference.plateau[..] } else { one_layer + tug_of_war(200_000) }
+  // With that time later, no layer fits better than those on the plateau.
+  text = if are_ties_exact {
+    reference.plateau.replace(" 21 ", " 22 ")
+  } else {
+    one_layer + tug_of_war(200_000)
+  }
 
   // Each thread goes by the best that it has seen itself, so it may miss a tie at first.
   expect near_ties(moves_to_print(text, seed, threads, is_quiet, true)) <= 2 * threads
