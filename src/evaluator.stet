@@ -206,6 +206,12 @@ pub inline fn Evaluator.try_step(
   }
 
   value = try @traced(observed, sketched is not none, is_wanted)
+  if sketched is some(rough)
+      and @needs.is_near_best(next.index, rough)
+      and edit @sketch is some(sketch) {
+    sketch.compare(rough, value)
+  }
+
   @needs.note(next.index, Misfit { value })
   Trial { depth, allowance, misfit: Misfit { value }, state }
 }
@@ -217,11 +223,17 @@ inline fn Evaluator.fit_for_output(
   next: Step,
   rough: Misfit,
 ) -> Misfit? {
-  if @needs.has_unclear_digit(next.index, rough) and @seems_accepted(observed, next, rough) {
+  is_near_best = @needs.is_near_best(next.index, rough)
+  if @needs.has_unclear_digit(next.index, rough)
+      and (is_near_best or @seems_accepted(observed, next, rough)) {
     return none
   }
 
-  if @needs.is_near_best(next.index, rough) { none } else { rough }
+  if not is_near_best { return rough }
+
+  // With one layer there can be tens of thousands of these, and a narrowed error rules out most.
+  narrowed = try @sketch?.narrowed(rough)
+  if @needs.is_near_best(next.index, narrowed) { none } else { narrowed }
 }
 
 // A worker isn't told the misfit that a step starts from, so this sketches it.

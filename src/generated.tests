@@ -60,6 +60,21 @@ pub fn any_survey(seed: u64, max_arrivals: Size) -> Survey {
   survey.parse(text)
 }
 
+// A crust of 35 km, with stations packed so closely that many share a ray. `late` is added to every
+// time, in sigmas.
+pub fn dense_crust(seed: u64, arrivals: Size, late: F64 = 0.0) -> Survey {
+  var rng = random.new(seed), text = "radius 6371\nlayer 6 35\ncore 8\n"
+  degrees = List.filled_by(arrivals, _ => 5.0 + F64(rng.below(5 * arrivals)) / 1e4).sorted()
+  var seconds = List.filled(arrivals, 0.0)
+  shells = Planet { radius: 6371.0, speeds: [6.0, 8.0] }.shells([35.0])
+  planet.first_arrivals(shells, degrees.map(F64.to_radians), edit seconds)
+  for i, exact in seconds {
+    text.add("arrival {degrees[i]} {exact + 0.3 * (late + rng.normal())} 0.3\n")
+  }
+
+  survey.parse(text)
+}
+
 // Moves each boundary by up to a few hundredths of the radius, and often by far less.
 pub fn nearby(edit rng: random.Rng, observed: Survey) -> List<F64> {
   reach = observed.planet.radius * any_scale(edit rng, 1e-6, 3e-2)

@@ -15,11 +15,20 @@ import ./survey { Arrival }
 // Over a wider gap between arrivals, in radians, one step of Newton's method is seldom enough.
 const max_small_gap = 3e-3
 
+// A misfit's error supposes that every arrival's is at its worst, and that all push the same way.
+// Among thousands they mostly cancel. Once that's been seen so many times in a row, with this much
+// to spare, the error can be narrowed. A decision allows for 16 times the error, so it still covers
+// the worst case.
+const narrowing = 16.0
+const times_to_see = 16
+const to_spare = 4.0
+
 pub type Sketch {
   groups: List<Group>,
   contests: List<Contest>,
   arrivals: Size,
   fitted: List<Curves>,  // each group's curves, for the layers that were last evaluated
+  times_seen: Int = 0,   // how many comparisons in a row have had room to spare
 }
 
 // Eight curves, and sums over their arrivals. A weight is 1 / sigma^2, and a residual is from the
@@ -269,6 +278,22 @@ pub simd fn Sketch.misfit(edit self, shells: [Shell]) -> Misfit? {
   error = total(totals.error) + F64(@arrivals + 100) * F64.epsilon() / 4.0 * squares.abs()
   if lead > 4.0 * largest(totals.worst_time) and error < F64.infinity() {
     Misfit { value: squares / 2.0, error }
+  } else {
+    none
+  }
+}
+
+// Compares one of its misfits with the traced one.
+pub fn Sketch.compare(edit self, rough: Misfit, traced: F64) {
+  is_close = (rough.value - traced).abs() * to_spare <= rough.error / narrowing
+  @times_seen = if is_close { min(@times_seen + 1, times_to_see) } else { 0 }
+}
+
+// The same misfit with a smaller error, if comparisons have shown that there's room for that. It's
+// only for layers that fit about as well as those did.
+pub fn Sketch.narrowed(self, rough: Misfit) -> Misfit? {
+  if @times_seen == times_to_see {
+    Misfit { ..rough, error: rough.error / narrowing }
   } else {
     none
   }

@@ -51,3 +51,49 @@ test "a sketch is accurate nearby, and declines layers that move a takeover out 
   expect sketch.misfit(observed.planet.shells(each([50.0, 680.0, 1500.0], [50.0, 650.0, 1450.0])))
     is none
 }
+
+// Compares a sketch with tracing at 16 places near these depths. If that narrows its errors, it
+// expects them to hold at 16 more, and returns true.
+fn narrows(observed: Survey, seed: u64) -> Bool {
+  var sketch = sketch_of(observed, observed.first_depths) else return false
+  var rng = random.new(seed), has_narrowed = false
+  for i in 0..32 {
+    depths = observed.first_depths.map(depth => depth * (1.0 + 1e-5 * rng.float()))
+    traced = fit.evaluate(observed, depths) else return false
+    rough = sketch.misfit(observed.planet.shells(depths)) else return false
+    if sketch.narrowed(rough) is some(narrowed) {
+      expect i >= 16 and (narrowed.value - traced).abs() <= narrowed.error
+      has_narrowed = true
+    }
+
+    if i < 16 { sketch.compare(rough, traced) }
+  }
+
+  has_narrowed
+}
+
+test "a narrowed error still covers the traced misfit" (seed: u64, is_dense: Bool) {
+  _ = narrows(
+    if is_dense { generated.dense_crust(seed, 2000) } else { generated.any_survey(seed, 300) },
+    seed,
+  )
+}
+
+test "errors are narrowed where they cancel, and not where all the times are late" {
+  late = each(0.0, 5.0)
+  expect narrows(generated.dense_crust(1, 8000, late), 1) == (late == 0.0)
+}
+
+test "one comparison without room to spare starts the count again" {
+  observed = survey.parse(example.text(20, 1))
+  var sketch = sketch_of(observed, example.true_depths) else panic("it suits polynomials")
+  rough = Misfit { value: 10.0, error: 1.0 }
+  for traced in List.filled(20, 10.015) + [9.984] + List.filled(15, 10.0) {
+    sketch.compare(rough, traced)
+  }
+
+  expect sketch.narrowed(rough) is none
+
+  sketch.compare(rough, 10.015)
+  expect sketch.narrowed(rough) == Misfit { value: 10.0, error: 0.0625 }
+}

@@ -252,12 +252,13 @@ fn moves_to_print(
   threads: Few,
   is_quiet: Bool,
   finds_best: Bool = false,
+  samples: Size = 1500,
 ) -> List<Move> {
   observed = survey.parse(text)
   start = Chain(observed, Plan { seed, burn_in: 1000 })
   printer = Printer(start.next.depths, start.misfit, 1000, is_quiet, finds_best: finds_best)
   earlier = Jobs.next_task.calls.size
-  _ = run(observed, start, 2500, threads, printer, _ => {})
+  _ = run(observed, start, 1000 + samples, threads, printer, _ => {})
   moves_handed_over(earlier).filter(move => move.index >= 1000)
 }
 
@@ -327,6 +328,20 @@ test "they do for any chain whose samples keep coming near the best" (
 
   // Each thread goes by the best that it has seen itself, so it may miss a tie at first.
   expect near_ties(moves_to_print(text, seed, threads, is_quiet, true)) <= 2 * threads
+}
+
+test "most near ties are told apart with no tracing, once a sketch has been seen to be close" {
+  text = one_layer + tug_of_war(200_000)
+  traced = [false, true].map(finds_best => {
+    moves_to_print(text, 1, 2, true, finds_best, 20_000).count(move => move.misfit.error == 0.0)
+  })
+
+  expect traced[1] - traced[0] < near_ties(moves_to_print(text, 1, 2, true, samples: 20_000)) / 2
+}
+
+test "the best line is still the plain chain's then" (seed: u64, threads: Few, is_quiet: Bool) {
+  observed = survey.parse(one_layer + tug_of_war(200_000))
+  compare_best(observed, Plan { seed, burn_in: 300 }, 3000, threads, 64, is_quiet)
 }
 
 type DiskFull {}
