@@ -203,24 +203,33 @@ test "with several chains, the last two lines count the evaluations of them all"
   expect text.ends_with(report.efficiency(150, Work { started, finished }))
 }
 
-// Takes 10,000 steps on the example. A test's threads take turns in one fixed order, so the calls
-// that they make are the same however busy the machine is.
-fn run_example(threads: Few) {
-  observed = survey.parse(example.text(200, 1))
+// Takes 10,000 steps, by default on the example. A test's threads take turns in one fixed order, so
+// the calls that they make are the same however busy the machine is.
+fn run_example(threads: Few, text: Str? = none) {
+  observed = survey.parse(text else example.text(200, 1))
   start = Chain(observed, Plan { seed: 1, burn_in: 2000 })
   printer = Printer(start.next.depths, start.misfit, 2000, true)
   _ = run(observed, start, 10_000, threads, printer, _ => {})
 }
 
-test "once the chain has settled, threads get long jobs and waste few evaluations" {
-  set_time_limit(120s)
-  run_example(each(2, 4, 6))
-
+fn expect_long_jobs() {
   // These are the jobs for the last 5,000 steps.
   runs =
     Jobs.finish.calls.map(call => call.args.evaluated.run).filter(run => run.first.index >= 5000)
   expect runs.size < 500
   expect 5000.0 / F64(runs.sum(run => run.steps)) > 0.8
+}
+
+test "once the chain has settled, threads get long jobs and waste few evaluations" {
+  set_time_limit(120s)
+  run_example(each(2, 4, 6))
+  expect_long_jobs()
+}
+
+test "so they do when an arrival is an hour late" {
+  set_time_limit(120s)
+  run_example(4, example.text(200, 1).replace(" 363.549 ", " 3963.549 "))
+  expect_long_jobs()
 }
 
 test "nearly every thread has a job at any time" {
