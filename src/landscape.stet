@@ -4,18 +4,32 @@
 // The misfit is nearly quadratic in the depths, apart from a kink wherever an arrival changes
 // shell. So the model is a quadratic, plus the arrivals in a sketch's zones. Each of those has a
 // residual for its two quickest shells, which is linear in the depths.
+//
+// An outlier in a zone needs more. It outweighs all the other arrivals, so the chain tends to
+// settle just where three or more shells tie for it, and its square would drown theirs in an F32.
 import cpu/simd512
 import ./planet { Planet }
-import ./sketch { Sketch }
+import ./rows { greater }
+import ./sketch { Parts, Sketch }
 
 const width = 16
+
+// An arrival in a zone is an outlier if its residual is more than this many sigmas.
+const max_residual = 30.0
 
 // The residuals of sixteen arrivals in sigmas, or their derivatives. The earlier time has the
 // larger residual.
 data Rivals { first: [F32; width] = [0.0; width], second: [F32; width] = [0.0; width] }
 
 // What changes as the layers move: the quadratic's gradient, and the residuals.
-data Terms { gradient: List<F64>, rivals: List<Rivals> }
+data Terms {
+  gradient: List<F64>,
+  rivals: List<Rivals>,
+  outliers: List<List<F64>>,  // for every shell in each one's zone
+}
+
+// An arrival's place among the contested ones, and the places of its two quickest shells.
+data Pair { at: Int, first: Int, second: Int }
 
 pub type Landscape {
   radius: F64,
@@ -28,7 +42,12 @@ pub type Landscape {
 pub fn Landscape.of(edit sketch: Sketch, planet: Planet, center: [F64]) -> Landscape? {
   nudge = 1e-6 * planet.radius
   here = try sketch.parts(planet.shells(center))
-  pairs = here.contested.map(two_largest)
+  var pairs = List<Pair>(), outliers = List<Pair>()
+  for at, residuals in here.contested {
+    pair = two_largest(at, residuals)
+    if residuals[pair.first].abs() > max_residual { outliers.push(pair) } else { pairs.push(pair) }
+  }
+
   var gradient = List<F64>(), per_km = List<Terms>(), lowered = List<F64>()
   for i in 0..center.size {
     var depths = copy center
@@ -37,47 +56,73 @@ pub fn Landscape.of(edit sketch: Sketch, planet: Planet, center: [F64]) -> Lands
     depths[i] = center[i] + nudge
     down = try sketch.parts(planet.shells(depths))
     gradient.push((down.settled - up.settled) / (2.0 * nudge))
-    lowered.push(down.settled)
+    lowered.push(bending(here, down, outliers))
 
     var curvature = List.filled(center.size, 0.0)
-    curvature[i] = (down.settled + up.settled - 2.0 * here.settled) / (nudge * nudge)
+    curvature[i] = (lowered[i] + bending(here, up, outliers)) / (nudge * nudge)
     for j in 0..i {
       depths[j] = center[j] + nudge
-      both = try sketch.settled(planet.shells(depths))
+      both = bending(here, try sketch.parts(planet.shells(depths)), outliers)
       depths[j] = center[j]
-      curvature[j] = (both - lowered[i] - lowered[j] + here.settled) / (nudge * nudge)
+      curvature[j] = (both - lowered[i] - lowered[j]) / (nudge * nudge)
       per_km[j].gradient[i] = curvature[j]
     }
 
-    rivals = gather(
-      pairs,
-      (at, rival) => (down.contested[at][rival] - up.contested[at][rival]) / (2.0 * nudge),
+    per_km.push(
+      Terms.of(
+        curvature,
+        here,
+        pairs,
+        outliers,
+        (at, rival) => (down.contested[at][rival] - up.contested[at][rival]) / (2.0 * nudge),
+      )
     )
-    per_km.push(Terms { gradient: curvature, rivals })
   }
 
-  rivals = gather(pairs, (at, rival) => here.contested[at][rival])
-  Landscape { radius: planet.radius, center, at_center: Terms { gradient, rivals }, per_km }
+  at_center = Terms.of(gradient, here, pairs, outliers, (at, rival) => here.contested[at][rival])
+  Landscape { radius: planet.radius, center, at_center, per_km }
 }
 
-fn two_largest(residuals: [F64]) -> (Int, Int) {
+// A rise whose second differences are the quadratic's. An outlier's residual is so large that its
+// own slight curvature counts too.
+fn bending(from: Parts, to: Parts, outliers: [Pair]) -> F64 {
+  to.settled - from.settled + outliers.sum(pair => {
+    residual = from.contested[pair.at][pair.first]
+    residual * (to.contested[pair.at][pair.first] - residual)
+  })
+}
+
+fn two_largest(at: Int, residuals: [F64]) -> Pair {
   var order = List.filled_by(residuals.size, i => i)
   order.sort_by(i => -residuals[i])
-  (order[0], order[1])
+  Pair { at, first: order[0], second: order[1] }
 }
 
-fn gather(pairs: [(Int, Int)], value: fn(Int, Int) -> F64) -> List<Rivals> {
-  var gathered = List.filled(pairs.size.ceil_div(width), Rivals {})
-  for at, (first, second) in pairs {
-    gathered[at / width].first[at % width] = F32(value(at, first))
-    gathered[at / width].second[at % width] = F32(value(at, second))
+// `value` gives the number for a contested arrival and one of its shells.
+fn Terms.of(
+  take gradient: List<F64>,
+  here: Parts,
+  pairs: [Pair],
+  outliers: [Pair],
+  value: fn(Int, Int) -> F64,
+) -> Terms {
+  var rivals = List.filled(pairs.size.ceil_div(width), Rivals {})
+  for i, pair in pairs {
+    rivals[i / width].first[i % width] = F32(value(pair.at, pair.first))
+    rivals[i / width].second[i % width] = F32(value(pair.at, pair.second))
   }
 
-  gathered
+  Terms {
+    gradient,
+    rivals,
+    outliers: outliers.map(
+      pair => List.filled_by(here.contested[pair.at].size, rival => value(pair.at, rival))
+    ),
+  }
 }
 
 // A place in a landscape.
-pub type Spot { terms: Terms, squares: F32 }
+pub type Spot { terms: Terms, squares: F64 }
 
 pub inline fn Landscape.spot_at(self, depths: [F64]) -> Spot {
   var spot = Spot { terms: @at_center, squares: 0.0 }
@@ -102,7 +147,7 @@ pub inline fn Landscape.try_move(
   (km, per_km) = (depth - depths[boundary], @per_km[boundary])
   squares = spot.terms.squares_after(per_km, km)
   smooth = km * (spot.terms.gradient[boundary] + 0.5 * km * per_km.gradient[boundary])
-  rise = smooth + 0.5 * F64(squares - spot.squares)
+  rise = smooth + 0.5 * (squares - spot.squares)
   if rise < allowance {
     spot.terms.add(per_km, km)
     spot.squares = squares
@@ -119,9 +164,13 @@ inline fn Terms.add(edit self, per_km: Terms, km: F64) {
       rivals.second[k] = per_km.rivals[i].second[k].mul_add(F32(km), rivals.second[k])
     }
   }
+
+  for i, edit residuals in @outliers {
+    for k, edit residual in residuals { residual += km * per_km.outliers[i][k] }
+  }
 }
 
-inline fn Terms.squares_after(self, per_km: Terms, km: F64) -> F32 {
+inline fn Terms.squares_after(self, per_km: Terms, km: F64) -> F64 {
   simd512.enable()
   var sums = [F32(0); width]
   for i, rivals in @rivals {
@@ -136,5 +185,15 @@ inline fn Terms.squares_after(self, per_km: Terms, km: F64) -> F32 {
   var eight = [F32(0); 8], four = [F32(0); 4]
   for k in 0..8 { eight[k] = sums[k] + sums[k + 8] }
   for k in 0..4 { four[k] = eight[k] + eight[k + 4] }
-  (four[0] + four[2]) + (four[1] + four[3])
+  var squares = F64((four[0] + four[2]) + (four[1] + four[3]))
+  for i, residuals in @outliers {
+    var largest = -F64.infinity()
+    for k, residual in residuals {
+      largest = greater(largest, residual + km * per_km.outliers[i][k])
+    }
+
+    squares += largest * largest
+  }
+
+  squares
 }

@@ -300,7 +300,7 @@ pub fn Sketch.narrowed(self, rough: Misfit) -> Misfit? {
 }
 
 // The misfit of just the arrivals that are outside the zones.
-pub simd fn Sketch.settled(edit self, shells: [Shell]) -> F64? {
+simd fn Sketch.settled(edit self, shells: [Shell]) -> F64? {
   simd512.enable()
   totals = @fit_curves(shells)
   if total(totals.error) < F64.infinity() { total(totals.squares) / 2.0 } else { none }
