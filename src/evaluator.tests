@@ -1,6 +1,7 @@
 import random
 import ./example
 import ./generated
+import ./layout { Layout }
 import ./reference
 import ./step { Plan }
 import ./survey
@@ -42,6 +43,36 @@ test "layers that keep jumping are traced, once sketching them has used up the s
   })
 
   expect sketched[0] and not sketched[30..].has(true)
+}
+
+// How long an evaluator takes on layers that keep jumping by up to `km`, as a multiple of the time
+// to trace every ray. Each layer is faster than the last by `gain`. This doesn't go by the
+// evaluator's own costs, but by a measurement: a sketch's fan takes as long as tracing 200
+// arrivals.
+fn time_on_jumps(seed: u64, arrivals: Size, gain: F64, km: F64) -> F64 {
+  var text = "radius 3390\nlayer 8 300\nlayer {8.0 + gain} 600\nlayer {8.0 + 2.0 * gain} 800\n"
+  text.add("core {8.0 + 3.0 * gain}\n")
+  for i in 0..arrivals { text.add("arrival {180.0 * F64(i) / F64(arrivals)} 0 0.5\n") }
+  observed = survey.parse(text)
+  var evaluator = Evaluator(observed), rng = random.new(seed), time = 0
+  for _ in 0..600 {
+    depths = observed.first_depths.map(depth => depth + km * (2.0 * rng.float() - 1.0))
+    evaluator.shells = observed.planet.shells(depths)
+
+    // A sketch is known by where its first zone ends.
+    known = [evaluator.sketch?.stretch(0), evaluator.spare?.stretch(0)]
+    if evaluator.sketched(observed) is none {
+      time += arrivals
+    } else if not known.has(evaluator.sketch?.stretch(0)) {
+      time += 200 * (Layout.of(evaluator.shells, observed.arrivals)?.fans.flatten().size else 0)
+    }
+  }
+
+  F64(time) / F64(600 * arrivals)
+}
+
+test "layers of nearly the same speed take little longer than tracing every ray" {
+  expect time_on_jumps(1, 2000, 0.01, 200.0) < 1.3
 }
 
 test "a run that's canceled says so, and stops early" {
