@@ -75,6 +75,18 @@ test "layers of nearly the same speed take little longer than tracing every ray"
   expect time_on_jumps(1, 2000, 0.01, 200.0) < 1.3
 }
 
+type Arrivals = Int where 1000 <= it <= 4000
+type Doublings = Int where 0 <= it <= 7
+
+test "nor do any speeds take much longer, however far the layers jump" (
+  seed: u64,
+  arrivals: Arrivals,
+  gain: Doublings,
+  reach: Doublings,
+) {
+  expect time_on_jumps(seed, arrivals, 0.01 * F64(1 << gain), 200.0 / F64(1 << reach)) < 1.3
+}
+
 test "a run that's canceled says so, and stops early" {
   // Two layers of one speed rule out sketches, whose 64 steps would be over before the first look.
   // With few arrivals the cancel is seen between steps, and with many, partway through one.
