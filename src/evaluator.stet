@@ -1,6 +1,6 @@
 // Evaluates layers in the quickest way that works. Each thread has an evaluator of its own, whose
 // sketches follow the layers that it's asked about.
-import ./fit { Misfit }
+import ./fit { Misfit, batch_size }
 import ./landscape { Landscape }
 import ./needs { Needs }
 import ./plain { State }
@@ -15,6 +15,12 @@ const max_error = 1e-3
 
 // The savings never exceed the cost of this many sketches, which is also what they start at.
 const max_sketches_saved = 16
+
+// A layout tries about this many fans, but hundreds if layers have nearly the same speed.
+const usual_tries = 16
+
+// Trying a sketch takes time too, so they're dropped once so many layers in a row have suited none.
+const max_misses = 64
 
 // A look for a cancel may wait for the lock, so a run only looks after this much effort, some 60
 // µs.
@@ -148,12 +154,13 @@ pub type Evaluator {
 
   // The sketch before that. One wild proposal then can't lose the sketch that suits the chain.
   spare: Sketch? = none,
+  misses: Int = 0,
 
   // A new sketch is paid for from the time that earlier ones saved, so sketches can't slow down a
-  // chain that outruns them. The unit is about the time to trace one ray in one shell.
+  // chain that outruns them. The unit is about 30 ns, and the costs are fitted to timings.
   savings: Int,
   tracing_cost: Int,
-  sketching_cost: Int,
+  sketching_cost: Int,  // of the last one
 
   // What's been spent on the current run. That leaves out making sketches and tracing for the
   // output, since they come too unevenly for shorter runs to help.
@@ -162,15 +169,22 @@ pub type Evaluator {
 
 pub fn Evaluator.new(observed: Survey, needs: Needs = Needs()) -> Evaluator {
   (arrivals, shells) = (observed.arrivals.size, observed.planet.speeds.size)
-  sketching_cost = 300 * shells + arrivals / 2
+  sketching_cost = cost_of_sketching(observed, usual_tries)
+
+  // It takes several batches to fill the lanes, and deeper rays cross more shells.
+  tracing_cost = (arrivals / 4 + min(arrivals, batch_size) + 4) * shells * (shells + 12) / 16
   Evaluator {
     depths: observed.first_depths,
     needs,
     shells: observed.planet.shells(observed.first_depths),
     savings: max_sketches_saved * sketching_cost,
-    tracing_cost: (arrivals + 4) * shells,
+    tracing_cost,
     sketching_cost,
   }
+}
+
+fn cost_of_sketching(observed: Survey, tries: Int) -> Int {
+  (tries + 5) * (45 + 9 * observed.planet.speeds.size) + observed.arrivals.size / 3
 }
 
 // Evaluates a step's proposal. Returns none if `is_wanted` turns false while rays are being traced.
@@ -377,7 +391,7 @@ fn Evaluator.traced(self, observed: Survey, is_sketched: Bool, is_wanted: fn() -
 // If this returns a misfit, then it came from `sketch`.
 inline fn Evaluator.sketched(edit self, observed: Survey) -> Misfit? {
   if edit @sketch is some(sketch) and sketch.misfit(@shells) is some(misfit) {
-    @save(@tracing_cost / 2)
+    @count_hit()
     return misfit
   }
 
@@ -387,18 +401,31 @@ inline fn Evaluator.sketched(edit self, observed: Survey) -> Misfit? {
 fn Evaluator.sketched_afresh(edit self, observed: Survey) -> Misfit? {
   if edit @spare is some(spare) and spare.misfit(@shells) is some(misfit) {
     swap(edit @sketch, edit @spare)
+    @misses = 0
     return misfit
   }
 
+  @misses += 1
+  if @misses == max_misses { (@sketch, @spare) = (none, none) }
+
   // This lets a sketch be tried now and then, even if none has helped.
-  @save(@tracing_cost.ceil_div(64))
+  @save(@tracing_cost.ceil_div(32))
   if @savings < @sketching_cost { return none }
+  var tries = 0
+  found = Sketch.of(@shells, observed.arrivals, edit tries)
+  @sketching_cost = cost_of_sketching(observed, tries)
   @savings -= @sketching_cost
-  var made = try Sketch.of(@shells, observed.arrivals)
+  var made = try found
   misfit = try made.misfit(@shells)
   @spare = replace(edit @sketch, made)
-  @save(@tracing_cost / 2)
+  @count_hit()
   misfit
+}
+
+// The costs are rough, so only part of the tracing that a sketch has spared counts as saved.
+inline fn Evaluator.count_hit(edit self) {
+  @misses = 0
+  @save(@tracing_cost * 3 / 4)
 }
 
 inline fn Evaluator.is_fine_enough(edit self, misfit: Misfit) -> Bool {

@@ -45,6 +45,21 @@ test "layers that keep jumping are traced, once sketching them has used up the s
   expect sketched[0] and not sketched[30..].has(true)
 }
 
+test "a sketch outlasts a few layers that it doesn't suit, but not a long run of them" {
+  observed = survey.parse(example.text(20, 1))
+  var evaluator = Evaluator(observed)
+  expect evaluator.sketched(observed) is not none
+
+  (misses, is_kept) = each((63, true), (64, false))
+  evaluator.shells = observed.planet.shells(example.true_depths)
+  for _ in 0..misses {
+    evaluator.savings = 0
+    expect evaluator.sketched(observed) is none
+  }
+
+  expect (evaluator.sketch is not none) == is_kept
+}
+
 // How long an evaluator takes on layers that keep jumping by up to `km`, as a multiple of the time
 // to trace every ray. Each layer is faster than the last by `gain`. This doesn't go by the
 // evaluator's own costs, but by a measurement: a sketch's fan takes as long as tracing 200
@@ -64,7 +79,9 @@ fn time_on_jumps(seed: u64, arrivals: Size, gain: F64, km: F64) -> F64 {
     if evaluator.sketched(observed) is none {
       time += arrivals
     } else if not known.has(evaluator.sketch?.stretch(0)) {
-      time += 200 * (Layout.of(evaluator.shells, observed.arrivals)?.fans.flatten().size else 0)
+      var tries = 0
+      time += 200
+        * (Layout.of(evaluator.shells, observed.arrivals, edit tries)?.fans.flatten().size else 0)
     }
   }
 

@@ -27,15 +27,17 @@ pub data Zone { from: F64, to: F64, first_shell: Size, last_shell: Size }
 // Each shell's fans are in order of distance, and no zone is divided between two of them.
 pub data Layout { zones: List<Zone>, fans: List<List<Fan>> }
 
-// Returns none if polynomials don't suit these shells.
-pub fn Layout.of(shells: [Shell], arrivals: [Arrival]) -> Layout? {
+// Returns none if polynomials don't suit these shells. Either way, it adds the number of fans that
+// it tried to `tries`, since that's where its time goes.
+pub fn Layout.of(shells: [Shell], arrivals: [Arrival], edit tries: Int) -> Layout? {
   if not has_contrast(shells) { return none }
 
   // Among many thin layers, wide zones can join into one that's too wide for a curve.
-  lay_out(shells, arrivals, max_reach) else lay_out(shells, arrivals, max_reach / 4.0)
+  lay_out(shells, arrivals, max_reach, edit tries)
+    else lay_out(shells, arrivals, max_reach / 4.0, edit tries)
 }
 
-fn lay_out(shells: [Shell], arrivals: [Arrival], reach: F64) -> Layout? {
+fn lay_out(shells: [Shell], arrivals: [Arrival], reach: F64, edit tries: Int) -> Layout? {
   (nearest, farthest) = (arrivals[0].radians, arrivals[arrivals.size - 1].radians)
   precision = arrivals.sum(arrival => 1.0 / arrival.sigma)
   count = F64(arrivals.size)
@@ -57,7 +59,8 @@ fn lay_out(shells: [Shell], arrivals: [Arrival], reach: F64) -> Layout? {
       to: after?.to else farthest,
     }
 
-    fans.push(try stretch.cover(shells, spare_error + 2.0 * curves.rounding(shells[0].top, shell)))
+    wanted_error = spare_error + 2.0 * curves.rounding(shells[0].top, shell)
+    fans.push(try stretch.cover(shells, wanted_error, edit tries))
   }
 
   Layout { zones, fans }
@@ -136,9 +139,10 @@ fn takeover(shells: [Shell], upper: Size, lower: Size) -> Takeover {
 data Stretch { shell: Size, from: F64, first_cut: F64, last_cut: F64, to: F64 }
 
 // Covers the stretch with fans, each about as wide as the wanted error allows.
-fn Stretch.cover(self, shells: [Shell], wanted_error: F64) -> List<Fan>? {
+fn Stretch.cover(self, shells: [Shell], wanted_error: F64, edit tries: Int) -> List<Fan>? {
   var fans = List<Fan>(), from = @from, width = pi
   loop {
+    tries += 1
     end = @end_near(from, from + width)
     fan = Fan(shells, @shell, from, end)
     excess = Fans([fan]).curves(shells).error[0] / wanted_error

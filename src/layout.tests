@@ -3,7 +3,8 @@ import ./survey
 
 fn laid_out(text: Str) -> Layout? {
   observed = survey.parse(text)
-  Layout.of(observed.planet.shells(observed.first_depths), observed.arrivals)
+  var tries = 0
+  Layout.of(observed.planet.shells(observed.first_depths), observed.arrivals, edit tries)
 }
 
 fn rivals(text: Str) -> List<(Size, Size)>? {

@@ -68,9 +68,9 @@ type Contest {
 
 data Entries { distance: Row, seconds: Row = zeros, inverse_sigma: Row = zeros }
 
-// Returns none if polynomials don't suit these shells.
-pub fn Sketch.of(shells: [Shell], arrivals: [Arrival]) -> Sketch? {
-  laid_out = try Layout.of(shells, arrivals)
+// Returns none if polynomials don't suit these shells. It adds to `tries` as `Layout.of` does.
+pub fn Sketch.of(shells: [Shell], arrivals: [Arrival], edit tries: Int) -> Sketch? {
+  laid_out = try Layout.of(shells, arrivals, edit tries)
   fans = laid_out.fans.flatten()
   var sketch = Sketch { groups: [], contests: [], arrivals: arrivals.size, fitted: [] }
   for some_fans in fans.chunks(lanes) {

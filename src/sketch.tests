@@ -5,7 +5,8 @@ import ./reference
 import ./survey { Survey }
 
 fn sketch_of(observed: Survey, depths: [F64]) -> Sketch? {
-  Sketch.of(observed.planet.shells(depths), observed.arrivals)
+  var tries = 0
+  Sketch.of(observed.planet.shells(depths), observed.arrivals, edit tries)
 }
 
 test "a sketch's misfit is within its error of the one from tracing every ray" (seed: u64) {
@@ -22,9 +23,10 @@ test "a sketch's misfit is within its error of the one from tracing every ray" (
 // Errors can't average out then, so this comes nearest to the bound.
 test "so it is when one arrival outweighs all the rest" (seed: u64) {
   observed = generated.any_survey(seed, 300)
-  var rng = random.new(seed), arrivals = copy observed.arrivals
+  var rng = random.new(seed), arrivals = copy observed.arrivals, tries = 0
   arrivals[rng.below(arrivals.size)].sigma /= 1e4
-  var sketch = Sketch.of(observed.planet.shells(observed.first_depths), arrivals) else return
+  var sketch =
+    Sketch.of(observed.planet.shells(observed.first_depths), arrivals, edit tries) else return
   for _ in 0..4 {
     shells = observed.planet.shells(generated.nearby(edit rng, observed))
     found = sketch.misfit(shells) else continue
