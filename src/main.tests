@@ -221,6 +221,34 @@ test "without --chains, that chain's 38.25% is rounded up too" with scenarios {
   })
 }
 
+test "a tie that isn't a float is rounded up too" with scenarios {
+  lines = "# layer 1: 47.727 +/- 1.864 km\n# accepted: 713 of 2000 (35.7%)\n"
+  expect_output("--seed 10 --burn-in 200 -n 2000 -q", from_spreadsheet, lines, 2200)
+}
+
+test "so is a pool's" with scenarios {
+  lines = """
+    # chain 1: seed 5, first misfit 0.6176, kept
+    # chain 2: seed 6, first misfit 1.1129, kept
+    # chain 3: seed 7, first misfit 1.1073, kept
+    # chain 4: seed 8, first misfit 2.8151, kept
+    # layer 1: 50.244 +/- 2.926 km, 95% from 44.218 to 55.836, R-hat 1.036
+    # layer 2: 599.533 +/- 12.623 km, 95% from 572.086 to 625.851, R-hat 1.087
+    # accepted: 663 of 2000 (33.2%)
+    """
+  expect_output(
+    "--chains 4 --seed 5 --burn-in 200 -n 500 -q",
+    two_layers,
+    "{lines}\n" + reference.disagreement,
+    2800,
+  )
+}
+
+test "a rate that's just short of a tie goes down" with scenarios {
+  lines = "# layer 1: 47.812 +/- 1.811 km\n# accepted: 360 of 1033 (34.8%)\n"
+  expect_output("--seed 277 --burn-in 200 -n 1033 -q", from_spreadsheet, lines, 1233)
+}
+
 test "a chain is set aside by how far it is from the best one" with scenarios {
   lines = """
     # chain 1: seed 2051, first misfit 6.5263, kept
