@@ -75,8 +75,9 @@ fn model(
   }
 
   accepted = pooled.count(sample => sample.is_accepted)
-  percent = 100.0 * F64(accepted) / F64(pooled.size)
-  out.add("# accepted: {accepted} of {pooled.size} ({percent.to_fixed(1)}%)\n")
+  hundredths = 10_000 * accepted / pooled.size
+  tenths = hundredths / 10 + Int(hundredths % 10 >= 5)
+  out.add("# accepted: {accepted} of {pooled.size} ({tenths / 10}.{tenths % 10}%)\n")
   out + reference.warning_for(observed, best) + disagreement
 }
 

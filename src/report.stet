@@ -50,8 +50,20 @@ fn best_line(label: Str, sample: Best) -> Text {
 }
 
 fn acceptance(found: Estimate) -> Text {
-  percent = 100.0 * F64(found.accepted) / F64(found.samples)
-  "# accepted: {found.accepted} of {found.samples} ({percent.to_fixed(1)}%)\n"
+  "# accepted: {found.accepted} of {found.samples} ({percent(found.accepted, found.samples)}%)\n"
+}
+
+fn percent(part: Size, whole: Size) -> Text {
+  require whole > 0
+
+  // It's the exact fraction to one place, and a tie goes up.
+  claim every tenths: Int {
+    if (2 * tenths - 1) * whole <= 2000 * part < (2 * tenths + 1) * whole {
+      result.bytes == signed_decimal(tenths / 10) + "." + signed_decimal(tenths % 10)
+    }
+  }
+
+  (100.0 * F64(part) / F64(whole)).to_fixed(1)
 }
 
 pub fn poor_fit(found: Warning) -> Text {
