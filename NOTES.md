@@ -40,8 +40,8 @@ None.
 - The burn-in tunes how far each base moves, toward accepting one proposal in three, and then that's
   fixed. So changing `--burn-in` changes the chain, while raising `--samples` only extends it.
 - The layers and the acceptance count leave out the burn-in.
-- An acceptance rate that's an exact tie is rounded up, with or without `--chains`, so 153 of 400 is
-  38.3%.
+- The acceptance rate is the exact fraction rounded to one place, with or without `--chains`. A tie
+  goes up, so 2745 of 10000 is 27.5%. The useful steps per evaluation are rounded likewise, to three.
 - The best sample is chosen before rounding, so an earlier sample may be printed with the same
   misfit. A chain that's set aside never gives the best line, even if it later fits best of all.
 - The warning's misfit and limit are compared before they're rounded to four places, so the two may

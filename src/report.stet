@@ -63,7 +63,13 @@ fn percent(part: Size, whole: Size) -> Text {
     }
   }
 
-  (100.0 * F64(part) / F64(whole)).to_fixed(1)
+  rate = thousandths(part, whole)
+  "{rate / 10}.{rate % 10}"
+}
+
+// A float would fall just short of many ties.
+fn thousandths(part: Int, whole: Int) -> Int {
+  part.mul_div(1000, whole, :half_up) else panic("a rate is a share of some steps")
 }
 
 pub fn poor_fit(found: Warning) -> Text {
@@ -79,8 +85,8 @@ pub fn disagreement() -> Text {
 
 // These are the only lines that depend on the threads, or on their timing.
 pub fn efficiency(steps: Size, work: Work) -> Text {
-  useful = F64(steps) / F64(work.started)
+  useful = thousandths(steps, work.started)
   "# evaluations: {work.started} ({steps} used, {work.finished - steps} discarded, "
     + "{work.started - work.finished} canceled)\n"
-    + "# useful steps per evaluation: {useful.to_fixed(3)}\n"
+    + "# useful steps per evaluation: {useful / 1000}.{(useful % 1000).zero_pad(3)}\n"
 }

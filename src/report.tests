@@ -3,6 +3,10 @@ test "discarded and canceled evaluations both count against the useful steps" {
     == "# evaluations: 10 (6 used, 1 discarded, 3 canceled)\n# useful steps per evaluation: 0.600\n"
 }
 
+test "a tie in the useful steps goes up too" {
+  expect efficiency(29, Work { started: 400, finished: 400 }).ends_with(": 0.073\n")
+}
+
 type Tenths = Int where 0 <= it < 1000
 type Scale = Int where 1 <= it <= (1 << 56) / 2000
 
