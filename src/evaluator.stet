@@ -171,8 +171,10 @@ pub fn Evaluator.new(observed: Survey, needs: Needs = Needs()) -> Evaluator {
   (arrivals, shells) = (observed.arrivals.size, observed.planet.speeds.size)
   sketching_cost = cost_of_sketching(observed, usual_tries)
 
-  // It takes several batches to fill the lanes, and deeper rays cross more shells.
-  tracing_cost = (arrivals / 4 + min(arrivals, batch_size) + 4) * shells * (shells + 12) / 16
+  // It takes several batches to fill the lanes. Deeper rays cross more shells, but among many thin
+  // ones, each reaches fewer stations.
+  rays = (arrivals / 4 + min(arrivals, batch_size) + 4) * shells
+  tracing_cost = rays * (min(shells, 16) + 12) / 16
   Evaluator {
     depths: observed.first_depths,
     needs,
