@@ -34,5 +34,5 @@ pub inline fn Needs.note(edit self, index: Size, misfit: Misfit) {
   if @is_contender(index) and misfit.most(caution) < @lowest.most(caution) { @lowest = misfit }
 }
 
-// The first sample has no other to be compared with.
+// The first sample has no other to be compared with, and the warning needs its error whole.
 inline fn Needs.is_contender(self, index: Size) -> Bool { @finds_best and index > @burn_in }

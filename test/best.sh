@@ -30,6 +30,13 @@ check mars -n 300000
 for survey in earth tiny vague overconfident uniform; do check $survey -n 5000; done
 check deep -n 500 --burn-in 500
 
+# Thousands of these samples are near the best. This one won when every ray was traced for them all.
+check crust -n 100000
+for threads in 1 4; do
+  "$PROGRAM" sample crust -q --best -n 3000000 -j $threads > out
+  grep -qx '# best: step 1592979, misfit 9915.0122, layers 34.988728 km' out
+done
+
 "$PROGRAM" example --arrivals 1000000 > large
 check large -n 20 --burn-in 0
 
