@@ -63,8 +63,8 @@ None.
 - Predicting a step isn't an evaluation, and nor is making a sketch or a landscape, or tracing a
   misfit again to settle a doubt, the warning, which chains are kept or which sample is best. None
   of those is canceled.
-- A worker traces every ray for a step whose printed misfit would be in doubt, or that's too near the
-  best to tell. That's part of the step's evaluation, and is canceled with it.
+- A worker traces every ray for a step whose printed misfit would be in doubt, or that's too near
+  the best to tell. That's part of the step's evaluation, and is canceled with it.
 - A worker notices a cancel within 1,024 traced arrivals, or about 60 µs of sketched steps.
 - If output is lost, each thread finishes the job that it has, and the command ends. No later
   chain starts.

@@ -96,9 +96,10 @@ begins as in `# best: chain 4, step 60`. Of equal misfits the lowest chain wins,
 earliest step.
 
 It holds one sample for each chain, and takes no time to speak of on earth or mars, below. But every
-ray is traced for a sample that's too near the best for a sketch to tell. That shows with one layer
-and tens of thousands of arrivals: with 50,000, a million quiet samples on one thread take 1.1 s,
-against 0.3 s without `--best`, and 12 s to print them.
+ray is traced for a sample that's too near the best for a sketch to tell, and the threads share that
+work. It shows with one layer and many arrivals. On such a crust, `--best` adds nothing to a quiet
+run with 5,000 arrivals, about 30% with 20,000, and 75% with 50,000. If the times are all early or
+late, it can double the run with 20,000.
 
 ## The survey
 It comes from a file or standard input, and may begin with one UTF-8 byte-order mark. Speeds are in
@@ -120,19 +121,30 @@ These are for a machine with four cores and AVX-512, with every sample printed t
 | | 10,000,000 | 13 s | 7.2 s | 3.9 s | 7 MB |
 | mars: 3 layers, 200 arrivals | 1,000,000 | 0.38 s | 0.24 s | 0.15 s | 4 MB |
 | | 20,000,000 | 7.6 s | 4.8 s | 3.0 s | 5 MB |
+| crusts: 2 layers, 20,000 arrivals | 1,000,000 | 10 s | 5.1 s | 2.7 s | 7 MB |
+| `example --arrivals 100000` | 1,000,000 | 33 s | 17 s | 8.6 s | 8 MB |
 
 The misfit is defined by tracing a ray to every station, but that's seldom needed:
 - **A sketch** (`sketch.stet`) fits polynomials to a few rays, and gives the misfit with a bound on
   its error, in under a microsecond on these surveys. Every ray is traced (`tracing.stet`) only when
   16 times that error could change a decision, the warning or which sample is best, or twice that
-  error a printed digit.
+  error a printed digit. The error is a worst case, and far too large among many arrivals. So once
+  tracing has shown that for 16 near ties for the best in a row, later ones get a 16th of it.
 - **A landscape** (`landscape.stet`) is a rougher model that predicts the decisions, so a worker
   can take up to 64 steps of a branch at once. Each of those is still evaluated.
 
+The more arrivals there are, the more printed misfits need every ray traced. The threads share that,
+but on the last two surveys above it's nearly all of the time, and `--quiet` is about ten times as
+fast. With a million arrivals, 10,000 printed samples take 20 s on four threads.
+
 Sketches don't help if two neighboring layers have nearly the same speed, if the data leave the
 layers so loose that they keep jumping by more than a few kilometers, or if the sigmas are tiny.
-Every ray is then traced, which takes 15 µs for 200 arrivals. With only a handful of arrivals, one
-thread is quicker.
+Every ray is then traced, which takes 15 µs for 200 arrivals, and trying sketches adds little to
+that. With only a handful of arrivals, one thread is quicker.
+
+With one of the example's 200 arrivals an hour out, four threads are still two or three times as
+fast as one. If it's one of 20,000 in a crust, they may save only a fifth of the time. If it's a
+whole day out, they may save nothing.
 
 More threads than cores slow it down, and far more can all but stop it. On four cores, a run that
 takes 0.08 s on 4 threads takes 0.3 s on 16, 1.6 s on 64 and 75 s on 256. It hasn't been timed on
@@ -148,13 +160,15 @@ The proofs are about the program's parts, and all of them leave these gaps:
 - Reading the survey, the random draws and the ray tracing are only tested. The plain chain shares
   them, so it would share their mistakes.
 - Joining the parts up is only tested: passing on the options, the samples and the printed lines.
-- The summary's text is only tested. What's proved is the choices and numbers that it's given.
+- The summary's text is only tested, apart from the digits of the acceptance rate. What's proved is
+  the choices and numbers that it's given.
 - The rules on threads are proved for each call to the tree that they share. That those calls come
   one at a time, that waiting threads wake, and so that a run ends, is only tested.
 - No proof rules out a panic.
 
 **Proved, if the sketches are accurate.** These suppose that each misfit which the chain uses is
-finite, and within 16 times its estimated error of the traced one. That is only tested.
+finite, and within 16 times its estimated error of the traced one. That is only tested. It covers an
+error that's been narrowed for `--best`, and a misfit that a worker traces, which has to be exact.
 - The chain is the plain chain, on any number of threads and whichever finishes first. Each sample
   has exactly its layers and its decision, and a misfit that's within that margin.
 - Each decision is the one that the Metropolis rule gives for the traced misfits: accept if the
@@ -184,6 +198,8 @@ finite, and within 16 times its estimated error of the traced one. That is only 
   and in order.
 - Each sample after the burn-in is counted once, and the acceptance count is the number of those
   that were accepted. That holds with or without `--best`.
+- A percentage's digits are the exact fraction's, rounded to one place with a tie going up. That the
+  acceptance line passes it the two counts is only tested.
 - Unless the run is quiet, each of those samples gets one line, in order, with its step, decision,
   misfit and layers, and with `--chains` its chain's number. This supposes that a misfit which is
   traced again for printing equals the plain chain's, which is only tested.
@@ -212,7 +228,8 @@ finite, and within 16 times its estimated error of the traced one. That is only 
 
 **Only tested**
 - A sketch's misfit is within its error of the traced one. That error is an estimate, and not a
-  theorem. In 85 million random evaluations, the true error reached 0.997 of it.
+  theorem. In 85 million random evaluations, the true error reached 0.997 of it. A narrowed error
+  is tested in the same way, on far fewer.
 - Tracing in vector lanes gives the same bits as the plain loop, even when it leaves out shells that
   a sketch says can't be first.
 - The whole command gives a plain Metropolis loop's output, on simulated threads and real ones. That
@@ -233,7 +250,10 @@ finite, and within 16 times its estimated error of the traced one. That is only 
 - The samples have the mean and spread that integrating the posterior gives.
 - Travel times agree with the textbook formulas, and with a search for the quickest path.
 - Threads have what they need to speed it up. On the example, nearly every simulated thread has a
-  job at any time, and once the chain has settled, jobs are long and few evaluations are wasted.
+  job at any time, and once the chain has settled, jobs are long and few evaluations are wasted. A
+  landscape guesses well whichever arrival is up to two hours out. The thread that prints is left
+  little of the tracing for digits and for the best sample.
+- Making sketches costs little more than tracing every ray would, going by a count of the work.
 
 How much time the threads save, and what `--best` costs in time and memory, is neither proved nor
-tested, and is only measured by hand. REVIEWS.md has the cases where they fall short.
+tested, and is only measured by hand.
