@@ -1,7 +1,7 @@
 #!/bin/sh
 # The output is, byte for byte, what the program printed when it traced every ray of every step,
-# apart from the warning, and a tie in the rate on uniform. Only a survey that's listed with a misfit
-# has a warning.
+# apart from the warning, and ties in the rate on uniform and weak. Only a survey that's listed with
+# a misfit has a warning.
 set -eu
 
 python3 "$(dirname "$0")/../bench/surveys.py"
@@ -20,7 +20,7 @@ vague 10000 990549228 478337
 overconfident 10000 3200345422 552183 9629117034.3841
 uniform 10000 4098308114 477175
 deep 1000 2272652841 437231
-weak 2000 4264662402 96835
+weak 2000 801648049 96835
 crust 30000 2234487911 832099
 crusts 30000 1951211446 1132141
 END
