@@ -556,3 +556,112 @@ test "a reader that goes away ends the tool with 141" with scenarios {
     expect process.wait_for_exit(1m) == 141
   })
 }
+
+test "the example has noisy times at evenly spaced distances, and a seed picks the noise"
+    with scenarios {
+  lines = """
+    # A made-up planet. Its layers are really [50, 600, 850] km thick.
+    radius 3390
+    layer 5.5 70
+    layer 7.8 550
+    layer 9 900
+    core 10.5
+    arrival 22.50000 179.554 0.5
+    arrival 67.50000 465.575 0.5
+    arrival 112.50000 627.975 0.5
+    arrival 157.50000 710.613 0.5
+    """
+  with_tool(() => {
+    expect run_command("example --arrivals 4 --seed 2") == CommandResult { stdout: "{lines}\n" }
+  })
+}
+
+test "a survey's file may have tabs, comments, Windows line ends and lines in any order"
+    with scenarios {
+  moon = "# The Moon\r\nradius\t1737\r\n\r\nlayer 3 45  # crust\r\narrival 180 450.57 2\r\n"
+    + "\tlayer 7.5 3.8e2\r\ncore 8.2\r\narrival 12 71.52 0.4\r\narrival 0 -0.1 0.5\r\n"
+    + "arrival 75 295.32 1\r\narrival 2 20.41 0.3\r\narrival 130 410.63 1.5"
+  lines = """
+    # step accepted misfit layer1_km layer2_km
+    151 1 0.6856 39.612285 410.674449
+    152 0 0.6856 39.612285 410.674449
+    153 0 0.6856 39.612285 410.674449
+    154 0 0.6856 39.612285 410.674449
+    155 1 1.0933 39.612285 425.920527
+    156 0 1.0933 39.612285 425.920527
+    # layer 1: 39.612 +/- 0.000 km
+    # layer 2: 415.756 +/- 7.187 km
+    # accepted: 2 of 6 (33.3%)
+    """
+  with_tool(() => {
+    scenarios.write_file("surveys/moon", moon)
+    expect run_command("sample surveys/moon --seed 4 --burn-in 150 --samples 6 --threads 1")
+      == CommandResult { stdout: "{lines}\n{none_wasted(156)}" }
+  })
+}
+
+test "a step that leaves no room for the core is rejected, though the misfit is the same"
+    with scenarios {
+  input = "radius 900\nlayer 5 430\nlayer 5 440\ncore 5\narrival 90 254 1\n"
+  lines = """
+    # step accepted misfit layer1_km layer2_km
+    1 1 0.1559 430.000000 464.461095
+    2 0 0.1559 430.000000 464.461095
+    3 1 0.1559 430.000000 392.428700
+    4 1 0.1559 419.969559 402.459141
+    5 1 0.1559 397.640038 424.788663
+    6 1 0.1559 397.640038 422.751120
+    7 1 0.1559 409.688339 410.702818
+    8 1 0.1559 386.065932 434.325226
+    9 1 0.1559 425.627227 394.763931
+    10 1 0.1559 425.627227 434.384225
+    # layer 1: 415.226 +/- 15.470 km
+    # layer 2: 424.553 +/- 24.454 km
+    # accepted: 9 of 10 (90.0%)
+    """
+  expect_output("- --seed 3 --burn-in 0 -n 10", input, "{lines}\n", 10)
+}
+
+test "a pool's best line comes before both of its warnings" with scenarios {
+  lines = """
+    # chain 1: seed 6, first misfit 195.6424, kept
+    # chain 2: seed 7, first misfit 224.8579, set aside
+    # chain 3: seed 8, first misfit 195.2883, kept
+    # layer 1: 49.663 +/- 1.187 km, 95% from 46.496 to 51.823, R-hat 1.298
+    # best: chain 3, step 14, misfit 195.1032, layers 49.964626 km
+    # accepted: 11 of 60 (18.3%)
+    """
+  expect_output(
+    "--chains 3 --best --quiet --seed 6 --burn-in 8 -n 30",
+    ill_fitting,
+    "{lines}\n" + reference.warning("195.2883", "7.6237") + reference.disagreement,
+    114,
+  )
+}
+
+// Expects that nothing is printed but a message that has these words.
+fn expect_refusal(options: Str, input: Str, exit_code: Int, words: Str) {
+  with_tool(() => {
+    refused = run_command("sample {options}", input: input)
+    expect refused.exit_code == exit_code
+      and refused.stdout == ""
+      and refused.stderr.contains(words)
+  })
+}
+
+test "a core that's slower than the layer above it is refused" with scenarios {
+  input = "radius 6371\nlayer 6 35\nlayer 13 2850\ncore 8\narrival 30 370 1\n"
+  expect_refusal("", input, 1, "line 4")
+}
+
+test "a first guess that leaves no room for the core is refused" with scenarios {
+  input = "radius 1000\nlayer 5 400\nlayer 6 600\ncore 8\narrival 30 100 1\n"
+  expect_refusal("", input, 1, "no room")
+}
+
+test "a file that's missing is named" with scenarios { expect_refusal("missing", "", 2, "missing") }
+
+test "more than 256 threads are refused" with scenarios {
+  input = "radius 3390\nlayer 5.5 50\ncore 7.8\narrival 20 162.1 0.5\n"
+  expect_refusal("--threads 257", input, 2, "threads")
+}
