@@ -2,27 +2,19 @@
 // sketches follow the layers that it's asked about.
 part evaluator_results
 
-import ./fit { Misfit, batch_size }
+import ./fit { Misfit }
 import ./landscape { Landscape }
 import ./needs { Needs }
 import ./plain { State }
 import ./planet { Shell }
 import ./sketch { Sketch }
+import ./sketcher { Sketcher }
 import ./step { Run, Step }
 import ./survey { Survey }
 
 // A sketched misfit is used if its error is this small, either outright or beside its difference
 // from the last misfit. A rougher one would leave too many steps in doubt.
 const max_error = 1e-3
-
-// The savings never exceed the cost of this many sketches, which is also what they start at.
-const max_sketches_saved = 16
-
-// A layout tries about this many fans, but hundreds if layers have nearly the same speed.
-const usual_tries = 16
-
-// Trying a sketch takes time too, so they're dropped once so many layers in a row have suited none.
-const max_misses = 64
 
 // A look for a cancel may wait for the lock, so a run only looks after this much effort, some 60
 // µs.
@@ -32,45 +24,24 @@ pub type Evaluator {
   // The layers that are being evaluated.
   depths: List<F64>,
   shells: List<Shell>,
-  last_value: F64 = 0.0,
+  sketcher: Sketcher,
   needs: Needs,
-  sketch: Sketch? = none,
+  last_value: F64 = 0.0,  // of the last proposal that was sketched
 
-  // The sketch before that. One wild proposal then can't lose the sketch that suits the chain.
-  spare: Sketch? = none,
-  misses: Int = 0,
-
-  // A new sketch is paid for from the time that earlier ones saved, so sketches can't slow down a
-  // chain that outruns them. The unit is about 30 ns, and the costs are fitted to timings.
-  savings: Int,
-  tracing_cost: Int,
-  sketching_cost: Int,  // of the last one
-
-  // What's been spent on the current run. That leaves out making sketches and tracing for the
-  // output, since they come too unevenly for shorter runs to help.
+  // What's been spent on the current run, in the unit of a sketcher's costs. That leaves out making
+  // sketches and tracing for the output, since they come too unevenly for shorter runs to help.
   effort: Int = 0,
+  tracing_cost: Int,
 }
 
 pub fn Evaluator.new(observed: Survey, needs: Needs = Needs()) -> Evaluator {
-  (arrivals, shells) = (observed.arrivals.size, observed.planet.speeds.size)
-  sketching_cost = cost_of_sketching(observed, usual_tries)
-
-  // It takes several batches to fill the lanes. Deeper rays cross more shells, but among many thin
-  // ones, each reaches fewer stations.
-  rays = (arrivals / 4 + min(arrivals, batch_size) + 4) * shells
-  tracing_cost = rays * (min(shells, 16) + 12) / 16
   Evaluator {
     depths: observed.first_depths,
-    needs,
     shells: observed.planet.shells(observed.first_depths),
-    savings: max_sketches_saved * sketching_cost,
-    tracing_cost,
-    sketching_cost,
+    sketcher: Sketcher(observed),
+    needs,
+    tracing_cost: sketcher.cost_of_tracing(observed),
   }
-}
-
-fn cost_of_sketching(observed: Survey, tries: Int) -> Int {
-  (tries + 5) * (45 + 9 * observed.planet.speeds.size) + observed.arrivals.size / 3
 }
 
 // Evaluates a step's proposal. Returns none if `is_wanted` turns false while rays are being traced.
@@ -94,51 +65,64 @@ pub inline fn Evaluator.try_step(
   }
 
   for boundary, each in @depths { observed.planet.move_boundary(edit @shells, boundary, each) }
-  sketched = @sketched(observed)
-  @effort += 3 * @shells.size
-  if sketched is some(rough) and @is_fine_enough(rough) {
-    if @fit_for_output(observed, next, rough) is some(misfit) {
-      @needs.note(next.index, misfit)
-      return Trial { depth, allowance, misfit, state }
-    }
-  } else {
-    @effort += @tracing_cost / 2
-  }
-
-  value = try @traced(observed, sketched is not none, is_wanted)
-  if sketched is some(rough)
-      and @needs.is_near_best(next.index, rough)
-      and edit @sketch is some(sketch) {
-    sketch.compare(rough, value)
-  }
-
-  @needs.note(next.index, Misfit { value })
-  Trial { depth, allowance, misfit: Misfit { value }, state }
+  misfit = try @measure(observed, next, is_wanted)
+  @needs.note(next.index, misfit)
+  Trial { depth, allowance, misfit, state }
 }
 
-// Returns none if the output is likely to need every ray traced for this step.
-inline fn Evaluator.fit_for_output(
+// The misfit of a step's proposal, whose shells are in place. Returns none if it's canceled.
+inline fn Evaluator.measure(
   edit self,
   observed: Survey,
   next: Step,
+  is_wanted: fn() -> Bool,
+) -> Misfit? {
+  @effort += 3 * @shells.size
+  edit sketched = @sketcher.sketch_for(observed, @shells) else {
+    @effort += @tracing_cost / 2
+    return trace(observed, @shells, none, is_wanted)
+  }
+
+  rough = sketched.misfit
+  previous = replace(edit @last_value, rough.value)
+  if not is_fine_enough(rough, previous) {
+    @effort += @tracing_cost / 2
+  } else if fit_for_output(@needs, observed, edit sketched.sketch, next, rough) is some(misfit) {
+    return misfit
+  }
+
+  traced = try trace(observed, @shells, sketched.sketch, is_wanted)
+  if @needs.is_near_best(next.index, rough) { sketched.sketch.compare(rough, traced.value) }
+  traced
+}
+
+inline fn is_fine_enough(rough: Misfit, previous: F64) -> Bool {
+  rough.error <= max_error or rough.error <= max_error * (rough.value - previous).abs()
+}
+
+// Returns none if the output is likely to need every ray traced for this step.
+inline fn fit_for_output(
+  needs: Needs,
+  observed: Survey,
+  edit sketch: Sketch,
+  next: Step,
   rough: Misfit,
 ) -> Misfit? {
-  is_near_best = @needs.is_near_best(next.index, rough)
-  if @needs.has_unclear_digit(next.index, rough)
-      and (is_near_best or @seems_accepted(observed, next, rough)) {
+  is_near_best = needs.is_near_best(next.index, rough)
+  if needs.has_unclear_digit(next.index, rough)
+      and (is_near_best or seems_accepted(observed, edit sketch, next, rough)) {
     return none
   }
 
   if not is_near_best { return rough }
 
   // With one layer there can be tens of thousands of these, and a narrowed error rules out most.
-  narrowed = try @sketch?.narrowed(rough)
-  if @needs.is_near_best(next.index, narrowed) { none } else { narrowed }
+  narrowed = try sketch.narrowed(rough)
+  if needs.is_near_best(next.index, narrowed) { none } else { narrowed }
 }
 
 // A worker isn't told the misfit that a step starts from, so this sketches it.
-fn Evaluator.seems_accepted(edit self, observed: Survey, next: Step, proposed: Misfit) -> Bool {
-  edit sketch = @sketch else return false
+fn seems_accepted(observed: Survey, edit sketch: Sketch, next: Step, proposed: Misfit) -> Bool {
   current = sketch.misfit(observed.planet.shells(next.depths)) else return false
   next.accepts(current, proposed) != false
 }
@@ -248,77 +232,30 @@ pub fn Evaluator.settle_doubt(edit self, observed: Survey, next: Step) -> Exact 
 
 // Returns none if there's no sketch for these layers.
 pub fn Evaluator.landscape_at(edit self, observed: Survey, depths: [F64]) -> Landscape? {
-  @shells = observed.planet.shells(depths)
-  _ = try @sketched(observed)
-  edit sketch = @sketch else return none
-  Landscape.of(edit sketch, observed.planet, depths)
+  edit sketched = @sketcher.sketch_for(observed, observed.planet.shells(depths)) else return none
+  Landscape.of(edit sketched.sketch, observed.planet, depths)
 }
 
 // The very number that `fit.evaluate` gives for a possible planet.
 pub fn Evaluator.sharp(edit self, observed: Survey, depths: [F64]) -> Misfit {
-  @shells = observed.planet.shells(depths)
-  is_sketched = @sketched(observed) is not none
-  Misfit { value: @traced(observed, is_sketched, () => true) else panic("nothing cancels it") }
+  shells = observed.planet.shells(depths)
+  trace(observed, shells, @sketcher.sketch_for(observed, shells)?.sketch, () => true)
+    else panic("nothing cancels it")
 }
 
-fn Evaluator.traced(self, observed: Survey, is_sketched: Bool, is_wanted: fn() -> Bool) -> F64? {
-  fit.trace_all(
+// Traces every ray that may be first. A sketch that suits these shells rules out most of the
+// others. Returns none if it's canceled.
+fn trace(
+  observed: Survey,
+  shells: [Shell],
+  guide: read Sketch?,
+  is_wanted: fn() -> Bool,
+) -> Misfit? {
+  value = try fit.trace_all(
     observed.arrivals,
-    @shells,
-    shell => if is_sketched and @sketch is some(sketch) {
-      sketch.stretch(shell)
-    } else {
-      fit.anywhere
-    },
+    shells,
+    shell => guide?.stretch(shell) else fit.anywhere,
     is_wanted,
   )
-}
-
-// If this returns a misfit, then it came from `sketch`.
-inline fn Evaluator.sketched(edit self, observed: Survey) -> Misfit? {
-  if edit @sketch is some(sketch) and sketch.misfit(@shells) is some(misfit) {
-    @count_hit()
-    return misfit
-  }
-
-  @sketched_afresh(observed)
-}
-
-fn Evaluator.sketched_afresh(edit self, observed: Survey) -> Misfit? {
-  if edit @spare is some(spare) and spare.misfit(@shells) is some(misfit) {
-    swap(edit @sketch, edit @spare)
-    @misses = 0
-    return misfit
-  }
-
-  @misses += 1
-  if @misses == max_misses { (@sketch, @spare) = (none, none) }
-
-  // This lets a sketch be tried now and then, even if none has helped.
-  @save(@tracing_cost.ceil_div(32))
-  if @savings < @sketching_cost { return none }
-  var tries = 0
-  found = Sketch.of(@shells, observed.arrivals, edit tries)
-  @sketching_cost = cost_of_sketching(observed, tries)
-  @savings -= @sketching_cost
-  var made = try found
-  misfit = try made.misfit(@shells)
-  @spare = replace(edit @sketch, made)
-  @count_hit()
-  misfit
-}
-
-// The costs are rough, so only part of the tracing that a sketch has spared counts as saved.
-inline fn Evaluator.count_hit(edit self) {
-  @misses = 0
-  @save(@tracing_cost * 3 / 4)
-}
-
-inline fn Evaluator.is_fine_enough(edit self, misfit: Misfit) -> Bool {
-  change = (misfit.value - replace(edit @last_value, misfit.value)).abs()
-  misfit.error <= max_error or misfit.error <= max_error * change
-}
-
-fn Evaluator.save(edit self, time: Int) {
-  @savings = min(@savings + time, max_sketches_saved * @sketching_cost)
+  Misfit { value }
 }

@@ -38,7 +38,7 @@ pub type Evaluation {
   pub readonly trials: List<Trial>,
   pub readonly is_canceled: Bool,
 
-  pub readonly effort: F64,     // for each trial, in the unit of an evaluator's costs
+  pub readonly effort: F64,     // for each trial, in the unit of a sketcher's costs
   before_last: Misfit? = none,  // the last step's starting misfit, if the run moves before that
 }
   claim @trials.size <= @run.steps and (@is_canceled or @trials.size > 0)

@@ -26,7 +26,7 @@ type Cell { chance: Chance = certain / 3, weight: Weight = 1 }
 // A landscape that's wrong more often than this is no better than the grid.
 const max_error_rate = 0.15
 
-// The cost of handing out a job and taking its result, in the unit of an evaluator's costs.
+// The cost of handing out a job and taking its result, in the unit of a sketcher's costs.
 const handover_cost = 60.0
 
 pub type Forecast {
