@@ -4,43 +4,46 @@ part evaluator_results
 
 import ./fit { Misfit }
 import ./landscape { Landscape }
-import ./needs { Needs }
 import ./plain { State }
 import ./planet { Shell }
 import ./sketch { Sketch }
 import ./sketcher { Sketcher }
 import ./step { Run, Step }
 import ./survey { Survey }
+import ./triage { Choice, Triage }
 
 // A sketched misfit is used if its error is this small, either outright or beside its difference
 // from the last misfit. A rougher one would leave too many steps in doubt.
 const max_error = 1e-3
 
-// A look for a cancel may wait for the lock, so a run only looks after this much effort, some 60
-// µs.
+// Asking a sketch for a misfit takes about this much effort for each shell.
+const effort_per_shell = 3
+
+// A look for a cancel may wait for the lock, so a run only looks after this effort, some 60 µs.
 const effort_between_looks = 2000
 
 pub type Evaluator {
-  // The layers that are being evaluated.
+  // The proposal that's being evaluated. These are kept so that a step needn't allocate.
   depths: List<F64>,
   shells: List<Shell>,
+
   sketcher: Sketcher,
-  needs: Needs,
+  triage: Triage,
   last_value: F64 = 0.0,  // of the last proposal that was sketched
 
   // What's been spent on the current run, in the unit of a sketcher's costs. That leaves out making
   // sketches and tracing for the output, since they come too unevenly for shorter runs to help.
   effort: Int = 0,
-  tracing_cost: Int,
+  tracing_effort: Int,  // what a step adds to that if it has to be traced
 }
 
-pub fn Evaluator.new(observed: Survey, needs: Needs = Needs()) -> Evaluator {
+pub fn Evaluator.new(observed: Survey, triage: Triage = Triage()) -> Evaluator {
   Evaluator {
     depths: observed.first_depths,
     shells: observed.planet.shells(observed.first_depths),
     sketcher: Sketcher(observed),
-    needs,
-    tracing_cost: sketcher.cost_of_tracing(observed),
+    triage,
+    tracing_effort: sketcher.cost_of_tracing(observed) / 2,
   }
 }
 
@@ -66,65 +69,44 @@ pub inline fn Evaluator.try_step(
 
   for boundary, each in @depths { observed.planet.move_boundary(edit @shells, boundary, each) }
   misfit = try @measure(observed, next, is_wanted)
-  @needs.note(next.index, misfit)
+  @triage.note(next, misfit)
   Trial { depth, allowance, misfit, state }
 }
 
-// The misfit of a step's proposal, whose shells are in place. Returns none if it's canceled.
+// Sketches the proposal that's being evaluated, and traces it if that won't do. Returns none if
+// it's canceled.
 inline fn Evaluator.measure(
   edit self,
   observed: Survey,
   next: Step,
   is_wanted: fn() -> Bool,
 ) -> Misfit? {
-  @effort += 3 * @shells.size
+  @effort += effort_per_shell * @shells.size
   edit sketched = @sketcher.sketch_for(observed, @shells) else {
-    @effort += @tracing_cost / 2
+    @effort += @tracing_effort
     return trace(observed, @shells, none, is_wanted)
   }
 
   rough = sketched.misfit
   previous = replace(edit @last_value, rough.value)
-  if not is_fine_enough(rough, previous) {
-    @effort += @tracing_cost / 2
-  } else if fit_for_output(@needs, observed, edit sketched.sketch, next, rough) is some(misfit) {
-    return misfit
+  is_near_best = @triage.is_near_best(next, rough)
+  choice: Choice = if not is_fine_enough(rough, previous) {
+    @effort += @tracing_effort
+    :trace
+  } else if is_near_best {
+    @triage.choose_near_best(sketched.sketch, next, rough)
+  } else {
+    @triage.choose_for_digits(observed, edit sketched.sketch, next, rough)
   }
 
+  if choice is :keep(misfit) { return misfit }
   traced = try trace(observed, @shells, sketched.sketch, is_wanted)
-  if @needs.is_near_best(next.index, rough) { sketched.sketch.compare(rough, traced.value) }
+  if is_near_best { sketched.sketch.compare(rough, traced.value) }
   traced
 }
 
 inline fn is_fine_enough(rough: Misfit, previous: F64) -> Bool {
   rough.error <= max_error or rough.error <= max_error * (rough.value - previous).abs()
-}
-
-// Returns none if the output is likely to need every ray traced for this step.
-inline fn fit_for_output(
-  needs: Needs,
-  observed: Survey,
-  edit sketch: Sketch,
-  next: Step,
-  rough: Misfit,
-) -> Misfit? {
-  is_near_best = needs.is_near_best(next.index, rough)
-  if needs.has_unclear_digit(next.index, rough)
-      and (is_near_best or seems_accepted(observed, edit sketch, next, rough)) {
-    return none
-  }
-
-  if not is_near_best { return rough }
-
-  // With one layer there can be tens of thousands of these, and a narrowed error rules out most.
-  narrowed = try sketch.narrowed(rough)
-  if needs.is_near_best(next.index, narrowed) { none } else { narrowed }
-}
-
-// A worker isn't told the misfit that a step starts from, so this sketches it.
-fn seems_accepted(observed: Survey, edit sketch: Sketch, next: Step, proposed: Misfit) -> Bool {
-  current = sketch.misfit(observed.planet.shells(next.depths)) else return false
-  next.accepts(current, proposed) != false
 }
 
 // The same as `try_step`, with a misfit that has no error.

@@ -55,7 +55,7 @@ test "along a chain, every trial is within its error, and every retraced misfit 
   finds_best: Bool,
 ) {
   observed = generated.any_survey(seed, 60)
-  var evaluator = Evaluator(observed, Needs(0, is_printed, finds_best))
+  var evaluator = Evaluator(observed, Triage(0, is_printed, finds_best))
   var next = Step.first(Plan { seed, burn_in: 100 }, observed.first_depths)
   for sample in reference.samples(observed, seed, 100, 100) {
     traced = reference.misfit_of(observed, next.proposal())

@@ -6,7 +6,6 @@ import ./evaluator { Evaluator }
 import ./fit { Misfit }
 import ./history { Leg, Sample }
 import ./lines
-import ./needs { Needs }
 import ./plain
 import ./planet
 import ./pool { Outcome }
@@ -14,6 +13,7 @@ import ./report
 import ./series { Series }
 import ./step { Plan }
 import ./survey { Survey }
+import ./triage { Triage }
 import ./warning
 
 pub type Printer {
@@ -136,7 +136,7 @@ pub fn Printer.new(
   }
 }
 
-pub fn Printer.needs(self) -> Needs { Needs(@burn_in, not @is_quiet, @finds_best) }
+pub fn Printer.triage(self) -> Triage { Triage(@burn_in, not @is_quiet, @finds_best) }
 
 // Returns a line for each sample in the chain's next leg.
 pub fn Printer.lines_for(

@@ -41,7 +41,7 @@ pub fn run<E: Copy>(
   require leg >= 1
 
   if threads == 1 {
-    var evaluator = Evaluator(observed, blank.needs()), printer = copy blank
+    var evaluator = Evaluator(observed, blank.triage()), printer = copy blank
     for done in 0..steps by leg {
       walked = start.walk(observed, edit evaluator, min(leg, steps - done))
       write(printer.lines_for(observed, edit evaluator, walked))
@@ -52,7 +52,7 @@ pub fn run<E: Copy>(
 
   with Jobs = Board(start, steps, threads * nodes_per_thread, leg), Handover = Slot {} {
     cores.each(threads, thread => {
-      var evaluator = Evaluator(observed, blank.needs()), printer = copy blank
+      var evaluator = Evaluator(observed, blank.triage()), printer = copy blank
       while work(observed, edit evaluator, thread == 0) is some(settled) {
         write(printer.lines_for(observed, edit evaluator, settled))
         if settled.end == steps {
