@@ -1,44 +1,35 @@
 // Runs several chains one after another, each on all the threads.
 import ./agreement
 import ./board { Work }
-import ./chain { Chain }
 import ./fit { Misfit }
+import ./options { Options }
 import ./plain
 import ./pool { Outcome, Pool }
-import ./printer { Printer }
 import ./report
-import ./step { Plan }
 import ./survey { Survey }
 import ./warning
-import ./workers { ThreadCount }
+import ./workers
 
 pub type ChainCount = Int where 1 <= it <= 256
 
-// Runs chains of `steps` steps, from the plan's seed on, and passes their lines and then their
-// summary to `write`.
+// Runs `count` chains, from the options' seed on, and passes their lines and then their summary to
+// `write`.
 pub fn run<E: Copy>(
   observed: Survey,
-  first: Plan,
+  options: Options,
   count: ChainCount,
-  steps: Size,
-  threads: ThreadCount,
-  is_quiet: Bool,
-  finds_best: Bool = false,
   write: concurrent fn([u8]) fails E,
 ) {
   var outcomes = List<Outcome>(), work = Work {}
-  for index in 0..count {
-    plan = Plan { ..first, seed: first.seed +% u64(index) }
-    start = Chain(observed, plan)
-    printer =
-      Printer(start.next.depths, start.misfit, plan.burn_in, is_quiet, index + 1, finds_best)
-    finished = workers.run(observed, start, steps, threads, printer, write: write)
+  for number in 1..=count {
+    seed = options.seed +% u64(number - 1)
+    finished = workers.run(observed, Options { ..options, seed }, number, write: write)
     work.started += finished.work.started
     work.finished += finished.work.finished
-    outcomes.push(finished.printer.outcome(observed, index + 1, plan.seed))
+    outcomes.push(finished.printer.outcome(observed, number))
   }
 
-  write(summary(observed, outcomes) + report.efficiency(count * steps, work))
+  write(summary(observed, outcomes) + report.efficiency(count * options.steps(), work))
 }
 
 fn summary(observed: Survey, take outcomes: List<Outcome>) -> Text {

@@ -17,26 +17,17 @@ fn Written.add(edit self, more: [u8]) { @bytes.extend(more) }
 fn Written.text(self) -> Text { @bytes.utf8_lossy() }
 
 // All of the output but the heading and the last two lines.
-fn model(
-  observed: Survey,
-  first: Plan,
-  count: Size,
-  samples: Size,
-  is_quiet: Bool,
-  finds_best: Bool = false,
-) -> Text {
-  var seeds: List<u64> = [first.seed], out = ""
+fn model(observed: Survey, options: Options, count: Size) -> Text {
+  var seeds: List<u64> = [options.seed], out = ""
   for i in 1..count {
     seeds.push(if seeds[i - 1] == u64.max_value() { 0 } else { seeds[i - 1] + 1 })
   }
 
-  steps = first.burn_in + samples
-  chains = seeds.map(
-    seed => reference.samples(observed, seed, first.burn_in, steps)[first.burn_in..].list()
-  )
+  (burn_in, steps) = (options.burn_in, options.burn_in + options.samples)
+  chains = seeds.map(seed => reference.samples(observed, seed, burn_in, steps)[burn_in..].list())
   for i, chain in chains {
     for line in reference.lines(chain).lines() {
-      if not is_quiet { out.add("{i + 1} {line}\n") }
+      if not options.is_quiet { out.add("{i + 1} {line}\n") }
     }
   }
 
@@ -67,7 +58,7 @@ fn model(
     if found is not some(value) or value > 1.05 { disagreement = reference.disagreement }
   }
 
-  if finds_best {
+  if options.finds_best {
     lowest = pooled.map(sample => sample.misfit).sorted()[0]
     at = kept.find_where(chain => chain.any(sample => sample.misfit == lowest))
       else panic("some chain has the lowest misfit")
@@ -102,16 +93,17 @@ fn squares(values: [F64]) -> F64 {
   values.sum(value => (value - middle) * (value - middle))
 }
 
-fn compare(observed: Survey, first: Plan, count: Few, samples: Size, threads: Few, is_quiet: Bool) {
-  steps = first.burn_in + samples
+fn compare(observed: Survey, asked: Options, count: Few) {
+  steps = asked.burn_in + asked.samples
   for finds_best in [false, true] {
+    options = Options { ..asked, finds_best }
     text = with Output = Written {} {
-      run(observed, first, count, steps, threads, is_quiet, finds_best, more => Output.add(more))
+      run(observed, options, count, more => Output.add(more))
       Output.text()
     }
 
     (output, counts) = text.cut_text("# evaluations: ")
-    expect output == model(observed, first, count, samples, is_quiet, finds_best)
+    expect output == model(observed, options, count)
     expect counts is some(rest)
       and rest.contains("({count * steps} used, ")
       and rest.count("\n") == 2
@@ -126,12 +118,13 @@ test "on any survey, several chains give the model's output" (
   threads: Few,
   is_quiet: Bool,
 ) {
-  compare(generated.any_survey(seed, 20), Plan { seed, burn_in }, count, samples, threads, is_quiet)
+  options = Options { seed, burn_in, samples, threads, is_quiet }
+  compare(generated.any_survey(seed, 20), options, count)
 }
 
 test "so they do when their samples straddle a leg, and their seeds pass the largest" {
-  first = Plan { seed: u64.max_value() - 1, burn_in: 1000 }
-  compare(survey.parse(reference.blind), first, 3, 101, each(1, 3), false)
+  options = Options { seed: u64.max_value() - 1, burn_in: 1000, samples: 101, threads: each(1, 3) }
+  compare(survey.parse(reference.blind), options, count: 3)
 }
 
 test "so they do when one chain is too near the margin for a sketch to tell" (
@@ -149,7 +142,7 @@ test "so they do when one chain is too near the margin for a sketch to tell" (
   target = (1.5 + 5.0 * 1.5.sqrt()) * if is_over { 1.0 + 1e-12 } else { 1.0 - 1e-12 }
   sigma = if gap > 0.0 { 0.5 * (gap / target).sqrt() } else { 0.5 }
   scaled = survey.parse(text.replace(" 0.5\n", " {sigma}\n"))
-  compare(scaled, Plan { seed, burn_in: 0 }, 2, 4, threads, is_quiet)
+  compare(scaled, Options { seed, samples: 4, threads, is_quiet }, count: 2)
 }
 
 test "so they do when their best misfits tie, or are too near for a sketch to tell" (
@@ -159,20 +152,21 @@ test "so they do when their best misfits tie, or are too near for a sketch to te
   is_quiet: Bool,
 ) {
   text = each(reference.plateau, reference.blind, reference.crust + reference.outliers)
-  compare(survey.parse(text), Plan { seed, burn_in }, count, 20, 1, is_quiet)
+  compare(survey.parse(text), Options { seed, burn_in, samples: 20, is_quiet }, count)
 }
 
 type DiskFull {}
 
 test "a failed write ends the whole run, and no later chain starts" {
-  (observed, first) = (survey.parse(reference.blind), Plan { seed: 1, burn_in: 0 })
+  observed = survey.parse(reference.blind)
+  options = Options { seed: 1, samples: 10, threads: each(1, 3) }
   with Output = Written {} {
-    expect run(observed, first, 4, 10, each(1, 3), false, more => {
+    expect run(observed, options, count: 4, more => {
       Output.add(more)
       if more.starts_with("2 ") { fail DiskFull {} }
     }) fails DiskFull {}
 
-    expect model(observed, first, 2, 10, false).starts_with(Output.text())
+    expect model(observed, options, count: 2).starts_with(Output.text())
     expect Output.text().count("\n") == 20
   }
 }

@@ -4,6 +4,7 @@ part evaluator_results
 
 import ./fit { Misfit }
 import ./landscape { Landscape }
+import ./options { Options }
 import ./plain { State }
 import ./planet { Shell }
 import ./sketch { Sketch }
@@ -37,12 +38,13 @@ pub type Evaluator {
   tracing_effort: Int,  // what a step adds to that if it has to be traced
 }
 
-pub fn Evaluator.new(observed: Survey, triage: Triage = Triage()) -> Evaluator {
+// Without a run's options, it traces nothing for the output.
+pub fn Evaluator.new(observed: Survey, options: Options = Options { is_quiet: true }) -> Evaluator {
   Evaluator {
     depths: observed.first_depths,
     shells: observed.planet.shells(observed.first_depths),
     sketcher: Sketcher(observed),
-    triage,
+    triage: Triage(options),
     tracing_effort: sketcher.cost_of_tracing(observed) / 2,
   }
 }

@@ -51,11 +51,11 @@ test "a run that's canceled says so, and stops early" {
 // The proofs take this on trust, and ask for less: 16 times the error, or twice for a digit.
 test "along a chain, every trial is within its error, and every retraced misfit is exact" (
   seed: u64,
-  is_printed: Bool,
+  is_quiet: Bool,
   finds_best: Bool,
 ) {
   observed = generated.any_survey(seed, 60)
-  var evaluator = Evaluator(observed, Triage(0, is_printed, finds_best))
+  var evaluator = Evaluator(observed, Options { is_quiet, finds_best })
   var next = Step.first(Plan { seed, burn_in: 100 }, observed.first_depths)
   for sample in reference.samples(observed, seed, 100, 100) {
     traced = reference.misfit_of(observed, next.proposal())

@@ -2,14 +2,12 @@
 import cli
 import cores
 import io
-import ./chain { Chain }
 import ./chains { ChainCount }
 import ./example
-import ./printer { Printer }
+import ./options { Options, ThreadCount }
 import ./report
-import ./step { Plan }
 import ./survey { Survey }
-import ./workers { ThreadCount }
+import ./workers
 
 // Estimates a planet's layer thicknesses from the arrival times of quakes.
 type Command =
@@ -40,53 +38,42 @@ Sampling is cli.Cli {
   file as "FILE", samples as "-n --samples", threads as "-j --threads", quiet as "-q --quiet"
 }
 
-fn sample(observed: Survey, options: Sampling) {
-  layers = observed.first_depths.size
-  steps = options.burn_in + options.samples
-  threads = options.threads else cores.count()
-  plan = Plan { seed: options.seed, burn_in: options.burn_in }
-  if not options.quiet {
-    io.write_stdout(report.heading(layers, options.chains is not none))
+fn Sampling.options(self) -> Options {
+  Options {
+    seed: @seed,
+    burn_in: @burn_in,
+    samples: @samples,
+    threads: @threads else cores.count(),
+    is_quiet: @quiet,
+    finds_best: @best,
+  }
+}
+
+fn sample(observed: Survey, options: Options, chain_count: ChainCount?) {
+  if not options.is_quiet {
+    io.write_stdout(report.heading(observed.first_depths.size, chain_count is not none))
   }
 
-  if options.chains is some(count) {
-    chains.run(
-      observed,
-      plan,
-      count,
-      steps,
-      threads,
-      options.quiet,
-      options.best,
-      text => io.write_stdout(text),
-    )
-    return
+  if chain_count is some(count) {
+    chains.run(observed, options, count, text => io.write_stdout(text))
+  } else {
+    finished = workers.run(observed, options, text => io.write_stdout(text))
+    io.write_stdout(finished.printer.summary(observed, finished.work))
   }
-
-  start = Chain(observed, plan)
-  printer = Printer(
-    start.next.depths,
-    start.misfit,
-    options.burn_in,
-    options.quiet,
-    finds_best: options.best,
-  )
-  finished = workers.run(observed, start, steps, threads, printer, text => io.write_stdout(text))
-  io.write_stdout(finished.printer.summary(observed, finished.work))
 }
 
 fn main() -> u8 {
   command = cli.read<Command>("ahead") catch e { return cli.report(e) }
   {
     match command {
-      :example(options) => io.write_stdout(example.text(options.arrivals, options.seed))
-      :sample(options) => {
-        text = io.reader_or_stdin(options.file?.path()).read_all() catch e {
+      :example(asked) => io.write_stdout(example.text(asked.arrivals, asked.seed))
+      :sample(asked) => {
+        text = io.reader_or_stdin(asked.file?.path()).read_all() catch e {
           return io.report(2, "ahead: {e}")
         }
 
         observed = survey.parse(text) catch e { return io.report(1, "ahead: {e}") }
-        sample(observed, options)
+        sample(observed, asked.options(), asked.chains)
       }
     }
   } catch e {

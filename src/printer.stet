@@ -6,6 +6,7 @@ import ./evaluator { Evaluator }
 import ./fit { Misfit }
 import ./history { Leg, Sample }
 import ./lines
+import ./options { Options }
 import ./plain
 import ./planet
 import ./pool { Outcome }
@@ -13,14 +14,11 @@ import ./report
 import ./series { Series }
 import ./step { Plan }
 import ./survey { Survey }
-import ./triage { Triage }
 import ./warning
 
 pub type Printer {
+  pub readonly options: Options,
   found: Estimate,
-  burn_in: Size,
-  is_quiet: Bool,
-  finds_best: Bool,
   series: List<Series>,  // for each layer, but only if the chain is to be pooled
   label: Text,           // begins each line
   buffer: List<u8> = [],
@@ -36,10 +34,12 @@ pub type Printer {
 // Whether the summary has just the samples that follow the burn-in, each once.
 spec fn Printer.has_counted(self, samples: [Sample]) -> Bool {
   @steps < samples.size
-    and @found.samples == max(@steps - @burn_in, 0)
-    and @found.accepted == acceptances(samples, @burn_in, @steps)
-    and every i, depths in @found.added { identical(depths, samples[@burn_in + i + 1].depths) }
-    and (@steps <= @burn_in or @has_kept(samples[@burn_in + 1]))
+    and @found.samples == max(@steps - @options.burn_in, 0)
+    and @found.accepted == acceptances(samples, @options.burn_in, @steps)
+    and every i, depths in @found.added {
+      identical(depths, samples[@options.burn_in + i + 1].depths)
+    }
+    and (@steps <= @options.burn_in or @has_kept(samples[@options.burn_in + 1]))
 }
 
 spec fn Printer.has_kept(self, first: Sample) -> Bool {
@@ -64,8 +64,8 @@ pub spec fn Printer.has_followed(self, samples: [Sample]) -> Bool {
 
 // Whether its leader is the best of the samples that it has counted, if it's to have one.
 spec fn Printer.has_leader(self, observed: Survey, samples: [Sample]) -> Bool {
-  if @finds_best and @steps > @burn_in {
-    @leader is some(leader) and leader.leads(observed, samples, @burn_in, @steps)
+  if @options.finds_best and @steps > @options.burn_in {
+    @leader is some(leader) and leader.leads(observed, samples, @options.burn_in, @steps)
   } else {
     @leader is none
   }
@@ -77,9 +77,9 @@ spec fn Printer.stands_at(self, sample: Sample) -> Bool {
 
 spec fn Printer.names_best(self, observed: Survey, samples: [Sample], found: Best?) -> Bool {
   if found is some(sample) {
-    @finds_best and sample.is_best_of(observed, samples, @burn_in, @steps)
+    @options.finds_best and sample.is_best_of(observed, samples, @options.burn_in, @steps)
   } else {
-    not @finds_best
+    not @options.finds_best
   }
 }
 
@@ -109,34 +109,16 @@ spec fn is_sharp_right(observed: Survey) -> Bool {
 }
 
 // `chain` is the chain's number, if it's one of several.
-pub fn Printer.new(
-  depths: [F64],
-  misfit: Misfit,
-  burn_in: Size,
-  is_quiet: Bool,
-  chain: Int? = none,
-  finds_best: Bool = false,
-) -> Printer {
+pub fn Printer.new(depths: [F64], misfit: Misfit, options: Options, chain: Int? = none) -> Printer {
   claim result.has_followed([Sample { is_accepted: false, depths, misfit }])
-  claim result.burn_in == burn_in and result.is_quiet == is_quiet and result.steps == 0
-  claim result.finds_best == finds_best and result.leader is none
+  claim result.options == options
+  claim result.steps == 0 and result.leader is none
   claim result.label.bytes == if chain is some(number) { signed_decimal(number) + " " } else { [] }
 
   label = if chain is some(number) { "{number} " } else { "" }
   series = List.filled(if chain is none { 0 } else { depths.size }, Series())
-  Printer {
-    found: Estimate(depths.size),
-    series,
-    burn_in,
-    is_quiet,
-    finds_best,
-    label,
-    depths,
-    misfit,
-  }
+  Printer { options, found: Estimate(depths.size), series, label, depths, misfit }
 }
-
-pub fn Printer.triage(self) -> Triage { Triage(@burn_in, not @is_quiet, @finds_best) }
 
 // Returns a line for each sample in the chain's next leg.
 pub fn Printer.lines_for(
@@ -155,23 +137,23 @@ fn Printer.print(edit self, observed: Survey, edit evaluator: Evaluator, leg: Le
   require leg.begin == @steps
 
   spec is_in_step = leg.is_told() and (old self).has_followed(leg.samples)
-  spec first = max(leg.begin, old @burn_in)
-  claim @steps == leg.end and @burn_in == old @burn_in and @is_quiet == old @is_quiet
+  spec first = max(leg.begin, old @options.burn_in)
   spec was_led =
     best.are_sound(observed, leg.samples) and (old self).has_leader(observed, leg.samples)
-  claim @label == old @label and @finds_best == old @finds_best
+  claim @steps == leg.end and @options == old @options
+  claim @label == old @label
   claim if is_in_step { @has_followed(leg.samples) }
   claim if is_in_step and was_led { @has_leader(observed, leg.samples) }
-  claim if @is_quiet { @buffer.is_empty() }
-  claim if is_in_step and not @is_quiet and is_sharp_right(observed) {
+  claim if @options.is_quiet { @buffer.is_empty() }
+  claim if is_in_step and not @options.is_quiet and is_sharp_right(observed) {
     @buffer == text(observed, @label, leg.samples, first, leg.end)
   }
 
   var out = @buffer.take(), is_accepted = false
   out.clear()
   for done, move in leg.moves {
-    invariant @burn_in == old @burn_in and @is_quiet == old @is_quiet and is_accepted == (done > 0)
-    invariant if is_in_step and not @is_quiet and is_sharp_right(observed) {
+    invariant @options == old @options and is_accepted == (done > 0)
+    invariant if is_in_step and not @options.is_quiet and is_sharp_right(observed) {
       out == text(observed, @label, leg.samples, first, @steps)
     }
 
@@ -205,14 +187,16 @@ fn Printer.print(edit self, observed: Survey, edit evaluator: Evaluator, leg: Le
 }
 
 pub fn Printer.summary(self, observed: Survey, work: Work) -> Text {
+  spec burn_in = @options.burn_in
+
   // It warns just when the plain chain's first sample after the burn-in is over the limit.
   claim every samples: List<Sample> {
     every plan: Plan {
-      if @steps > @burn_in
+      if @steps > burn_in
           and @has_followed(samples)
-          and samples[@burn_in + 1].is_plain(observed, plan, @burn_in + 1) {
+          and samples[burn_in + 1].is_plain(observed, plan, burn_in + 1) {
         (report.poor_fit called)
-          == warning.is_due(observed, plain.state_at(observed, plan, @burn_in + 1).depths)
+          == warning.is_due(observed, plain.state_at(observed, plan, burn_in + 1).depths)
       }
     }
   }
@@ -220,7 +204,7 @@ pub fn Printer.summary(self, observed: Survey, work: Work) -> Text {
   // It names the best sample after the burn-in if that's asked for, and otherwise none.
   claim before report.layers(_, named) {
     every samples: List<Sample> {
-      if @steps > @burn_in and @has_leader(observed, samples) {
+      if @steps > burn_in and @has_leader(observed, samples) {
         @names_best(observed, samples, named)
       }
     }
@@ -233,16 +217,18 @@ pub fn Printer.summary(self, observed: Survey, work: Work) -> Text {
 }
 
 // Sums up a chain that's one of several.
-pub fn Printer.outcome(take self, observed: Survey, number: Int, seed: u64) -> Outcome {
+pub fn Printer.outcome(take self, observed: Survey, number: Int) -> Outcome {
   claim identical(result.found, old @found) and identical(result.series, old @series)
+
+  spec burn_in = old @options.burn_in
 
   // Its first misfit is the traced one of the plain chain's first sample after the burn-in.
   claim every samples: List<Sample> {
     every plan: Plan {
-      if old @steps > old @burn_in
+      if old @steps > burn_in
           and (old self).has_followed(samples)
-          and samples[old @burn_in + 1].is_plain(observed, plan, old @burn_in + 1) {
-        depths = plain.state_at(observed, plan, old @burn_in + 1).depths
+          and samples[burn_in + 1].is_plain(observed, plan, burn_in + 1) {
+        depths = plain.state_at(observed, plan, burn_in + 1).depths
         identical(result.first_depths, depths)
           and identical(plain.traced(observed, depths), result.first_misfit)
       }
@@ -251,7 +237,7 @@ pub fn Printer.outcome(take self, observed: Survey, number: Int, seed: u64) -> O
 
   claim result.number == number
   claim every samples: List<Sample> {
-    if old @steps > old @burn_in and (old self).has_leader(observed, samples) {
+    if old @steps > burn_in and (old self).has_leader(observed, samples) {
       (old self).names_best(observed, samples, result.best)
     }
   }
@@ -261,7 +247,7 @@ pub fn Printer.outcome(take self, observed: Survey, number: Int, seed: u64) -> O
     fit.evaluate(observed, first_depths) else panic("every sample is a possible planet")
   Outcome {
     number,
-    seed,
+    seed: @options.seed,
     first_depths,
     first_misfit,
     found: @found,
@@ -299,27 +285,29 @@ inline fn Printer.stay(
     @has_leader(observed, samples)
   }
 
-  claim if @is_quiet { out == old out }
-  claim if is_in_step and not @is_quiet and is_sharp_right(observed) {
-    out == old out + text(observed, @label, samples, max(old @steps, @burn_in), end)
+  claim if @options.is_quiet { out == old out }
+  claim if is_in_step and not @options.is_quiet and is_sharp_right(observed) {
+    out == old out + text(observed, @label, samples, max(old @steps, @options.burn_in), end)
   }
 
-  first = max(@steps, @burn_in)
+  first = max(@steps, @options.burn_in)
   is_accepted = is_new and first == @steps
   @steps = end
   if end <= first { return }
-  if first == @burn_in {
+  if first == @options.burn_in {
     @first_kept = (@depths, @misfit)
-    if @finds_best { @leader = Leader(first + 1, @depths, @misfit) }
+    if @options.finds_best { @leader = Leader(first + 1, @depths, @misfit) }
   } else if is_accepted and edit @leader is some(leader) {
     leader.challenge(observed, first + 1, @depths, @misfit)
   }
 
   for index in first..end {
     invariant if is_in_step {
-      @found.samples == index - @burn_in
-        and @found.accepted == acceptances(samples, @burn_in, index)
-        and every i, depths in @found.added { identical(depths, samples[@burn_in + i + 1].depths) }
+      @found.samples == index - @options.burn_in
+        and @found.accepted == acceptances(samples, @options.burn_in, index)
+        and every i, depths in @found.added {
+          identical(depths, samples[@options.burn_in + i + 1].depths)
+        }
     }
 
     @found.add(@depths, is_accepted and index == first)
@@ -329,7 +317,7 @@ inline fn Printer.stay(
     @series[layer].add(planet.thickness(@depths, layer), end - first)
   }
 
-  if @is_quiet { return }
+  if @options.is_quiet { return }
 
   shown = if lines.is_too_rough(@misfit) { evaluator.sharp(observed, @depths) } else { @misfit }
   lines.add(edit out, @label, first, end, is_accepted, @depths, shown)

@@ -10,7 +10,7 @@ test "a misfit whose digits are in doubt is worked out again" {
   observed = survey.parse(example.text(20, 1))
   plain = reference.misfit_of(observed, [70.0, 620.0, 1500.0])
   rough = Misfit { value: plain + 4e-4, error: 5e-4 }
-  var printer = Printer(observed.first_depths, rough, 2, false)
+  var printer = Printer(observed.first_depths, rough, Options { burn_in: 2 })
   var evaluator = Evaluator(observed)
   moves: List<Move> = [Move { index: 1, boundary: 2, depth: 1500.0, misfit: rough }]
   printed = printer.lines_for(observed, edit evaluator, Leg { begin: 0, end: 4, moves })
@@ -29,7 +29,7 @@ test "a misfit's last digit is right even if its error is nearly twice the estim
   rough = Misfit { value, error: (value - plain).abs() / 1.9 }
   for end in [rough.least(1.0), rough.most(1.0)] { expect end.to_fixed(4) != plain.to_fixed(4) }
 
-  var printer = Printer(observed.first_depths, rough, 0, false), evaluator = Evaluator(observed)
+  var printer = Printer(observed.first_depths, rough, Options {}), evaluator = Evaluator(observed)
   printed = printer.lines_for(observed, edit evaluator, Leg { begin: 0, end: 1, moves: [] })
   expect printed.starts_with("1 0 {plain.to_fixed(4)} ")
 }
@@ -37,7 +37,7 @@ test "a misfit's last digit is right even if its error is nearly twice the estim
 test "on any survey, the lines are the plain loop's" (seed: u64) {
   observed = generated.any_survey(seed, 20)
   var chain = Chain(observed, Plan { seed, burn_in: 30 }), evaluator = Evaluator(observed)
-  var printer = Printer(observed.first_depths, chain.misfit, 0, false)
+  var printer = Printer(observed.first_depths, chain.misfit, Options {})
   leg = chain.walk(observed, edit evaluator, 40)
   printed = printer.lines_for(observed, edit evaluator, leg)
   expect printed.utf8() == reference.lines(reference.samples(observed, seed, 30, 40))
@@ -47,7 +47,8 @@ test "only a chain that's to be pooled has its thicknesses stored" {
   observed = survey.parse(reference.blind)
   number: Int? = each(none, 1)
   var chain = Chain(observed, Plan { seed: 1, burn_in: 5 }), evaluator = Evaluator(observed)
-  var printer = Printer(observed.first_depths, chain.misfit, 5, true, number)
+  var printer =
+    Printer(observed.first_depths, chain.misfit, Options { burn_in: 5, is_quiet: true }, number)
   _ = printer.lines_for(observed, edit evaluator, chain.walk(observed, edit evaluator, 40))
   stored = printer.series.sum(column => column.stays.sum(stay => stay.samples))
   expect stored == if number is none { 0 } else { 2 * 35 }

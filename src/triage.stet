@@ -4,14 +4,13 @@
 import ./best { caution }
 import ./fit { Misfit }
 import ./lines
+import ./options { Options }
 import ./sketch { Sketch }
 import ./step { Step }
 import ./survey { Survey }
 
 pub type Triage {
-  burn_in: Size,
-  is_printed: Bool,
-  finds_best: Bool,
+  options: Options,
 
   // The best that this thread has evaluated, which stands in for the chain's best sample.
   lowest: Misfit = Misfit { value: F64.infinity() },
@@ -22,9 +21,7 @@ pub type Choice =
   | keep(Misfit)  // this misfit will do
   | trace         // every ray has to be traced
 
-pub fn Triage.new(burn_in: Size = 0, is_printed: Bool = false, finds_best: Bool = false) -> Triage {
-  Triage { burn_in, is_printed, finds_best }
-}
+pub fn Triage.new(options: Options) -> Triage { Triage { options } }
 
 // Whether it's too near the best to tell which is lower. Such a step is nearly always accepted.
 pub inline fn Triage.is_near_best(self, next: Step, rough: Misfit) -> Bool {
@@ -61,11 +58,13 @@ pub inline fn Triage.note(edit self, next: Step, misfit: Misfit) {
 }
 
 // The first sample has no other to be compared with, and the warning needs its error whole.
-inline fn Triage.is_contender(self, next: Step) -> Bool { @finds_best and next.index > @burn_in }
+inline fn Triage.is_contender(self, next: Step) -> Bool {
+  @options.finds_best and next.index > @options.burn_in
+}
 
 // Whether a digit would be in doubt, if the step were accepted.
 inline fn Triage.has_unclear_digit(self, next: Step, rough: Misfit) -> Bool {
-  @is_printed and next.index >= @burn_in and lines.is_too_rough(rough)
+  not @options.is_quiet and next.index >= @options.burn_in and lines.is_too_rough(rough)
 }
 
 // A worker isn't told the misfit that a step starts from, so this sketches it.

@@ -5,13 +5,14 @@ import ./board { Board, Task, Work }
 import ./chain { Chain }
 import ./evaluator { Evaluator }
 import ./history { Leg }
+import ./options { Options }
 import ./printer { Printer }
 import ./survey { Survey }
 
-// This is as many as the runtime can start.
-pub type ThreadCount = Int where 1 <= it <= 256
-
 const nodes_per_thread = 16
+
+// Samples are printed about this many steps at a time, so that memory doesn't grow with the chain.
+const usual_leg = 1024
 
 locked port Jobs = Board { next_task, is_wanted, finish, settle, set_landscape, work_done }
 const board_changed = tasks.Notify.new()
@@ -27,21 +28,33 @@ fn Slot.leave(edit self, take finished: Finished) { @finished = finished }
 
 fn Slot.collect(edit self) -> Finished? { @finished.take() }
 
-// Takes `steps` steps, and passes what `blank` prints of them to `write`. It does that about `leg`
-// steps at a time, so that memory doesn't grow with the chain.
+// Runs the chain that the options ask for, and passes its lines to `write`. `number` is the chain's
+// number, if it's one of several.
 pub fn run<E: Copy>(
   observed: Survey,
+  options: Options,
+  number: Int? = none,
+  leg: Size = usual_leg,
+  write: concurrent fn([u8]) fails E,
+) -> Finished {
+  start = Chain(observed, options.plan())
+  blank = Printer(start.next.depths, start.misfit, options, number)
+  run_from(observed, start, blank, leg, write)
+}
+
+// Takes the steps that `blank` is to print, `leg` at a time.
+fn run_from<E: Copy>(
+  observed: Survey,
   take start: Chain,
-  steps: Size,
-  threads: ThreadCount,
   blank: Printer,
-  leg: Size = 1024,
+  leg: Size,
   write: concurrent fn([u8]) fails E,
 ) -> Finished {
   require leg >= 1
 
+  (steps, threads) = (blank.options.steps(), blank.options.threads)
   if threads == 1 {
-    var evaluator = Evaluator(observed, blank.triage()), printer = copy blank
+    var evaluator = Evaluator(observed, blank.options), printer = copy blank
     for done in 0..steps by leg {
       walked = start.walk(observed, edit evaluator, min(leg, steps - done))
       write(printer.lines_for(observed, edit evaluator, walked))
@@ -52,7 +65,7 @@ pub fn run<E: Copy>(
 
   with Jobs = Board(start, steps, threads * nodes_per_thread, leg), Handover = Slot {} {
     cores.each(threads, thread => {
-      var evaluator = Evaluator(observed, blank.triage()), printer = copy blank
+      var evaluator = Evaluator(observed, blank.options), printer = copy blank
       while work(observed, edit evaluator, thread == 0) is some(settled) {
         write(printer.lines_for(observed, edit evaluator, settled))
         if settled.end == steps {

@@ -5,7 +5,6 @@ import ./history { Move }
 import ./lines
 import ./reference
 import ./report
-import ./step { Plan }
 
 type Few = Int where 1 <= it <= 6
 
@@ -26,31 +25,24 @@ fn moves_handed_over(skipped_calls: Size = 0) -> List<Move> {
   moves
 }
 
-// Runs a chain on simulated threads, and compares it with the plain one.
-fn compare_threads(
-  observed: Survey,
-  plan: Plan,
-  steps: Size,
-  threads: Few,
-  leg: Size,
-  is_quiet: Bool = false,
-) {
-  start = Chain(observed, plan)
-  printer = Printer(start.next.depths, start.misfit, 0, is_quiet)
+// Runs a chain on simulated threads, and compares it with the plain one. Its burn-in is printed and
+// counted too, so that every step is compared.
+fn compare_threads(observed: Survey, options: Options, leg: Size) {
+  (start, steps) = (Chain(observed, options.plan()), options.burn_in + options.samples)
+  blank =
+    Printer(start.next.depths, start.misfit, Options { ..options, burn_in: 0, samples: steps })
   text = with Output = Written {} {
-    finished = simulate(
-      only: [],
-      () => run(observed, start, steps, threads, printer, leg, more => Output.add(more)),
-    )
+    finished =
+      simulate(only: [], () => run_from(observed, start, blank, leg, more => Output.add(more)))
     Output.text() + finished.printer.summary(observed, finished.work)
   }
 
-  expected = reference.samples(observed, plan.seed, plan.burn_in, steps)
+  expected = reference.samples(observed, options.seed, options.burn_in, steps)
   accepted = expected.count(sample => sample.is_accepted)
   expect text.starts_with(
-    if is_quiet { "# layer 1" } else { reference.lines(expected) + "# layer 1" }
+    if options.is_quiet { "# layer 1" } else { reference.lines(expected) + "# layer 1" }
   )
-  expect threads == 1 or reference.matches(moves_handed_over(), expected)
+  expect options.threads == 1 or reference.matches(moves_handed_over(), expected)
   expect text.contains("# accepted: {accepted} of {steps} ")
   expect text.count("({steps} used, ") == 1 and not text.contains(" -")
   if Jobs.work_done.calls.last()?.result is some(work) {
@@ -60,45 +52,56 @@ fn compare_threads(
 
 test "threads that run at the same time give the plain chain" (seed: u64, threads: Few, leg: Few) {
   observed = survey.parse(example.text(260, seed))
-  compare_threads(observed, Plan { seed, burn_in: 5 }, 12, threads, leg)
+  compare_threads(observed, Options { seed, burn_in: 5, samples: 7, threads }, leg)
 }
 
 // Tracing for the digits of a printed run settles most doubts before they arise.
 test "so they do when steps are in doubt" {
   set_time_limit(120s)
   observed = survey.parse(reference.crust + reference.outliers)
-  compare_threads(observed, Plan { seed: each(0, 1, 2), burn_in: 30 }, 90, 3, 7, each(false, true))
+  (seed, is_quiet) = (u64(each(0, 1, 2)), each(false, true))
+  compare_threads(
+    observed,
+    Options { seed, burn_in: 30, samples: 60, threads: 3, is_quiet },
+    leg: 7,
+  )
 }
 
 test "so they do when a doubt about the last step is all that the others are waiting for" {
   observed = survey.parse(reference.crust + reference.outliers)
   is_quiet = each(false, true)
-  compare_threads(observed, Plan { seed: 123, burn_in: 0 }, 1, each(2, 3), 7, is_quiet)
+  compare_threads(
+    observed,
+    Options { seed: 123, samples: 1, threads: each(2, 3), is_quiet },
+    leg: 7,
+  )
   expect Jobs.settle.calls.size == Int(is_quiet)
 }
 
 test "so they do when a cancel can come in the middle of an evaluation" (seed: u64) {
   // Two layers of one speed rule out sketches, and there are more sweeps than lanes.
   observed = survey.parse(example.text(520, seed).replace("layer 9 ", "layer 7.8 "))
-  compare_threads(observed, Plan { seed, burn_in: 5 }, 12, 4, 5)
+  compare_threads(observed, Options { seed, burn_in: 5, samples: 7, threads: 4 }, leg: 5)
 }
 
 test "so they do once wrong guesses have called for a landscape" {
   set_time_limit(120s)
-  compare_threads(survey.parse(example.text(10, 1)), Plan { seed: 1, burn_in: 300 }, 600, 6, 64)
+  options = Options { seed: 1, burn_in: 300, samples: 300, threads: 6 }
+  compare_threads(survey.parse(example.text(10, 1)), options, leg: 64)
+}
+
+// All that a run prints, but for the heading.
+fn output_of(observed: Survey, options: Options, leg: Size) -> Text {
+  with Output = Written {} {
+    finished = run(observed, options, leg: leg, more => Output.add(more))
+    Output.text() + finished.printer.summary(observed, finished.work)
+  }
 }
 
 // Expects the plain chain's warning, or none, between the accepted steps and the evaluations.
-fn compare_warning(observed: Survey, plan: Plan, threads: Few, leg: Size, is_quiet: Bool) {
-  start = Chain(observed, plan)
-  printer = Printer(start.next.depths, start.misfit, plan.burn_in, is_quiet)
-  text = with Output = Written {} {
-    finished =
-      run(observed, start, plan.burn_in + 8, threads, printer, leg, more => Output.add(more))
-    Output.text() + finished.printer.summary(observed, finished.work)
-  }
-
-  first = reference.samples(observed, plan.seed, plan.burn_in, plan.burn_in + 1)[plan.burn_in]
+fn compare_warning(observed: Survey, options: Options, leg: Size) {
+  (text, burn_in) = (output_of(observed, options, leg), options.burn_in)
+  first = reference.samples(observed, options.seed, burn_in, burn_in + 1)[burn_in]
   warning = reference.warning_for(observed, first)
   expect text.contains("%)\n{warning}# evaluations: ")
   expect text.count("warning") == Int(not warning.is_empty())
@@ -113,7 +116,8 @@ test "on any survey, it warns just when the first sample's traced misfit is over
   leg: Few,
   is_quiet: Bool,
 ) {
-  compare_warning(generated.any_survey(seed, 20), Plan { seed, burn_in }, threads, leg, is_quiet)
+  options = Options { seed, burn_in, samples: 8, threads, is_quiet }
+  compare_warning(generated.any_survey(seed, 20), options, leg)
 }
 
 test "so it does when that misfit is too near the limit for a sketch to tell" (
@@ -129,35 +133,20 @@ test "so it does when that misfit is too near the limit for a sketch to tell" (
   misfit = reference.samples(observed, seed, 0, 1)[0].misfit
   target = reference.limit(observed) * if is_over { 1.0 + 1e-13 } else { 1.0 - 1e-13 }
   scaled = survey.parse(text.replace(" 0.5\n", " {0.5 * (misfit / target).sqrt()}\n"))
-  compare_warning(scaled, Plan { seed, burn_in: 0 }, threads, 3, is_quiet)
+  compare_warning(scaled, Options { seed, samples: 8, threads, is_quiet }, leg: 3)
 }
 
 // Expects the output that there'd be anyway, with the plain chain's best sample added.
-fn compare_best(
-  observed: Survey,
-  plan: Plan,
-  samples: Size,
-  threads: Few,
-  leg: Size,
-  is_quiet: Bool,
-) {
-  (start, steps) = (Chain(observed, plan), plan.burn_in + samples)
-  texts = [false, true].map(finds_best => {
-    printer =
-      Printer(start.next.depths, start.misfit, plan.burn_in, is_quiet, finds_best: finds_best)
-    with Output = Written {} {
-      finished = run(observed, start, steps, threads, printer, leg, more => Output.add(more))
-      Output.text() + finished.printer.summary(observed, finished.work)
-    }
-  })
-
-  line =
-    reference.best_line(reference.samples(observed, plan.seed, plan.burn_in, steps)[plan.burn_in..])
+fn compare_best(observed: Survey, options: Options, leg: Size) {
+  texts =
+    [false, true].map(finds_best => output_of(observed, Options { ..options, finds_best }, leg))
+  (burn_in, steps) = (options.burn_in, options.burn_in + options.samples)
+  line = reference.best_line(reference.samples(observed, options.seed, burn_in, steps)[burn_in..])
   expected = texts[0].replace("# accepted: ", "{line}# accepted: ")
 
   // With several threads, the last two lines depend on their timing.
   expect texts[1].cut_text("# evaluations: ").0 == expected.cut_text("# evaluations: ").0
-  expect texts[1].count("({steps} used, ") == 1 and (threads > 1 or texts[1] == expected)
+  expect texts[1].count("({steps} used, ") == 1 and (options.threads > 1 or texts[1] == expected)
 }
 
 type Samples = Int where 1 <= it <= 40
@@ -170,14 +159,8 @@ test "on any survey, the best line is the plain chain's, and nothing else change
   leg: Few,
   is_quiet: Bool,
 ) {
-  compare_best(
-    generated.any_survey(seed, 20),
-    Plan { seed, burn_in },
-    samples,
-    threads,
-    leg,
-    is_quiet,
-  )
+  options = Options { seed, burn_in, samples, threads, is_quiet }
+  compare_best(generated.any_survey(seed, 20), options, leg)
 }
 
 test "so it is when misfits tie, or are too near for a sketch to tell" (
@@ -187,13 +170,17 @@ test "so it is when misfits tie, or are too near for a sketch to tell" (
   is_quiet: Bool,
 ) {
   text = each(reference.plateau, reference.blind, reference.crust + reference.outliers)
-  compare_best(survey.parse(text), Plan { seed, burn_in }, 60, threads, 7, is_quiet)
+  compare_best(
+    survey.parse(text),
+    Options { seed, burn_in, samples: 60, threads, is_quiet },
+    leg: 7,
+  )
 }
 
 test "with several chains, the last two lines count the evaluations of them all" {
-  (observed, first) = (survey.parse(reference.blind), Plan { seed: 1, burn_in: 20 })
+  options = Options { seed: 1, burn_in: 20, samples: 30, threads: 4, is_quiet: true }
   text = with Output = Written {} {
-    chains.run(observed, first, 3, 50, 4, true, more => Output.add(more))
+    chains.run(survey.parse(reference.blind), options, count: 3, more => Output.add(more))
     Output.text()
   }
 
@@ -206,10 +193,8 @@ test "with several chains, the last two lines count the evaluations of them all"
 // Takes 10,000 steps, by default on the example. A test's threads take turns in one fixed order, so
 // the calls that they make are the same however busy the machine is.
 fn run_example(threads: Few, text: Str? = none) {
-  observed = survey.parse(text else example.text(200, 1))
-  start = Chain(observed, Plan { seed: 1, burn_in: 2000 })
-  printer = Printer(start.next.depths, start.misfit, 2000, true)
-  _ = run(observed, start, 10_000, threads, printer, _ => {})
+  options = Options { seed: 1, burn_in: 2000, samples: 8000, threads, is_quiet: true }
+  _ = run(survey.parse(text else example.text(200, 1)), options, _ => {})
 }
 
 fn expect_long_jobs() {
@@ -255,27 +240,21 @@ fn tug_of_war(seconds: Int) -> Text {
 }
 
 // The moves after the burn-in, as they reach the thread that prints.
-fn moves_to_print(
-  text: Str,
-  seed: u64,
-  threads: Few,
-  is_quiet: Bool,
-  finds_best: Bool = false,
-  samples: Size = 1500,
-) -> List<Move> {
-  observed = survey.parse(text)
-  start = Chain(observed, Plan { seed, burn_in: 1000 })
-  printer = Printer(start.next.depths, start.misfit, 1000, is_quiet, finds_best: finds_best)
+fn moves_to_print(text: Str, options: Options) -> List<Move> {
   earlier = Jobs.next_task.calls.size
-  _ = run(observed, start, 1000 + samples, threads, printer, _ => {})
-  moves_handed_over(earlier).filter(move => move.index >= 1000)
+  _ = run(survey.parse(text), options, _ => {})
+  moves_handed_over(earlier).filter(move => move.index >= options.burn_in)
 }
+
+// A run that's long enough for the chain to settle.
+const long_run = Options { seed: 1, burn_in: 1000, samples: 1500 }
 
 // Expects that a quiet run skips the tracing that digits would need, and that a printed one doesn't
 // leave it to one thread.
 fn expect_shared_tracing(text: Str, seed: u64, threads: Few) {
   unclear = [true, false].map(is_quiet => {
-    moves_to_print(text, seed, threads, is_quiet).count(move => lines.is_too_rough(move.misfit))
+    options = Options { ..long_run, seed, threads, is_quiet }
+    moves_to_print(text, options).count(move => lines.is_too_rough(move.misfit))
   })
 
   expect unclear[0] >= 16 and unclear[1] <= unclear[0] / 8
@@ -318,8 +297,10 @@ fn near_ties(moves: [Move]) -> Int {
 
 test "the threads share the tracing that --best needs for one layer" {
   text = one_layer + tug_of_war(200_000)
-  ties = near_ties(moves_to_print(text, 1, 4, true))
-  expect ties >= 16 and near_ties(moves_to_print(text, 1, 4, true, finds_best: true)) <= ties / 8
+  options = Options { ..long_run, threads: 4, is_quiet: true }
+  ties = near_ties(moves_to_print(text, options))
+  expect ties >= 16
+  expect near_ties(moves_to_print(text, Options { ..options, finds_best: true })) <= ties / 8
 }
 
 test "they do for any chain whose samples keep coming near the best" (
@@ -336,21 +317,23 @@ test "they do for any chain whose samples keep coming near the best" (
   }
 
   // Each thread goes by the best that it has seen itself, so it may miss a tie at first.
-  expect near_ties(moves_to_print(text, seed, threads, is_quiet, true)) <= 2 * threads
+  options = Options { ..long_run, seed, threads, is_quiet, finds_best: true }
+  expect near_ties(moves_to_print(text, options)) <= 2 * threads
 }
 
 test "most near ties are told apart with no tracing, once a sketch has been seen to be close" {
   text = one_layer + tug_of_war(200_000)
+  options = Options { ..long_run, samples: 20_000, threads: 2, is_quiet: true }
   traced = [false, true].map(finds_best => {
-    moves_to_print(text, 1, 2, true, finds_best, 20_000).count(move => move.misfit.error == 0.0)
+    moves_to_print(text, Options { ..options, finds_best }).count(move => move.misfit.error == 0.0)
   })
 
-  expect traced[1] - traced[0] < near_ties(moves_to_print(text, 1, 2, true, samples: 20_000)) / 2
+  expect traced[1] - traced[0] < near_ties(moves_to_print(text, options)) / 2
 }
 
 test "the best line is still the plain chain's then" (seed: u64, threads: Few, is_quiet: Bool) {
   observed = survey.parse(one_layer + tug_of_war(200_000))
-  compare_best(observed, Plan { seed, burn_in: 300 }, 3000, threads, 64, is_quiet)
+  compare_best(observed, Options { seed, burn_in: 300, samples: 3000, threads, is_quiet }, leg: 64)
 }
 
 type DiskFull {}
@@ -359,11 +342,9 @@ type DiskFull {}
 // isn't simulated, since that can stall the first thread between its failure and its cancel of the
 // rest.
 fn jobs_after_failure(seed: u64, threads: Few, leg: Size, room: Size) -> Int {
-  observed = survey.parse(reference.blind)
-  start = Chain(observed, Plan { seed, burn_in: 0 })
-  printer = Printer(start.next.depths, start.misfit, 0, false)
+  (observed, options) = (survey.parse(reference.blind), Options { seed, samples: 1000, threads })
   with Output = Written {} {
-    expect run(observed, start, 1000, threads, printer, leg, more => {
+    expect run(observed, options, leg: leg, more => {
       Output.add(more)
       if Output.text().count("\n") > room * leg { fail DiskFull {} }
     }) fails DiskFull {}
@@ -387,10 +368,8 @@ test "whichever write fails, no thread does more than one job after it" (
 }
 
 test "in any order of threads, a failed write ends the run" (seed: u64, threads: Few, leg: Few) {
-  observed = survey.parse(reference.blind)
-  start = Chain(observed, Plan { seed, burn_in: 0 })
-  printer = Printer(start.next.depths, start.misfit, 0, false)
-  expect simulate(only: [], () => run(observed, start, 1000, threads, printer, leg, _ => {
+  (observed, options) = (survey.parse(reference.blind), Options { seed, samples: 1000, threads })
+  expect simulate(only: [], () => run(observed, options, leg: leg, _ => {
     fail DiskFull {}
   })) fails DiskFull {}
 }
