@@ -5,9 +5,6 @@ import ./plain
 import ./step { Plan }
 import ./survey { Survey }
 
-// As for a step's verdict, a comparison has to hold for errors this many times as large.
-pub const caution = 16.0
-
 // A sample, by the number that its line has, with the misfit that tracing every ray gives.
 pub data Best { step: Int, depths: List<F64>, misfit: F64 }
 
@@ -85,10 +82,10 @@ pub inline fn Leader.challenge(
       }
   }
 
-  if rough.least(caution) >= @misfit.most(caution) { return }
+  if rough.least() >= @misfit.most() { return }
 
   var misfit = rough
-  if rough.most(caution) >= @misfit.least(caution) {
+  if rough.most() >= @misfit.least() {
     @misfit = Misfit { value: traced(observed, @depths, @misfit) }
     misfit = Misfit { value: traced(observed, depths, rough) }
     if misfit.value >= @misfit.value { return }

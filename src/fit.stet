@@ -14,10 +14,19 @@ const window_size = 64 * batch_size
 // `error` of this value.
 pub data Misfit { value: F64, error: F64 = 0.0 }
 
-// The least and the most that the traced misfit could be, if the error is `caution` times as large.
-pub inline fn Misfit.least(self, caution: F64) -> F64 { @value - caution * @error }
+// A misfit's error is itself an estimate, and one wrong verdict would change all the later steps.
+// So a decision has to hold for errors this many times as large. That goes for a step's verdict,
+// the warning and the best sample.
+pub const decision_margin = 16.0
 
-pub inline fn Misfit.most(self, caution: F64) -> F64 { @value + caution * @error }
+// A sketch's true error has come close to its estimate, so a printed digit has to hold for this
+// many times as much. Each doubling doubles the number of misfits that are traced again.
+pub const digit_margin = 2.0
+
+// The least and the most that the traced misfit could be, if the error is `margin` times as large.
+pub inline fn Misfit.least(self, margin: F64 = decision_margin) -> F64 { @value - margin * @error }
+
+pub inline fn Misfit.most(self, margin: F64 = decision_margin) -> F64 { @value + margin * @error }
 
 // Returns none if no planet has such layers.
 pub fn evaluate(observed: Survey, depths: [F64]) -> F64? {

@@ -1,13 +1,9 @@
 // Writes samples as lines of text, quickly. The spec functions say what the text is.
-import ./fit { Misfit }
+import ./fit { Misfit, digit_margin }
 import ./planet
 
 const misfit_places = 4
 const km_places = 6
-
-// A sketch's true error has come close to its estimate, so a printed digit has to hold for this
-// many times as much. Each doubling doubles the number of misfits that are traced again.
-const caution = 2.0
 
 // The line for the step that has this index. The label says which chain it's from, if any.
 pub spec fn line(
@@ -106,7 +102,8 @@ pub inline fn add(
 inline fn add_columns(edit out: List<u8>, depths: [F64], misfit: Misfit) {
   claim out == old out + columns(depths, misfit)
 
-  add_number(edit out, misfit.value, misfit.least(caution), misfit.most(caution), misfit_places)
+  (least, most) = (misfit.least(digit_margin), misfit.most(digit_margin))
+  add_number(edit out, misfit.value, least, most, misfit_places)
   spec before = out
   for layer in 0..depths.size {
     invariant out == before + thicknesses(depths, layer)
@@ -145,7 +142,7 @@ pub inline fn is_too_rough(misfit: Misfit) -> Bool {
   claim result == needs_tracing(misfit)
 
   misfit.error > 0.0
-    and units_of(misfit.least(caution), misfit.most(caution), misfit_places) is none
+    and units_of(misfit.least(digit_margin), misfit.most(digit_margin), misfit_places) is none
 }
 
 type Places = Int where it == 4 or it == 6

@@ -6,7 +6,7 @@
 import math { pi }
 import cpu/simd512
 import ./curves { Curves, Fan, Fans, terms }
-import ./fit { Misfit, batch_size }
+import ./fit { Misfit, batch_size, decision_margin }
 import ./layout { Layout, Zone }
 import ./planet { Shell, tolerance }
 import ./rows { Row, greater, lanes, largest, lesser, row, total, zeros }
@@ -17,11 +17,13 @@ const max_small_gap = 3e-3
 
 // A misfit's error supposes that every arrival's is at its worst, and that all push the same way.
 // Among thousands they mostly cancel. Once that's been seen so many times in a row, with this much
-// to spare, the error can be narrowed. A decision allows for 16 times the error, so it still covers
-// the worst case.
+// to spare, the error can be narrowed.
 const narrowing = 16.0
 const times_to_see = 16
 const to_spare = 4.0
+
+// With a decision's margin, a narrowed error still covers that worst case.
+claim narrowing <= decision_margin
 
 pub type Sketch {
   groups: List<Group>,

@@ -12,10 +12,6 @@ import ./survey { Survey }
 // twice. So the strides settle where one proposal in three is accepted.
 const tuning = 1.05
 
-// A misfit's error is itself an estimate, and one wrong decision would change all the later steps.
-// So a decision has to hold for errors this many times as large.
-const caution = 16.0
-
 pub data Plan { seed: u64, burn_in: Size }
 
 // A step's random numbers.
@@ -107,30 +103,28 @@ pub inline fn clearly_accepts(allowance: F64, current: Misfit, proposed: Misfit?
   prove every start: F64 {
     every end: F64 {
       if plain.is_near(current, start) and plain.is_near(misfit, end) {
-        misfit.least(caution) - current.most(caution)
-          <= end - start
-          <= misfit.most(caution) - current.least(caution)
+        misfit.least() - current.most() <= end - start <= misfit.most() - current.least()
       }
     }
   } by {
     rise_is_between(current, misfit, start, end)
   }
 
-  if misfit.least(caution) - current.most(caution) >= allowance { return false }
-  if misfit.most(caution) - current.least(caution) < allowance { true } else { none }
+  if misfit.least() - current.most() >= allowance { return false }
+  if misfit.most() - current.least() < allowance { true } else { none }
 }
 
 // Rounding keeps differences in order, so this needs no slack.
 proof fn rise_is_between(current: Misfit, proposed: Misfit, start: F64, end: F64) {
   require plain.is_near(current, start), plain.is_near(proposed, end)
-  claim proposed.least(caution) - current.most(caution) <= end - start
-  claim end - start <= proposed.most(caution) - current.least(caution)
+  claim proposed.least() - current.most() <= end - start
+  claim end - start <= proposed.most() - current.least()
 
   prove start.is_finite() and end.is_finite()
-  prove proposed.least(caution) - current.most(caution) <= end - current.most(caution)
-  prove end - current.most(caution) <= end - start
-  prove end - start <= end - current.least(caution)
-  prove end - current.least(caution) <= proposed.most(caution) - current.least(caution)
+  prove proposed.least() - current.most() <= end - current.most()
+  prove end - current.most() <= end - start
+  prove end - start <= end - current.least()
+  prove end - current.least() <= proposed.most() - current.least()
 }
 
 spec fn is_exact(misfit: Misfit) -> Bool { misfit.value.is_finite() and misfit.error == 0.0 }

@@ -1,7 +1,6 @@
 // Foresees which samples the output will need every ray traced for, so that the thread that
 // evaluates one can do that. Otherwise it would all fall to the thread that prints. That still
 // traces any that are missed, so a wrong choice here only costs time.
-import ./best { caution }
 import ./fit { Misfit }
 import ./lines
 import ./options { Options }
@@ -25,9 +24,7 @@ pub fn Triage.new(options: Options) -> Triage { Triage { options } }
 
 // Whether it's too near the best to tell which is lower. Such a step is nearly always accepted.
 pub inline fn Triage.is_near_best(self, next: Step, rough: Misfit) -> Bool {
-  @is_contender(next)
-    and rough.least(caution) < @lowest.most(caution)
-    and @lowest.least(caution) <= rough.most(caution)
+  @is_contender(next) and rough.least() < @lowest.most() and @lowest.least() <= rough.most()
 }
 
 // With one layer there can be tens of thousands of proposals near the best, and a narrowed error
@@ -54,7 +51,7 @@ pub inline fn Triage.choose_for_digits(
 }
 
 pub inline fn Triage.note(edit self, next: Step, misfit: Misfit) {
-  if @is_contender(next) and misfit.most(caution) < @lowest.most(caution) { @lowest = misfit }
+  if @is_contender(next) and misfit.most() < @lowest.most() { @lowest = misfit }
 }
 
 // The first sample has no other to be compared with, and the warning needs its error whole.

@@ -4,9 +4,6 @@ import ./lines
 import ./plain
 import ./survey { Survey }
 
-// As for a step's verdict, the answer has to hold for errors this many times as large.
-const caution = 16.0
-
 pub data Warning { misfit: F64, limit: F64 }
 
 spec fn limit_for(observed: Survey) -> F64 {
@@ -37,8 +34,8 @@ pub fn about(observed: Survey, depths: [F64], rough: Misfit) -> Warning? {
   // If the layers are right, N arrivals give a misfit with a mean of N/2 and a variance of N/2.
   expected = F64(observed.arrivals.size) / 2.0
   limit = expected + 5.0 * expected.sqrt()
-  if rough.most(caution) <= limit { return none }
-  if rough.least(caution) > limit and not lines.is_too_rough(rough) {
+  if rough.most() <= limit { return none }
+  if rough.least() > limit and not lines.is_too_rough(rough) {
     return Warning { misfit: rough.value, limit }
   }
 
