@@ -106,8 +106,7 @@ fn traced(observed: Survey, depths: [F64], rough: Misfit) -> F64 {
     plain.traced(observed, depths) == result and result.is_finite()
   }
 
-  if rough.error == 0.0 { return rough.value }
-  fit.evaluate(observed, depths) else panic("every sample is a possible planet")
+  if rough.error == 0.0 { rough.value } else { fit.trace_sample(observed, depths) }
 }
 
 // So the claims here apply to any chain that's proved to be the plain one.

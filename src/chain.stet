@@ -51,8 +51,7 @@ pub fn Chain.new(observed: Survey, plan: Plan) -> Chain {
   claim identical(result.observed, observed) and result.plan == plan and result.next.index == 0
   claim if result.misfit.value.is_finite() { result.is_plain() }
 
-  value = fit.evaluate(observed, observed.first_depths)
-    else panic("a survey's first guess is a possible planet")
+  value = fit.trace_sample(observed, observed.first_depths)
   Chain {
     next: Step.first(plan, observed.first_depths),
     misfit: Misfit { value },

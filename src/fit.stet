@@ -34,6 +34,11 @@ pub fn evaluate(observed: Survey, depths: [F64]) -> F64? {
   trace_all(observed.arrivals, observed.planet.shells(depths), _ => anywhere, () => true)
 }
 
+// Traces every ray for layers where the chain has stood.
+pub fn trace_sample(observed: Survey, depths: [F64]) -> F64 {
+  evaluate(observed, depths) else panic("every sample is a possible planet")
+}
+
 pub const anywhere = (0.0, F64.infinity())
 
 // Finds the misfit by tracing a ray to each station. `stretch` gives the distances between which a

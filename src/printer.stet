@@ -243,13 +243,11 @@ pub fn Printer.outcome(take self, observed: Survey, number: Int) -> Outcome {
   }
 
   (first_depths, _) = @first_kept else panic("a run has at least one sample")
-  first_misfit =
-    fit.evaluate(observed, first_depths) else panic("every sample is a possible planet")
   Outcome {
     number,
     seed: @options.seed,
     first_depths,
-    first_misfit,
+    first_misfit: fit.trace_sample(observed, first_depths),
     found: @found,
     series: @series,
     best: @leader?.best(observed),

@@ -39,6 +39,6 @@ pub fn about(observed: Survey, depths: [F64], rough: Misfit) -> Warning? {
     return Warning { misfit: rough.value, limit }
   }
 
-  misfit = fit.evaluate(observed, depths) else panic("every sample is a possible planet")
+  misfit = fit.trace_sample(observed, depths)
   if misfit > limit { Warning { misfit, limit } } else { none }
 }
