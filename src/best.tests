@@ -6,7 +6,7 @@ test "rough misfits that are in the wrong order don't decide which is best" {
   (better, worse) = (example.true_depths, observed.first_depths)
   (low, high) = (reference.misfit_of(observed, better), reference.misfit_of(observed, worse))
 
-  // Each is out by nearly 16 times its error, or else one is exact and the other is out by more.
+  // Each is out by nearly 16 times its error, or else one is traced and the other is out by more.
   gap = high - low
   (rise, fall) = each((0.9 * gap, 0.9 * gap), (0.0, 1.8 * gap), (1.8 * gap, 0.0))
   too_high = Misfit { value: low + rise, error: rise / 15.9 }

@@ -4,7 +4,7 @@ part board_rules
 
 import ./branch { Branch, Node, Route, Setting, Ticket, horizon }
 import ./chain { Chain }
-import ./evaluator { Evaluation, Exact }
+import ./evaluator { Evaluation, TracedStep }
 import ./forecast { Forecast, Guess, certain }
 import ./history { Leg }
 import ./landscape { Landscape }
@@ -16,7 +16,7 @@ pub data Job { ticket: Ticket, run: Run }
 pub type Task =
   | evaluate(Job)
   | chart(List<F64>)  // make a landscape around these depths
-  | settle(Step)      // work out this step's misfits exactly
+  | settle(Step)      // trace this step's two misfits
   | print(Leg)
   | stop
 
@@ -301,14 +301,14 @@ pub fn Board.finish(edit self, ticket: Ticket, evaluated: Evaluation) {
 }
 
 // Takes the answer to a `settle` task.
-pub fn Board.settle(edit self, exact: Exact) {
-  spec is_sound = (old self).is_sound() and (old @chain).can_settle(exact)
+pub fn Board.settle(edit self, traced: TracedStep) {
+  spec is_sound = (old self).is_sound() and (old @chain).can_settle(traced)
   claim if is_sound { @is_sound() and @keeps_needed(old self) }
   claim @is_pruned()
   claim if is_sound and old @doubt is not :settled { @chain.next.index > old @chain.next.index }
 
   @doubt = :settled
-  @catch_up(exact)
+  @catch_up(traced)
   @prune()
 }
 
@@ -337,12 +337,12 @@ fn Board.prune(edit self) {
   }
 }
 
-fn Board.catch_up(edit self, exact: Exact?) {
-  spec is_sound = (old self).can_follow(exact) and old @doubt is :settled
+fn Board.catch_up(edit self, traced: TracedStep?) {
+  spec is_sound = (old self).can_follow(traced) and old @doubt is :settled
   claim if is_sound { @is_sound() and @keeps_needed(old self) }
-  claim identical(@runs, old @runs) and @has_gone_on(old self, exact)
+  claim identical(@runs, old @runs) and @has_gone_on(old self, traced)
 
-  var has_more = @follow_root(exact)
+  var has_more = @follow_root(traced)
   while has_more {
     invariant if is_sound { @can_follow(none) and (has_more or @is_caught_up()) }
     invariant not has_more or @doubt == old @doubt
@@ -353,18 +353,18 @@ fn Board.catch_up(edit self, exact: Exact?) {
 
 // Moves the chain through the first node, if that has its result. Returns whether it went on to one
 // of the node's branches.
-inline fn Board.follow_root(edit self, exact: Exact?) -> Bool {
-  spec is_sound = (old self).can_follow(exact) and old @doubt is :settled
+inline fn Board.follow_root(edit self, traced: TracedStep?) -> Bool {
+  spec is_sound = (old self).can_follow(traced) and old @doubt is :settled
   claim if is_sound { @can_follow(none) and (result or @is_caught_up()) }
   claim if is_sound { @keeps_needed(old self) }
-  claim @work == old @work and identical(@runs, old @runs) and @has_gone_on(old self, exact)
+  claim @work == old @work and identical(@runs, old @runs) and @has_gone_on(old self, traced)
   claim not result or @doubt == old @doubt
 
   :taken(root) = edit @ahead else return false
   evaluated = root.result else return false
 
   // allow(slow-guard): comparing a few depths costs nothing beside the evaluation.
-  is_accepted = @chain.follow(evaluated, exact) else {
+  is_accepted = @chain.follow(evaluated, traced) else {
     @doubt = :waiting
     return false
   }

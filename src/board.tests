@@ -150,7 +150,7 @@ test "a stalled worker doesn't let the tree outgrow its limit, and the chain goe
   )
 }
 
-test "guesses reach the horizon, and the chain is still exact" {
+test "guesses reach the horizon, and the chain is still the plain one" {
   // So thin a layer is nearly always accepted, and the guesses soon run straight ahead.
   observed = survey.parse("radius 900\nlayer 5 1\ncore 5\narrival 90 250 1")
   var board = board_for(observed, 200, 3000), evaluator = Evaluator(observed)

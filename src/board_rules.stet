@@ -72,14 +72,16 @@ spec fn Board.has_no_branch(self) -> Bool {
     or every route: Route { branch.chance_at(@ahead, route, certain, @reach()) is none }
 }
 
-spec fn Board.can_follow(self, exact: Exact?) -> Bool {
-  @chain.is_plain() and @is_rooted() and (exact is not some(misfits) or @chain.can_settle(misfits))
+spec fn Board.can_follow(self, traced: TracedStep?) -> Bool {
+  @chain.is_plain() and @is_rooted() and (traced is not some(misfits) or @chain.can_settle(misfits))
 }
 
 // Whether the chain has taken a step or come to a new doubt, if it had a result to go by.
-spec fn Board.has_gone_on(self, before: Board, exact: Exact?) -> Bool {
+spec fn Board.has_gone_on(self, before: Board, traced: TracedStep?) -> Bool {
   steps = @chain.next.index - before.chain.next.index
   steps >= 0
     and (@doubt == before.doubt or @doubt is :waiting)
-    and (before.ahead.first_result() is none or steps > 0 or (exact is none and @doubt is :waiting))
+    and (before.ahead.first_result() is none
+      or steps > 0
+      or (traced is none and @doubt is :waiting))
 }

@@ -66,7 +66,7 @@ test "a step is decided as soon as both its misfits are known, ahead of earlier 
 test "a run that was cut short keeps its new branches when its starting misfit comes into doubt" {
   observed = survey.parse(reference.blind)
   var evaluator = Evaluator(observed), tree = Branch.open
-  start = evaluator.sharp(observed, first.depths)
+  start = evaluator.traced_misfit(observed, first.depths)
 
   // This guesses three rejections, but the survey accepts any possible planet.
   run = step.Run { first, steps: 3 }

@@ -1,5 +1,5 @@
 // The Metropolis chain itself. Every sample comes from `Chain.advance`.
-import ./evaluator { Evaluation, Evaluator, Exact, Trial }
+import ./evaluator { Evaluation, Evaluator, TracedStep, Trial }
 import ./fit { Misfit }
 import ./history { Leg, Move, Sample }
 import ./plain
@@ -35,8 +35,8 @@ pub spec fn Chain.can_use(self, tried: Trial) -> Bool {
 }
 
 // The same for the answer to a doubt.
-pub spec fn Chain.can_settle(self, exact: Exact) -> Bool {
-  @can_use(exact.trial) and exact.is_sound(@observed)
+pub spec fn Chain.can_settle(self, traced: TracedStep) -> Bool {
+  @can_use(traced.trial) and traced.is_sound(@observed)
 }
 
 // Whether the next step is one that a result has a trial for, and its guesses so far were right.
@@ -71,7 +71,7 @@ inline fn Chain.advance(edit self, tried: Trial) -> Bool? {
 
   claim if result is none { identical(self, old self) } else { @next.index == old @next.index + 1 }
 
-  // The verdict is the Metropolis rule's, for any exact misfits within the errors of these.
+  // The verdict is the Metropolis rule's, for any traced misfits within the errors of these.
   claim every current: F64 {
     every proposed: F64? {
       if result is some(is_accepted)
@@ -131,34 +131,34 @@ inline fn Chain.advance(edit self, tried: Trial) -> Bool? {
 }
 
 // Decides a step that was in doubt.
-fn Chain.settle(edit self, exact: Exact) -> Bool {
-  require exact.depths == @next.depths
+fn Chain.settle(edit self, traced: TracedStep) -> Bool {
+  require traced.depths == @next.depths
 
   claim identical(@next.state(), (old @next).state().after(result)) and @collected == old @collected
-  claim if (old self).is_plain() and (old self).can_settle(exact) {
+  claim if (old self).is_plain() and (old self).can_settle(traced) {
     @is_plain() and result == (old @next).state().is_accepted(@observed)
   }
 
-  @misfit = exact.start
-  @advance(exact.trial) else panic("exact misfits leave no doubt")
+  @misfit = traced.start
+  @advance(traced.trial) else panic("traced misfits leave no doubt")
 }
 
 // Takes the steps of a worker's run, until one goes against its guess or is in doubt, and returns
-// the verdict on the last that it tried. To go on from a doubt, call it again with `exact`.
-pub fn Chain.follow(edit self, evaluated: Evaluation, exact: Exact?) -> Bool? {
-  require exact is not none
+// the verdict on the last that it tried. To go on from a doubt, call it again with `traced`.
+pub fn Chain.follow(edit self, evaluated: Evaluation, traced: TracedStep?) -> Bool? {
+  require traced is not none
     or (evaluated.run.first.index == @next.index and evaluated.run.first.depths == @next.depths)
 
   spec is_sound = (old self).is_plain()
     and (old self).is_within(evaluated)
     and evaluated.is_sound(old @observed)
-    and (exact is not some(misfits) or (old self).can_settle(misfits))
+    and (traced is not some(misfits) or (old self).can_settle(misfits))
   claim if is_sound { @is_plain() and @has_followed(evaluated, result) }
-  claim @next.index >= old @next.index + Int(result is not none or exact is not none)
+  claim @next.index >= old @next.index + Int(result is not none or traced is not none)
   claim @collected == old @collected
 
   var i = @next.index - evaluated.run.first.index
-  var verdict: Bool? = if exact is some(misfits) {
+  var verdict: Bool? = if traced is some(misfits) {
     // allow(slow-guard): comparing a few depths costs nothing beside tracing the rays.
     @settle(misfits)
   } else {
@@ -238,5 +238,5 @@ pub fn Chain.walk(edit self, observed: Survey, edit evaluator: Evaluator, steps:
 // Whether every misfit that an evaluator has given so far was sound.
 spec fn are_trials_sound(observed: Survey) -> Bool {
   (every Evaluator.try_step returned found { found is not some(tried) or tried.is_sound(observed) })
-    and every Evaluator.settle_doubt returned exact { exact.is_sound(observed) }
+    and every Evaluator.settle_doubt returned traced { traced.is_sound(observed) }
 }

@@ -22,7 +22,7 @@ test "the chain matches a plain Metropolis loop" (seed: u64, burn_in: u8, is_bli
   expect chain.next.depths == expected[99].depths
 }
 
-test "a step that's in doubt is decided by exact misfits" {
+test "a step that's in doubt is decided by traced misfits" {
   observed = survey.parse(example.text(5, 1))
   var chain = Chain(observed, Plan { seed: 1, burn_in: 50 }), evaluator = Evaluator(observed)
   expected = reference.samples(observed, 1, 50, 50)

@@ -50,7 +50,7 @@ fn summary(observed: Survey, take outcomes: List<Outcome>) -> Text {
       )
   }
 
-  // It warns of a poor fit just when even the best first sample is over the limit.
+  // It warns of a poor fit just when even the lowest first misfit is over the limit.
   claim if is_finite and every chain in all {
     identical(plain.traced(observed, chain.first_depths), chain.first_misfit)
   } {
@@ -58,11 +58,11 @@ fn summary(observed: Survey, take outcomes: List<Outcome>) -> Text {
   }
 
   layers = observed.first_depths.size
-  best = pool.best(outcomes)
-  poor_fit = warning.about(observed, best.first_depths, Misfit { value: best.first_misfit })
+  lowest = pool.with_lowest_first_misfit(outcomes)
+  poor_fit = warning.about(observed, lowest.first_depths, Misfit { value: lowest.first_misfit })
   var out = ""
   for index, outcome in outcomes {
-    out.add(report.chain(index + 1, outcome, outcome.is_kept(best.first_misfit, layers)))
+    out.add(report.chain(index + 1, outcome, outcome.is_kept(lowest.first_misfit, layers)))
   }
 
   pooled = Pool(outcomes, layers)

@@ -111,11 +111,11 @@ inline fn is_fine_enough(rough: Misfit, previous: F64) -> Bool {
   rough.error <= max_error or rough.error <= max_error * (rough.value - previous).abs()
 }
 
-// The same as `try_step`, with a misfit that has no error.
-fn Evaluator.try_exactly(edit self, observed: Survey, next: Step) -> Trial {
+// The same as `try_step`, but it always traces every ray.
+fn Evaluator.try_by_tracing(edit self, observed: Survey, next: Step) -> Trial {
   depths = next.proposal()
   misfit: Misfit? = if observed.planet.has_room_for(depths) {
-    @sharp(observed, depths)
+    @traced_misfit(observed, depths)
   } else {
     none
   }
@@ -204,13 +204,13 @@ spec fn has_tested(run: Run, trials: [Trial], count: Int) -> Bool {
   }
 }
 
-pub fn Evaluator.settle_doubt(edit self, observed: Survey, next: Step) -> Exact {
+pub fn Evaluator.settle_doubt(edit self, observed: Survey, next: Step) -> TracedStep {
   claim identical(result.trial.state, next.state())
 
-  Exact {
+  TracedStep {
     depths: next.depths,
-    start: @sharp(observed, next.depths),
-    trial: @try_exactly(observed, next),
+    start: @traced_misfit(observed, next.depths),
+    trial: @try_by_tracing(observed, next),
   }
 }
 
@@ -221,7 +221,7 @@ pub fn Evaluator.landscape_at(edit self, observed: Survey, depths: [F64]) -> Lan
 }
 
 // The very number that `fit.evaluate` gives for a possible planet.
-pub fn Evaluator.sharp(edit self, observed: Survey, depths: [F64]) -> Misfit {
+pub fn Evaluator.traced_misfit(edit self, observed: Survey, depths: [F64]) -> Misfit {
   shells = observed.planet.shells(depths)
   trace(observed, shells, @sketcher.sketch_for(observed, shells)?.sketch, () => true)
     else panic("nothing cancels it")

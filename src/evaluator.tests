@@ -15,12 +15,12 @@ test "an evaluator agrees with the plain misfit, wherever the layers jump to" (s
     for _ in 0..rng.below(100 * tried.depths.size) { tried.advance(false) }
     plain = reference.misfit_of(observed, tried.proposal())
     quick = evaluator.try_step(observed, tried, () => true)?.misfit
-    exact = evaluator.try_exactly(observed, tried).misfit
+    traced = evaluator.try_by_tracing(observed, tried).misfit
     if plain == F64.infinity() {
-      expect quick is none and exact is none
+      expect quick is none and traced is none
     } else {
       expect quick is some(found) and (found.value - plain).abs() <= found.error
-      expect exact == Misfit { value: plain }
+      expect traced == Misfit { value: plain }
     }
   }
 }
@@ -28,8 +28,8 @@ test "an evaluator agrees with the plain misfit, wherever the layers jump to" (s
 test "leaving out the shells that can't be first changes no bit of the misfit" {
   observed = survey.parse(example.text(1000, 1))
   var evaluator = Evaluator(observed)
-  exact = evaluator.sharp(observed, example.true_depths)
-  expect exact == Misfit { value: reference.misfit_of(observed, example.true_depths) }
+  traced = evaluator.traced_misfit(observed, example.true_depths)
+  expect traced == Misfit { value: reference.misfit_of(observed, example.true_depths) }
 
   guide = evaluator.sketcher.sketch_for(observed, observed.planet.shells(example.true_depths))
   expect guide?.sketch.stretch(1) is some((near, far)) and 0.05 < near and far < 0.9
@@ -49,7 +49,7 @@ test "a run that's canceled says so, and stops early" {
 }
 
 // The proofs take this on trust, and ask for less: 16 times the error, or twice for a digit.
-test "along a chain, every trial is within its error, and every retraced misfit is exact" (
+test "along a chain, every trial is within its error, and a doubt gets the traced misfit" (
   seed: u64,
   is_quiet: Bool,
   finds_best: Bool,

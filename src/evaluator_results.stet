@@ -109,13 +109,13 @@ pub fn Evaluation.cut_at_wrong_guess(edit self, start: Misfit?) -> Misfit? {
   if @run.moves_before(@trials.size - 1) { @before_last } else { start }
 }
 
-// The two misfits that decide a step, with no error, and the layers that it starts from.
-pub type Exact {
+// The two traced misfits that decide a step, and the layers that it starts from.
+pub type TracedStep {
   pub readonly depths: List<F64>,
   pub readonly start: Misfit,
   pub readonly trial: Trial,
 }
 
-pub spec fn Exact.is_sound(self, observed: Survey) -> Bool {
+pub spec fn TracedStep.is_sound(self, observed: Survey) -> Bool {
   @trial.is_sound(observed) and @trial.state.starts_near(observed, @start)
 }

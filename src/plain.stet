@@ -21,7 +21,7 @@ pub spec fn is_near(rough: Misfit, traced: F64) -> Bool {
 // The same for layers that may be impossible, on which the two have to agree.
 pub spec fn stands_for(rough: Misfit?, traced: F64?) -> Bool {
   if rough is some(misfit) {
-    traced is some(exact) and is_near(misfit, exact)
+    traced is some(value) and is_near(misfit, value)
   } else {
     traced is none
   }

@@ -33,7 +33,7 @@ spec fn is_lowest(chains: [Outcome], lowest: F64) -> Bool {
     and every chain in chains { lowest <= chain.first_misfit }
 }
 
-// So it's enough to compare each chain with the best one.
+// So it's enough to compare each chain's first misfit with the lowest.
 proof fn lowest_decides(chains: [Outcome], lowest: F64, layers: Size) {
   claim if are_finite(chains) and is_lowest(chains, lowest) {
     every chain in chains {
@@ -42,15 +42,14 @@ proof fn lowest_decides(chains: [Outcome], lowest: F64, layers: Size) {
   }
 }
 
-// The chain whose first sample fits best.
-pub fn best(chains: [Outcome]) -> read Outcome {
+pub fn with_lowest_first_misfit(chains: [Outcome]) -> read Outcome {
   claim any chain in chains { identical(chain, result) }
   claim if are_finite(chains) { is_lowest(chains, result.first_misfit) }
 
   chains.min_by(chain => chain.first_misfit) else panic("a run has at least one chain")
 }
 
-// `lowest` is the best chain's first misfit.
+// `lowest` is the lowest of all the chains' first misfits.
 pub fn Outcome.is_kept(self, lowest: F64, layers: Size) -> Bool {
   claim result == not is_far_above(@first_misfit, lowest, layers)
 
@@ -73,7 +72,7 @@ pub fn Pool.new(take chains: List<Outcome>, layers: Size) -> Pool {
   // However badly they all fit, there's always a pool.
   claim result.kept.size > 0
 
-  lowest = best(chains).first_misfit
+  lowest = with_lowest_first_misfit(chains).first_misfit
   proof lowest_decides(chains, lowest, layers)
   chains.retain(chain => chain.is_kept(lowest, layers))
 

@@ -102,8 +102,8 @@ spec fn shown_misfit(observed: Survey, sample: Sample) -> Misfit {
 }
 
 // Whether each misfit that's been traced again was the plain one. That's only tested.
-spec fn is_sharp_right(observed: Survey) -> Bool {
-  every Evaluator.sharp(_, _, depths) returned misfit {
+spec fn is_tracing_right(observed: Survey) -> Bool {
+  every Evaluator.traced_misfit(_, _, depths) returned misfit {
     identical(misfit, Misfit { value: plain.traced(observed, depths) else 0.0 })
   }
 }
@@ -145,7 +145,7 @@ fn Printer.print(edit self, observed: Survey, edit evaluator: Evaluator, leg: Le
   claim if is_in_step { @has_followed(leg.samples) }
   claim if is_in_step and was_led { @has_leader(observed, leg.samples) }
   claim if @options.is_quiet { @buffer.is_empty() }
-  claim if is_in_step and not @options.is_quiet and is_sharp_right(observed) {
+  claim if is_in_step and not @options.is_quiet and is_tracing_right(observed) {
     @buffer == text(observed, @label, leg.samples, first, leg.end)
   }
 
@@ -153,7 +153,7 @@ fn Printer.print(edit self, observed: Survey, edit evaluator: Evaluator, leg: Le
   out.clear()
   for done, move in leg.moves {
     invariant @options == old @options and is_accepted == (done > 0)
-    invariant if is_in_step and not @options.is_quiet and is_sharp_right(observed) {
+    invariant if is_in_step and not @options.is_quiet and is_tracing_right(observed) {
       out == text(observed, @label, leg.samples, first, @steps)
     }
 
@@ -284,7 +284,7 @@ inline fn Printer.stay(
   }
 
   claim if @options.is_quiet { out == old out }
-  claim if is_in_step and not @options.is_quiet and is_sharp_right(observed) {
+  claim if is_in_step and not @options.is_quiet and is_tracing_right(observed) {
     out == old out + text(observed, @label, samples, max(old @steps, @options.burn_in), end)
   }
 
@@ -317,9 +317,14 @@ inline fn Printer.stay(
 
   if @options.is_quiet { return }
 
-  shown = if lines.is_too_rough(@misfit) { evaluator.sharp(observed, @depths) } else { @misfit }
+  shown = if lines.is_too_rough(@misfit) {
+    evaluator.traced_misfit(observed, @depths)
+  } else {
+    @misfit
+  }
+
   lines.add(edit out, @label, first, end, is_accepted, @depths, shown)
-  proof if is_in_step and is_sharp_right(observed) {
+  proof if is_in_step and is_tracing_right(observed) {
     text_of_a_stay(observed, @label, samples, first, end, is_accepted, @depths, shown)
   }
 }

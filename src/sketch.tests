@@ -31,7 +31,7 @@ test "so it is when one arrival outweighs all the rest" (seed: u64) {
     shells = observed.planet.shells(generated.nearby(edit rng, observed))
     found = sketch.misfit(shells) else continue
     traced = fit.trace_all(arrivals, shells, _ => fit.anywhere, () => true)
-    expect traced is some(exact) and (found.value - exact).abs() <= found.error
+    expect traced is some(value) and (found.value - value).abs() <= found.error
     expect fit.trace_all(arrivals, shells, shell => sketch.stretch(shell), () => true) == traced
   }
 }

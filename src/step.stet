@@ -81,7 +81,7 @@ pub inline fn Step.accepts(self, current: Misfit, proposed: Misfit?) -> Bool? {
 // The Metropolis rule, given the misfits of the current and the proposed layers. It's none if that
 // depends on their errors.
 pub inline fn clearly_accepts(allowance: F64, current: Misfit, proposed: Misfit?) -> Bool? {
-  // A verdict is the one that any exact misfits within the errors would give.
+  // A verdict is the one that any traced misfits within the errors would give.
   claim if result is some(verdict) {
     every start: F64 {
       every end: F64? {
@@ -92,9 +92,9 @@ pub inline fn clearly_accepts(allowance: F64, current: Misfit, proposed: Misfit?
     }
   }
 
-  // An impossible planet is always rejected, and exact misfits leave no doubt.
+  // An impossible planet is always rejected, and traced misfits leave no doubt.
   claim if proposed is some(misfit) {
-    result is not none or not (is_exact(current) and is_exact(misfit)) or allowance.is_nan()
+    result is not none or not (is_traced(current) and is_traced(misfit)) or allowance.is_nan()
   } else {
     result == false
   }
@@ -127,7 +127,7 @@ proof fn rise_is_between(current: Misfit, proposed: Misfit, start: F64, end: F64
   prove end - current.least() <= proposed.most() - current.least()
 }
 
-spec fn is_exact(misfit: Misfit) -> Bool { misfit.value.is_finite() and misfit.error == 0.0 }
+spec fn is_traced(misfit: Misfit) -> Bool { misfit.value.is_finite() and misfit.error == 0.0 }
 
 // Goes on to the step that follows this one, if it's decided this way.
 pub inline fn Step.advance(edit self, is_accepted: Bool) {

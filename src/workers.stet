@@ -88,9 +88,9 @@ fn work(observed: Survey, edit evaluator: Evaluator, can_print: Bool) -> Leg? {
     }
   }
 
-  claim before Jobs.settle(exact) {
+  claim before Jobs.settle(traced) {
     any Jobs.next_task returned task {
-      task is some(:settle(next)) and identical(next.state(), exact.trial.state)
+      task is some(:settle(next)) and identical(next.state(), traced.trial.state)
     }
   }
 
