@@ -28,8 +28,15 @@ data Terms {
   outliers: List<List<F64>>,  // for every shell in each one's zone
 }
 
-// An arrival's place among the contested ones, and the places of its two quickest shells.
+// The arrivals in a sketch's zones, by how they're modeled. `at` is an arrival's place among a
+// sketch's contested ones, and a shell is named by its place in the zone.
+data Contested { pairs: List<Pair> = [], outliers: List<Outlier> = [] }
+
+// An ordinary arrival, and its two quickest shells.
 data Pair { at: Int, first: Int, second: Int }
+
+// An outlier, its quickest shell, and how many shells compete for it.
+data Outlier { at: Int, quickest: Int, shells: Size }
 
 pub type Landscape {
   radius: F64,
@@ -42,12 +49,7 @@ pub type Landscape {
 pub fn Landscape.of(edit sketch: Sketch, planet: Planet, center: [F64]) -> Landscape? {
   nudge = 1e-6 * planet.radius
   here = try sketch.parts(planet.shells(center))
-  var pairs = List<Pair>(), outliers = List<Pair>()
-  for at, residuals in here.contested {
-    pair = two_largest(at, residuals)
-    if residuals[pair.first].abs() > max_residual { outliers.push(pair) } else { pairs.push(pair) }
-  }
-
+  contested = Contested.of(here)
   var gradient = List<F64>(), per_km = List<Terms>(), lowered = List<F64>()
   for i in 0..center.size {
     var depths = copy center
@@ -56,13 +58,13 @@ pub fn Landscape.of(edit sketch: Sketch, planet: Planet, center: [F64]) -> Lands
     depths[i] = center[i] + nudge
     down = try sketch.parts(planet.shells(depths))
     gradient.push((down.settled - up.settled) / (2.0 * nudge))
-    lowered.push(bending(here, down, outliers))
+    lowered.push(contested.bending(here, down))
 
     var curvature = List.filled(center.size, 0.0)
-    curvature[i] = (lowered[i] + bending(here, up, outliers)) / (nudge * nudge)
+    curvature[i] = (lowered[i] + contested.bending(here, up)) / (nudge * nudge)
     for j in 0..i {
       depths[j] = center[j] + nudge
-      both = bending(here, try sketch.parts(planet.shells(depths)), outliers)
+      both = contested.bending(here, try sketch.parts(planet.shells(depths)))
       depths[j] = center[j]
       curvature[j] = (both - lowered[i] - lowered[j]) / (nudge * nudge)
       per_km[j].gradient[i] = curvature[j]
@@ -71,54 +73,52 @@ pub fn Landscape.of(edit sketch: Sketch, planet: Planet, center: [F64]) -> Lands
     per_km.push(
       Terms.of(
         curvature,
-        here,
-        pairs,
-        outliers,
+        contested,
         (at, rival) => (down.contested[at][rival] - up.contested[at][rival]) / (2.0 * nudge),
       )
     )
   }
 
-  at_center = Terms.of(gradient, here, pairs, outliers, (at, rival) => here.contested[at][rival])
+  at_center = Terms.of(gradient, contested, (at, rival) => here.contested[at][rival])
   Landscape { radius: planet.radius, center, at_center, per_km }
+}
+
+fn Contested.of(here: Parts) -> Contested {
+  var sorted = Contested {}
+  for at, residuals in here.contested {
+    var order = List.filled_by(residuals.size, i => i)
+    order.sort_by(i => -residuals[i])
+    if residuals[order[0]].abs() > max_residual {
+      sorted.outliers.push(Outlier { at, quickest: order[0], shells: residuals.size })
+    } else {
+      sorted.pairs.push(Pair { at, first: order[0], second: order[1] })
+    }
+  }
+
+  sorted
 }
 
 // A rise whose second differences are the quadratic's. An outlier's residual is so large that its
 // own slight curvature counts too.
-fn bending(from: Parts, to: Parts, outliers: [Pair]) -> F64 {
-  to.settled - from.settled + outliers.sum(pair => {
-    residual = from.contested[pair.at][pair.first]
-    residual * (to.contested[pair.at][pair.first] - residual)
+fn Contested.bending(self, from: Parts, to: Parts) -> F64 {
+  to.settled - from.settled + @outliers.sum(outlier => {
+    residual = from.contested[outlier.at][outlier.quickest]
+    residual * (to.contested[outlier.at][outlier.quickest] - residual)
   })
 }
 
-fn two_largest(at: Int, residuals: [F64]) -> Pair {
-  var order = List.filled_by(residuals.size, i => i)
-  order.sort_by(i => -residuals[i])
-  Pair { at, first: order[0], second: order[1] }
-}
-
 // `value` gives the number for a contested arrival and one of its shells.
-fn Terms.of(
-  take gradient: List<F64>,
-  here: Parts,
-  pairs: [Pair],
-  outliers: [Pair],
-  value: fn(Int, Int) -> F64,
-) -> Terms {
-  var rivals = List.filled(pairs.size.ceil_div(width), Rivals {})
-  for i, pair in pairs {
+fn Terms.of(take gradient: List<F64>, contested: Contested, value: fn(Int, Int) -> F64) -> Terms {
+  var rivals = List.filled(contested.pairs.size.ceil_div(width), Rivals {})
+  for i, pair in contested.pairs {
     rivals[i / width].first[i % width] = F32(value(pair.at, pair.first))
     rivals[i / width].second[i % width] = F32(value(pair.at, pair.second))
   }
 
-  Terms {
-    gradient,
-    rivals,
-    outliers: outliers.map(
-      pair => List.filled_by(here.contested[pair.at].size, rival => value(pair.at, rival))
-    ),
-  }
+  outliers = contested.outliers.map(
+    outlier => List.filled_by(outlier.shells, rival => value(outlier.at, rival))
+  )
+  Terms { gradient, rivals, outliers }
 }
 
 // A place in a landscape.
