@@ -24,6 +24,13 @@ const max_reach = 0.02
 // Distances are in radians. A zone includes both its ends, and shares `last_shell` with the next.
 pub data Zone { from: F64, to: F64, first_shell: Size, last_shell: Size }
 
+// The zones at the near and the far end of a shell's stretch, if it has them.
+pub fn zones_around(zones: [Zone], shell: Size) -> (Zone?, Zone?) {
+  before = zones.first_where(zone => zone.first_shell < shell <= zone.last_shell)
+  after = zones.first_where(zone => zone.first_shell <= shell < zone.last_shell)
+  (before, after)
+}
+
 // Each shell's fans are in order of distance, and no zone is divided between two of them.
 pub data Layout { zones: List<Zone>, fans: List<List<Fan>> }
 
@@ -49,8 +56,7 @@ fn lay_out(shells: [Shell], arrivals: [Arrival], reach: F64, edit tries: Int) ->
   spare_error = 1e-5 / max(count, 100.0) / precision
   var fans = List<List<Fan>>()
   for shell in 0..shells.size {
-    before = zones.first_where(zone => zone.first_shell < shell <= zone.last_shell)
-    after = zones.first_where(zone => zone.first_shell <= shell < zone.last_shell)
+    (before, after) = zones_around(zones, shell)
     stretch = Stretch {
       shell,
       from: before?.from else nearest,

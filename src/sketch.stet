@@ -27,7 +27,8 @@ claim narrowing <= decision_margin
 
 pub type Sketch {
   groups: List<Group>,
-  contests: List<Contest>,
+  zones: List<Zone>,
+  contests: List<Contest>,  // for each zone
   arrivals: Size,
   fitted: List<Curves>,  // each group's curves, for the layers that were last evaluated
   times_seen: Int = 0,   // how many comparisons in a row have had room to spare
@@ -56,10 +57,9 @@ data Exposure {
   tight: Row = zeros,  // the rest, each times the fourth power of its gap
 }
 
-// A zone, with a curve for each of its shells. The first two entries are the zone's own ends, and
-// have no weight.
+// A zone's arrivals, and a curve for each of its shells. The first two entries are the zone's own
+// ends, and have no weight.
 type Contest {
-  zone: Zone,
   curves: List<Size>,
   entries: List<Entries>,
 
@@ -74,7 +74,14 @@ data Entries { distance: Row, seconds: Row = zeros, inverse_sigma: Row = zeros }
 pub fn Sketch.of(shells: [Shell], arrivals: [Arrival], edit tries: Int) -> Sketch? {
   laid_out = try Layout.of(shells, arrivals, edit tries)
   fans = laid_out.fans.flatten()
-  var sketch = Sketch { groups: [], contests: [], arrivals: arrivals.size, fitted: [] }
+  var sketch = Sketch {
+    groups: [],
+    zones: laid_out.zones,
+    contests: [],
+    arrivals: arrivals.size,
+    fitted: [],
+  }
+
   for some_fans in fans.chunks(lanes) {
     grouped = Fans(some_fans)
     fitted = grouped.curves(shells)
@@ -182,7 +189,6 @@ fn Sketch.add_contest(
   ends =
     [zone.from, zone.to].map(radians => Arrival { radians, seconds: 0.0, sigma: F64.infinity() })
   @contests.push(Contest {
-    zone,
     curves: rivals,
     entries: (ends + arrivals[begin..end]).chunks(lanes).map(Entries.of),
     is_after_some: begin > 0,
@@ -329,11 +335,8 @@ pub fn Sketch.parts(edit self, shells: [Shell]) -> Parts? {
 
 // The distances between which a shell may be first, for any shells that `misfit` accepts.
 pub fn Sketch.stretch(self, shell: Size) -> (F64, F64) {
-  before =
-    @contests.first_where(contest => contest.zone.first_shell < shell <= contest.zone.last_shell)
-  after =
-    @contests.first_where(contest => contest.zone.first_shell <= shell < contest.zone.last_shell)
-  (before?.zone.from else 0.0, after?.zone.to else F64.infinity())
+  (before, after) = layout.zones_around(@zones, shell)
+  (before?.from else 0.0, after?.to else F64.infinity())
 }
 
 // What an evaluation adds up, in lanes that are combined at the end.
