@@ -1,13 +1,14 @@
 import random
 import ./example
+import ./fixtures
 import ./reference
 import ./survey
 
 test "a landscape predicts how the misfit changes, across kinks and from spot to spot" {
   observed = survey.parse(example.text(each(100, 600), 1))
-  var depths: List<F64> = [50.0, 650.0, 1500.0], rng = random.new(1), tries = 0
+  var depths: List<F64> = [50.0, 650.0, 1500.0], rng = random.new(1)
   var sketch =
-    Sketch.of(observed.planet.shells(depths), observed.arrivals, edit tries) else panic("it suits")
+    fixtures.sketch_of(observed.planet.shells(depths), observed.arrivals) else panic("it suits")
   landscape = Landscape.of(edit sketch, observed.planet, depths) else panic("it's in reach")
   depths[1] += 0.5
   var spot = landscape.spot_at(depths), misfit = reference.misfit_of(observed, depths)

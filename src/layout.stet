@@ -34,17 +34,26 @@ pub fn zones_around(zones: [Zone], shell: Size) -> (Zone?, Zone?) {
 // Each shell's fans are in order of distance, and no zone is divided between two of them.
 pub data Layout { zones: List<Zone>, fans: List<List<Fan>> }
 
-// Returns none if polynomials don't suit these shells. Either way, it adds the number of fans that
-// it tried to `tries`, since that's where its time goes.
-pub fn Layout.of(shells: [Shell], arrivals: [Arrival], edit tries: Int) -> Layout? {
-  if not has_contrast(shells) { return none }
-
-  // Among many thin layers, wide zones can join into one that's too wide for a curve.
-  lay_out(shells, arrivals, max_reach, edit tries)
-    else lay_out(shells, arrivals, max_reach / 4.0, edit tries)
+// What came of trying to lay out some shells.
+pub data Attempt {
+  layout: Layout? = none,  // none if polynomials don't suit them
+  fans_tried: Int = 0,     // either way, since that's where the time goes
 }
 
-fn lay_out(shells: [Shell], arrivals: [Arrival], reach: F64, edit tries: Int) -> Layout? {
+pub fn attempt(shells: [Shell], arrivals: [Arrival]) -> Attempt {
+  if not has_contrast(shells) { return Attempt {} }
+
+  // Among many thin layers, wide zones can join into one that's too wide for a curve.
+  var search = Search { shells, arrivals }
+  layout = search.lay_out(max_reach) else search.lay_out(max_reach / 4.0)
+  Attempt { layout, fans_tried: search.fans_tried }
+}
+
+// An attempt that's under way.
+type Search { shells: [Shell], arrivals: [Arrival], fans_tried: Int = 0 }
+
+fn Search.lay_out(edit self, reach: F64) -> Layout? {
+  (shells, arrivals) = (@shells, @arrivals)
   (nearest, farthest) = (arrivals[0].radians, arrivals[arrivals.size - 1].radians)
   precision = arrivals.sum(arrival => 1.0 / arrival.sigma)
   count = F64(arrivals.size)
@@ -66,7 +75,7 @@ fn lay_out(shells: [Shell], arrivals: [Arrival], reach: F64, edit tries: Int) ->
     }
 
     wanted_error = spare_error + 2.0 * curves.rounding(shells[0].top, shell)
-    fans.push(try stretch.cover(shells, wanted_error, edit tries))
+    fans.push(try @cover(stretch, wanted_error))
   }
 
   Layout { zones, fans }
@@ -144,24 +153,24 @@ fn takeover(shells: [Shell], upper: Size, lower: Size) -> Takeover {
 // The distances that a shell's curves have to cover. They can only be divided between the two cuts.
 data Stretch { shell: Size, from: F64, first_cut: F64, last_cut: F64, to: F64 }
 
-// Covers the stretch with fans, each about as wide as the wanted error allows.
-fn Stretch.cover(self, shells: [Shell], wanted_error: F64, edit tries: Int) -> List<Fan>? {
-  var fans = List<Fan>(), from = @from, width = pi
+// Covers a stretch with fans, each about as wide as the wanted error allows.
+fn Search.cover(edit self, stretch: Stretch, wanted_error: F64) -> List<Fan>? {
+  var fans = List<Fan>(), from = stretch.from, width = pi
   loop {
-    tries += 1
-    end = @end_near(from, from + width)
-    fan = Fan(shells, @shell, from, end)
-    excess = Fans([fan]).curves(shells).error[0] / wanted_error
+    @fans_tried += 1
+    end = stretch.end_near(from, from + width)
+    fan = Fan(@shells, stretch.shell, from, end)
+    excess = Fans([fan]).curves(@shells).error[0] / wanted_error
     if not excess.is_finite() { return none }
 
     // The error grows with about the eleventh power of the width.
     width = (end - from) * min(0.95 * excess.pow(-1.0 / 11.0), 0.95 * max_decay / fan.decay)
-    can_narrow = @end_near(from, from + width) < end
+    can_narrow = stretch.end_near(from, from + width) < end
     if (excess > 1.0 or fan.decay > max_decay) and can_narrow { continue }
     if fan.decay > max_decay { return none }
 
     fans.push(fan)
-    if end == @to { return fans }
+    if end == stretch.to { return fans }
     (from, width) = (end, max(2.0 * width, 0.2))
   }
 }

@@ -3,8 +3,7 @@ import ./survey
 
 fn laid_out(text: Str) -> Layout? {
   observed = survey.parse(text)
-  var tries = 0
-  Layout.of(observed.planet.shells(observed.first_depths), observed.arrivals, edit tries)
+  attempt(observed.planet.shells(observed.first_depths), observed.arrivals).layout
 }
 
 fn rivals(text: Str) -> List<(Size, Size)>? {

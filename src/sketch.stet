@@ -70,9 +70,8 @@ type Contest {
 
 data Entries { distance: Row, seconds: Row = zeros, inverse_sigma: Row = zeros }
 
-// Returns none if polynomials don't suit these shells. It adds to `tries` as `Layout.of` does.
-pub fn Sketch.of(shells: [Shell], arrivals: [Arrival], edit tries: Int) -> Sketch? {
-  laid_out = try Layout.of(shells, arrivals, edit tries)
+// Sketches the shells and arrivals that a layout was made for.
+pub fn Sketch.of(laid_out: Layout, shells: [Shell], arrivals: [Arrival]) -> Sketch {
   fans = laid_out.fans.flatten()
   var sketch = Sketch {
     groups: [],

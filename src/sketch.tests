@@ -1,17 +1,17 @@
 import random
 import ./example
+import ./fixtures
 import ./generated
 import ./reference
 import ./survey { Survey }
 
-fn sketch_of(observed: Survey, depths: [F64]) -> Sketch? {
-  var tries = 0
-  Sketch.of(observed.planet.shells(depths), observed.arrivals, edit tries)
+fn sketch_at(observed: Survey, depths: [F64]) -> Sketch? {
+  fixtures.sketch_of(observed.planet.shells(depths), observed.arrivals)
 }
 
 test "a sketch's misfit is within its error of the one from tracing every ray" (seed: u64) {
   observed = generated.any_survey(seed, 300)
-  var sketch = sketch_of(observed, observed.first_depths) else return
+  var sketch = sketch_at(observed, observed.first_depths) else return
   var rng = random.new(seed)
   for _ in 0..4 {
     depths = generated.nearby(edit rng, observed)
@@ -23,10 +23,10 @@ test "a sketch's misfit is within its error of the one from tracing every ray" (
 // Errors can't average out then, so this comes nearest to the bound.
 test "so it is when one arrival outweighs all the rest" (seed: u64) {
   observed = generated.any_survey(seed, 300)
-  var rng = random.new(seed), arrivals = copy observed.arrivals, tries = 0
+  var rng = random.new(seed), arrivals = copy observed.arrivals
   arrivals[rng.below(arrivals.size)].sigma /= 1e4
   var sketch =
-    Sketch.of(observed.planet.shells(observed.first_depths), arrivals, edit tries) else return
+    fixtures.sketch_of(observed.planet.shells(observed.first_depths), arrivals) else return
   for _ in 0..4 {
     shells = observed.planet.shells(generated.nearby(edit rng, observed))
     found = sketch.misfit(shells) else continue
@@ -39,7 +39,7 @@ test "so it is when one arrival outweighs all the rest" (seed: u64) {
 // A bound from only a curve's last two terms was too small for these.
 test "the bound holds under thick layers that are nearly as fast" {
   observed = generated.any_survey(each(14528, 56086, 59790), 30)
-  var sketch = sketch_of(observed, observed.first_depths) else panic("it suits polynomials")
+  var sketch = sketch_at(observed, observed.first_depths) else panic("it suits polynomials")
   expect sketch.misfit(observed.planet.shells(observed.first_depths)) is some(found)
     and fit.evaluate(observed, observed.first_depths) is some(traced)
     and (found.value - traced).abs() <= found.error
@@ -47,7 +47,7 @@ test "the bound holds under thick layers that are nearly as fast" {
 
 test "a sketch is accurate nearby, and declines layers that move a takeover out of its zone" {
   observed = survey.parse(example.text(each(20, 2000), 1))
-  var sketch = sketch_of(observed, example.true_depths) else panic("it suits polynomials")
+  var sketch = sketch_at(observed, example.true_depths) else panic("it suits polynomials")
   expect sketch.misfit(observed.planet.shells([50.2, 651.0, 1499.0])) is some(found)
     and found.error < 5e-6
   expect sketch.misfit(observed.planet.shells(each([50.0, 680.0, 1500.0], [50.0, 650.0, 1450.0])))
@@ -57,7 +57,7 @@ test "a sketch is accurate nearby, and declines layers that move a takeover out 
 // Compares a sketch with tracing at 16 places near these depths. If that narrows its errors, it
 // expects them to hold at 16 more, and returns true.
 fn narrows(observed: Survey, seed: u64) -> Bool {
-  var sketch = sketch_of(observed, observed.first_depths) else return false
+  var sketch = sketch_at(observed, observed.first_depths) else return false
   var rng = random.new(seed), has_narrowed = false
   for i in 0..32 {
     depths = observed.first_depths.map(depth => depth * (1.0 + 1e-5 * rng.float()))
@@ -88,7 +88,7 @@ test "errors are narrowed where they cancel, and not where all the times are lat
 
 test "one comparison without room to spare starts the count again" {
   observed = survey.parse(example.text(20, 1))
-  var sketch = sketch_of(observed, example.true_depths) else panic("it suits polynomials")
+  var sketch = sketch_at(observed, example.true_depths) else panic("it suits polynomials")
   rough = Misfit { value: 10.0, error: 1.0 }
   for traced in List.filled(20, 10.015) + [9.984] + List.filled(15, 10.0) {
     sketch.compare(rough, traced)

@@ -1,6 +1,7 @@
 // Keeps sketches that follow the layers that it's asked about, and makes new ones as a budget
 // allows. All costs are in units of about 30 ns, and their formulas are fitted to timings.
 import ./fit { Misfit, batch_size }
+import ./layout
 import ./planet { Shell }
 import ./sketch { Sketch }
 import ./survey { Survey }
@@ -12,7 +13,7 @@ const max_misses = 64
 const max_sketches_saved = 16
 
 // A layout tries about this many fans, but hundreds if layers have nearly the same speed.
-const usual_tries = 16
+const usual_fans_tried = 16
 
 // A sketch, and its misfit for the layers that it was last found to suit.
 pub type Sketched { pub sketch: Sketch, pub readonly misfit: Misfit }
@@ -49,10 +50,10 @@ fn Sketcher.replace_latest(edit self, observed: Survey, shells: [Shell]) -> Bool
 
   @count_miss()
   if not @budget.can_pay() { return false }
-  var tries = 0
-  found = Sketch.of(shells, observed.arrivals, edit tries)
-  @budget.pay(cost_of_sketching(observed, tries))
-  var sketch = found else return false
+  attempt = layout.attempt(shells, observed.arrivals)
+  @budget.pay(cost_of_sketching(observed, attempt.fans_tried))
+  laid_out = attempt.layout else return false
+  var sketch = Sketch.of(laid_out, shells, observed.arrivals)
   misfit = sketch.misfit(shells) else return false
   @spare = replace(edit @latest, Sketched { sketch, misfit })
   @count_hit()
@@ -89,7 +90,7 @@ type Budget {
 }
 
 fn Budget.new(observed: Survey) -> Budget {
-  sketching_cost = cost_of_sketching(observed, usual_tries)
+  sketching_cost = cost_of_sketching(observed, usual_fans_tried)
   Budget {
     savings: max_sketches_saved * sketching_cost,
     tracing_cost: cost_of_tracing(observed),
@@ -118,6 +119,15 @@ pub fn cost_of_tracing(observed: Survey) -> Int {
   rays * (min(shells, 16) + 12) / 16
 }
 
-fn cost_of_sketching(observed: Survey, tries: Int) -> Int {
-  (tries + 5) * (45 + 9 * observed.planet.speeds.size) + observed.arrivals.size / 3
+// The cost of making one sketch, or of failing to.
+fn cost_of_sketching(observed: Survey, fans_tried: Int) -> Int {
+  // Trying a fan aims its rays and fits a curve to them. Part of that is the same on any planet,
+  // and the rest grows with the shells that the rays cross.
+  (cost_to_fit, cost_per_shell) = (45, 9)
+  fan_cost = cost_to_fit + cost_per_shell * observed.planet.speeds.size
+
+  // Finding the zones and setting up the curves takes about as long as a few more fans. Then every
+  // arrival is added up, several at a time.
+  (fans_for_setup, arrivals_per_unit) = (5, 3)
+  (fans_tried + fans_for_setup) * fan_cost + observed.arrivals.size / arrivals_per_unit
 }

@@ -1,6 +1,5 @@
 import random
 import ./example
-import ./layout { Layout }
 
 test "layers that keep jumping are traced, once sketching them has used up the savings" {
   observed = survey.parse(example.text(3, 1))
@@ -47,8 +46,7 @@ fn time_on_jumps(seed: u64, arrivals: Size, gain: F64, km: F64) -> F64 {
     if sketcher.sketch_for(observed, shells) is none {
       time += arrivals
     } else if not known.has(sketcher.latest?.sketch.stretch(0)) {
-      var tries = 0
-      time += 200 * (Layout.of(shells, observed.arrivals, edit tries)?.fans.flatten().size else 0)
+      time += 200 * (layout.attempt(shells, observed.arrivals).layout?.fans.flatten().size else 0)
     }
   }
 
