@@ -1,5 +1,6 @@
 // These compare several chains with a slow model, which keeps every sample of the plain loop.
 import math
+import ./capture { DiskFull, Output, Written }
 import ./example
 import ./generated
 import ./planet
@@ -9,12 +10,7 @@ type Few = Int where 1 <= it <= 5
 type BurnIn = Int where 0 <= it <= 30
 type Samples = Int where 1 <= it <= 30
 
-locked port Output = Written { add, text }
-type Written { bytes: List<u8> = [] }
-
-fn Written.add(edit self, more: [u8]) { @bytes.extend(more) }
-
-fn Written.text(self) -> Text { @bytes.utf8_lossy() }
+with Output = Written {}
 
 // All of the output but the heading and the last two lines.
 fn model(observed: Survey, options: Options, count: Size) -> Text {
@@ -97,11 +93,8 @@ fn compare(observed: Survey, asked: Options, count: Few) {
   steps = asked.burn_in + asked.samples
   for finds_best in [false, true] {
     options = Options { ..asked, finds_best }
-    text = with Output = Written {} {
-      run(observed, options, count, more => Output.add(more))
-      Output.text()
-    }
-
+    run(observed, options, count, capture.write)
+    text = Output.take_text()
     (output, counts) = text.cut_text("# evaluations: ")
     expect output == model(observed, options, count)
     expect counts is some(rest)
@@ -155,18 +148,14 @@ test "so they do when their best misfits tie, or are too near for a sketch to te
   compare(survey.parse(text), Options { seed, burn_in, samples: 20, is_quiet }, count)
 }
 
-type DiskFull {}
-
 test "a failed write ends the whole run, and no later chain starts" {
   observed = survey.parse(reference.blind)
   options = Options { seed: 1, samples: 10, threads: each(1, 3) }
-  with Output = Written {} {
-    expect run(observed, options, count: 4, more => {
-      Output.add(more)
-      if more.starts_with("2 ") { fail DiskFull {} }
-    }) fails DiskFull {}
+  expect run(observed, options, count: 4, more => {
+    Output.add(more)
+    if more.starts_with("2 ") { fail DiskFull {} }
+  }) fails DiskFull {}
 
-    expect model(observed, options, count: 2).starts_with(Output.text())
-    expect Output.text().count("\n") == 20
-  }
+  expect model(observed, options, count: 2).starts_with(Output.text())
+  expect Output.text().count("\n") == 20
 }

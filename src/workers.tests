@@ -1,3 +1,4 @@
+import ./capture { DiskFull, Output, Written }
 import ./chains
 import ./example
 import ./generated
@@ -8,12 +9,12 @@ import ./report
 
 type Few = Int where 1 <= it <= 6
 
-locked port Output = Written { add, text }
-type Written { bytes: List<u8> = [] }
+with Output = Written {}
 
-fn Written.add(edit self, more: [u8]) { @bytes.extend(more) }
-
-fn Written.text(self) -> Text { @bytes.utf8_lossy() }
+// The lines that a run has written, and then its summary.
+fn output_of(observed: Survey, finished: Finished) -> Text {
+  Output.take_text() + finished.printer.summary(observed, finished.work)
+}
 
 // The moves that the board has given to the thread that prints, leaving out its first few calls.
 fn moves_handed_over(skipped_calls: Size = 0) -> List<Move> {
@@ -29,13 +30,10 @@ fn moves_handed_over(skipped_calls: Size = 0) -> List<Move> {
 // counted too, so that every step is compared.
 fn compare_threads(observed: Survey, options: Options, leg: Size) {
   (start, steps) = (Chain(observed, options.plan()), options.burn_in + options.samples)
-  blank =
-    Printer(start.next.depths, start.misfit, Options { ..options, burn_in: 0, samples: steps })
-  text = with Output = Written {} {
-    finished =
-      simulate(only: [], () => run_from(observed, start, blank, leg, more => Output.add(more)))
-    Output.text() + finished.printer.summary(observed, finished.work)
-  }
+  all_steps = Options { ..options, burn_in: 0, samples: steps }
+  blank = Printer(start.next.depths, start.misfit, all_steps)
+  finished = simulate(only: [], () => run_from(observed, start, blank, leg, capture.write))
+  text = output_of(observed, finished)
 
   expected = reference.samples(observed, options.seed, options.burn_in, steps)
   accepted = expected.count(sample => sample.is_accepted)
@@ -60,22 +58,15 @@ test "so they do when steps are in doubt" {
   set_time_limit(120s)
   observed = survey.parse(reference.crust + reference.outliers)
   (seed, is_quiet) = (u64(each(0, 1, 2)), each(false, true))
-  compare_threads(
-    observed,
-    Options { seed, burn_in: 30, samples: 60, threads: 3, is_quiet },
-    leg: 7,
-  )
+  options = Options { seed, burn_in: 30, samples: 60, threads: 3, is_quiet }
+  compare_threads(observed, options, leg: 7)
 }
 
 test "so they do when a doubt about the last step is all that the others are waiting for" {
   observed = survey.parse(reference.crust + reference.outliers)
-  is_quiet = each(false, true)
-  compare_threads(
-    observed,
-    Options { seed: 123, samples: 1, threads: each(2, 3), is_quiet },
-    leg: 7,
-  )
-  expect Jobs.settle.calls.size == Int(is_quiet)
+  options = Options { seed: 123, samples: 1, threads: each(2, 3), is_quiet: each(false, true) }
+  compare_threads(observed, options, leg: 7)
+  expect Jobs.settle.calls.size == Int(options.is_quiet)
 }
 
 test "so they do when a cancel can come in the middle of an evaluation" (seed: u64) {
@@ -90,17 +81,10 @@ test "so they do once wrong guesses have called for a landscape" {
   compare_threads(survey.parse(example.text(10, 1)), options, leg: 64)
 }
 
-// All that a run prints, but for the heading.
-fn output_of(observed: Survey, options: Options, leg: Size) -> Text {
-  with Output = Written {} {
-    finished = run(observed, options, leg: leg, more => Output.add(more))
-    Output.text() + finished.printer.summary(observed, finished.work)
-  }
-}
-
 // Expects the plain chain's warning, or none, between the accepted steps and the evaluations.
 fn compare_warning(observed: Survey, options: Options, leg: Size) {
-  (text, burn_in) = (output_of(observed, options, leg), options.burn_in)
+  text = output_of(observed, run(observed, options, leg: leg, capture.write))
+  burn_in = options.burn_in
   first = reference.samples(observed, options.seed, burn_in, burn_in + 1)[burn_in]
   warning = reference.warning_for(observed, first)
   expect text.contains("%)\n{warning}# evaluations: ")
@@ -138,8 +122,10 @@ test "so it does when that misfit is too near the limit for a sketch to tell" (
 
 // Expects the output that there'd be anyway, with the plain chain's best sample added.
 fn compare_best(observed: Survey, options: Options, leg: Size) {
-  texts =
-    [false, true].map(finds_best => output_of(observed, Options { ..options, finds_best }, leg))
+  texts = [false, true].map(finds_best => {
+    output_of(observed, run(observed, Options { ..options, finds_best }, leg: leg, capture.write))
+  })
+
   (burn_in, steps) = (options.burn_in, options.burn_in + options.samples)
   line = reference.best_line(reference.samples(observed, options.seed, burn_in, steps)[burn_in..])
   expected = texts[0].replace("# accepted: ", "{line}# accepted: ")
@@ -170,24 +156,18 @@ test "so it is when misfits tie, or are too near for a sketch to tell" (
   is_quiet: Bool,
 ) {
   text = each(reference.plateau, reference.blind, reference.crust + reference.outliers)
-  compare_best(
-    survey.parse(text),
-    Options { seed, burn_in, samples: 60, threads, is_quiet },
-    leg: 7,
-  )
+  options = Options { seed, burn_in, samples: 60, threads, is_quiet }
+  compare_best(survey.parse(text), options, leg: 7)
 }
 
 test "with several chains, the last two lines count the evaluations of them all" {
   options = Options { seed: 1, burn_in: 20, samples: 30, threads: 4, is_quiet: true }
-  text = with Output = Written {} {
-    chains.run(survey.parse(reference.blind), options, count: 3, more => Output.add(more))
-    Output.text()
-  }
+  chains.run(survey.parse(reference.blind), options, count: 3, capture.write)
 
   works = Jobs.work_done.calls.filter_map(call => call.result)
   (started, finished) = (works.sum(work => work.started), works.sum(work => work.finished))
   expect works.size == 3 and started > 150
-  expect text.ends_with(report.efficiency(150, Work { started, finished }))
+  expect Output.text().ends_with(report.efficiency(150, Work { started, finished }))
 }
 
 // Takes 10,000 steps, by default on the example. A test's threads take turns in one fixed order, so
@@ -336,19 +316,15 @@ test "the best line is still the plain chain's then" (seed: u64, threads: Few, i
   compare_best(observed, Options { seed, burn_in: 300, samples: 3000, threads, is_quiet }, leg: 64)
 }
 
-type DiskFull {}
-
 // Fails a write once `room` have succeeded, and returns how many jobs were done after that. It
 // isn't simulated, since that can stall the first thread between its failure and its cancel of the
 // rest.
 fn jobs_after_failure(seed: u64, threads: Few, leg: Size, room: Size) -> Int {
   (observed, options) = (survey.parse(reference.blind), Options { seed, samples: 1000, threads })
-  with Output = Written {} {
-    expect run(observed, options, leg: leg, more => {
-      Output.add(more)
-      if Output.text().count("\n") > room * leg { fail DiskFull {} }
-    }) fails DiskFull {}
-  }
+  expect run(observed, options, leg: leg, more => {
+    Output.add(more)
+    if Output.text().count("\n") > room * leg { fail DiskFull {} }
+  }) fails DiskFull {}
 
   failure = Output.text.calls[room]
   Jobs.finish.calls.count(call => call.start_index > failure.start_index)
