@@ -1,4 +1,5 @@
 import ./example
+import ./fixtures
 import ./reference
 
 test "rough misfits that are in the wrong order don't decide which is best" {
@@ -22,7 +23,7 @@ test "rough misfits that are in the wrong order don't decide which is best" {
 }
 
 test "of equal misfits the earliest wins, however their sketches differ" {
-  observed = survey.parse(reference.plateau)
+  observed = survey.parse(fixtures.plateau)
   misfit = reference.misfit_of(observed, [200.0])
   expect reference.misfit_of(observed, [300.0]) == misfit
 
@@ -34,7 +35,7 @@ test "of equal misfits the earliest wins, however their sketches differ" {
 
 test "a clear answer traces no rays, and nor does a misfit that's been traced" {
   // No planet has these layers, so tracing them would panic.
-  (observed, depths) = (survey.parse(reference.plateau), [0.0])
+  (observed, depths) = (survey.parse(fixtures.plateau), [0.0])
   var leader = Leader(1, depths, Misfit { value: 9.0, error: 0.01 })
   leader.challenge(observed, 2, depths, Misfit { value: 10.0, error: 0.01 })
   leader.challenge(observed, 3, depths, Misfit { value: 8.0 })

@@ -1,7 +1,8 @@
 import random
 import ./evaluator { Evaluator }
 import ./example
-import ./reference { crust, outliers }
+import ./fixtures
+import ./reference
 import ./step { Plan, Step }
 import ./survey { Survey }
 
@@ -77,7 +78,7 @@ test "the branches that follow an impossible planet go, even before the steps ab
 
 fn compare_with_model(seed: u64, workers: Workers, is_blind: Bool) {
   steps = 14
-  observed = survey.parse(if is_blind { reference.blind } else { example.text(2, seed) })
+  observed = survey.parse(if is_blind { fixtures.blind } else { example.text(2, seed) })
   start = Chain(observed, Plan { seed, burn_in: 7 })
   expected = reference.samples(observed, seed, 7, steps)
   var model = Model { observed, first: start.next }, learned = Forecast()
@@ -198,13 +199,14 @@ fn is_on_chain(run: Run, observed: Survey, expected: [reference.Sample]) -> Bool
 // Does the board's tasks in a random order, and returns how many steps were in doubt.
 fn shuffle_tasks(seed: u64, workers: Workers, is_misled: Bool) -> Int {
   steps = 90
-  observed = survey.parse(crust + outliers)
+  observed = survey.parse(fixtures.doubtful)
   expected = reference.samples(observed, seed, 30, steps)
   var board = Board(Chain(observed, Plan { seed, burn_in: 30 }), steps, 20, steps)
   var evaluator = Evaluator(observed), running = List<Task>(), rng = random.new(seed)
 
   // A landscape of another survey is sure of its guesses, and often wrong.
-  charted = survey.parse(if is_misled { crust + "arrival 180 223.4 0.1" } else { crust })
+  charted =
+    survey.parse(if is_misled { fixtures.crust + "arrival 180 223.4 0.1" } else { fixtures.crust })
   var charter = Evaluator(charted)
   board.set_landscape(charter.landscape_at(charted, observed.first_depths))
   board.forecast.score(2000, false, 1.0)
@@ -257,7 +259,7 @@ test "the same holds when steps are in doubt" {
 }
 
 test "while the chain is in doubt, a later step that's decided still loses its other branch" {
-  observed = survey.parse(crust + outliers)
+  observed = survey.parse(fixtures.doubtful)
   start = Chain(observed, Plan { seed: 123, burn_in: 0 })
   var board = Board(start, 3, 7, 3), evaluator = Evaluator(observed)
   jobs = List.filled_by(7, _ => board.assign() else panic("three steps have seven branches"))

@@ -1,5 +1,5 @@
 import ./evaluator { Evaluator }
-import ./reference
+import ./fixtures
 import ./survey
 
 const first = Step.first(step.Plan { seed: 1, burn_in: 9 }, [10.0, 20.0])
@@ -38,7 +38,7 @@ test "a route leads to the step that its decisions give" {
 
 // A result for the step with this index, from layers that a small move leaves possible or not.
 fn result_at(index: Size, depths: [F64]) -> Evaluation {
-  observed = survey.parse(reference.blind)
+  observed = survey.parse(fixtures.blind)
   var evaluator = Evaluator(observed)
   var waiting = Step.first(step.Plan { seed: 1, burn_in: 9 }, depths)
   for _ in 0..index { waiting.advance(false) }
@@ -64,7 +64,7 @@ test "a step is decided as soon as both its misfits are known, ahead of earlier 
 }
 
 test "a run that was cut short keeps its new branches when its starting misfit comes into doubt" {
-  observed = survey.parse(reference.blind)
+  observed = survey.parse(fixtures.blind)
   var evaluator = Evaluator(observed), tree = Branch.open
   start = evaluator.traced_misfit(observed, first.depths)
 

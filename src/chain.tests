@@ -1,4 +1,5 @@
 import ./example
+import ./fixtures
 import ./planet
 import ./reference
 
@@ -14,7 +15,7 @@ fn sampled(observed: Survey, steps: Size) -> List<Sampled> {
 }
 
 test "the chain matches a plain Metropolis loop" (seed: u64, burn_in: u8, is_blind: Bool) {
-  observed = survey.parse(if is_blind { reference.blind } else { example.text(5, seed) })
+  observed = survey.parse(if is_blind { fixtures.blind } else { example.text(5, seed) })
   var chain = Chain(observed, Plan { seed, burn_in }), evaluator = Evaluator(observed)
   leg = chain.walk(observed, edit evaluator, 100)
   expected = reference.samples(observed, seed, burn_in, 100)
@@ -54,7 +55,7 @@ test "the samples have the mean and spread that integrating the posterior gives"
 }
 
 test "with no information, all possible planets are equally likely, and no others appear" {
-  samples = sampled(survey.parse(reference.blind), 20_000)
+  samples = sampled(survey.parse(fixtures.blind), 20_000)
   expect samples.all(sample => 0.0 < sample.depths[0] < sample.depths[1] < 900.0)
   for layer in 0..2 {
     mean = samples.sum(sample => planet.thicknesses(sample.depths)[layer]) / 20_000.0

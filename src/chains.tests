@@ -2,6 +2,7 @@
 import math
 import ./capture { DiskFull, Output, Written }
 import ./example
+import ./fixtures
 import ./generated
 import ./planet
 import ./reference { Sample }
@@ -117,7 +118,7 @@ test "on any survey, several chains give the model's output" (
 
 test "so they do when their samples straddle a leg, and their seeds pass the largest" {
   options = Options { seed: u64.max_value() - 1, burn_in: 1000, samples: 101, threads: each(1, 3) }
-  compare(survey.parse(reference.blind), options, count: 3)
+  compare(survey.parse(fixtures.blind), options, count: 3)
 }
 
 test "so they do when one chain is too near the margin for a sketch to tell" (
@@ -126,15 +127,14 @@ test "so they do when one chain is too near the margin for a sketch to tell" (
   is_quiet: Bool,
   is_over: Bool,
 ) {
-  // A misfit falls with the square of the sigmas, so these put the gap between two chains' first
-  // misfits beside the margin, unless they change a first step's verdict.
-  text = example.text(20, seed)
-  misfits =
-    [seed, seed +% 1].map(each => reference.samples(survey.parse(text), each, 0, 1)[0].misfit)
+  // The new sigmas put the gap between two chains' first misfits beside the margin, unless they
+  // change a first step's verdict.
+  observed = survey.parse(example.text(20, seed))
+  misfits = [seed, seed +% 1].map(each => reference.samples(observed, each, 0, 1)[0].misfit)
   gap = (misfits[0] - misfits[1]).abs()
   target = (1.5 + 5.0 * 1.5.sqrt()) * if is_over { 1.0 + 1e-12 } else { 1.0 - 1e-12 }
-  sigma = if gap > 0.0 { 0.5 * (gap / target).sqrt() } else { 0.5 }
-  scaled = survey.parse(text.replace(" 0.5\n", " {sigma}\n"))
+  factor = if gap > 0.0 { (gap / target).sqrt() } else { 1.0 }
+  scaled = survey.parse(fixtures.with_sigmas_scaled(20, seed, factor))
   compare(scaled, Options { seed, samples: 4, threads, is_quiet }, count: 2)
 }
 
@@ -144,12 +144,12 @@ test "so they do when their best misfits tie, or are too near for a sketch to te
   count: Few,
   is_quiet: Bool,
 ) {
-  text = each(reference.plateau, reference.blind, reference.crust + reference.outliers)
+  text = each(fixtures.with_ties)
   compare(survey.parse(text), Options { seed, burn_in, samples: 20, is_quiet }, count)
 }
 
 test "a failed write ends the whole run, and no later chain starts" {
-  observed = survey.parse(reference.blind)
+  observed = survey.parse(fixtures.blind)
   options = Options { seed: 1, samples: 10, threads: each(1, 3) }
   expect run(observed, options, count: 4, more => {
     Output.add(more)

@@ -1,5 +1,6 @@
 import random
 import ./example
+import ./fixtures
 import ./generated
 import ./reference
 import ./step { Plan }
@@ -36,9 +37,9 @@ test "leaving out the shells that can't be first changes no bit of the misfit" {
 }
 
 test "a run that's canceled says so, and stops early" {
-  // Two layers of one speed rule out sketches, whose 64 steps would be over before the first look.
+  // With sketches, the 64 steps would be over before the first look.
   // With few arrivals the cancel is seen between steps, and with many, partway through one.
-  observed = survey.parse(example.text(each(100, 2000), 1).replace("layer 9 ", "layer 7.8 "))
+  observed = survey.parse(fixtures.unsketchable(each(100, 2000), 1))
   var evaluator = Evaluator(observed)
   run = Run { first: Step.first(Plan { seed: 1, burn_in: 0 }, observed.first_depths), steps: 64 }
   canceled = evaluator.evaluate(observed, run, () => false)

@@ -1,15 +1,16 @@
 // These tests run the real main on a simulated machine.
 import server/scenarios { CommandResult, run_command, start_command }
 import ./example
+import ./fixtures
 import ./reference
 
 fn with_tool(scene: fn()) {
-  scenarios.run(main, autostart: false, files: [("blind", reference.blind)], scene)
+  scenarios.run(main, autostart: false, files: [("blind", fixtures.blind)], scene)
 }
 
 test "it prints the plain chain's samples after the burn-in, and their summary" with scenarios {
   // These samples straddle the end of a leg.
-  observed = survey.parse(reference.blind)
+  observed = survey.parse(fixtures.blind)
   kept = reference.samples(observed, 7, 2040, 2060).split_off(2040)
   var lines = "# step accepted misfit layer1_km layer2_km\n", summary = ""
   var columns: List<List<F64>> = [[], []]
@@ -34,7 +35,7 @@ test "it prints the plain chain's samples after the burn-in, and their summary" 
   command = "sample --seed 7 --burn-in 2040 -n 20"
   with_tool(() => {
     expect run_command("{command} -j 1 blind") == CommandResult { stdout: lines + summary + alone }
-    expect run_command("{command} -j 1 -q", input: reference.blind)
+    expect run_command("{command} -j 1 -q", input: fixtures.blind)
       == CommandResult { stdout: summary + alone }
     threaded = run_command("{command} -j 3 blind")
     expect threaded.exit_code == 0
@@ -92,9 +93,8 @@ test "it warns when the samples are printed too" with scenarios {
 
 test "a misfit at the limit gives no warning, and one that's a hair over does" with scenarios {
   over = reference.warning("14.0000", "14.0000")
-  (last_time, warning) = each(("0", ""), ("0.001", over[..]))
-  var input = "radius 1000\nlayer 5 100\ncore 8\n"
-  for time in ["4", "2", "2", "2", "0", "0", "0", last_time] { input.add("arrival 0 {time} 1\n") }
+  (last_time, warning) = each((0.0, ""), (0.001, over[..]))
+  input = fixtures.at_the_limit(last_time)
   stdout = "# step accepted misfit layer1_km\n1 1 14.0000 100.408732\n2 1 14.0000 106.757043\n"
     + "# layer 1: 103.583 +/- 3.174 km\n# accepted: 2 of 2 (100.0%)\n"
     + warning
@@ -112,11 +112,8 @@ test "the example is a survey that can be sampled" with scenarios {
   })
 }
 
-const from_spreadsheet =
-  "radius 3390\nlayer 5.5 50\ncore 7.8\n" + "arrival 20 162.1 0.5\narrival 60 441.3 0.5\n"
-
 test "a byte-order mark at the start of a file or of standard input is skipped" with scenarios {
-  marked = "\u{feff}# From a spreadsheet\n{from_spreadsheet}"
+  marked = "\u{feff}# From a spreadsheet\n{fixtures.one_layer}"
   stdout = "# step accepted misfit layer1_km\n"
     + "2001 1 3.4657 45.912761\n2002 0 3.4657 45.912761\n2003 1 3.2265 49.136387\n"
     + "# layer 1: 46.987 +/- 1.520 km\n# accepted: 2 of 3 (66.7%)\n"
@@ -130,7 +127,8 @@ test "a byte-order mark at the start of a file or of standard input is skipped" 
 
 test "a byte-order mark on a later line is refused" with scenarios {
   with_tool(() => {
-    refused = run_command("sample -j 1", input: "# From a spreadsheet\n\u{feff}{from_spreadsheet}")
+    refused =
+      run_command("sample -j 1", input: "# From a spreadsheet\n\u{feff}{fixtures.one_layer}")
     expect refused.exit_code == 1 and refused.stdout == "" and refused.stderr.contains("line 2")
   })
 }
@@ -198,7 +196,7 @@ test "each chain's samples are printed in turn, and seed 0 follows the largest" 
     """
   expect_output(
     "--chains 2 --seed 18446744073709551615 --burn-in 50 -n 5",
-    from_spreadsheet,
+    fixtures.one_layer,
     "{lines}\n",
     110,
   )
@@ -210,20 +208,20 @@ test "one chain has the summary of several" with scenarios {
     # layer 1: 47.663 +/- 1.880 km, 95% from 44.118 to 51.267, R-hat 1.001
     # accepted: 153 of 400 (38.3%)
     """
-  expect_output("--chains 1 --burn-in 200 -n 400 -q", from_spreadsheet, "{lines}\n", 600)
+  expect_output("--chains 1 --burn-in 200 -n 400 -q", fixtures.one_layer, "{lines}\n", 600)
 }
 
 test "without --chains, that chain's 38.25% is rounded up too" with scenarios {
   stdout = "# layer 1: 47.663 +/- 1.880 km\n# accepted: 153 of 400 (38.3%)\n" + none_wasted(600)
   with_tool(() => {
-    expect run_command("sample --burn-in 200 -n 400 -q -j 1", input: from_spreadsheet)
+    expect run_command("sample --burn-in 200 -n 400 -q -j 1", input: fixtures.one_layer)
       == CommandResult { stdout }
   })
 }
 
 test "a tie that isn't a float is rounded up too" with scenarios {
   lines = "# layer 1: 47.727 +/- 1.864 km\n# accepted: 713 of 2000 (35.7%)\n"
-  expect_output("--seed 10 --burn-in 200 -n 2000 -q", from_spreadsheet, lines, 2200)
+  expect_output("--seed 10 --burn-in 200 -n 2000 -q", fixtures.one_layer, lines, 2200)
 }
 
 test "so is a pool's" with scenarios {
@@ -246,7 +244,7 @@ test "so is a pool's" with scenarios {
 
 test "a rate that's just short of a tie goes down" with scenarios {
   lines = "# layer 1: 47.812 +/- 1.811 km\n# accepted: 360 of 1033 (34.8%)\n"
-  expect_output("--seed 277 --burn-in 200 -n 1033 -q", from_spreadsheet, lines, 1233)
+  expect_output("--seed 277 --burn-in 200 -n 1033 -q", fixtures.one_layer, lines, 1233)
 }
 
 test "a chain is set aside by how far it is from the best one" with scenarios {
@@ -360,7 +358,7 @@ test "the best sample may be a rejection that follows the burn-in" with scenario
     # best: step 31, misfit 3.0966, layers 46.783477 km
     # accepted: 1 of 5 (20.0%)
     """
-  expect_output("--best --seed 16 --burn-in 30 -n 5", from_spreadsheet, "{lines}\n", 35)
+  expect_output("--best --seed 16 --burn-in 30 -n 5", fixtures.one_layer, "{lines}\n", 35)
 }
 
 test "the best line comes even when there's a warning" with scenarios {
@@ -419,7 +417,7 @@ test "of equal misfits, the lowest chain wins" with scenarios {
     """
   expect_output(
     "--best --chains 3 --seed 5 --burn-in 0 -n 2",
-    from_spreadsheet.replace("5.5 50", "5.5 48"),
+    fixtures.one_layer.replace("5.5 50", "5.5 48"),
     "{lines}\n" + reference.disagreement,
     6,
   )
@@ -476,7 +474,7 @@ test "it prints the samples of a crust of two layers" with scenarios {
 }
 
 test "an arrival that's an hour late drags the layers off, with a warning" with scenarios {
-  input = example.text(200, 1).replace(" 363.549 ", " 3963.549 ")
+  input = fixtures.an_hour_late()
   lines = """
     # layer 1: 311.251 +/- 0.018 km
     # layer 2: 440.032 +/- 0.018 km
@@ -542,7 +540,7 @@ test "a bad number of chains is refused, and so are too many steps in all" with 
     ("--chains 256 --burn-in 72057594037927936 -n 72057594037927936", "too many steps"),
   )
   with_tool(() => {
-    refused = run_command("sample {options}", input: from_spreadsheet)
+    refused = run_command("sample {options}", input: fixtures.one_layer)
     expect refused.exit_code == 2 and refused.stdout == "" and refused.stderr.contains(message)
   })
 }

@@ -1,5 +1,6 @@
 import ./chain { Chain }
 import ./example
+import ./fixtures
 import ./generated
 import ./history { Move }
 import ./reference
@@ -44,7 +45,7 @@ test "on any survey, the lines are the plain loop's" (seed: u64) {
 }
 
 test "only a chain that's to be pooled has its thicknesses stored" {
-  observed = survey.parse(reference.blind)
+  observed = survey.parse(fixtures.blind)
   number: Int? = each(none, 1)
   var chain = Chain(observed, Plan { seed: 1, burn_in: 5 }), evaluator = Evaluator(observed)
   var printer =

@@ -111,14 +111,3 @@ pub fn misfit_of(observed: Survey, depths: [F64]) -> F64 {
 
   squares / 2.0
 }
-
-// A survey whose one arrival says nothing, so that many proposals are impossible planets.
-pub const blind = "radius 900\nlayer 5 10\nlayer 5 10\ncore 5\narrival 90 250 1"
-
-// The direct wave is first unless the layer is very thin, so nearly all samples tie.
-pub const plateau = "radius 3390\nlayer 5.5 200\ncore 7.8\narrival 1 11 0.5\narrival 2 21 0.5\n"
-
-pub const crust = "radius 1000\nlayer 4 3\ncore 9\narrival 180 223 0.1\n"
-
-// These two pull against each other, and make every misfit so large that some steps are in doubt.
-pub const outliers = "arrival 90 140158 1\narrival 90 -139842 1"

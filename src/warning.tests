@@ -1,12 +1,10 @@
 import ./example
+import ./fixtures
 import ./reference
 
 test "a rough misfit on the wrong side of the limit doesn't decide the warning" {
-  // An arrival at no distance takes no time, so the misfit is at the limit of 14, or just over.
   last_time = each(0.0, 0.001)
-  var text = "radius 1000\nlayer 5 100\ncore 8\n"
-  for time in [4.0, 2.0, 2.0, 2.0, 0.0, 0.0, 0.0, last_time] { text.add("arrival 0 {time} 1\n") }
-  observed = survey.parse(text)
+  observed = survey.parse(fixtures.at_the_limit(last_time))
   traced = reference.misfit_of(observed, observed.first_depths)
 
   rough = Misfit { value: traced + each(-1.5e-5, 1.5e-5), error: 1e-6 }

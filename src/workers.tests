@@ -1,6 +1,7 @@
 import ./capture { DiskFull, Output, Written }
 import ./chains
 import ./example
+import ./fixtures
 import ./generated
 import ./history { Move }
 import ./lines
@@ -56,22 +57,22 @@ test "threads that run at the same time give the plain chain" (seed: u64, thread
 // Tracing for the digits of a printed run settles most doubts before they arise.
 test "so they do when steps are in doubt" {
   set_time_limit(120s)
-  observed = survey.parse(reference.crust + reference.outliers)
+  observed = survey.parse(fixtures.doubtful)
   (seed, is_quiet) = (u64(each(0, 1, 2)), each(false, true))
   options = Options { seed, burn_in: 30, samples: 60, threads: 3, is_quiet }
   compare_threads(observed, options, leg: 7)
 }
 
 test "so they do when a doubt about the last step is all that the others are waiting for" {
-  observed = survey.parse(reference.crust + reference.outliers)
+  observed = survey.parse(fixtures.doubtful)
   options = Options { seed: 123, samples: 1, threads: each(2, 3), is_quiet: each(false, true) }
   compare_threads(observed, options, leg: 7)
   expect Jobs.settle.calls.size == Int(options.is_quiet)
 }
 
 test "so they do when a cancel can come in the middle of an evaluation" (seed: u64) {
-  // Two layers of one speed rule out sketches, and there are more sweeps than lanes.
-  observed = survey.parse(example.text(520, seed).replace("layer 9 ", "layer 7.8 "))
+  // Every ray is traced, and there are more sweeps than lanes.
+  observed = survey.parse(fixtures.unsketchable(520, seed))
   compare_threads(observed, Options { seed, burn_in: 5, samples: 7, threads: 4 }, leg: 5)
 }
 
@@ -110,13 +111,11 @@ test "so it does when that misfit is too near the limit for a sketch to tell" (
   is_quiet: Bool,
   is_over: Bool,
 ) {
-  text = example.text(20, seed)
-  observed = survey.parse(text)
-
-  // A misfit falls with the square of the sigmas, so these put the first sample's beside the limit.
+  // The new sigmas put the first sample's misfit beside the limit.
+  observed = survey.parse(example.text(20, seed))
   misfit = reference.samples(observed, seed, 0, 1)[0].misfit
   target = reference.limit(observed) * if is_over { 1.0 + 1e-13 } else { 1.0 - 1e-13 }
-  scaled = survey.parse(text.replace(" 0.5\n", " {0.5 * (misfit / target).sqrt()}\n"))
+  scaled = survey.parse(fixtures.with_sigmas_scaled(20, seed, (misfit / target).sqrt()))
   compare_warning(scaled, Options { seed, samples: 8, threads, is_quiet }, leg: 3)
 }
 
@@ -155,14 +154,14 @@ test "so it is when misfits tie, or are too near for a sketch to tell" (
   threads: Few,
   is_quiet: Bool,
 ) {
-  text = each(reference.plateau, reference.blind, reference.crust + reference.outliers)
+  text = each(fixtures.with_ties)
   options = Options { seed, burn_in, samples: 60, threads, is_quiet }
   compare_best(survey.parse(text), options, leg: 7)
 }
 
 test "with several chains, the last two lines count the evaluations of them all" {
   options = Options { seed: 1, burn_in: 20, samples: 30, threads: 4, is_quiet: true }
-  chains.run(survey.parse(reference.blind), options, count: 3, capture.write)
+  chains.run(survey.parse(fixtures.blind), options, count: 3, capture.write)
 
   works = Jobs.work_done.calls.filter_map(call => call.result)
   (started, finished) = (works.sum(work => work.started), works.sum(work => work.finished))
@@ -193,7 +192,7 @@ test "once the chain has settled, threads get long jobs and waste few evaluation
 
 test "so they do when an arrival is an hour late" {
   set_time_limit(120s)
-  run_example(4, example.text(200, 1).replace(" 363.549 ", " 3963.549 "))
+  run_example(4, fixtures.an_hour_late())
   expect_long_jobs()
 }
 
@@ -247,16 +246,13 @@ test "the threads share the tracing that printed digits need" {
 type Several = Int where 2 <= it <= 6
 type Tug = Int where 5000 <= it <= 50_000
 
-const one_layer =
-  "radius 3390\nlayer 5.5 50\ncore 7.8\narrival 20 162.1 0.5\narrival 60 441.3 0.5\n"
-
 test "they do for any chain, on any number of threads, however many digits are in doubt" (
   seed: u64,
   threads: Several,
   seconds: Tug,
   has_one_layer: Bool,
 ) {
-  text = if has_one_layer { one_layer } else { example.text(40, seed) }
+  text = if has_one_layer { fixtures.one_layer } else { example.text(40, seed) }
   expect_shared_tracing(text + tug_of_war(seconds), seed, threads)
 }
 
@@ -276,7 +272,7 @@ fn near_ties(moves: [Move]) -> Int {
 }
 
 test "the threads share the tracing that --best needs for one layer" {
-  text = one_layer + tug_of_war(200_000)
+  text = fixtures.one_layer + tug_of_war(200_000)
   options = Options { ..long_run, threads: 4, is_quiet: true }
   ties = near_ties(moves_to_print(text, options))
   expect ties >= 16
@@ -291,9 +287,9 @@ test "they do for any chain whose samples keep coming near the best" (
 ) {
   // With that time later, no layer fits better than those on the plateau.
   text = if are_ties_exact {
-    reference.plateau.replace(" 21 ", " 22 ")
+    fixtures.plateau.replace(" 21 ", " 22 ")
   } else {
-    one_layer + tug_of_war(200_000)
+    fixtures.one_layer + tug_of_war(200_000)
   }
 
   // Each thread goes by the best that it has seen itself, so it may miss a tie at first.
@@ -302,7 +298,7 @@ test "they do for any chain whose samples keep coming near the best" (
 }
 
 test "most near ties are told apart with no tracing, once a sketch has been seen to be close" {
-  text = one_layer + tug_of_war(200_000)
+  text = fixtures.one_layer + tug_of_war(200_000)
   options = Options { ..long_run, samples: 20_000, threads: 2, is_quiet: true }
   traced = [false, true].map(finds_best => {
     moves_to_print(text, Options { ..options, finds_best }).count(move => move.misfit.error == 0.0)
@@ -312,7 +308,7 @@ test "most near ties are told apart with no tracing, once a sketch has been seen
 }
 
 test "the best line is still the plain chain's then" (seed: u64, threads: Few, is_quiet: Bool) {
-  observed = survey.parse(one_layer + tug_of_war(200_000))
+  observed = survey.parse(fixtures.one_layer + tug_of_war(200_000))
   compare_best(observed, Options { seed, burn_in: 300, samples: 3000, threads, is_quiet }, leg: 64)
 }
 
@@ -320,7 +316,7 @@ test "the best line is still the plain chain's then" (seed: u64, threads: Few, i
 // isn't simulated, since that can stall the first thread between its failure and its cancel of the
 // rest.
 fn jobs_after_failure(seed: u64, threads: Few, leg: Size, room: Size) -> Int {
-  (observed, options) = (survey.parse(reference.blind), Options { seed, samples: 1000, threads })
+  (observed, options) = (survey.parse(fixtures.blind), Options { seed, samples: 1000, threads })
   expect run(observed, options, leg: leg, more => {
     Output.add(more)
     if Output.text().count("\n") > room * leg { fail DiskFull {} }
@@ -344,7 +340,7 @@ test "whichever write fails, no thread does more than one job after it" (
 }
 
 test "in any order of threads, a failed write ends the run" (seed: u64, threads: Few, leg: Few) {
-  (observed, options) = (survey.parse(reference.blind), Options { seed, samples: 1000, threads })
+  (observed, options) = (survey.parse(fixtures.blind), Options { seed, samples: 1000, threads })
   expect simulate(only: [], () => run(observed, options, leg: leg, _ => {
     fail DiskFull {}
   })) fails DiskFull {}
