@@ -17,13 +17,13 @@ test "R-hat compares the halves, and leaves out a middle sample" {
   expect of(chains.map(kms => kms.map(km => base + km))) == (0.5 + 6.0 / 3.0).sqrt()
 }
 
-test "it's unknown if the halves are too short, or none of them varies" {
+test "R-hat is unknown if the halves are too short, or none of them varies" {
   expect of([[1.0]]) is none
   expect of([[1.0, 2.0, 3.0], [4.0, 5.0, 6.0]]) is none
   expect of([[0.1, 0.1, 0.1, 9.0, 0.7, 0.7, 0.7], List.filled(7, 0.3)]) is none
 }
 
-test "the least change within one half makes it known" (nudge: u8) {
+test "the least change within one half makes R-hat known" (nudge: u8) {
   km = F64.from_bits(600.1.bits() + nudge)
   expect of([[km, km, km, F64.from_bits(km.bits() + 1)]]) == 1.0
 }

@@ -33,7 +33,7 @@ test "of equal misfits the earliest wins, however their sketches differ" {
   expect leader.best(observed) == Best { step: 1, depths: [200.0], misfit }
 }
 
-test "a clear answer traces no rays, and nor does a misfit that's been traced" {
+test "finding the best traces no rays for a clear answer, or for a misfit that's been traced" {
   // No planet has these layers, so tracing them would panic.
   (observed, depths) = (survey.parse(fixtures.plateau), [0.0])
   var leader = Leader(1, depths, Misfit { value: 9.0, error: 0.01 })

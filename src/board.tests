@@ -254,7 +254,7 @@ test "with long runs and wrong guesses, in any order, just the needed jobs are k
   _ = shuffle_tasks(seed, workers, is_misled)
 }
 
-test "the same holds when steps are in doubt" {
+test "just the needed jobs are kept when steps are in doubt" {
   expect List.filled_by(12, seed => shuffle_tasks(u64(seed), 4, false)).sum() >= 3
 }
 

@@ -116,12 +116,12 @@ test "on any survey, several chains give the model's output" (
   compare(generated.any_survey(seed, 20), options, count)
 }
 
-test "so they do when their samples straddle a leg, and their seeds pass the largest" {
+test "chains match the model when their samples straddle a leg and their seeds pass the largest" {
   options = Options { seed: u64.max_value() - 1, burn_in: 1000, samples: 101, threads: each(1, 3) }
   compare(survey.parse(fixtures.blind), options, count: 3)
 }
 
-test "so they do when one chain is too near the margin for a sketch to tell" (
+test "chains match the model when one is too near being set aside for a sketch to tell" (
   seed: u64,
   threads: Few,
   is_quiet: Bool,
@@ -138,7 +138,7 @@ test "so they do when one chain is too near the margin for a sketch to tell" (
   compare(scaled, Options { seed, samples: 4, threads, is_quiet }, count: 2)
 }
 
-test "so they do when their best misfits tie, or are too near for a sketch to tell" (
+test "chains match the model when their best misfits tie, or are too near for a sketch to tell" (
   seed: u64,
   burn_in: BurnIn,
   count: Few,

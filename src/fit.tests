@@ -41,7 +41,7 @@ test "tracing in lanes gives the plain misfit, to the last bit" (seed: u64) {
     == reference.misfit_of(observed, observed.first_depths)
 }
 
-test "so it does over several windows" {
+test "tracing in lanes gives the plain misfit over several windows" {
   observed = survey.parse(example.text(window_size + 130, 1))
   expect evaluate(observed, observed.first_depths)
     == reference.misfit_of(observed, observed.first_depths)

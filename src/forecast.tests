@@ -14,7 +14,7 @@ test "a step only changes the estimate for similar draws" {
   expect forecast.chance_of_accepting(Draw { ..long, luck: 0.999 }) == certain / 3
 }
 
-test "old steps are forgotten" {
+test "a forecast forgets old steps" {
   draw = Draw { boundary: 0, shift: 0.5, luck: 0.5, allowance: 0.69 }
   var forecast = Forecast()
   for i in 0..1100 { forecast.learn(draw, i < 1000) }
@@ -22,7 +22,7 @@ test "old steps are forgotten" {
 }
 
 // On a normal posterior, even exact chances for these cells would avoid only 49% of those mistakes.
-test "it avoids a third of the mistakes that always guessing a rejection makes" {
+test "a forecast avoids a third of the mistakes that always guessing a rejection makes" {
   observed = survey.parse(example.text(10, 1))
   var chain = Chain(observed, step.Plan { seed: 1, burn_in: 1000 }), forecast = Forecast()
   var evaluator = Evaluator(observed), accepted = 0, wrong = 0
@@ -73,7 +73,10 @@ fn with_a_slip(arrival: Int, seconds: F64) -> survey.Survey {
 type Arrival = Int where 0 <= it < 100
 type Slip = Int where -12 <= it <= 12  // in tens of minutes
 
-test "so it is whichever arrival is wrong, early or late" (arrival: Arrival, slip: Slip) {
+test "a landscape guesses well whichever arrival is wrong, early or late" (
+  arrival: Arrival,
+  slip: Slip,
+) {
   // A slip can leave the layers loose, and the board then makes landscapes about this often.
   expect surprises(with_a_slip(arrival, 600.0 * F64(slip)), 2000, 200) < 100
 }

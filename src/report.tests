@@ -3,7 +3,7 @@ test "discarded and canceled evaluations both count against the useful steps" {
     == "# evaluations: 10 (6 used, 1 discarded, 3 canceled)\n# useful steps per evaluation: 0.600\n"
 }
 
-test "a tie in the useful steps goes up too" {
+test "a tie in the useful steps per evaluation is rounded up" {
   expect efficiency(29, Work { started: 400, finished: 400 }).ends_with(": 0.073\n")
 }
 

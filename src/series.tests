@@ -1,6 +1,6 @@
 type Few = Int where 1 <= it <= 5
 
-test "repeats take no more room" {
+test "repeats take no more room in a series" {
   var series = Series()
   for (km, samples) in [(2.0, 1), (2.0, 3), (5.0, 1), (2.0, 2)] { series.add(km, samples) }
   expect series.stays.map(stay => (stay.km, stay.samples)) == [(2.0, 4), (5.0, 1), (2.0, 2)]

@@ -20,8 +20,8 @@ test "a sketch's misfit is within its error of the one from tracing every ray" (
   }
 }
 
-// Errors can't average out then, so this comes nearest to the bound.
-test "so it is when one arrival outweighs all the rest" (seed: u64) {
+// Errors can't average out here, so this comes nearest to the bound.
+test "a sketch's misfit is within its error when one arrival outweighs all the rest" (seed: u64) {
   observed = generated.any_survey(seed, 300)
   var rng = random.new(seed), arrivals = copy observed.arrivals
   arrivals[rng.below(arrivals.size)].sigma /= 1e4
@@ -37,7 +37,7 @@ test "so it is when one arrival outweighs all the rest" (seed: u64) {
 }
 
 // A bound from only a curve's last two terms was too small for these.
-test "the bound holds under thick layers that are nearly as fast" {
+test "a sketch's error holds under thick layers that are nearly as fast" {
   observed = generated.any_survey(each(14528, 56086, 59790), 30)
   var sketch = sketch_at(observed, observed.first_depths) else panic("it suits polynomials")
   expect sketch.misfit(observed.planet.shells(observed.first_depths)) is some(found)
@@ -86,7 +86,7 @@ test "errors are narrowed where they cancel, and not where all the times are lat
   expect narrows(generated.dense_crust(1, 8000, late), 1) == (late == 0.0)
 }
 
-test "one comparison without room to spare starts the count again" {
+test "one comparison without room to spare restarts the count toward narrowing an error" {
   observed = survey.parse(example.text(20, 1))
   var sketch = sketch_at(observed, example.true_depths) else panic("it suits polynomials")
   rough = Misfit { value: 10.0, error: 1.0 }

@@ -60,7 +60,7 @@ test "layers of nearly the same speed take little longer than tracing every ray"
 type Arrivals = Int where 1000 <= it <= 4000
 type Doublings = Int where 0 <= it <= 7
 
-test "nor do any speeds take much longer, however far the layers jump" (
+test "sketching takes little longer than tracing, at any speeds and however far the layers jump" (
   seed: u64,
   arrivals: Arrivals,
   gain: Doublings,

@@ -72,7 +72,7 @@ test "however an editor saves a survey, it's read or refused alike" (
   if refusal(typed) is none { expect parse(saved) == parse(typed) }
 }
 
-test "only one mark is skipped, and only at the very start" {
+test "only one byte-order mark is skipped, and only at the very start" {
   text = each("", mark) + moon.join("\n")
   at = each(1..text.size + 1)
   before = text.slice(0, at) else return  // That's inside the first mark.

@@ -21,7 +21,7 @@ test "a warning's misfit has the traced one's digits, however rough the sketch" 
     and found.misfit.to_fixed(4) == traced.to_fixed(4)
 }
 
-test "a clear answer traces no rays" {
+test "deciding the warning traces no rays if the answer is clear" {
   // No planet has these layers, so tracing them would panic.
   (observed, depths) = (survey.parse(example.text(200, 1)), [0.0, 0.0, 0.0])
   expect about(observed, depths, Misfit { value: 149.0, error: 0.01 }) is none

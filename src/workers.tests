@@ -55,7 +55,7 @@ test "threads that run at the same time give the plain chain" (seed: u64, thread
 }
 
 // Tracing for the digits of a printed run settles most doubts before they arise.
-test "so they do when steps are in doubt" {
+test "threads give the plain chain when steps are in doubt" {
   set_time_limit(120s)
   observed = survey.parse(fixtures.doubtful)
   (seed, is_quiet) = (u64(each(0, 1, 2)), each(false, true))
@@ -63,20 +63,20 @@ test "so they do when steps are in doubt" {
   compare_threads(observed, options, leg: 7)
 }
 
-test "so they do when a doubt about the last step is all that the others are waiting for" {
+test "threads give the plain chain when all are waiting for a doubt about the last step" {
   observed = survey.parse(fixtures.doubtful)
   options = Options { seed: 123, samples: 1, threads: each(2, 3), is_quiet: each(false, true) }
   compare_threads(observed, options, leg: 7)
   expect Jobs.settle.calls.size == Int(options.is_quiet)
 }
 
-test "so they do when a cancel can come in the middle of an evaluation" (seed: u64) {
+test "threads give the plain chain when a cancel can come in mid-evaluation" (seed: u64) {
   // Every ray is traced, and there are more sweeps than lanes.
   observed = survey.parse(fixtures.unsketchable(520, seed))
   compare_threads(observed, Options { seed, burn_in: 5, samples: 7, threads: 4 }, leg: 5)
 }
 
-test "so they do once wrong guesses have called for a landscape" {
+test "threads give the plain chain once wrong guesses have called for a landscape" {
   set_time_limit(120s)
   options = Options { seed: 1, burn_in: 300, samples: 300, threads: 6 }
   compare_threads(survey.parse(example.text(10, 1)), options, leg: 64)
@@ -94,7 +94,7 @@ fn compare_warning(observed: Survey, options: Options, leg: Size) {
 
 type BurnIn = Int where 0 <= it <= 30
 
-test "on any survey, it warns just when the first sample's traced misfit is over the limit" (
+test "on any survey, a run warns just when the first sample's traced misfit is over the limit" (
   seed: u64,
   burn_in: BurnIn,
   threads: Few,
@@ -105,7 +105,7 @@ test "on any survey, it warns just when the first sample's traced misfit is over
   compare_warning(generated.any_survey(seed, 20), options, leg)
 }
 
-test "so it does when that misfit is too near the limit for a sketch to tell" (
+test "the warning is right when the first misfit is too near the limit for a sketch to tell" (
   seed: u64,
   threads: Few,
   is_quiet: Bool,
@@ -148,7 +148,7 @@ test "on any survey, the best line is the plain chain's, and nothing else change
   compare_best(generated.any_survey(seed, 20), options, leg)
 }
 
-test "so it is when misfits tie, or are too near for a sketch to tell" (
+test "the best line is the plain chain's when misfits tie, or are too near for a sketch to tell" (
   seed: u64,
   burn_in: BurnIn,
   threads: Few,
@@ -190,7 +190,7 @@ test "once the chain has settled, threads get long jobs and waste few evaluation
   expect_long_jobs()
 }
 
-test "so they do when an arrival is an hour late" {
+test "threads get long jobs and waste few evaluations when an arrival is an hour late" {
   set_time_limit(120s)
   run_example(4, fixtures.an_hour_late())
   expect_long_jobs()
@@ -246,7 +246,7 @@ test "the threads share the tracing that printed digits need" {
 type Several = Int where 2 <= it <= 6
 type Tug = Int where 5000 <= it <= 50_000
 
-test "they do for any chain, on any number of threads, however many digits are in doubt" (
+test "any number of threads share the tracing for digits, however many of those are in doubt" (
   seed: u64,
   threads: Several,
   seconds: Tug,
@@ -279,7 +279,7 @@ test "the threads share the tracing that --best needs for one layer" {
   expect near_ties(moves_to_print(text, Options { ..options, finds_best: true })) <= ties / 8
 }
 
-test "they do for any chain whose samples keep coming near the best" (
+test "the threads share the tracing for any chain whose samples keep coming near the best" (
   seed: u64,
   threads: Several,
   is_quiet: Bool,
@@ -307,7 +307,11 @@ test "most near ties are told apart with no tracing, once a sketch has been seen
   expect traced[1] - traced[0] < near_ties(moves_to_print(text, options)) / 2
 }
 
-test "the best line is still the plain chain's then" (seed: u64, threads: Few, is_quiet: Bool) {
+test "the best line is the plain chain's once a sketch's errors have been narrowed" (
+  seed: u64,
+  threads: Few,
+  is_quiet: Bool,
+) {
   observed = survey.parse(fixtures.one_layer + tug_of_war(200_000))
   compare_best(observed, Options { seed, burn_in: 300, samples: 3000, threads, is_quiet }, leg: 64)
 }
